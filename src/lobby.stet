@@ -1,0 +1,83 @@
+// The start of a connection, where a player takes a new name or proves an old one.
+import codec
+import error
+import server/auth_throttle
+import server/listener
+import server/rate
+import server/rules
+import ./state { Refusal, database }
+
+pub const max_line_size = 256
+
+// This counts by address. A name is kept for good, so one address mustn't be able to use them up.
+const joins = rate.Rate { name: "joins", n: 200, per: 24h }
+
+const greeting = """
+  YOUR TURN IN FRONT: a bicycle race that never ends.
+  New here? Type: join NAME      Been here before? Type: resume NAME KEY
+
+  """
+
+// Returns the player's name, or none if the connection should close.
+pub fn sign_in(edit connection: listener.Connection) -> Text? {
+  connection.send(greeting)
+  loop {
+    connection.mark_idle()
+    line = connection.read_line(max_line_size).utf8_lossy().lower_ascii()
+    match line.words().list() {
+      [] | ["help"] | ["join"] | ["resume"] | ["resume", _] => connection.send(greeting)
+      ["join", name] => if join(edit connection, name) { return name }
+      ["resume", name, key] => return if resume(edit connection, name, key) { name } else { none }
+      else => {
+        // The client may be speaking another protocol, so its later lines mustn't run as commands.
+        connection.send("That isn't `join NAME` or `resume NAME KEY`. Goodbye.\n")
+        return none
+      }
+    }
+  }
+}
+
+fn join(edit connection: listener.Connection, name: Str) -> Bool {
+  if not rate.spend(joins, "{connection.source()}", 1) {
+    connection.send("Your address has tried too many new names today.\n")
+    return false
+  }
+
+  key = codec.hex(Random.bytes(16))
+  database.change(rules.no_caller(), (state, _) => state.register(name, key)) catch e {
+    match e {
+      Refusal(refusal) => connection.send("{explain(refusal)}\n")
+      error.Error(failure) => {
+        Log.line("can't save a new player: {failure}")
+        connection.send("The server can't save right now. Try again later.\n")
+      }
+    }
+
+    return false
+  }
+
+  connection.send("Welcome, {name}. Keep this line, to come back as the same rider:\n")
+  connection.send("  resume {name} {key}\n")
+  true
+}
+
+table explain(refusal: Refusal) -> Str {
+  :bad_name   => "A name is 2 to 12 letters or digits, begins with a letter, and isn't \"you\"."
+  :name_taken => "That name is taken. If it's yours, type: resume NAME KEY"
+  :no_room    => "The race has no room for more names."
+}
+
+fn resume(edit connection: listener.Connection, name: Str, key: Str) -> Bool {
+  source = auth_throttle.from_conn(connection.socket).unless_long_token_text(key)
+  outcome = auth_throttle.attempt(source, () => {
+    if database.state().is_key_of(name, key) { some(true) } else { none }
+  })
+
+  connection.send(match outcome {
+    :valid(_) => "Welcome back, {name}.\n"
+    :invalid => "That name and key don't match.\n"
+    :try_later => "Too many wrong keys. Try again later.\n"
+  })
+
+  outcome is :valid(_)
+}
