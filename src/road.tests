@@ -1,0 +1,18 @@
+fn at(distance: Size) -> Body { Body { distance, lane: 4, speed: 0 } }
+
+test "riders on different laps are near each other if they're near on the circuit" {
+  expect at(lap - 100).offset_to(at(lap + 100)) == 200
+  expect at(3 * lap + 500).offset_to(at(300)) == -200
+}
+
+test "a north wind is in turn a headwind, from the left, a tailwind and from the right" {
+  wind = Wind { from: :n, speed: 500 }
+  expect wind.at(0) == Air { from_ahead: 500, from_right: 0 }
+  expect wind.at(side_length) == Air { from_ahead: 0, from_right: -500 }
+  expect wind.at(2 * side_length) == Air { from_ahead: -500, from_right: 0 }
+  expect wind.at(lap - 1) == Air { from_ahead: 0, from_right: 500 }
+}
+
+expect Wind { from: :e, speed: 500 }.at(0) == Air { from_ahead: 0, from_right: 500 }
+expect Air { from_ahead: 0, from_right: 0 }.drag(1000) == 180
+expect Air { from_ahead: -800, from_right: 0 }.drag(500) == 0
