@@ -1,0 +1,108 @@
+// Turns a rider's orders into the next second's pedaling and steering. Nobody could hold a wheel by
+// typing, so players and computer riders both give orders, and this carries them out for both.
+import ./legs { Effort }
+import ./road { Air, Lane, Offset, Speed }
+
+pub const wheel_gap = 200    // From one front wheel to the next, in a tight line.
+pub const group_gap = 3_000  // Riders further apart than this are in different groups.
+const lost_wheel_gap = 500
+const much_slower = 300
+const fastest_closing = 300
+const drift_back_speed = 200
+
+// How many seconds a follower who reaches the front has to start a turn, before swinging off.
+pub const turn_grace = 8
+
+pub type Pace =
+  | steady  // Ride at the effort, and pass anyone slower.
+  | follow  // Hold the wheel ahead, at no more than the effort.
+  | swing   // Drift to the back of the line, and then follow.
+
+// With no lane, a rider steers for the shelter of the wheel ahead, or else holds their line.
+pub data Orders { pace: Pace = :follow, effort: Effort = 8, lane: Lane? = none }
+
+pub data Sighting { ahead: Offset, lane: Lane, speed: Speed, is_swinging: Bool = false }
+
+// What a rider can see from the saddle. `others` are in order from the back to the front.
+pub data View {
+  lane: Lane,
+  speed: Speed,
+  air: Air,
+  seconds_in_front: Size = 0,
+  others: List<Sighting>,
+}
+
+fn View.is_in_line(self, other: Sighting) -> Bool {
+  not other.is_swinging and other.ahead.abs() <= group_gap and other.speed > @speed - much_slower
+}
+
+// The rider to follow: the nearest one ahead who isn't letting the line ride away.
+pub fn View.wheel(self) -> Sighting? {
+  line = @others.filter(other => other.ahead > 0 and @is_in_line(other))
+  for at, rider in line {
+    is_losing_ground = line.get(at + 1) is some(next)
+      and next.ahead - rider.ahead > lost_wheel_gap
+      and next.speed > rider.speed
+    if not is_losing_ground { return rider }
+  }
+
+  none
+}
+
+// The nearest rider in the line behind, unless the line is broken there.
+pub fn View.follower(self) -> Sighting? {
+  @others.last_where(other => -2 * lost_wheel_gap < other.ahead <= 0 and @is_in_line(other))
+}
+
+// How many lanes to the right each rider has to sit of the one ahead, to be in the wake.
+pub fn View.echelon_step(self) -> Int {
+  flow = @air.felt_at(@speed)
+  if flow.from_ahead <= 0 { return 0 }
+  drift = wheel_gap * flow.from_right.abs() / flow.from_ahead
+  -flow.from_right.sign() * ((drift + road.lane_width / 2) / road.lane_width)
+}
+
+// The best lane behind `wheel`. If its wake is off the road, that's the gutter.
+pub fn View.lane_behind(self, wheel: Sighting) -> Lane {
+  (wheel.lane + @echelon_step()).clamp(1, road.lanes)
+}
+
+// Returns the orders after the changes that a rider makes without being told.
+pub fn Orders.updated(self, view: View) -> Orders {
+  has_follower = view.follower() is not none
+  match @pace {
+    :swing if not has_follower => Orders { ..self, pace: :follow }
+    :follow if has_follower and view.seconds_in_front >= turn_grace => {
+      Orders { ..self, pace: :swing }
+    }
+    else => self
+  }
+}
+
+pub data Action { effort: Effort, speed_limit: Speed = road.top_speed, lane: Lane }
+
+pub fn Orders.action(self, view: View) -> Action {
+  claim result.effort <= @effort
+  claim (result.lane - view.lane).abs() <= 1
+
+  wheel = if @pace is :follow { view.wheel() } else { none }
+  target = @lane else wheel.map(rider => view.lane_behind(rider)) else view.lane
+  lane = view.lane + (target - view.lane).sign()
+  if wheel is some(rider) {
+    closing = min((rider.ahead - wheel_gap) / 2, fastest_closing)
+    return Action { effort: @effort, speed_limit: possible_speed(rider.speed + closing), lane }
+  }
+
+  match (@pace, view.follower()) {
+    (:steady, _) => Action { effort: @effort, lane }
+    (:swing, some(rider)) => {
+      Action { effort: @effort, speed_limit: possible_speed(rider.speed - drift_back_speed), lane }
+    }
+
+    // Taking a turn is a choice, so a follower who is left in front rides too softly for one.
+    (_, some(_)) => Action { effort: min(@effort, 4), lane }
+    (_, none) => Action { effort: min(@effort, 5), lane }
+  }
+}
+
+fn possible_speed(speed: Int) -> Speed { speed.clamp(0, road.top_speed) }
