@@ -2,6 +2,7 @@
 // typing, so players and computer riders both give orders, and this carries them out for both.
 import ./legs { Effort }
 import ./road { Air, Lane, Offset, Speed }
+import ./shelter
 
 pub const wheel_gap = 200    // From one front wheel to the next, in a tight line.
 pub const group_gap = 3_000  // Riders further apart than this are in different groups.
@@ -54,12 +55,16 @@ pub fn View.follower(self) -> Sighting? {
   @others.last_where(other => -2 * lost_wheel_gap < other.ahead <= 0 and @is_in_line(other))
 }
 
-// How many lanes to the right each rider has to sit of the one ahead, to be in the wake.
+// How many lanes to the right each rider should sit of the one ahead, to be in the wake. A smaller
+// step is worth a little shelter, since it leaves room for more riders.
 pub fn View.echelon_step(self) -> Int {
   flow = @air.felt_at(@speed)
-  if flow.from_ahead <= 0 { return 0 }
-  drift = wheel_gap * flow.from_right.abs() / flow.from_ahead
-  -flow.from_right.sign() * ((drift + road.lane_width / 2) / road.lane_width)
+  worth = [-2, -1, 0, 1, 2].map(step => {
+    (step, shelter.cover(flow, wheel_gap, -step * road.lane_width) - 100 * step.abs())
+  })
+
+  best = worth.max_by(((_, value)) => value) else panic("there are five steps")
+  best.0
 }
 
 // The best lane behind `wheel`. If its wake is off the road, that's the gutter.

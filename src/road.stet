@@ -16,6 +16,8 @@ pub type Offset = Int where -lap / 2 <= it < lap / 2
 type WindSpeed = Int where 0 <= it <= strongest_wind
 type WindPart = Int where -strongest_wind <= it <= strongest_wind
 
+pub const all_lanes: List<Lane> = [1, 2, 3, 4, 5, 6, 7]
+
 // Where a rider is. `distance` counts every lap of the race, so it also gives the race order.
 pub data Body { distance: Size, lane: Lane, speed: Speed }
 

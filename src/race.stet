@@ -1,0 +1,65 @@
+// The riders who are on the road, and one second of their race. Nothing here waits or uses a port.
+import ./rider { Rider }
+import ./road { Body, Lane, Wind }
+import ./shelter { Gift }
+
+const bike_length = 150
+
+pub data Race { second: Size = 0, wind: Wind, riders: List<Rider> }
+
+// Returns the gifts that each rider received, in the order of `riders`.
+pub fn Race.advance(edit self) -> List<List<Gift>> {
+  bodies = @riders.map(rider => rider.body)
+  gifts = bodies.map(body => shelter.gifts_to(body, bodies, @wind))
+  for receiver, received in gifts { credit(edit @riders, receiver, received) }
+
+  lanes = pedal(edit @riders, @wind)
+  roll(edit @riders, lanes)
+  @second += 1
+  gifts
+}
+
+// Gives one rider their shelter for the coming second, and enters it in everyone's accounts.
+fn credit(edit riders: [Rider], receiver: Size, gifts: [Gift]) {
+  for gift in gifts { riders[gift.from].account.given += gift.joules }
+
+  riders[receiver].shelter = gifts.sum(gift => gift.joules)
+  riders[receiver].account.received += riders[receiver].shelter
+}
+
+// Returns the riders' positions in the list, with the race leader's first.
+fn front_to_back(riders: [Rider]) -> List<Int> {
+  List.filled_by(riders.size, at => at).sorted_by(at => -riders[at].body.distance)
+}
+
+// Returns the lane that each rider wants. They go from the front to the back, so that each reacts
+// to the speed that the wheel ahead has just chosen. Otherwise a long line would surge and bunch.
+fn pedal(edit riders: [Rider], wind: Wind) -> List<Lane> {
+  var lanes = riders.map(rider => rider.body.lane)
+  for at in front_to_back(riders) {
+    view = riders[at].look(riders, wind)
+    lanes[at] = riders[at].pedal(view)
+  }
+
+  lanes
+}
+
+// Moves everyone. If two want the same spot, the one behind has to go around, though a rider who
+// is swinging off makes way for everyone.
+fn roll(edit riders: [Rider], lanes: [Lane]) {
+  for edit rider in riders { rider.body.distance += rider.body.speed }
+
+  var placed = List<Body>()
+  for at in front_to_back(riders).sorted_by(at => riders[at].orders.pace is :swing) {
+    riders[at].body.lane = free_lane(riders[at].body, lanes[at], placed)
+    placed.push(riders[at].body)
+  }
+}
+
+// The free lane that's nearest to the one wanted. If there's none, the rider squeezes in, so that
+// a row of stopped riders can't close the road.
+fn free_lane(body: Body, wanted: Lane, placed: [Body]) -> Lane {
+  alongside = placed.filter(other => body.offset_to(other).abs() < bike_length)
+  free = road.all_lanes.filter(lane => not alongside.any(other => other.lane == lane))
+  free.min_by(lane => ((lane - wanted).abs(), (lane - body.lane).abs())) else wanted
+}

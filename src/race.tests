@@ -1,0 +1,64 @@
+import ./legs { Effort }
+import ./pilot { Orders }
+
+const calm = Wind { from: :n, speed: 0 }
+
+// A tight line at the start of the first side. Its leader rides steadily, and the rest follow.
+fn line_of(count: Size, wind: Wind, effort: Effort, lane: Lane = 4) -> Race {
+  var riders = List.filled_by(count, at => {
+    Rider { name: "r{at}", body: Body { distance: (count - at) * 200, lane, speed: 1150 } }
+  })
+
+  riders[0].orders = Orders { pace: :steady, effort }
+  Race { wind, riders }
+}
+
+fn Race.run(edit self, seconds: Int) {
+  for _ in 0..seconds { _ = @advance() }
+}
+
+test "a line holds together, and only its leader tires" {
+  var race = line_of(10, calm, 7)
+  race.run(60)
+  expect race.riders[0].legs.percent() == 48
+  for at in 1..10 {
+    expect 190 <= race.riders[at].body.offset_to(race.riders[at - 1].body) <= 210
+    expect race.riders[at].legs.percent() >= 95
+  }
+
+  expect race.riders[0].account.received == 0 and race.riders[9].account.given == 0
+}
+
+test "in a crosswind, the leader's lane decides how many riders get shelter" {
+  (lane, sheltered) = each((1, 6), (4, 3), (7, 0))
+  var race = line_of(10, Wind { from: :w, speed: 700 }, 6, lane)
+  race.run(20)
+  expect race.riders.count(rider => rider.shelter > 50) == sheltered
+}
+
+test "a faster rider goes around a slower one" {
+  var race = line_of(2, calm, 3)
+  race.riders[1].orders = Orders { pace: :steady, effort: 6, lane: 4 }
+  for _ in 0..15 {
+    race.run(1)
+    [slow, fast] = race.riders.map(rider => rider.body) else panic("there are two riders")
+    expect slow.lane != fast.lane or slow.offset_to(fast).abs() >= bike_length
+  }
+
+  expect race.riders[1].body.distance > race.riders[0].body.distance
+}
+
+type Nearby = Int where 0 <= it <= 1_500
+
+test "whatever the riders do, all the shelter received was given" (
+  starts: List<(Nearby, Lane, road.Speed, Orders)>,
+  wind: Wind,
+) {
+  var race = Race { wind, riders: [] }
+  for at, (distance, lane, speed, orders) in starts {
+    race.riders.push(Rider { name: "r{at}", body: Body { distance, lane, speed }, orders })
+  }
+
+  race.run(10)
+  expect race.riders.sum(rider => rider.account.given - rider.account.received) == 0
+}

@@ -1,0 +1,61 @@
+// One rider, whether a player or the computer rides it.
+import ./legs { Legs, Watts }
+import ./pilot { Orders, Sighting, View }
+import ./road { Body, Wind }
+
+pub const sight = 5_000
+
+// All the shelter that a rider has ever given and received, in joules.
+pub data Account { given: Size = 0, received: Size = 0 }
+
+pub data Rider {
+  name: Text,
+  body: Body,
+  legs: Legs = Legs(),
+  orders: Orders = Orders {},
+  account: Account = Account {},
+  watts: Watts = 0,            // in the last second
+  shelter: Size = 0,           // joules saved in the last second
+  seconds_in_front: Size = 0,  // how long the rider has had no wheel to follow
+}
+
+pub fn Rider.can_see(self, other: Rider) -> Bool { @body.offset_to(other.body).abs() <= sight }
+
+fn Rider.sighting_of(self, other: Rider) -> Sighting {
+  Sighting {
+    ahead: @body.offset_to(other.body),
+    lane: other.body.lane,
+    speed: other.body.speed,
+    is_swinging: other.orders.pace is :swing,
+  }
+}
+
+pub fn Rider.look(self, riders: [Rider], wind: Wind) -> View {
+  var others = List<Sighting>()
+  for other in riders {
+    if other.name != @name and @can_see(other) { others.push(@sighting_of(other)) }
+  }
+
+  others.sort_by(other => other.ahead)
+  View {
+    lane: @body.lane,
+    speed: @body.speed,
+    air: wind.at(@body.distance),
+    seconds_in_front: @seconds_in_front,
+    others,
+  }
+}
+
+// Carries out the rider's orders for a second. This sets the speed, and returns the lane that the
+// rider wants, but doesn't move them yet.
+pub fn Rider.pedal(edit self, view: View) -> road.Lane {
+  @orders = @orders.updated(view)
+  action = @orders.action(view)
+  resistance = view.air.drag(@body.speed) - @shelter + legs.rolling_resistance(@body.speed)
+  stroke = @legs.ride(@body.speed, resistance, action.effort, action.speed_limit)
+  @body.speed = stroke.speed
+  @watts = stroke.watts
+  is_in_front = view.wheel() is none and @orders.pace is not :swing
+  @seconds_in_front = if is_in_front { @seconds_in_front + 1 } else { 0 }
+  action.lane
+}
