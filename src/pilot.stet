@@ -1,6 +1,6 @@
 // Turns a rider's orders into the next second's pedaling and steering. Nobody could hold a wheel by
 // typing, so players and computer riders both give orders, and this carries them out for both.
-import ./legs { Effort }
+import ./legs { Effort, Watts }
 import ./road { Air, Lane, Offset, Speed }
 import ./shelter
 
@@ -9,7 +9,7 @@ pub const group_gap = 3_000  // Riders further apart than this are in different 
 const lost_wheel_gap = 500
 const much_slower = 300
 const fastest_closing = 300
-const drift_back_speed = 200
+const drift_back_speed = 120
 
 // How many seconds a follower who reaches the front has to start a turn, before swinging off.
 pub const turn_grace = 8
@@ -22,7 +22,14 @@ pub type Pace =
 // With no lane, a rider steers for the shelter of the wheel ahead, or else holds their line.
 pub data Orders { pace: Pace = :follow, effort: Effort = 8, lane: Lane? = none }
 
-pub data Sighting { ahead: Offset, lane: Lane, speed: Speed, is_swinging: Bool = false }
+pub data Sighting {
+  ahead: Offset,
+  lane: Lane,
+  speed: Speed,
+  watts: Watts = 0,
+  is_swinging: Bool = false,
+  seconds_in_front: Size = 0,
+}
 
 // What a rider can see from the saddle. `others` are in order from the back to the front.
 pub data View {

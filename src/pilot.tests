@@ -31,6 +31,6 @@ test "a follower who is left in front soft-pedals, swings off, and follows again
   expect Orders {}.updated(in_front).action(in_front).effort == 4
 
   swinging = Orders {}.updated(View { ..in_front, seconds_in_front: turn_grace })
-  expect swinging.pace is :swing and swinging.action(in_front).speed_limit == 1000
+  expect swinging.pace is :swing and swinging.action(in_front).speed_limit == 1080
   expect swinging.updated(view_of([rider_at(100)])).pace is :follow
 }

@@ -1,4 +1,6 @@
 // The riders who are on the road, and one second of their race. Nothing here waits or uses a port.
+import ./bots { Bot }
+import ./pilot
 import ./rider { Rider }
 import ./road { Body, Lane, Wind }
 import ./shelter { Gift }
@@ -6,6 +8,16 @@ import ./shelter { Gift }
 const bike_length = 150
 
 pub data Race { second: Size = 0, wind: Wind, riders: List<Rider> }
+
+// The computer riders roll out in a line.
+pub fn Race.new() -> Race {
+  riders = Bot.all.map(bot => {
+    body = Body { distance: (Bot.all.size - Int(bot)) * pilot.wheel_gap, lane: 4, speed: 1000 }
+    Rider { name: bot.title, bot, body }
+  })
+
+  Race { wind: Wind { from: :w, speed: 400 }, riders }
+}
 
 // Returns the gifts that each rider received, in the order of `riders`.
 pub fn Race.advance(edit self) -> List<List<Gift>> {

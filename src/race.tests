@@ -1,3 +1,4 @@
+import ./groups
 import ./legs { Effort }
 import ./pilot { Orders }
 
@@ -61,4 +62,24 @@ test "whatever the riders do, all the shelter received was given" (
 
   race.run(10)
   expect race.riders.sum(rider => rider.account.given - rider.account.received) == 0
+}
+
+test "the computer riders stay together in calm air, and all take turns" {
+  var race = Race { ..Race(), wind: calm }
+  var leaders = Set<Text>()
+  for _ in 0..300 {
+    race.run(1)
+    leaders.add(groups.bunch(race.riders).head().name)
+    expect groups.of(race.riders).size == 1
+  }
+
+  expect leaders.size == Bot.all.size
+}
+
+test "the computer riders go around a player who blocks the front" {
+  var race = Race { ..Race(), wind: calm }
+  body = Body { distance: 2_600, lane: 4, speed: 1000 }
+  race.riders.push(Rider { name: "ann", body, orders: Orders { pace: :steady, effort: 3 } })
+  race.run(90)
+  expect groups.of(race.riders).map(group => group.riders.size) == [Bot.all.size, 1]
 }

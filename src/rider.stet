@@ -1,4 +1,5 @@
 // One rider, whether a player or the computer rides it.
+import ./bots { Bot }
 import ./legs { Legs, Watts }
 import ./pilot { Orders, Sighting, View }
 import ./road { Body, Wind }
@@ -10,6 +11,7 @@ pub data Account { given: Size = 0, received: Size = 0 }
 
 pub data Rider {
   name: Text,
+  bot: Bot? = none,
   body: Body,
   legs: Legs = Legs(),
   orders: Orders = Orders {},
@@ -26,7 +28,9 @@ fn Rider.sighting_of(self, other: Rider) -> Sighting {
     ahead: @body.offset_to(other.body),
     lane: other.body.lane,
     speed: other.body.speed,
+    watts: other.watts,
     is_swinging: other.orders.pace is :swing,
+    seconds_in_front: other.seconds_in_front,
   }
 }
 
@@ -49,6 +53,11 @@ pub fn Rider.look(self, riders: [Rider], wind: Wind) -> View {
 // Carries out the rider's orders for a second. This sets the speed, and returns the lane that the
 // rider wants, but doesn't move them yet.
 pub fn Rider.pedal(edit self, view: View) -> road.Lane {
+  if @bot is some(bot) {
+    situation = bots.Situation { bot, orders: @orders, strength_percent: @legs.percent() }
+    @orders = situation.decide(view)
+  }
+
   @orders = @orders.updated(view)
   action = @orders.action(view)
   resistance = view.air.drag(@body.speed) - @shelter + legs.rolling_resistance(@body.speed)
