@@ -19,6 +19,8 @@ pub table Bot | title: Str | turn: Int {
   felix       | "Felix"    | 10
 }
 
+pub const count = Bot.all.size
+
 // How long a rider who pulls more gently than the others is left in front.
 const gentle_turn = 20
 

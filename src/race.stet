@@ -4,6 +4,7 @@ import ./pilot
 import ./rider { Rider }
 import ./road { Body, Lane, Wind }
 import ./shelter { Gift }
+import ./witness
 
 const bike_length = 150
 
@@ -25,6 +26,7 @@ pub fn Race.advance(edit self) -> List<List<Gift>> {
   gifts = bodies.map(body => shelter.gifts_to(body, bodies, @wind))
   for receiver, received in gifts { credit(edit @riders, receiver, received) }
 
+  witness.watch(edit @riders, gifts)
   lanes = pedal(edit @riders, @wind)
   roll(edit @riders, lanes)
   @second += 1

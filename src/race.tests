@@ -1,5 +1,6 @@
 import ./groups
 import ./legs { Effort }
+import ./opinion
 import ./pilot { Orders }
 
 const calm = Wind { from: :n, speed: 0 }
@@ -82,4 +83,27 @@ test "the computer riders go around a player who blocks the front" {
   race.riders.push(Rider { name: "ann", body, orders: Orders { pace: :steady, effort: 3 } })
   race.run(90)
   expect groups.of(race.riders).map(group => group.riders.size) == [Bot.all.size, 1]
+}
+
+test "a turn is remembered by those who saw it, and by nobody else" {
+  var race = line_of(4, calm, 7)
+  race.riders[1].bot = :ines
+  race.riders[2].bot = :marco
+  far_away = Body { distance: 50_000, lane: 4, speed: 1000 }
+  race.riders.push(Rider { name: "Greta", bot: :greta, body: far_away })
+  race.run(20)
+
+  leader = race.riders[0]
+  expect leader.judged_by(:ines).verdict() is :friend
+  expect leader.judged_by(:ines).seconds_owed() == -19
+  expect leader.judged_by(:marco).seconds_owed() == -19
+  expect race.riders[3].judged_by(:ines).seconds_owed() == 5
+  for rider in race.riders[..4] { expect rider.judged_by(:greta) == opinion.Opinion {} }
+}
+
+test "riding in front isn't a turn if it's soft, or leaves everyone in the gutter" {
+  var race = each(line_of(2, calm, 4), line_of(2, Wind { from: :w, speed: 800 }, 7, lane: 7))
+  race.riders[1].bot = :ines
+  race.run(6)
+  expect race.riders[0].judged_by(:ines).turn_credit == 0
 }

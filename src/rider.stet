@@ -1,6 +1,7 @@
 // One rider, whether a player or the computer rides it.
 import ./bots { Bot }
 import ./legs { Legs, Watts }
+import ./opinion { Opinion }
 import ./pilot { Orders, Sighting, View }
 import ./road { Body, Wind }
 
@@ -19,7 +20,13 @@ pub data Rider {
   watts: Watts = 0,            // in the last second
   shelter: Size = 0,           // joules saved in the last second
   seconds_in_front: Size = 0,  // how long the rider has had no wheel to follow
+
+  // Each computer rider's memory of this one, in the order of `Bot.all`. It's kept here so that it
+  // leaves the road and comes back with the rider, but each only ever reads its own.
+  reputation: [Opinion; bots.count] = [Opinion {}; bots.count],
 }
+
+pub fn Rider.judged_by(self, bot: Bot) -> Opinion { @reputation[Int(bot)] }
 
 pub fn Rider.can_see(self, other: Rider) -> Bool { @body.offset_to(other.body).abs() <= sight }
 

@@ -1,0 +1,45 @@
+// What one computer rider thinks of one rider, from the seconds in which it could see them.
+
+// In milliseconds of riding in front. The limits mean that nobody can live on old turns for long,
+// and that anybody can make amends.
+const most_credit = 30_000
+const most_debt = 40_000
+const passenger_debt = 20_000
+const most_debt_of_a_friend = 15_000
+
+const friendly_shelter = 1_500  // This many joules is about 15 seconds on a rider's wheel.
+
+pub data Opinion {
+  turn_credit: Int where -most_debt <= it <= most_credit = 0,
+  sheltered_me: Size = 0,  // joules
+}
+
+pub type Verdict = neutral | friend | passenger
+
+// What a rider was seen doing for a second. `sat_in` has the number of riders who could have
+// shared the turn, since in a group of ten, a fair share is one second in ten.
+pub type Deed = pulled | sat_in(among: Company) | other
+type Company = Int where it >= 1
+
+pub fn Opinion.after(self, deed: Deed, joules_to_me: Size) -> Opinion {
+  // Only sitting in can count against a rider.
+  claim result.turn_credit >= @turn_credit or deed is :sat_in(_)
+
+  turn_credit = match deed {
+    :pulled => min(@turn_credit + 1_000, most_credit)
+    :sat_in(among) => max(@turn_credit - 1_000 / among, -most_debt)
+    :other => @turn_credit
+  }
+
+  Opinion { turn_credit, sheltered_me: @sheltered_me + joules_to_me }
+}
+
+// Everyone in a line shelters the rider behind for free, so shelter alone doesn't make a friend.
+pub fn Opinion.verdict(self) -> Verdict {
+  if @turn_credit <= -passenger_debt { return :passenger }
+  is_friend = @sheltered_me >= friendly_shelter and @turn_credit >= -most_debt_of_a_friend
+  if is_friend { :friend } else { :neutral }
+}
+
+// Rounded up, and negative for a rider who is in credit.
+pub fn Opinion.seconds_owed(self) -> Int { (-@turn_credit).ceil_div(1_000) }
