@@ -1,14 +1,24 @@
 // The riders who are on the road, and one second of their race. Nothing here waits or uses a port.
+import random
 import ./bots { Bot }
 import ./pilot
 import ./rider { Rider }
 import ./road { Body, Lane, Wind }
 import ./shelter { Gift }
+import ./sprint { Contender, Sprint }
 import ./witness
 
 const bike_length = 150
 
-pub data Race { second: Size = 0, wind: Wind, riders: List<Rider> }
+pub const remembered_sprints = 10
+
+pub data Race {
+  second: Size = 0,
+  wind: Wind,
+  riders: List<Rider>,
+  sprint: Sprint = sprint.first(),
+  results: List<Sprint> = [],  // the latest sprints, with the newest last
+}
 
 // The computer riders roll out in a line.
 pub fn Race.new() -> Race {
@@ -21,16 +31,37 @@ pub fn Race.new() -> Race {
 }
 
 // Returns the gifts that each rider received, in the order of `riders`.
-pub fn Race.advance(edit self) -> List<List<Gift>> {
+pub fn Race.advance(edit self, edit dice: random.Rng) -> List<List<Gift>> {
   bodies = @riders.map(rider => rider.body)
   gifts = bodies.map(body => shelter.gifts_to(body, bodies, @wind))
   for receiver, received in gifts { credit(edit @riders, receiver, received) }
 
   witness.watch(edit @riders, gifts)
-  lanes = pedal(edit @riders, @wind)
+  lanes = pedal(edit @riders, @wind, @second, @sprint.line)
   roll(edit @riders, lanes)
   @second += 1
+  @watch_the_line()
+  if @sprint.is_over(@second) { @close_sprint(edit dice) }
   gifts
+}
+
+fn Race.watch_the_line(edit self) {
+  if @riders.any(rider => rider.body.distance >= @sprint.line) { @sprint.open(@second) }
+  @sprint.place(@riders.map(rider => Contender { name: rider.name, body: rider.body }))
+  for edit rider in @riders {
+    if sprint.has_just_crossed(rider.body, @sprint.line) {
+      rider.points += @sprint.points_of(rider.name)
+      if @sprint.finishers.first() == rider.name { rider.wins += 1 }
+    }
+  }
+}
+
+// The wind shifts after each sprint, so that no two laps are alike.
+fn Race.close_sprint(edit self, edit dice: random.Rng) {
+  @results.push(@sprint)
+  if @results.size > remembered_sprints { _ = @results.remove(0) }
+  @sprint = @sprint.next()
+  @wind = road.random_wind(edit dice)
 }
 
 // Gives one rider their shelter for the coming second, and enters it in everyone's accounts.
@@ -48,11 +79,14 @@ fn front_to_back(riders: [Rider]) -> List<Int> {
 
 // Returns the lane that each rider wants. They go from the front to the back, so that each reacts
 // to the speed that the wheel ahead has just chosen. Otherwise a long line would surge and bunch.
-fn pedal(edit riders: [Rider], wind: Wind) -> List<Lane> {
+fn pedal(edit riders: [Rider], wind: Wind, second: Size, line: Size) -> List<Lane> {
   var lanes = riders.map(rider => rider.body.lane)
   for at in front_to_back(riders) {
     view = riders[at].look(riders, wind)
-    lanes[at] = riders[at].pedal(view)
+    distance = riders[at].body.distance
+    is_chasing = riders.any(other => other.body.distance > distance + pilot.group_gap)
+    board = bots.Board { second, to_line: line - distance, is_chasing }
+    lanes[at] = riders[at].pedal(view, board)
   }
 
   lanes

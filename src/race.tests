@@ -1,9 +1,11 @@
+import random
 import ./groups
 import ./legs { Effort }
 import ./opinion
 import ./pilot { Orders }
 
 const calm = Wind { from: :n, speed: 0 }
+const far_sprint = Sprint { number: 1, line: 100 * road.lap }
 
 // A tight line at the start of the first side. Its leader rides steadily, and the rest follow.
 fn line_of(count: Size, wind: Wind, effort: Effort, lane: Lane = 4) -> Race {
@@ -16,7 +18,8 @@ fn line_of(count: Size, wind: Wind, effort: Effort, lane: Lane = 4) -> Race {
 }
 
 fn Race.run(edit self, seconds: Int) {
-  for _ in 0..seconds { _ = @advance() }
+  var dice = random.new(@second)
+  for _ in 0..seconds { _ = @advance(edit dice) }
 }
 
 test "a line holds together, and only its leader tires" {
@@ -65,8 +68,8 @@ test "whatever the riders do, all the shelter received was given" (
   expect race.riders.sum(rider => rider.account.given - rider.account.received) == 0
 }
 
-test "the computer riders stay together in calm air, and all take turns" {
-  var race = Race { ..Race(), wind: calm }
+test "with no sprint near, the computer riders stay together in calm air, and all take turns" {
+  var race = Race { ..Race(), wind: calm, sprint: far_sprint }
   var leaders = Set<Text>()
   for _ in 0..300 {
     race.run(1)
@@ -78,7 +81,7 @@ test "the computer riders stay together in calm air, and all take turns" {
 }
 
 test "the computer riders go around a player who blocks the front" {
-  var race = Race { ..Race(), wind: calm }
+  var race = Race { ..Race(), wind: calm, sprint: far_sprint }
   body = Body { distance: 2_600, lane: 4, speed: 1000 }
   race.riders.push(Rider { name: "ann", body, orders: Orders { pace: :steady, effort: 3 } })
   race.run(90)
@@ -106,4 +109,14 @@ test "riding in front isn't a turn if it's soft, or leaves everyone in the gutte
   race.riders[1].bot = :ines
   race.run(6)
   expect race.riders[0].judged_by(:ines).turn_credit == 0
+}
+
+test "each lap has a sprint, whose points go to the first six" {
+  var race = Race()
+  while race.results.size < 3 { race.run(1) }
+  expect race.results.map(result => result.number) == [1, 2, 3]
+  expect race.riders.sum(rider => rider.wins) == 3
+  for rider in race.riders {
+    expect rider.points == race.results.sum(result => result.points_of(rider.name))
+  }
 }

@@ -17,6 +17,8 @@ pub data Rider {
   legs: Legs = Legs(),
   orders: Orders = Orders {},
   account: Account = Account {},
+  points: Size = 0,
+  wins: Size = 0,
   watts: Watts = 0,            // in the last second
   shelter: Size = 0,           // joules saved in the last second
   seconds_in_front: Size = 0,  // how long the rider has had no wheel to follow
@@ -59,9 +61,9 @@ pub fn Rider.look(self, riders: [Rider], wind: Wind) -> View {
 
 // Carries out the rider's orders for a second. This sets the speed, and returns the lane that the
 // rider wants, but doesn't move them yet.
-pub fn Rider.pedal(edit self, view: View) -> road.Lane {
+pub fn Rider.pedal(edit self, view: View, board: bots.Board) -> road.Lane {
   if @bot is some(bot) {
-    situation = bots.Situation { bot, orders: @orders, strength_percent: @legs.percent() }
+    situation = bots.Situation { bot, orders: @orders, strength_percent: @legs.percent(), board }
     @orders = situation.decide(view)
   }
 

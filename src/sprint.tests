@@ -1,0 +1,32 @@
+import ./road { Speed }
+
+fn past_the_line(name: Text, past: Int, speed: Speed) -> Contender {
+  Contender { name, body: Body { distance: road.lap + past, lane: 4, speed } }
+}
+
+test "the winner reached the line first, even if someone faster has since gone by" {
+  var sprint = first()
+  sprint.place([past_the_line("fast", 900, 1800), past_the_line("first", 800, 1000)])
+  expect sprint.finishers == ["first", "fast"]
+  expect ["first", "fast", "nobody"].map(name => sprint.points_of(name)) == [10, 7, 0]
+}
+
+test "a rider is placed once, even after stopping exactly on the line" {
+  var sprint = first()
+  for (past, speed) in [(-1, 900), (0, 1), (0, 0), (500, 500)] {
+    sprint.place([past_the_line("ann", past, speed)])
+    expect sprint.finishers.size == if past < 0 { 0 } else { 1 }
+  }
+}
+
+type Past = Int where -500 <= it <= 3_000
+
+test "the order agrees with exact fractions" (riders: List<(Past, Speed)>) {
+  order = finishing_order(riders.map(rider => past_the_line("", rider.0, rider.1)), road.lap)
+  expect order.size == riders.count(rider => 0 <= rider.0 < rider.1)
+  for at in 1..order.size {
+    (earlier, later) = (order[at - 1].body, order[at].body)
+    expect (earlier.distance - road.lap) * later.speed
+      >= (later.distance - road.lap) * earlier.speed
+  }
+}
