@@ -5,25 +5,28 @@ import ./road { Lane }
 
 // `turn` is how many seconds a rider stays in front. `kick` is how many meters from the line it
 // starts to sprint, on full strength. One with an `attack` tries to get away from that far out.
-pub table Bot | title: Str | turn: Int | kick: Int | attack: Int {
-  ines        | "Ines"     | 14        | 300       | 0
-  marco       | "Marco"    | 10        | 260       | 0
-  greta       | "Greta"    | 16        | 340       | 900
-  tomas       | "Tomas"    | 12        | 320       | 0
-  yuki        | "Yuki"     | 12        | 280       | 550
-  rocco       | "Rocco"    | 10        | 290       | 0
-  amara       | "Amara"    | 15        | 330       | 0
-  piet        | "Piet"     | 16        | 360       | 700
-  sofia       | "Sofia"    | 11        | 270       | 0
-  dario       | "Dario"    | 13        | 310       | 0
-  lena        | "Lena"     | 12        | 350       | 0
-  felix       | "Felix"    | 10        | 300       | 0
+// A lazy one skips its turns until the others are sick of it.
+pub table Bot | title: Str | turn: Int | kick: Int | attack: Int | is_lazy: Bool {
+  ines        | "Ines"     | 14        | 300       | 0           | false
+  marco       | "Marco"    | 10        | 260       | 0           | false
+  greta       | "Greta"    | 16        | 340       | 900         | false
+  tomas       | "Tomas"    | 12        | 320       | 0           | false
+  yuki        | "Yuki"     | 12        | 280       | 550         | false
+  rocco       | "Rocco"    | 10        | 290       | 0           | true
+  amara       | "Amara"    | 15        | 330       | 0           | false
+  piet        | "Piet"     | 16        | 360       | 700         | false
+  sofia       | "Sofia"    | 11        | 270       | 0           | false
+  dario       | "Dario"    | 13        | 310       | 0           | false
+  lena        | "Lena"     | 12        | 350       | 0           | false
+  felix       | "Felix"    | 10        | 300       | 0           | true
 }
 
 pub const count = Bot.all.size
 
 // How long a rider who pulls more gently than the others is left in front.
 const gentle_turn = 20
+const extra_for_a_friend = 3
+const longest_turn = 30
 
 // What the roadside boards tell every rider. They say nothing of how anyone has ridden.
 pub data Board {
@@ -32,7 +35,13 @@ pub data Board {
   is_chasing: Bool,  // Someone is more than a group's gap up the road.
 }
 
-pub data Situation { bot: Bot, orders: Orders, strength_percent: Int, board: Board }
+pub data Situation {
+  bot: Bot,
+  orders: Orders,
+  strength_percent: Int,
+  seconds_owed: Int,  // by its own count
+  board: Board,
+}
 
 pub fn Situation.decide(self, view: View) -> Orders {
   if @is_sprinting() { return Orders { pace: :steady, effort: 10 } }
@@ -42,7 +51,8 @@ pub fn Situation.decide(self, view: View) -> Orders {
     some(wheel) if @should_take_over_from(wheel) => {
       Orders { pace: :steady, effort: @turn_effort() + 1 }
     }
-    some(_) => Orders { effort: @chase_effort() }
+    some(_) if @is_making_amends() and not @is_truce() => Orders { pace: :steady, effort: 8 }
+    some(_) => Orders { effort: @chase_effort(), lane: @weave(view) }
     none => @lead(view)
   }
 }
@@ -81,16 +91,75 @@ fn Situation.should_take_over_from(self, wheel: Sighting) -> Bool {
   wheel.seconds_in_front > patience and wheel.watts < legs.effort_watts[@turn_effort()]
 }
 
+// ## Friends and passengers
+
+// A rider who is deep in debt goes to the front, and stays there until most of it is paid.
+fn Situation.is_making_amends(self) -> Bool {
+  has_begun = @orders.pace is :steady
+  if has_begun { @seconds_owed > 5 } else { @seconds_owed > 20 and @strength_percent > 40 }
+}
+
+fn Situation.turn_length(self, view: View) -> Int {
+  if @is_making_amends() { return longest_turn }
+  if @bot.is_lazy { return 0 }
+  if view.follower()?.verdict == :friend { @bot.turn + extra_for_a_friend } else { @bot.turn }
+}
+
 fn Situation.lead(self, view: View) -> Orders {
-  if view.follower() is not none and view.seconds_in_front >= @bot.turn {
+  if view.follower() is not none and view.seconds_in_front >= @turn_length(view) {
     return Orders { pace: :swing }
   }
 
-  Orders { pace: :steady, effort: @turn_effort(), lane: generous_lane(view) }
+  behind = view.others.filter(other => -pilot.group_gap <= other.ahead <= 0)
+  has_passenger = behind.any(other => other.verdict is :passenger)
+  effort = if @should_wait(view) {
+    min(@turn_effort(), 4)
+  } else if has_passenger and @strength_percent > 35 and not @is_truce() {
+    @turn_effort() + 1
+  } else {
+    @turn_effort()
+  }
+
+  // In a crosswind, the leader decides who gets shelter. Strangers get half the road, friends get
+  // all of it, and if there's a passenger, there's room for just the others.
+  room = if has_passenger {
+    behind.count(other => view.is_in_line(other))
+  } else if behind.any(other => other.verdict is :friend) {
+    road.lanes
+  } else {
+    road.lanes / 2
+  }
+
+  Orders { pace: :steady, effort, lane: @weave(view) else lane_with_room_for(room, view) }
 }
 
-// The lane that leaves the most room for an echelon.
-fn generous_lane(view: View) -> Lane? {
+// In the first half of a lap, a leader eases off for a friend who has lost the wheel.
+fn Situation.should_wait(self, view: View) -> Bool {
+  if 0 < @board.to_line < road.lap / 2 { return false }
+  for at, other in view.others {
+    next = view.others.get(at + 1)?.ahead else 0
+    is_adrift = other.ahead < 0 and min(next, 0) - other.ahead > 2 * pilot.lost_wheel_gap
+    if is_adrift and other.verdict is :friend { return true }
+  }
+
+  false
+}
+
+// The lane to lead in, so that this many riders fit in the echelon. It's none with no crosswind.
+fn lane_with_room_for(riders: Size, view: View) -> Lane? {
   step = view.echelon_step()
-  if step > 0 { 1 } else if step < 0 { road.lanes } else { none }
+  if step == 0 { return none }
+  gutter = if step > 0 { road.lanes } else { 1 }
+  (gutter - step * riders).clamp(1, road.lanes)
+}
+
+// The last rider in the line swerves across the road, to shake a passenger off its wheel. That puts
+// them both in the wind, but the others take this job in turn, and the passenger gets no rest.
+fn Situation.weave(self, view: View) -> Lane? {
+  is_towing = view.others.any(other => {
+    other.verdict is :passenger and -pilot.lost_wheel_gap < other.ahead < 0
+  })
+
+  if not is_towing or view.follower() is not none or @strength_percent < 20 { return none }
+  if @board.second / 4 % 2 == 0 { 1 } else { road.lanes }
 }

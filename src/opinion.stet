@@ -3,9 +3,9 @@
 // In milliseconds of riding in front. The limits mean that nobody can live on old turns for long,
 // and that anybody can make amends.
 const most_credit = 30_000
-const most_debt = 40_000
-const passenger_debt = 20_000
-const most_debt_of_a_friend = 15_000
+const most_debt = 30_000
+const passenger_debt = 15_000
+const most_debt_of_a_friend = 12_000
 
 const friendly_shelter = 1_500  // This many joules is about 15 seconds on a rider's wheel.
 

@@ -5,14 +5,14 @@ fn Opinion.after_many(self, seconds: Int, deed: Deed, joules_to_me: Size = 0) ->
 }
 
 test "a passenger is found out sooner in a small group" {
-  (among, seconds) = each((2, 40), (10, 200))
+  (among, seconds) = each((2, 30), (10, 150))
   expect Opinion {}.after_many(seconds - 1, :sat_in(among)).verdict() is :neutral
   expect Opinion {}.after_many(seconds, :sat_in(among)).verdict() is :passenger
 }
 
 test "a long turn makes amends for any amount of sitting in" {
   worst = Opinion {}.after_many(10_000, :sat_in(2))
-  expect worst.after_many(21, :pulled).verdict() is :neutral
+  expect worst.after_many(16, :pulled).verdict() is :neutral
   expect worst.after_many(25, :pulled, 100).verdict() is :friend
 }
 

@@ -1,12 +1,13 @@
 // Turns a rider's orders into the next second's pedaling and steering. Nobody could hold a wheel by
 // typing, so players and computer riders both give orders, and this carries them out for both.
 import ./legs { Effort, Watts }
+import ./opinion { Verdict }
 import ./road { Air, Lane, Offset, Speed }
 import ./shelter
 
 pub const wheel_gap = 200    // From one front wheel to the next, in a tight line.
 pub const group_gap = 3_000  // Riders further apart than this are in different groups.
-const lost_wheel_gap = 500
+pub const lost_wheel_gap = 500
 const much_slower = 300
 const fastest_closing = 300
 const drift_back_speed = 120
@@ -29,6 +30,7 @@ pub data Sighting {
   watts: Watts = 0,
   is_swinging: Bool = false,
   seconds_in_front: Size = 0,
+  verdict: Verdict = :neutral,  // the viewer's own, if that's a computer rider
 }
 
 // What a rider can see from the saddle. `others` are in order from the back to the front.
@@ -40,8 +42,13 @@ pub data View {
   others: List<Sighting>,
 }
 
-fn View.is_in_line(self, other: Sighting) -> Bool {
-  not other.is_swinging and other.ahead.abs() <= group_gap and other.speed > @speed - much_slower
+// Nobody makes room in the line for a passenger, who is only followed when leading. So passengers
+// end up at the back.
+pub fn View.is_in_line(self, other: Sighting) -> Bool {
+  is_leading = other.ahead > 0 and other.seconds_in_front > 0
+  is_welcome = other.verdict is not :passenger or is_leading
+  is_going_our_way = not other.is_swinging and other.speed > @speed - much_slower
+  is_welcome and is_going_our_way and other.ahead.abs() <= group_gap
 }
 
 // The rider to follow: the nearest one ahead who isn't letting the line ride away.

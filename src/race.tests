@@ -68,16 +68,16 @@ test "whatever the riders do, all the shelter received was given" (
   expect race.riders.sum(rider => rider.account.given - rider.account.received) == 0
 }
 
-test "with no sprint near, the computer riders stay together in calm air, and all take turns" {
+test "with no sprint near, the computer riders stay together in calm air, and all but two take turns" {
   var race = Race { ..Race(), wind: calm, sprint: far_sprint }
   var leaders = Set<Text>()
-  for _ in 0..300 {
+  for _ in 0..200 {
     race.run(1)
     leaders.add(groups.bunch(race.riders).head().name)
     expect groups.of(race.riders).size == 1
   }
 
-  expect leaders.size == Bot.all.size
+  expect leaders == Set.of(Bot.all.filter(bot => not bot.is_lazy).map(bot => copy bot.title))
 }
 
 test "the computer riders go around a player who blocks the front" {
@@ -119,4 +119,29 @@ test "each lap has a sprint, whose points go to the first six" {
   for rider in race.riders {
     expect rider.points == race.results.sum(result => result.points_of(rider.name))
   }
+}
+
+// Ann follows the bunch for up to 15 minutes, with no sprints. Returns whether she was dropped.
+fn is_dropped(wind: Wind, takes_turns: Bool) -> Bool {
+  var race = Race { ..Race(), wind, sprint: far_sprint }
+  race.riders.push(Rider { name: "ann", body: Body { distance: 0, lane: 4, speed: 1000 } })
+  for _ in 0..900 {
+    edit ann = race.riders[Bot.all.size]
+    if takes_turns and ann.seconds_in_front == 2 {
+      ann.orders = Orders { pace: :steady, effort: 6 }
+    }
+
+    if takes_turns and ann.seconds_in_front == 16 { ann.orders = Orders { pace: :swing } }
+    race.run(1)
+    gap = groups.bunch(race.riders).tail().body.distance - race.riders[Bot.all.size].body.distance
+    if gap > 10_000 { return true }
+  }
+
+  false
+}
+
+test "a habitual passenger is dropped, and a rider who takes turns isn't" {
+  wind = each(calm, Wind { from: :w, speed: 400 }, Wind { from: :ne, speed: 600 })
+  expect is_dropped(wind, takes_turns: false)
+  expect not is_dropped(wind, takes_turns: true)
 }

@@ -40,6 +40,7 @@ fn Rider.sighting_of(self, other: Rider) -> Sighting {
     watts: other.watts,
     is_swinging: other.orders.pace is :swing,
     seconds_in_front: other.seconds_in_front,
+    verdict: if @bot is some(bot) { other.judged_by(bot).verdict() } else { :neutral },
   }
 }
 
@@ -63,7 +64,14 @@ pub fn Rider.look(self, riders: [Rider], wind: Wind) -> View {
 // rider wants, but doesn't move them yet.
 pub fn Rider.pedal(edit self, view: View, board: bots.Board) -> road.Lane {
   if @bot is some(bot) {
-    situation = bots.Situation { bot, orders: @orders, strength_percent: @legs.percent(), board }
+    situation = bots.Situation {
+      bot,
+      orders: @orders,
+      strength_percent: @legs.percent(),
+      seconds_owed: @judged_by(bot).seconds_owed(),
+      board,
+    }
+
     @orders = situation.decide(view)
   }
 
