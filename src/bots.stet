@@ -110,6 +110,11 @@ fn Situation.lead(self, view: View) -> Orders {
     return Orders { pace: :swing }
   }
 
+  // A spent rider who has been dropped sits up, and recovers until the broom wagon comes.
+  if @board.is_chasing and view.follower() is none and @strength_percent < 30 {
+    return Orders { pace: :steady, effort: 3 }
+  }
+
   behind = view.others.filter(other => -pilot.group_gap <= other.ahead <= 0)
   has_passenger = behind.any(other => other.verdict is :passenger)
   effort = if @should_wait(view) {

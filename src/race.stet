@@ -1,6 +1,7 @@
 // The riders who are on the road, and one second of their race. Nothing here waits or uses a port.
 import random
 import ./bots { Bot }
+import ./groups
 import ./pilot
 import ./rider { Rider }
 import ./road { Body, Lane, Wind }
@@ -9,6 +10,9 @@ import ./sprint { Contender, Sprint }
 import ./witness
 
 const bike_length = 150
+
+// The broom wagon takes a rider who is this far behind the bunch back up to it.
+pub const broom_gap = 40_000
 
 pub const remembered_sprints = 10
 
@@ -42,12 +46,14 @@ pub fn Race.advance(edit self, edit dice: random.Rng) -> List<List<Gift>> {
   @second += 1
   @watch_the_line()
   if @sprint.is_over(@second) { @close_sprint(edit dice) }
+  sweep(edit @riders)
   gifts
 }
 
 fn Race.watch_the_line(edit self) {
   if @riders.any(rider => rider.body.distance >= @sprint.line) { @sprint.open(@second) }
-  @sprint.place(@riders.map(rider => Contender { name: rider.name, body: rider.body }))
+  contenders = @riders.filter(rider => rider.contests_from <= @sprint.line)
+  @sprint.place(contenders.map(rider => Contender { name: rider.name, body: rider.body }))
   for edit rider in @riders {
     if sprint.has_just_crossed(rider.body, @sprint.line) {
       rider.points += @sprint.points_of(rider.name)
@@ -62,6 +68,34 @@ fn Race.close_sprint(edit self, edit dice: random.Rng) {
   if @results.size > remembered_sprints { _ = @results.remove(0) }
   @sprint = @sprint.next()
   @wind = road.random_wind(edit dice)
+}
+
+// A first-time player starts at the back of the bunch. Fresh legs can't go straight into a sprint.
+pub fn Race.newcomer(self, name: Str) -> Rider {
+  body = behind(groups.bunch(@riders).tail().body)
+  Rider { name, body, contests_from: body.distance + road.lap / 2 }
+}
+
+// The next spot in the line, unless that would be before the start of the race.
+fn behind(tail: Body) -> Body {
+  Body { ..tail, distance: max(tail.distance - pilot.wheel_gap, 0) }
+}
+
+// Keeps everyone in one race. A rider who is far behind gets a lift, and misses the next sprint for
+// it. One who laps the bunch gives up that lap, or nobody else could ever score again.
+fn sweep(edit riders: [Rider]) {
+  if riders.is_empty() { return }
+  bunch = groups.bunch(riders)
+  var tail = bunch.tail().body
+  for edit rider in riders {
+    if rider.body.distance < bunch.tail().body.distance - broom_gap {
+      tail = behind(tail)
+      rider.body = tail
+      rider.contests_from = tail.distance + road.lap
+    } else if rider.body.distance >= bunch.head().body.distance + road.lap {
+      rider.body.distance -= road.lap
+    }
+  }
 }
 
 // Gives one rider their shelter for the coming second, and enters it in everyone's accounts.

@@ -145,3 +145,35 @@ test "a habitual passenger is dropped, and a rider who takes turns isn't" {
   expect is_dropped(wind, takes_turns: false)
   expect not is_dropped(wind, takes_turns: true)
 }
+
+test "the broom wagon brings a rider back, no fresher, and out of the next sprint" {
+  var race = Race()
+  race.run(60)
+  var ann = race.newcomer("ann")
+  ann.body.distance = 0
+  _ = ann.legs.ride(1000, 0, 10, road.top_speed)
+  ann.orders = Orders { effort: 5 }
+  race.riders.push(ann)
+  race.run(1)
+  expect groups.bunch(race.riders).tail().name == "ann"
+  expect race.riders[Bot.all.size].legs == ann.legs
+
+  // She would have won it.
+  race.riders[Bot.all.size].body.distance = road.lap - 100
+  race.run(1)
+  expect race.sprint.closes_at is not none and race.sprint.finishers == []
+}
+
+test "a newcomer contests the next sprint only if it's at least half a lap away" {
+  var race = Race()
+  expect race.newcomer("ann").contests_from <= race.sprint.line
+  while race.riders.any(rider => rider.body.distance < road.lap / 2 + 1_000) { race.run(1) }
+  expect race.newcomer("ann").contests_from > race.sprint.line
+}
+
+test "a rider who laps the bunch becomes part of it again" {
+  var race = Race { ..Race(), sprint: far_sprint }
+  race.riders[0].body.distance += road.lap + 500
+  race.run(1)
+  expect groups.of(race.riders).size == 1
+}

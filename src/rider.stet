@@ -17,6 +17,7 @@ pub data Rider {
   legs: Legs = Legs(),
   orders: Orders = Orders {},
   account: Account = Account {},
+  contests_from: Size = 0,  // The rider is left out of any sprint before this race distance.
   points: Size = 0,
   wins: Size = 0,
   watts: Watts = 0,            // in the last second
