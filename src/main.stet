@@ -7,8 +7,10 @@ import system
 import tasks
 import server/listener
 import server/saved_state
+import ./seats { Seats }
 import ./state { database }
 import ./talk
+import ./ticker
 
 data Options is cli.Cli {
   listen: net.Address,  // where players connect
@@ -23,6 +25,7 @@ fn serve(address: net.Address) {
     port => Console.line("listening on {address.line_with_port(port)}"),
     connection => talk.handle_connection(edit connection),
     talk.send_goodbye,
+    background: ticker.run,
   )
   if not has_listened { tasks.quit(1) }
 }
@@ -33,7 +36,7 @@ fn main() {
   system.private_file_modes()
   options = cli.read<Options>("your-turn")
   data: Path = options.data?.path() else "data"
-  with saved_state.Store = database.open_in(data, saved_state.Options {}) {
+  with saved_state.Store = database.open_in(data, saved_state.Options {}), Seats = seats.new() {
     database.upkeep().run(() => serve(options.listen))
   }
 }

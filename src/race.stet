@@ -34,6 +34,12 @@ pub fn Race.new() -> Race {
   Race { wind: Wind { from: :w, speed: 400 }, riders }
 }
 
+pub fn Race.rider(self, name: Str) -> read Rider? {
+  @riders.first_where(rider => rider.name == name)
+}
+
+pub fn Race.has(self, name: Str) -> Bool { @riders.any(rider => rider.name == name) }
+
 // Returns the gifts that each rider received, in the order of `riders`.
 pub fn Race.advance(edit self, edit dice: random.Rng) -> List<List<Gift>> {
   bodies = @riders.map(rider => rider.body)

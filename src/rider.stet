@@ -10,6 +10,8 @@ pub const sight = 5_000
 // All the shelter that a rider has ever given and received, in joules.
 pub data Account { given: Size = 0, received: Size = 0 }
 
+pub fn Account.balance(self) -> Int { @given - @received }
+
 pub data Rider {
   name: Text,
   bot: Bot? = none,

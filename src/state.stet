@@ -1,13 +1,24 @@
 // Everything that's saved.
+import random
 import sha256
 import server/saved_state
 import server/store
+import ./bots { Bot }
+import ./legs
+import ./pilot { Orders }
+import ./race { Race }
+import ./rider { Rider }
+import ./seats { Request }
 
 const max_players = 100_000
 
 pub type State {
   // Only a hash of each player's key is kept.
   key_hashes: store.Table<Text, [u8; 32]> = store.Table(max_rows: max_players),
+
+  // A player's rider is in the race while they're connected, and otherwise frozen at the roadside.
+  pub readonly race: Race = Race(),
+  roadside: store.Table<Text, Rider> = store.Table(max_rows: max_players),
 }
 
 pub State is store.Tables
@@ -18,8 +29,33 @@ pub State is saved_state.Stored {
   fn rules(before: State, after: State, edit tx: saved_state.Tx) {
     keys_are_fixed = after.key_hashes.all_old_rows(before.key_hashes, _ => false)
     tx.guard_rule("a name never passes to another key", keys_are_fixed)
+    tx.guard_rule("strength only comes back by riding gently", is_strength_earned(before, after))
+    tx.guard_rule("all the shelter received was given", is_shelter_credited(before, after))
   }
 }
+
+fn is_strength_earned(before: State, after: State) -> Bool {
+  seconds = after.race.second - before.race.second
+  is_earned_on_the_road = after.race.riders.all(rider => {
+    earlier = before.rider(rider.name) else return true
+    rider.legs.strength - earlier.legs.strength <= seconds * (legs.sustainable_watts - rider.watts)
+  })
+
+  is_frozen_at_the_roadside = after.roadside.all_changes(before.roadside, (name, _, parked) => {
+    if parked is some(rider) { before.rider(name) == rider } else { after.race.has(name) }
+  })
+
+  nobody_is_lost = before.race.riders.all(rider => after.rider(rider.name) is not none)
+  is_earned_on_the_road and is_frozen_at_the_roadside and nobody_is_lost
+}
+
+fn is_shelter_credited(before: State, after: State) -> Bool {
+  on_the_road = after.race.riders.sum(rider => rider.account.balance())
+    - before.race.riders.sum(rider => rider.account.balance())
+  after.roadside.total_change(before.roadside, rider => rider.account.balance()) == -on_the_road
+}
+
+// ## Names
 
 pub type Refusal = bad_name | name_taken | no_room
 
@@ -33,11 +69,43 @@ fn is_valid_name(name: Str) -> Bool {
 
 pub fn State.register(edit self, name: Str, key: Str) fails Refusal {
   if not is_valid_name(name) { fail Refusal.bad_name }
-  if @key_hashes.has(name) { fail Refusal.name_taken }
+  if @key_hashes.has(name) or Bot.from_name(name) is not none { fail Refusal.name_taken }
   if @key_hashes.size() >= max_players { fail Refusal.no_room }
   @key_hashes.insert(name, sha256.sha256(key))
 }
 
 pub fn State.is_key_of(self, name: Str, key: Str) -> Bool {
   @key_hashes.get(name) is some(hash) and sha256.constant_time_eq(hash, sha256.sha256(key))
+}
+
+// ## Riding
+
+// Finds a rider, whether on the road or not.
+fn State.rider(self, name: Str) -> Rider? { @race.rider(name) else @roadside.get(name) }
+
+// Runs a second of the race. `requests` has an entry for each player who is connected.
+pub fn State.advance(edit self, requests: Map<Text, Request>, edit dice: random.Rng) {
+  gone = @race.riders.filter(rider => rider.bot is none and not requests.has(rider.name))
+  for rider in gone { @park(rider.name) }
+
+  for name, _ in requests { @bring_on(name) }
+
+  for edit rider in @race.riders {
+    if requests.get(rider.name) is some(request) { rider.orders = request.applied_to(rider.orders) }
+  }
+
+  _ = @race.advance(edit dice)
+}
+
+fn State.park(edit self, name: Str) {
+  at = @race.riders.find_where(rider => rider.name == name) else panic("it's on the road")
+  @roadside.insert(name, @race.riders.remove(at))
+}
+
+// A rider goes on from where they stopped, but not with their old orders, which may be a sprint.
+fn State.bring_on(edit self, name: Str) {
+  if @race.has(name) { return }
+  rider = @roadside.get(name) else @race.newcomer(name)
+  @roadside.remove(name)
+  @race.riders.push(Rider { ..rider, orders: Orders {} })
 }

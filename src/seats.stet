@@ -1,0 +1,79 @@
+// Who is connected, and the orders that they've typed since the last second. None of this is saved.
+import shared_state { SharedState, Table, Visitor }
+import ./legs { Effort }
+import ./pilot { Orders, Pace }
+import ./road { Lane }
+
+pub type Steering = automatic | to(Lane)
+
+// A change to a rider's orders. A part that's none is left as it is.
+pub data Request { pace: (Pace, Effort)? = none, steering: Steering? = none }
+
+pub fn Request.applied_to(self, orders: Orders) -> Orders {
+  (pace, effort) = @pace else (orders.pace, orders.effort)
+  lane: Lane? = match @steering {
+    none => orders.lane
+    some(:automatic) => none
+    some(:to(chosen)) => chosen
+  }
+
+  Orders { pace, effort, lane }
+}
+
+data Occupant { ticket: Int, request: Request = Request {} }
+
+pub type Occupants { by_name: Table<Text, Occupant> = Table(), last_ticket: Int = 0 }
+
+fn Occupants.visit_tables(edit self, edit visitor: Visitor) { @by_name.visit(edit visitor) }
+
+fn Occupants.has(self, name: Str, ticket: Int) -> Bool { @by_name.get(name)?.ticket == ticket }
+
+pub shared port Seats = SharedState<Occupants>
+
+pub fn new() -> SharedState<Occupants> { shared_state.new(Occupants {}, Occupants.visit_tables) }
+
+// One connection's control of a rider. However the connection ends, the seat is given up.
+pub unique type Seat { pub readonly name: Text, ticket: Int } cleanup leave(name, ticket)
+
+// This takes over from any older connection, which may be dead without our knowing it yet.
+pub fn sit(name: Str) -> Seat {
+  ticket = shared_state.change(Seats, (occupants, _) => {
+    occupants.last_ticket += 1
+    occupants.by_name.put(name, Occupant { ticket: occupants.last_ticket })
+    occupants.last_ticket
+  })
+
+  Seat { name, ticket }
+}
+
+fn leave(name: Str, ticket: Int) {
+  shared_state.change(Seats, (occupants, _) => {
+    if occupants.has(name, ticket) { occupants.by_name.remove(name) }
+  })
+}
+
+pub fn Seat.is_current(self) -> Bool {
+  shared_state.read(Seats, occupants => occupants.has(@name, @ticket))
+}
+
+// Does nothing if another connection has taken over.
+pub fn Seat.ask(self, request: Request) {
+  shared_state.change(Seats, (occupants, _) => {
+    if not occupants.has(@name, @ticket) { return }
+    edit waiting = occupants.by_name.at_to_edit(@name).request
+    waiting.pace = request.pace else waiting.pace
+    waiting.steering = request.steering else waiting.steering
+  })
+}
+
+// Returns a request for everyone who is connected, even if it's empty.
+pub fn take_requests() -> Map<Text, Request> {
+  shared_state.change(Seats, (occupants, _) => {
+    var requests = Map<Text, Request>()
+    for name in occupants.by_name.keys() {
+      requests[name] = replace(edit occupants.by_name.at_to_edit(name).request, Request {})
+    }
+
+    requests
+  })
+}

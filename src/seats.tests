@@ -1,0 +1,24 @@
+with Seats = new()
+
+test "orders that are typed in the same second add up, and are taken once" {
+  seat = sit("ann")
+  seat.ask(Request { pace: (:steady, 9) })
+  seat.ask(Request { steering: :to(2) })
+  seat.ask(Request { pace: (:steady, 6) })
+  expect take_requests().get("ann")?.applied_to(Orders {})
+    == Orders { pace: :steady, effort: 6, lane: 2 }
+  expect take_requests().get("ann") == Request {}
+  expect seat.is_current()
+}
+
+test "a connection that has been replaced can't steer the rider, or take it off the road" {
+  older = sit("ann")
+  newer = sit("ann")
+  older.ask(Request { steering: :to(1) })
+  expect not older.is_current()
+  _ = take older
+  expect take_requests().get("ann") == Request {}
+
+  _ = take newer
+  expect take_requests().is_empty()
+}

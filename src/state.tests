@@ -1,0 +1,58 @@
+import ./legs { Effort }
+
+fn riding_at(effort: Effort) -> Request { Request { pace: (:steady, effort) } }
+
+// Runs a second with these players connected, and checks it against the store's rules.
+fn State.step(edit self, requests: Map<Text, Request>) {
+  before = copy self
+  var dice = random.new(@race.second)
+  @advance(requests, edit dice)
+  expect is_strength_earned(before, self) and is_shelter_credited(before, self)
+}
+
+fn State.run(edit self, seconds: Int, connected: [(Text, Request)]) {
+  for _ in 0..seconds { @step(Map.of_pairs(connected)) }
+}
+
+test "a rider is frozen while away, and comes back as tired, and as well known" {
+  var state = State {}
+  state.run(100, [("ann", Request {})])
+  state.run(30, [("ann", riding_at(10))])
+  left = state.rider("ann") else panic("ann has ridden")
+  expect left.legs.strength == 0 and left.account.received > 0
+
+  state.run(300, [])
+  expect not state.race.has("ann") and state.rider("ann") == left
+
+  state.run(1, [("ann", riding_at(5))])
+  back = state.race.rider("ann") else panic("ann is on the road")
+  expect back.legs.strength == 0 and back.account == left.account
+  expect back.reputation == left.reputation
+}
+
+type Player = ann | bob | cy
+
+test "however players come, go and ride, the store's rules hold" (
+  steps: List<List<(Player, Request)>>,
+) {
+  var state = State {}
+  for connected in steps {
+    state.run(2, connected.map(entry => (copy entry.0.name, entry.1)))
+  }
+}
+
+test "the store's rules refuse fresh legs, a lost rider and shelter from nowhere" {
+  var before = State {}
+  before.run(10, [("ann", riding_at(10))])
+  var refreshed = copy before, lost = copy before, padded = copy before
+  refreshed.race.riders[Bot.all.size].legs = legs.Legs()
+  _ = lost.race.riders.pop()
+  padded.race.riders[0].account.received += 1
+  expect not is_strength_earned(before, refreshed) and not is_strength_earned(before, lost)
+  expect not is_shelter_credited(before, padded)
+}
+
+test "nobody can take a computer rider's name" {
+  var state = State {}
+  expect state.register("ines", "key") fails :name_taken
+}
