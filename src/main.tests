@@ -1,6 +1,9 @@
 // These tests run the real main on a simulated network, disk and clock.
 import tasks
-import server/scenarios { power_loss, set_disk_fault, start, write_bytes, write_bytes_until }
+import server/scenarios {
+  close, kill, power_loss, set_disk_fault, send_sigterm, start, wait, write_bytes,
+  write_bytes_until,
+}
 
 with scenarios
 
@@ -70,5 +73,102 @@ test "a stranger's protocol closes the connection, and its later lines aren't ru
   with_server(() => {
     expect not answers("stranger", "EHLO there\njoin ann", "Welcome")
     expect answers("ann", "join ann", "Welcome, ann")
+  })
+}
+
+// Returns the strength in the next status line, after discarding what has arrived so far.
+fn strength(connection: Str) -> Int {
+  _ = write_bytes(connection, "", 10ms)
+  reply = ask(connection, "status", "| strength")
+  (_, rest) = reply.cut_text("| strength ")
+  (rest else panic("no status in {reply}")).cut('%').0.to_int() else panic("no strength")
+}
+
+test "a player gives orders, and is shown how it's going" {
+  with_server(() => {
+    _ = join("ann")
+    expect answers("ann", "help", "swing")
+    expect answers("ann", "fly", "isn't a command")
+    expect answers("ann", "lane 7", "Moving to lane 7.")
+    expect answers("ann", "3", "Riding at effort 3.")
+    wait(12s)
+    expect answers("ann", "watch 0", "effort 3: 170 W")
+    expect write_bytes("ann", "", 20s).bytes().contains("| strength") == false
+    expect answers("ann", "", "lane 7")
+    expect write_bytes("ann", "quit\n", 1s).is_closed()
+  })
+}
+
+type Interruption = hang_up | second_connection | restart | crash | power_cut
+
+test "coming back never restores strength, however the connection ended" {
+  with_server(() => {
+    resume = join("ann")
+    expect answers("ann", "sprint", "effort 10")
+    wait(30s)
+    expect strength("ann") == 0
+    match each(Interruption.all) {
+      :hang_up => close("ann")
+      :second_connection => {}
+      :restart => {
+        send_sigterm()
+        start([])
+      }
+      :crash => {
+        kill()
+        start([])
+      }
+      :power_cut => {
+        power_loss()
+        start([])
+      }
+    }
+
+    wait(2m)
+    expect answers("again", "{resume}\n5", "Riding at effort 5.")
+    wait(2s)
+    expect strength("again") == 0
+  })
+}
+
+test "when two connections resume one rider at once, one is left in control" {
+  with_server(() => {
+    resume = join("ann")
+    close("ann")
+    replies = simulate(only: [], () => {
+      tasks.map_index(2, i => ask("client-{i}", resume, "on another connection"))
+    })
+
+    expect replies.count(reply => reply.contains("on another connection")) == 1
+  })
+}
+
+test "whatever fails during a sprint, strength that was shown as spent stays spent" {
+  with_server(() => {
+    resume = join("ann")
+    expect answers("ann", "sprint", "effort 10")
+    wait(3s)
+    shown = strength("ann")
+    expect shown < 100
+    simulate(() => wait(2s))
+
+    expect answers("again", "{resume}\n5", "Riding at effort 5.")
+    wait(2s)
+    expect strength("again") <= shown
+  })
+}
+
+test "the race waits while the disk is full, and then carries out the orders" {
+  with_server(() => {
+    _ = join("ann")
+    wait(2s)
+    set_disk_fault(:full)
+    expect answers("ann", "sprint", "effort 10")
+    before = strength("ann")
+    wait(10s)
+    expect strength("ann") == before
+    set_disk_fault(:ok)
+    wait(10s)
+    expect strength("ann") < before - 20
   })
 }

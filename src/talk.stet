@@ -1,18 +1,86 @@
-// Handles one connection.
+// Handles one connection. It only ever sends the latest second, so a slow client skips ahead and
+// holds nobody up.
 import net
 import server/listener
+import ./commands { Interval }
 import ./lobby
+import ./screens
+import ./seats { Seat }
+import ./state { State, database }
+import ./ticker
 
 pub const options: listener.Options = listener.Options {
   max_connections: 100,  // This is also how many players the road holds.
   idle_timeout: 2m,
-  request_read_timeout: 1m,
+  read_timeout: 1m,
   shutdown_timeout: 4s,
   files_per_connection: 0,
 }
 
+const not_yet = "You aren't on the road yet. Try again in a second.\n"
+
 pub fn handle_connection(edit connection: listener.Connection) {
-  _ = lobby.sign_in(edit connection)
+  name = lobby.sign_in(edit connection) else return
+  seat = seats.sit(name)
+  connection.send("You're following the wheel ahead. Type `help` for the commands.\n")
+  connection.idle_timeout = forever  // A player may only watch. TCP keepalive drops a dead one.
+
+  var session = Session {}
+  loop {
+    if not seat.is_current() {
+      return connection.send("Your rider has been resumed on another connection.\n")
+    }
+
+    connection.send(session.catch_up(database.state(), name))
+    connection.mark_idle()
+    line = connection.read_line_or(
+      lobby.max_line_size,
+      ticker.second_passed,
+      () => database.state().race.second != session.second,
+    ) else continue
+
+    reply = session.respond(database.state(), seat, line.utf8_lossy())
+      else return connection.send("Goodbye. Your rider will be as you left it.\n")
+    connection.send(reply)
+  }
+}
+
+type Session {
+  second: Size = 0,  // the latest that the player has been told about
+  interval: Interval = 5,
+  status_due: Size = 0,
+}
+
+// Returns what the player should be told without asking.
+fn Session.catch_up(edit self, state: State, name: Str) -> Text {
+  if state.race.second == @second { return "" }
+  @second = state.race.second
+  me = state.race.rider(name) else return ""
+  if @interval == 0 or @second < @status_due { return "" }
+  @status_due = @second + @interval
+  screens.status(state.race, me)
+}
+
+// Returns none if the player is leaving.
+fn Session.respond(edit self, state: State, seat: Seat, line: Str) -> Text? {
+  // A rider only gets onto the road at the next second, but can already be given orders.
+  me = state.race.rider(seat.name)
+  command = commands.parse(line, me?.body.lane else 4)
+    else return "That isn't a command, or its number is out of range. Try `help`.\n"
+  match command {
+    :order(request) => {
+      seat.ask(request)
+      "{commands.acknowledgment(request)}\n"
+    }
+    :status => screens.status(state.race, me else return not_yet)
+    :watch(interval) => {
+      @interval = interval
+      @status_due = 0
+      if interval == 0 { "No more status lines.\n" } else { "A status line every {interval} s.\n" }
+    }
+    :help => commands.help
+    :quit => none
+  }
 }
 
 pub fn send_goodbye(socket: net.Conn, reason: listener.EndReason) {

@@ -1,0 +1,66 @@
+// What a player can type while riding.
+import ./legs { Effort }
+import ./pilot { Orders, Pace }
+import ./road { Lane }
+import ./seats { Request }
+
+pub type Interval = Int where 0 <= it <= 3_600  // Seconds between status lines, or 0 for none.
+
+pub type Command = order(Request) | status | watch(Interval) | help | quit
+
+pub const help = """
+  Effort goes from 0 to 10. Above 5 it spends strength, and below 5 it restores some.
+    follow [N]  f   hold the wheel ahead and steer for its shelter, at up to effort N (8)
+    pull [N]    p   ride at effort N (7), past anyone slower. A number alone does the same
+    attack      a   effort 9
+    sprint      x   effort 10, which empties full legs in 24 seconds
+    swing       s   drift to the back of the line, and follow
+    lane N          ride in lane 1 (left) to 7 (right). Also: left, right, lane auto
+    status          one line on how you're doing. So does an empty line
+    watch N         that line every N seconds (5), or never if N is 0
+    quit            leave. Your rider waits for you, as tired as you left it
+  When you reach the front, `pull` for 10 or 15 seconds and then `swing`.
+
+  """
+
+fn pace(pace: Pace, effort: Effort) -> Command {
+  // Following needs the shelter, so it also undoes a choice of lane.
+  steering: seats.Steering? = if pace is :steady { none } else { :automatic }
+  :order(Request { pace: (pace, effort), steering })
+}
+
+fn steer_to(lane: Lane) -> Command { :order(Request { steering: :to(lane) }) }
+
+// `lane` is where the rider is now. Returns none for anything that isn't a command.
+pub fn parse(line: Str, lane: Lane) -> Command? {
+  usual_limit = Orders {}.effort
+  match line.lower_ascii().words().list() {
+    [] | ["status"] => :status
+    ["follow" | "f"] => pace(:follow, usual_limit)
+    ["follow" | "f", effort] => pace(:follow, try Effort.of(try effort.to_int()))
+    ["pull" | "p"] => pace(:steady, 7)
+    ["pull" | "p" | "effort", effort] => pace(:steady, try Effort.of(try effort.to_int()))
+    ["attack" | "a"] => pace(:steady, 9)
+    ["sprint" | "x"] => pace(:steady, 10)
+    ["swing" | "s"] => pace(:swing, usual_limit)
+    ["lane", "auto"] => :order(Request { steering: :automatic })
+    ["lane", number] => steer_to(try Lane.of(try number.to_int()))
+    ["left"] => steer_to(max(lane - 1, 1))
+    ["right"] => steer_to(min(lane + 1, road.lanes))
+    ["watch", seconds] => :watch(try Interval.of(try seconds.to_int()))
+    ["help" | "?"] => :help
+    ["quit"] => :quit
+    [effort] => pace(:steady, try Effort.of(try effort.to_int()))
+    else => none
+  }
+}
+
+pub fn acknowledgment(request: Request) -> Text {
+  match (request.pace, request.steering) {
+    (some((:steady, effort)), _) => "Riding at effort {effort}."
+    (some((:follow, effort)), _) => "Following, at up to effort {effort}."
+    (some((:swing, _)), _) => "Swinging off."
+    (none, some(:to(lane))) => "Moving to lane {lane}."
+    (none, _) => "Steering for shelter when you follow."
+  }
+}

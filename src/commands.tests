@@ -1,0 +1,10 @@
+expect parse("  PULL  6 ", 4) == :order(Request { pace: (:steady, 6) })
+expect parse("10", 4) == parse("sprint", 4)
+expect parse("f 10", 4) == :order(Request { pace: (:follow, 10), steering: :automatic })
+expect parse("left", 4) == parse("lane 3", 4)
+expect parse("right", 7) == parse("lane 7", 4)
+
+test "a number that's out of range isn't a command" {
+  line = each("11", "-1", "pull 11", "follow x", "lane 0", "lane 8", "watch -1", "9".repeat(30))
+  expect parse(line, 4) is none
+}
