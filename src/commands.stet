@@ -6,7 +6,8 @@ import ./seats { Request }
 
 pub type Interval = Int where 0 <= it <= 3_600  // Seconds between status lines, or 0 for none.
 
-pub type Command = order(Request) | status | watch(Interval) | help | quit
+pub type Screen = status | look | gaps | results
+pub type Command = order(Request) | show(Screen) | watch(Interval) | help | quit
 
 pub const help = """
   Effort goes from 0 to 10. Above 5 it spends strength, and below 5 it restores some.
@@ -16,6 +17,9 @@ pub const help = """
     sprint      x   effort 10, which empties full legs in 24 seconds
     swing       s   drift to the back of the line, and follow
     lane N          ride in lane 1 (left) to 7 (right). Also: left, right, lane auto
+    look        l   the road around you, and where the shelter is
+    gaps        g   every group on the circuit
+    results     r   the last sprint, and the standings
     status          one line on how you're doing. So does an empty line
     watch N         that line every N seconds (5), or never if N is 0
     quit            leave. Your rider waits for you, as tired as you left it
@@ -35,7 +39,10 @@ fn steer_to(lane: Lane) -> Command { :order(Request { steering: :to(lane) }) }
 pub fn parse(line: Str, lane: Lane) -> Command? {
   usual_limit = Orders {}.effort
   match line.lower_ascii().words().list() {
-    [] | ["status"] => :status
+    [] | ["status"] => :show(:status)
+    ["look" | "l"] => :show(:look)
+    ["gaps" | "g"] => :show(:gaps)
+    ["results" | "r"] => :show(:results)
     ["follow" | "f"] => pace(:follow, usual_limit)
     ["follow" | "f", effort] => pace(:follow, try Effort.of(try effort.to_int()))
     ["pull" | "p"] => pace(:steady, 7)

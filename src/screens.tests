@@ -21,3 +21,45 @@ test "the status line has strength, shelter and gaps" {
     == "2200 m to go | 43 km/h | strength 100% | follow 8: 240 W, saving 130"
       + " | lane 2, wind from left | 2nd of 2, wheel 2 m, group ahead 120 m, behind 60 m\n"
 }
+
+test "the picture of the road shows who is near, and which lanes have shelter" {
+  var race = sample()
+  race.riders[0].body.lane = 4
+  expect look(race, race.riders[0]) == """
+    Side 1 of 4, wind from left. In 400 m, tailwind. The wind is 18 km/h from the west.
+    +2 m  | o . . . . . . |  Ines  100%  in front
+          | + # + @ . . . |  you   100%
+    lane    1 2 3 4 5 6 7
+    You save 0% of the drag. Beside you, # is good shelter and + is some.
+
+    """
+}
+
+test "the gaps are measured from the leader" {
+  race = sample()
+  expect gaps(race, race.riders[0]) == """
+    In the lead (43 km/h): bob
+    At 120 m, 10 s (43 km/h): Ines, you
+    At 182 m, 16 s (43 km/h): cy
+
+    """
+}
+
+test "the results have the last sprint, and standings in which ties share a place" {
+  var race = sample()
+  race.riders[0].points = 17
+  race.riders[0].wins = 1
+  race.results = [
+    Sprint { number: 1, line: road.lap, finishers: ["ann", "Ines"] },
+    Sprint { number: 2, line: 2 * road.lap, finishers: ["Ines", "ann", "bob"] },
+  ]
+  expect results(race, race.riders[0]) == """
+    Sprint 2: Ines +10, you +7, bob +5. You were 2nd.
+    Points over the last 2 sprints:
+       1st  you   17
+       1st  Ines  17
+       3rd  bob    5
+    In all, you have 17 points and 1 win.
+
+    """
+}

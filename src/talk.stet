@@ -2,8 +2,9 @@
 // holds nobody up.
 import net
 import server/listener
-import ./commands { Interval }
+import ./commands { Interval, Screen }
 import ./lobby
+import ./rider { Rider }
 import ./screens
 import ./seats { Seat }
 import ./state { State, database }
@@ -72,7 +73,7 @@ fn Session.respond(edit self, state: State, seat: Seat, line: Str) -> Text? {
       seat.ask(request)
       "{commands.acknowledgment(request)}\n"
     }
-    :status => screens.status(state.race, me else return not_yet)
+    :show(screen) => show(screen, state, me else return not_yet)
     :watch(interval) => {
       @interval = interval
       @status_due = 0
@@ -91,4 +92,13 @@ pub fn send_goodbye(socket: net.Conn, reason: listener.EndReason) {
     :too_long => "That line is too long. Goodbye.\n"
     :stopped(_) | :closed | :aborted => return
   })
+}
+
+fn show(screen: Screen, state: State, me: Rider) -> Text {
+  match screen {
+    :status => screens.status(state.race, me)
+    :look => screens.look(state.race, me)
+    :gaps => screens.gaps(state.race, me)
+    :results => screens.results(state.race, me)
+  }
 }
