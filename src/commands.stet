@@ -6,7 +6,7 @@ import ./seats { Request }
 
 pub type Interval = Int where 0 <= it <= 3_600  // Seconds between status lines, or 0 for none.
 
-pub type Screen = status | look | gaps | results
+pub type Screen = status | look | gaps | results | account
 pub type Command = order(Request) | show(Screen) | watch(Interval) | help | quit
 
 pub const help = """
@@ -20,6 +20,7 @@ pub const help = """
     look        l   the road around you, and where the shelter is
     gaps        g   every group on the circuit
     results     r   the last sprint, and the standings
+    account     w   the work you have given and received, and what the others think of you
     status          one line on how you're doing. So does an empty line
     watch N         that line every N seconds (5), or never if N is 0
     quit            leave. Your rider waits for you, as tired as you left it
@@ -42,6 +43,7 @@ pub fn parse(line: Str, lane: Lane) -> Command? {
     [] | ["status"] => :show(:status)
     ["look" | "l"] => :show(:look)
     ["gaps" | "g"] => :show(:gaps)
+    ["account" | "w"] => :show(:account)
     ["results" | "r"] => :show(:results)
     ["follow" | "f"] => pace(:follow, usual_limit)
     ["follow" | "f", effort] => pace(:follow, try Effort.of(try effort.to_int()))

@@ -1,8 +1,11 @@
 // What a player is shown on request.
 import unicode
+import ./bots { Bot }
 import ./groups { Group }
+import ./opinion { Opinion }
+import ./partners { Partner }
 import ./race { Race }
-import ./rider { Rider }
+import ./rider { Account, Rider }
 import ./road { Air, Body, Lane, Wind }
 import ./shelter
 import ./sprint { Sprint }
@@ -15,6 +18,8 @@ const standings_shown = 10
 fn meters(centimeters: Int) -> Int { (centimeters + 50).floor_div(100) }
 
 fn km_per_hour(speed: Int) -> Int { (speed * 36 + 500) / 1_000 }
+
+fn kilojoules(joules: Int) -> Text { "{(F64(joules) / 1000.0).to_fixed(1)} kJ" }
 
 pub fn ordinal(place: Int) -> Text {
   suffix = if place % 100 is 11..=13 {
@@ -208,4 +213,39 @@ pub fn results(race: Race, me: Rider) -> Text {
     + unicode.format_table(rows, [:right, :left, :right])
     + "In all, you have {me.points.with_noun("point", "points")}"
     + " and {me.wins.with_noun("win", "wins")}.\n"
+}
+
+// ## The account
+
+fn describe_opinion(opinion: Opinion) -> Text {
+  if opinion == Opinion {} { return "has nothing to go on" }
+  owed = opinion.seconds_owed()
+  turns = if owed > 0 { "you owe {owed} s in front" } else { "you're {-owed} s in credit" }
+  "{opinion.verdict().name}: {turns}"
+}
+
+fn account_row(name: Str, account: Account, remark: Str = "") -> List<Text> {
+  [name, kilojoules(account.given), kilojoules(account.received), remark]
+}
+
+pub fn account(me: Rider, partners: [Partner]) -> Text {
+  var rows: List<List<Text>> = [["Shelter", "you gave", "you got", "their view of you"]]
+  for bot in Bot.all {
+    exchanged = partners.first_where(partner => partner.name == bot.title)?.account else Account {}
+    rows.push(account_row(bot.title, exchanged, describe_opinion(me.judged_by(bot))))
+  }
+
+  for partner in partners {
+    is_player = not Bot.all.any(bot => bot.title == partner.name)
+    if is_player { rows.push(account_row(partner.name, partner.account)) }
+  }
+
+  unlisted = Account {
+    given: me.account.given - partners.sum(partner => partner.account.given),
+    received: me.account.received - partners.sum(partner => partner.account.received),
+  }
+
+  if unlisted != Account {} { rows.push(account_row("Not listed", unlisted)) }
+  rows.push(account_row("Total", me.account))
+  unicode.format_table(rows, [:left, :right, :right])
 }

@@ -63,3 +63,17 @@ test "the results have the last sprint, and standings in which ties share a plac
 
     """
 }
+
+test "the account has each partner, each computer rider's view, and the totals" {
+  var ann = Rider { ..rider_at("ann", 0, 4), account: Account { given: 1_500, received: 9_000 } }
+  ann.reputation[Int(Bot.ines)] = Opinion { turn_credit: -16_000 }
+  lines = account(ann, [
+    Partner { name: "Ines", account: Account { given: 0, received: 8_000 } },
+    Partner { name: "bob", account: Account { given: 1_200, received: 1_000 } },
+  ])
+    .lines()
+    .map(line => line.words().list().join(" "))
+  expect lines[1] == "Ines 0.0 kJ 8.0 kJ passenger: you owe 16 s in front"
+  expect lines[2] == "Marco 0.0 kJ 0.0 kJ has nothing to go on"
+  expect lines[13..] == ["bob 1.2 kJ 1.0 kJ", "Not listed 0.3 kJ 0.0 kJ", "Total 1.5 kJ 9.0 kJ"]
+}

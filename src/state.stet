@@ -5,6 +5,7 @@ import server/saved_state
 import server/store
 import ./bots { Bot }
 import ./legs
+import ./partners { Partners }
 import ./pilot { Orders }
 import ./race { Race }
 import ./rider { Rider }
@@ -19,6 +20,8 @@ pub type State {
   // A player's rider is in the race while they're connected, and otherwise frozen at the roadside.
   pub readonly race: Race = Race(),
   roadside: store.Table<Text, Rider> = store.Table(max_rows: max_players),
+
+  pub readonly partners: Partners = Partners(),
 }
 
 pub State is store.Tables
@@ -94,7 +97,8 @@ pub fn State.advance(edit self, requests: Map<Text, Request>, edit dice: random.
     if requests.get(rider.name) is some(request) { rider.orders = request.applied_to(rider.orders) }
   }
 
-  _ = @race.advance(edit dice)
+  gifts = @race.advance(edit dice)
+  @partners.record(@race.riders, gifts)
 }
 
 fn State.park(edit self, name: Str) {

@@ -56,3 +56,17 @@ test "nobody can take a computer rider's name" {
   var state = State {}
   expect state.register("ines", "key") fails :name_taken
 }
+
+test "a player's partners add up to their totals, and two players' accounts agree" {
+  var state = State {}
+  state.run(300, [("ann", Request {}), ("bob", Request {})])
+  partners = state.partners.of("ann")
+  expect state.race.rider("ann")?.account == rider.Account {
+    given: partners.sum(partner => partner.account.given),
+    received: partners.sum(partner => partner.account.received),
+  }
+
+  with_bob = partners.first_where(partner => partner.name == "bob") else panic("they met")
+  expect state.partners.of("bob").first_where(partner => partner.name == "ann")?.account
+    == rider.Account { given: with_bob.account.received, received: with_bob.account.given }
+}

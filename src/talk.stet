@@ -99,6 +99,7 @@ fn show(screen: Screen, state: State, me: Rider) -> Text {
     :status => screens.status(state.race, me)
     :look => screens.look(state.race, me)
     :gaps => screens.gaps(state.race, me)
+    :account => screens.account(me, state.partners.of(me.name))
     :results => screens.results(state.race, me)
   }
 }
