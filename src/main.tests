@@ -172,3 +172,15 @@ test "the race waits while the disk is full, and then carries out the orders" {
     expect strength("ann") < before - 20
   })
 }
+
+test "two players race a lap, see each other, and are told the result" {
+  with_server(() => {
+    _ = join("ann")
+    _ = join("bob")
+    wait(20s)
+    expect answers("ann", "look", "bob") and answers("bob", "gaps", "ann")
+    expect answers("ann", "account", "Total")
+    wait(4m)
+    for name in ["ann", "bob"] { expect answers(name, "results", "* Sprint 1: ") }
+  })
+}

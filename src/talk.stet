@@ -3,6 +3,7 @@
 import net
 import server/listener
 import ./commands { Interval, Screen }
+import ./commentary { Commentary }
 import ./lobby
 import ./rider { Rider }
 import ./screens
@@ -50,6 +51,7 @@ type Session {
   second: Size = 0,  // the latest that the player has been told about
   interval: Interval = 5,
   status_due: Size = 0,
+  commentary: Commentary? = none,  // This begins once the rider is on the road.
 }
 
 // Returns what the player should be told without asking.
@@ -57,9 +59,12 @@ fn Session.catch_up(edit self, state: State, name: Str) -> Text {
   if state.race.second == @second { return "" }
   @second = state.race.second
   me = state.race.rider(name) else return ""
-  if @interval == 0 or @second < @status_due { return "" }
+  var commentary = @commentary.take() else Commentary(state.race, me)
+  news = commentary.news(state.race, me)
+  @commentary = commentary
+  if @interval == 0 or @second < @status_due { return news }
   @status_due = @second + @interval
-  screens.status(state.race, me)
+  news + screens.status(state.race, me)
 }
 
 // Returns none if the player is leaving.

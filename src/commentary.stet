@@ -1,0 +1,137 @@
+// What a player is told without asking. It's worked out by comparing each second with the last one
+// that they were told about, so the server keeps no queue of messages.
+import ./bots { Bot }
+import ./legs
+import ./opinion { Verdict }
+import ./pilot { View }
+import ./race { Race }
+import ./rider { Rider }
+import ./road
+import ./screens
+
+// A notice isn't repeated until it has been untrue for this many seconds.
+const quiet_seconds = 10
+const fair_turn = 12
+
+table Notice     | words: Str {
+  second_wheel   | "You're second wheel. Your turn is next."
+  your_turn      | "YOUR TURN IN FRONT. `pull` to take it, or `swing` to pass it up."
+  turn_done      | "That's a fair turn. `swing` when you like."
+  giving_nothing | "There's no road left in your wake, so this isn't a turn. Move toward the wind."
+  in_the_gutter  | "You're in the gutter: the shelter is off the edge of the road."
+  being_shaken   | "The rider ahead is swerving to shake you off."
+  losing_wheel   | "You're losing the wheel. `follow 10` chases harder."
+  nearly_spent   | "Your legs are nearly gone. With no strength, effort 5 is all you have."
+  sprint_near    | "600 m to the sprint. Move up, if you want it."
+  sprint_now     | "250 m to go!"
+}
+
+fn is_wake_off_the_road(lane: road.Lane, view: View) -> Bool {
+  road.Lane.of(lane + view.echelon_step()) is none
+}
+
+fn Notice.applies(self, race: Race, me: Rider, view: View) -> Bool {
+  is_following = me.orders.pace is :follow
+  wheel = if is_following { view.wheel() } else { none }
+  leads_others = me.seconds_in_front > 0 and view.follower() is not none
+  is_pulling = leads_others and not is_following and me.watts >= legs.sustainable_watts
+  is_contesting = me.contests_from <= race.sprint.line
+  to_line = race.sprint.line - me.body.distance
+  match self {
+    :second_wheel =>
+      wheel is some(rider) and rider.seconds_in_front > 0 and view.follower() is not none
+    :your_turn => is_following and leads_others
+    :turn_done => is_pulling and me.seconds_in_front >= fair_turn and not is_in_debt(race, me)
+    :giving_nothing => is_pulling and me.shelter == 0 and is_wake_off_the_road(view.lane, view)
+    :in_the_gutter => wheel is some(rider)
+      and is_wake_off_the_road(rider.lane, view)
+      and screens.shelter_in_lane(race, me, view.lane) < 15
+    :being_shaken => wheel is some(rider)
+      and rider.ahead < pilot.lost_wheel_gap
+      and race.riders.any(other => is_swerving_ahead_of(other, me, rider.ahead))
+    :losing_wheel => wheel is some(rider)
+      and rider.ahead > 3 * pilot.lost_wheel_gap
+      and rider.speed > view.speed
+      and me.orders.effort < 10
+      and me.legs.percent() >= 15
+    :nearly_spent => me.legs.percent() < 15
+    :sprint_near => is_contesting and 40_000 < to_line <= 60_000
+    :sprint_now => is_contesting and 10_000 < to_line <= 25_000
+  }
+}
+
+fn is_in_debt(race: Race, me: Rider) -> Bool {
+  race.riders.any(other => {
+    other.bot is some(bot) and other.can_see(me) and me.judged_by(bot).seconds_owed() > 0
+  })
+}
+
+// A computer rider who is following only chooses a lane in order to swerve.
+fn is_swerving_ahead_of(other: Rider, me: Rider, ahead: road.Offset) -> Bool {
+  other.bot is some(bot)
+    and me.judged_by(bot).verdict() is :passenger
+    and me.body.offset_to(other.body) == ahead
+    and other.orders.pace is :follow
+    and other.orders.lane is not none
+}
+
+// What one connection has been told.
+pub type Commentary {
+  sprint_number: Size,
+  contests_from: Size,
+  verdicts: List<Verdict> = List.filled(bots.count, Verdict.neutral),
+  last_applied: Map<Notice, Size> = Map(),
+}
+
+pub fn Commentary.new(race: Race, me: Rider) -> Commentary {
+  Commentary { sprint_number: race.sprint.number, contests_from: me.contests_from }
+}
+
+pub fn Commentary.news(edit self, race: Race, me: Rider) -> Text {
+  lines = @sprint_news(race, me) + @verdict_news(me) + @notices(race, me)
+  lines.map(line => "* {line}\n").join("")
+}
+
+fn Commentary.sprint_news(edit self, race: Race, me: Rider) -> List<Text> {
+  var lines = List<Text>()
+  if race.sprint.number != @sprint_number and race.results.last() is some(result) {
+    lines.push(screens.sprint_result(result, me).trim_end())
+    lines.push("The wind is now {screens.describe_wind(race.wind)}.")
+  }
+
+  if me.contests_from != @contests_from {
+    lines.push("The broom wagon has brought you back to the bunch. You sit out the next sprint.")
+  }
+
+  @sprint_number = race.sprint.number
+  @contests_from = me.contests_from
+  lines
+}
+
+table verdict_words(verdict: Verdict) -> Str {
+  :friend    => "Glad to work with you"
+  :neutral   => "Undecided about you"
+  :passenger => "Calling you a passenger, and out to drop you"
+}
+
+fn Commentary.verdict_news(edit self, me: Rider) -> List<Text> {
+  earlier = replace(edit @verdicts, Bot.all.map(bot => me.judged_by(bot).verdict()))
+  Verdict.all.filter_map(verdict => {
+    changed = Bot.all.filter(bot => @verdicts[Int(bot)] == verdict and earlier[Int(bot)] != verdict)
+    if changed.is_empty() { return none }
+    "{verdict_words(verdict)}: {changed.map(bot => bot.title).join(", ")}."
+  })
+}
+
+fn Commentary.notices(edit self, race: Race, me: Rider) -> List<Text> {
+  view = me.look(race.riders, race.wind)
+  var lines = List<Text>()
+  for notice in Notice.all {
+    if not notice.applies(race, me, view) { continue }
+    is_recent = @last_applied.get(notice) is some(second) and race.second - second <= quiet_seconds
+    if not is_recent { lines.push(notice.words) }
+    @last_applied[notice] = race.second
+  }
+
+  lines
+}

@@ -1,0 +1,32 @@
+import random
+import ./pilot { Orders }
+
+// Returns all that Ann is told. If she takes turns, she does so only by reading the commentary.
+fn hear(seconds: Int, takes_turns: Bool) -> Text {
+  var race = Race(), dice = random.new(1), heard = ""
+  race.riders.push(race.newcomer("ann"))
+  var commentary = Commentary(race, race.riders[bots.count])
+  for _ in 0..seconds {
+    _ = race.advance(edit dice)
+    news = commentary.news(race, race.riders[bots.count])
+    edit orders = race.riders[bots.count].orders
+    if takes_turns and news.contains("YOUR TURN") { orders = Orders { pace: :steady, effort: 6 } }
+    if takes_turns and news.contains("fair turn") { orders = Orders { pace: :swing } }
+    heard.add(news)
+  }
+
+  heard
+}
+
+test "a player who does as the commentary says makes friends, and hears each result once" {
+  heard = hear(900, takes_turns: true)
+  expect heard.contains("Glad to work with you") and not heard.contains("passenger")
+  expect heard.count("* Sprint 2:") == 1
+}
+
+test "a player who never pulls is called a passenger, shaken off and swept up" {
+  heard = hear(1_800, takes_turns: false)
+  for words in ["YOUR TURN", "Calling you a passenger", "swerving", "broom wagon"] {
+    expect heard.contains(words)
+  }
+}
