@@ -42,10 +42,7 @@ pub fn Race.has(self, name: Str) -> Bool { @riders.any(rider => rider.name == na
 
 // Returns the gifts that each rider received, in the order of `riders`.
 pub fn Race.advance(edit self, edit dice: random.Rng) -> List<List<Gift>> {
-  bodies = @riders.map(rider => rider.body)
-  gifts = bodies.map(body => shelter.gifts_to(body, bodies, @wind))
-  for receiver, received in gifts { credit(edit @riders, receiver, received) }
-
+  gifts = share_shelter(edit @riders, @wind)
   witness.watch(edit @riders, gifts)
   lanes = pedal(edit @riders, @wind, @second, @sprint.line)
   roll(edit @riders, lanes)
@@ -104,9 +101,73 @@ fn sweep(edit riders: [Rider]) {
   }
 }
 
-// Gives one rider their shelter for the coming second, and enters it in everyone's accounts.
+spec fn given_by(giver: Int, gifts: [Gift]) -> Int {
+  gifts.sum(gift => if gift.from == giver { gift.joules } else { 0 })
+}
+
+// Gives each rider their shelter for the coming second, and enters it in everyone's accounts.
+fn share_shelter(edit riders: [Rider], wind: Wind) -> List<List<Gift>> {
+  claim result.size == riders.size
+  claim every at in 0..riders.size {
+    every gift in result[at] {
+      gift.from < riders.size
+        and shelter.is_close_upwind(old riders[gift.from].body, old riders[at].body, wind)
+    }
+  }
+
+  // A rider's shelter is exactly those gifts, and each of them is credited to its giver.
+  claim every at in 0..riders.size {
+    riders[at].shelter == result[at].sum(gift => gift.joules)
+      and riders[at].account.received == old riders[at].account.received + riders[at].shelter
+      and riders[at].account.given
+        == old riders[at].account.given + result.sum(received => given_by(at, received))
+  }
+
+  bodies = riders.map(rider => rider.body)
+  gifts = bodies.map(body => shelter.gifts_to(body, bodies, wind))
+  for receiver, received in gifts {
+    invariant every at in 0..riders.size {
+      riders[at].account.given
+        == old riders[at].account.given + gifts[..receiver].sum(earlier => given_by(at, earlier))
+    }
+
+    invariant every at in 0..receiver {
+      riders[at].shelter == gifts[at].sum(gift => gift.joules)
+        and riders[at].account.received == old riders[at].account.received + riders[at].shelter
+    }
+
+    invariant every at in receiver..riders.size {
+      riders[at].account.received == old riders[at].account.received
+    }
+
+    credit(edit riders, receiver, received)
+  }
+
+  gifts
+}
+
 fn credit(edit riders: [Rider], receiver: Size, gifts: [Gift]) {
-  for gift in gifts { riders[gift.from].account.given += gift.joules }
+  claim every at in 0..riders.size {
+    riders[at].account.given == old riders[at].account.given + given_by(at, gifts)
+  }
+
+  claim riders[receiver].shelter == gifts.sum(gift => gift.joules)
+  claim every at in 0..riders.size {
+    riders[at].account.received
+      == old riders[at].account.received + if at == receiver { riders[at].shelter } else { 0 }
+  }
+
+  claim every at in 0..riders.size {
+    at == receiver or riders[at].shelter == old riders[at].shelter
+  }
+
+  for done, gift in gifts {
+    invariant every at in 0..riders.size {
+      riders[at].account.given == old riders[at].account.given + given_by(at, gifts[..done])
+    }
+
+    riders[gift.from].account.given += gift.joules
+  }
 
   riders[receiver].shelter = gifts.sum(gift => gift.joules)
   riders[receiver].account.received += riders[receiver].shelter

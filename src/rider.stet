@@ -47,7 +47,18 @@ fn Rider.sighting_of(self, other: Rider) -> Sighting {
   }
 }
 
+spec fn is_own_sighting(sighting: Sighting, viewer: Rider, other: Rider) -> Bool {
+  sighting.ahead == viewer.body.offset_to(other.body)
+    and sighting.ahead.abs() <= 5_000
+    and if viewer.bot is some(bot) { sighting.verdict == other.judged_by(bot).verdict() }
+}
+
 pub fn Rider.look(self, riders: [Rider], wind: Wind) -> View {
+  // A computer rider is shown only those within 50 meters, and only its own verdict on each.
+  claim every sighting in result.others {
+    any other in riders { is_own_sighting(sighting, self, other) }
+  }
+
   var others = List<Sighting>()
   for other in riders {
     if other.name != @name and @can_see(other) { others.push(@sighting_of(other)) }

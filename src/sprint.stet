@@ -39,10 +39,41 @@ fn time_since_crossing(body: Body, line: Size) -> Int {
   (body.distance - line) * 1_000_000_000 / body.speed
 }
 
+// The time since crossing is the distance past the line over the speed. This compares two exactly.
+spec fn crossed_no_later(first: Body, second: Body, line: Int) -> Bool {
+  (first.distance - line) * second.speed >= (second.distance - line) * first.speed
+}
+
 // The photo finish. A faster rider may be further past the line, and still have reached it later.
 fn finishing_order(contenders: [Contender], line: Size) -> List<Contender> {
+  claim every contender in contenders {
+    result.has(contender) == has_just_crossed(contender.body, line)
+  }
+
+  claim every at in 1..result.size { crossed_no_later(result[at - 1].body, result[at].body, line) }
+
   crossed = contenders.filter(contender => has_just_crossed(contender.body, line))
-  crossed.sorted_by(contender => -time_since_crossing(contender.body, line))
+  order = crossed.sorted_by(contender => -time_since_crossing(contender.body, line))
+  prove every at in 1..order.size {
+    crossed_no_later(order[at - 1].body, order[at].body, line)
+  } by {
+    nanoseconds_are_enough(order[at - 1].body, order[at].body, line)
+  }
+
+  order
+}
+
+proof fn nanoseconds_are_enough(first: Body, second: Body, line: Size) {
+  require has_just_crossed(first, line) and has_just_crossed(second, line)
+  require time_since_crossing(first, line) >= time_since_crossing(second, line)
+  claim crossed_no_later(first, second, line)
+
+  (first_time, second_time) = (time_since_crossing(first, line), time_since_crossing(second, line))
+  (first_past, second_past) = (first.distance - line, second.distance - line)
+  prove first_past * 1_000_000_000 * second.speed >= first_time * first.speed * second.speed
+  prove second_past * 1_000_000_000 * first.speed < (second_time + 1) * first.speed * second.speed
+  prove first_time * first.speed * second.speed >= second_time * first.speed * second.speed
+  prove first.speed * second.speed <= 1_000_000_000
 }
 
 pub fn Sprint.points_of(self, name: Str) -> Int {

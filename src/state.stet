@@ -102,14 +102,24 @@ pub fn State.advance(edit self, requests: Map<Text, Request>, edit dice: random.
 }
 
 fn State.park(edit self, name: Str) {
+  claim @roadside.get(name) == (old @race).rider(name)
+
   at = @race.riders.find_where(rider => rider.name == name) else panic("it's on the road")
   @roadside.insert(name, @race.riders.remove(at))
 }
 
 // A rider goes on from where they stopped, but not with their old orders, which may be a sprint.
 fn State.bring_on(edit self, name: Str) {
+  // Coming back doesn't change a rider's strength, their account or anyone's opinion of them.
+  claim if (old self).rider(name) is some(before) {
+    @race.rider(name) is some(after)
+      and after.legs == before.legs
+      and after.account == before.account
+      and after.reputation == before.reputation
+  }
+
   if @race.has(name) { return }
   rider = @roadside.get(name) else @race.newcomer(name)
   @roadside.remove(name)
-  @race.riders.push(Rider { ..rider, orders: Orders {} })
+  @race.riders.push(Rider { ..rider, name, orders: Orders {} })
 }
