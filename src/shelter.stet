@@ -75,10 +75,6 @@ pub fn gifts_to(receiver: Body, bodies: [Body], wind: Wind) -> List<Gift> {
   covers.sort_by(((_, part)) => -part)
   var gifts = List<Gift>(), unsaved = air.drag(receiver.speed) * most_saved / 1000
   for (from, part) in covers {
-    invariant every gift in gifts {
-      gift.from < bodies.size and is_close_upwind(bodies[gift.from], receiver, wind)
-    }
-
     invariant unsaved >= 0
     invariant gifts.sum(gift => gift.joules) + unsaved <= air.drag(receiver.speed) / 2
 

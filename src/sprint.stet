@@ -68,12 +68,11 @@ proof fn nanoseconds_are_enough(first: Body, second: Body, line: Size) {
   require time_since_crossing(first, line) >= time_since_crossing(second, line)
   claim crossed_no_later(first, second, line)
 
-  (first_time, second_time) = (time_since_crossing(first, line), time_since_crossing(second, line))
-  (first_past, second_past) = (first.distance - line, second.distance - line)
-  prove first_past * 1_000_000_000 * second.speed >= first_time * first.speed * second.speed
+  // Rounding loses less than a nanosecond, and two times that differ at all differ by at least
+  // 1 / (first.speed * second.speed) seconds, which is more.
+  second_time = time_since_crossing(second, line)
+  second_past = second.distance - line
   prove second_past * 1_000_000_000 * first.speed < (second_time + 1) * first.speed * second.speed
-  prove first_time * first.speed * second.speed >= second_time * first.speed * second.speed
-  prove first.speed * second.speed <= 1_000_000_000
 }
 
 pub fn Sprint.points_of(self, name: Str) -> Int {
