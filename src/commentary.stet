@@ -22,6 +22,7 @@ table Notice     | words: Str {
   being_shaken   | "The rider ahead is swerving to shake you off."
   losing_wheel   | "You're losing the wheel. `follow 10` chases harder."
   nearly_spent   | "Your legs are nearly gone. With no strength, effort 5 is all you have."
+  sitting_out    | "You can't score in this sprint, since you joined the bunch too late."
   sprint_near    | "600 m to the sprint. Move up, if you want it."
   sprint_now     | "250 m to go!"
 }
@@ -55,6 +56,7 @@ fn Notice.applies(self, race: Race, me: Rider, view: View) -> Bool {
       and me.orders.effort < 10
       and me.legs.percent() >= 15
     :nearly_spent => me.legs.percent() < 15
+    :sitting_out => not is_contesting and 40_000 < to_line <= 60_000
     :sprint_near => is_contesting and 40_000 < to_line <= 60_000
     :sprint_now => is_contesting and 10_000 < to_line <= 25_000
   }

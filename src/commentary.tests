@@ -26,7 +26,30 @@ test "a player who does as the commentary says makes friends, and hears each res
 
 test "a player who never pulls is called a passenger, shaken off and swept up" {
   heard = hear(1_800, takes_turns: false)
-  for words in ["YOUR TURN", "Calling you a passenger", "swerving", "broom wagon"] {
+  for words in ["YOUR TURN", "Calling you a passenger", "swerving", "broom wagon", "can't score"] {
     expect heard.contains(words)
   }
+}
+
+test "with 100 players riding at random, every screen can be drawn and the sprints go on" {
+  set_time_limit(120s)
+  var race = Race(), dice = random.new(2)
+  for number in 0..100 { race.riders.push(race.newcomer("p{number}")) }
+  var commentaries = race.riders.map(rider => Commentary(race, rider))
+  for _ in 0..700 {
+    _ = race.advance(edit dice)
+    at = bots.count + dice.below(100)
+    race.riders[at].orders = Orders {
+      pace: pilot.Pace.all[dice.below(3)],
+      effort: dice.below(11),
+      lane: road.Lane.of(dice.below(12)),
+    }
+
+    me = race.riders[at]
+    _ = commentaries[at].news(race, me)
+    expect screens.status(race, me).contains("m to go") and screens.look(race, me).contains("@")
+    expect screens.gaps(race, me).contains("you") and screens.results(race, me) != ""
+  }
+
+  expect race.results.size >= 2
 }
