@@ -14,7 +14,7 @@ pub const help = """
     follow [N]  f   hold the wheel ahead and steer for its shelter, at up to effort N (8)
     pull [N]    p   ride at effort N (7), past anyone slower. A number alone does the same
     attack      a   effort 9
-    sprint      x   effort 10, which empties full legs in 24 seconds
+    sprint      x   effort 10 until the line. It empties full legs in 24 seconds
     swing       s   drift to the back of the line, and follow
     lane N          ride in lane 1 (left) to 7 (right). Also: left, right, lane auto
     look        l   the road around you, and where the shelter is

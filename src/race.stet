@@ -2,7 +2,7 @@
 import random
 import ./bots { Bot }
 import ./groups
-import ./pilot
+import ./pilot { Orders }
 import ./rider { Rider }
 import ./road { Body, Lane, Wind }
 import ./shelter { Gift }
@@ -61,6 +61,9 @@ fn Race.watch_the_line(edit self) {
     if sprint.has_just_crossed(rider.body, @sprint.line) {
       rider.points += @sprint.points_of(rider.name)
       if @sprint.finishers.first() == rider.name { rider.wins += 1 }
+
+      // Otherwise a player who was slow to type would never get any strength back.
+      if rider.orders.pace is :steady and rider.orders.effort == 10 { rider.orders = Orders {} }
     }
   }
 }

@@ -2,7 +2,6 @@ import random
 import ./groups
 import ./legs { Effort }
 import ./opinion
-import ./pilot { Orders }
 
 const calm = Wind { from: :n, speed: 0 }
 const far_sprint = Sprint { number: 1, line: 100 * road.lap }
@@ -176,4 +175,11 @@ test "a rider who laps the bunch becomes part of it again" {
   race.riders[0].body.distance += road.lap + 500
   race.run(1)
   expect groups.of(race.riders).size == 1
+}
+
+test "a sprinter goes back to following at the line" {
+  var race = line_of(1, calm, 10)
+  race.riders[0].body.distance = road.lap - 100
+  race.run(1)
+  expect race.riders[0].orders == Orders {} and race.riders[0].points == 10
 }

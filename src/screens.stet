@@ -74,7 +74,7 @@ fn describe_place(race: Race, me: Rider) -> Text {
   riders = all[at].riders
   place = 1 + riders.count(rider => rider.body.distance > me.body.distance)
   var text: Text = if riders.size == 1 { "alone" } else { "{ordinal(place)} of {riders.size}" }
-  if me.look(race.riders, race.wind).wheel() is some(wheel) {
+  if me.orders.pace is :follow and me.look(race.riders, race.wind).wheel() is some(wheel) {
     text.add(", wheel {meters(wheel.ahead)} m")
   }
 
