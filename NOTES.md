@@ -15,3 +15,33 @@
 5. Nobody rides harder than their remaining strength can pay for.
 6. A sprint goes to whoever reached the line first.
 7. Nobody else can ride under my name.
+
+## Other rules
+### The race
+- It runs whether or not anyone is connected. It pauses while it can't be saved.
+- The wind shifts after each sprint. Riders more than 30 m apart are in different groups, and the
+  bunch is the group with the most computer riders.
+- Nobody crashes or blocks the road. A rider whose spot is taken is moved to the nearest free lane.
+- A follower who reaches the front soft-pedals for 8 seconds, and then swings off.
+- The broom wagon takes anyone who is 400 m behind the bunch to the back of it, with the strength
+  that they had, and they sit out the next sprint. A rider who laps the bunch gives up the lap.
+- A newcomer can score in the next sprint only if it's at least half a lap away.
+- A sprint closes 20 seconds after the first rider reaches the line. An exact tie goes to whoever
+  has been on the road longer. The standings cover the last ten sprints.
+
+### Being judged
+- A turn is riding in front at effort 5 or more, while giving someone shelter.
+- While a computer rider sees someone take a turn, each sheltered rider that it sees owes an equal
+  share of that time. It counts at most 30 seconds of debt or of credit, and never forgets.
+- A passenger owes 15 seconds. A friend has given that judge 1.5 kJ, and owes at most 12 seconds.
+- Computer riders judge each other in the same way. Rocco and Felix are lazy.
+- Every rider knows the distance to the line, and whether anyone is up the road, without seeing it.
+
+### Players
+- A name is 2 to 12 letters or digits, begins with a letter, and ignores case. It's kept for good,
+  and a lost key can't be replaced. There's room for 100,000, and an address may try 200 a day.
+- Before signing in, a wrong key, a line that isn't a command or two silent minutes closes the
+  connection. At any time, so does a line of over 256 bytes, or one that stalls for a minute.
+- Resuming takes over from an older connection. A rider comes back where they stopped, following,
+  so after more than about half a minute away, the broom wagon collects them.
+- An account lists up to 64 other riders, dropping the smallest. Its totals are always complete.
