@@ -1,11 +1,7 @@
 # Notes
 
 ## Open questions
-- **Who is the same player?** SPEC.md has no accounts. Here a player is a name, and its key proves
-  it. Someone who joins under a second name gets a fresh rider, with no points and no friends.
-  Stopping that would take real sign-up.
-- **Is time away a rest?** Here it isn't. A rider who leaves is frozen, however long for, since
-  otherwise reconnecting would restore strength.
+None.
 
 ## Rules that must always hold
 1. I only get shelter from riders who are really upwind of me, and close.
@@ -15,6 +11,8 @@
 5. Nobody rides harder than their remaining strength can pay for.
 6. A sprint goes to whoever reached the line first.
 7. Nobody else can ride under my name.
+8. A player is a name and its key. A second name is a fresh rider, with no points and no friends.
+9. Time away is never rest. My rider is frozen from when I leave, however long for.
 
 ## Other rules
 ### The race

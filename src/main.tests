@@ -131,6 +131,23 @@ test "coming back never restores strength, however the connection ended" {
   })
 }
 
+test "a second name is a fresh rider, and the first is as tired as it was left" {
+  with_server(() => {
+    resume = join("ann")
+    expect answers("ann", "sprint", "effort 10")
+    wait(30s)
+    close("ann")
+    _ = join("anna")
+    expect answers("anna", "5", "Riding at effort 5.")
+    wait(2s)
+    expect strength("anna") == 100
+
+    expect answers("again", "{resume}\n5", "Riding at effort 5.")
+    wait(2s)
+    expect strength("again") == 0
+  })
+}
+
 test "when two connections resume one rider at once, one is left in control" {
   with_server(() => {
     resume = join("ann")
