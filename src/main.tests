@@ -201,3 +201,105 @@ test "two players race a lap, see each other, and are told the result" {
     for name in ["ann", "bob"] { expect answers(name, "results", "* Sprint 1: ") }
   })
 }
+
+// ## The end of a sprint
+
+// All that a player was sent in one second, which ends with a status line.
+data Second { text: Text, meters_to_go: Int }
+
+// Ann has to have typed `watch 1`.
+fn next_second() -> Second {
+  reply = write_bytes_until("ann", "", 5s, reply => reply.bytes().contains(" m to go | "))
+  text = reply.bytes().utf8_lossy()
+  status = text.lines().last_where(line => line.contains(" m to go | ")) else panic("no status")
+  meters_to_go = status.cut(' ').0.to_int() else panic("no distance in {status}")
+  Second { text, meters_to_go }
+}
+
+// Returns the first second that `is_last` accepts. Each one before it has to show `doing`.
+fn ride_until(doing: Str, is_last: fn(Second) -> Bool) -> Second {
+  for _ in 0..600 {
+    second = next_second()
+    if is_last(second) { return second }
+    expect second.text.contains(doing)
+  }
+
+  panic("it didn't happen in ten minutes")
+}
+
+fn type_at(meters: Int, line: Str) {
+  _ = ride_until("", second => second.meters_to_go <= meters)
+  _ = write_bytes("ann", "{line}\n", 10ms)
+}
+
+fn join_and_watch() {
+  _ = join("ann")
+  _ = write_bytes("ann", "watch 1\n", 10ms)
+}
+
+// Ann is dropped, gives the order with 250 m to go, and is still short of the line when the sprint
+// closes. Her status shows `doing` up to the line. Returns the seconds of the result and the line.
+fn arrive_late(order: Str, doing: Str) -> (Second, Second) {
+  join_and_watch()
+  type_at(1_000, "2")
+  type_at(250, order)
+  closing = ride_until(doing, second => second.text.contains("* Sprint 1: "))
+  expect closing.text.contains("You weren't placed.") and closing.text.contains(doing)
+
+  crossing = ride_until(doing, second => second.meters_to_go <= 2_400)
+  expect closing.meters_to_go > 2_400 and crossing.meters_to_go > 2_380
+  (closing, crossing)
+}
+
+test "a late sprinter goes back to following at the line, and scores nothing" {
+  with_server(() => {
+    (closing, crossing) = arrive_late(each("sprint", "10"), "| effort 10:")
+    expect 2_515 <= closing.meters_to_go <= 2_545
+    expect crossing.text.contains("| follow 8:")
+    expect answers("ann", "results", "you have 0 points and 0 wins")
+  })
+}
+
+test "a late sprinter who had chosen a lane steers for shelter again" {
+  with_server(() => {
+    (_, crossing) = arrive_late("lane 7\npull 10", "| effort 10:")
+    expect crossing.text.contains("| follow 8:") and crossing.text.contains("| lane 7,")
+
+    // Only steering takes her out of lane 7 and into someone's shelter.
+    _ = ride_until("| follow 8:", second => {
+      not second.text.contains("| lane 7,") and not second.text.contains("saving 0 ")
+    })
+  })
+}
+
+test "the line doesn't end a late rider's other orders" {
+  with_server(() => {
+    (order, doing) = each(("attack", "| effort 9:"), ("follow 10", "| follow 10:"))
+    (_, crossing) = arrive_late(order, doing)
+    expect crossing.text.contains(doing)
+  })
+}
+
+test "a sprinter who arrives in time is placed, and follows from that second" {
+  with_server(() => {
+    join_and_watch()
+    type_at(250, "sprint")
+    crossing = ride_until("| effort 10:", second => second.meters_to_go > 250)
+    expect crossing.text.contains("| follow 8:")
+
+    closing = ride_until("| follow 8:", second => second.text.contains("* Sprint 1: "))
+    expect closing.text.contains("You were 8th.")
+  })
+}
+
+test "a sprint that begins after the line is a new one, which lasts until the next line or a lift" {
+  with_server(() => {
+    _ = arrive_late("sprint", "| effort 10:")
+    type_at(2_300, "sprint")
+    end = ride_until("| effort 10:", second => {
+      second.meters_to_go > 2_380 or second.text.contains("The broom wagon has brought you back")
+    })
+
+    expect end.text.contains("| follow 8:")
+  })
+}

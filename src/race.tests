@@ -183,3 +183,62 @@ test "a sprinter goes back to following at the line" {
   race.run(1)
   expect race.riders[0].orders == Orders {} and race.riders[0].points == 10
 }
+
+const sprinting = Orders { pace: :steady, effort: 10, lane: 7 }
+
+// The computer riders are in a line, whose last rider is at `tail`.
+fn bunch_at(tail: Size, sprint: Sprint) -> Race {
+  var race = Race { ..Race(), wind: calm, sprint }
+  for edit rider in race.riders { rider.body.distance += tail - pilot.wheel_gap }
+  race
+}
+
+// Adds a player who has spent some of her strength, and returns her as she is a second later. Her
+// strength has to have changed by just what she pedaled.
+fn Race.second_of(edit self, distance: Size, orders: Orders) -> Rider {
+  var ann = Rider { name: "ann", body: Body { distance, lane: 7, speed: 1000 }, orders }
+  for _ in 0..10 { _ = ann.legs.ride(1000, 0, 10, road.top_speed) }
+  @riders.push(ann)
+  @run(1)
+
+  after = @riders[Bot.all.size]
+  expect after.legs.strength == ann.legs.strength + legs.sustainable_watts - after.watts
+  after
+}
+
+test "a lift over the line ends a sprint, and no other order" {
+  easy = Orders { pace: :steady, effort: 3 }
+  (before, after) = each((sprinting, Orders {}), (easy, easy))
+  var race = bunch_at(road.lap + 32_000, sprint.first().next())
+  ann = race.second_of(road.lap - 10_000, before)
+  expect groups.bunch(race.riders).tail().name == "ann"
+  expect ann.contests_from > race.sprint.line
+  expect ann.orders == after
+}
+
+test "a lift that stops short of the line ends a sprint too" {
+  var race = bunch_at(road.lap - 50_000, sprint.first())
+  ann = race.second_of(road.lap - 92_000, sprinting)
+  expect groups.bunch(race.riders).tail().name == "ann"
+  expect ann.orders == Orders {}
+}
+
+test "in an hour's racing, no computer rider is still sprinting as it passes the line" {
+  set_time_limit(120s)
+  var race = Race(), dice = random.new(1), late_sprints = 0
+  for _ in 0..3_600 {
+    before = copy race
+    _ = race.advance(edit dice)
+    for at, rider in race.riders {
+      lap = rider.body.distance / road.lap
+      if lap <= before.riders[at].body.distance / road.lap { continue }
+      expect (rider.orders.pace, rider.orders.effort) != (:steady, 10)
+      was = before.riders[at].orders
+      if lap < before.sprint.number and was.pace is :steady and was.effort == 10 {
+        late_sprints += 1
+      }
+    }
+  }
+
+  expect late_sprints > 0  // Otherwise this hour would show nothing.
+}
