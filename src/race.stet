@@ -40,8 +40,25 @@ pub fn Race.rider(self, name: Str) -> read Rider? {
 
 pub fn Race.has(self, name: Str) -> Bool { @riders.any(rider => rider.name == name) }
 
+spec fn is_sprinting(rider: Rider) -> Bool {
+  rider.orders.pace is :steady and rider.orders.effort == 10
+}
+
+// The rider is further round the circuit by just what they rode, and still short of the line.
+spec fn rode_short_of_the_line(before: Body, after: Body) -> Bool {
+  after.distance % road.lap == before.distance % road.lap + after.speed
+}
+
 // Returns the gifts that each rider received, in the order of `riders`.
 pub fn Race.advance(edit self, edit dice: random.Rng) -> List<List<Gift>> {
+  // Nobody is still sprinting once they've passed the line, or been carried anywhere.
+  claim @riders.size == old @riders.size
+  claim every at in 0..@riders.size {
+    if is_sprinting(@riders[at]) {
+      rode_short_of_the_line(old @riders[at].body, @riders[at].body)
+    }
+  }
+
   gifts = share_shelter(edit @riders, @wind)
   witness.watch(edit @riders, gifts)
   lanes = pedal(edit @riders, @wind, @second, @sprint.line)

@@ -242,3 +242,64 @@ test "in an hour's racing, no computer rider is still sprinting as it passes the
 
   expect late_sprints > 0  // Otherwise this hour would show nothing.
 }
+
+// Places on three laps, of which many are within a second's ride of a line.
+type Lap = Int where 1 <= it <= 3
+type Past = Int where -1_500 <= it <= 500
+type Twelfths = Int where 0 <= it < 12
+type Place = near_line(Lap, Past) | along(Lap, Twelfths)
+
+fn Place.distance(self) -> Size {
+  match self {
+    :near_line(lap, past) => lap * road.lap + past
+    :along(lap, twelfths) => lap * road.lap + twelfths * road.lap / 12
+  }
+}
+
+type Plan = sprint(Lane?) | other(Orders)
+
+test "wherever the riders are, the line or a lift ends a sprint, and only the open line scores" (
+  tail: Place,
+  number: Lap,
+  starts: List<(Place, road.Speed, Plan)>,
+) {
+  var race = bunch_at(tail.distance(), Sprint { number, line: number * road.lap })
+  for at, (place, speed, plan) in starts {
+    orders = match plan {
+      :sprint(lane) => Orders { pace: :steady, effort: 10, lane }
+      :other(orders) => orders
+    }
+
+    body = Body { distance: place.distance(), lane: 4, speed }
+    var rider = Rider { name: "r{at}", body, orders }
+    _ = rider.legs.ride(1000, 0, 10, road.top_speed)
+    race.riders.push(rider)
+  }
+
+  before = copy race
+  race.run(1)
+  for at in Bot.all.size..race.riders.size {
+    (was, now) = (before.riders[at], race.riders[at])
+    expect now.legs.strength == was.legs.strength + legs.sustainable_watts - now.watts
+
+    was_lifted = now.contests_from != was.contests_from
+    reached = was.body.distance + now.body.speed
+    has_crossed = reached / road.lap > was.body.distance / road.lap
+    was_sprinting = was.orders.pace is :steady and was.orders.effort == 10
+    if was_sprinting and (was_lifted or has_crossed) {
+      expect now.orders == Orders {}
+    } else {
+      // A swing ends by itself, once nobody is behind.
+      is_swing_over = was.orders.pace is :swing and now.orders.pace is :follow
+      pace = if is_swing_over { now.orders.pace } else { was.orders.pace }
+      expect now.orders == Orders { ..was.orders, pace }
+    }
+
+    // A lift changes the rider's speed, which hides how far they rode before it.
+    furthest = if was_lifted { was.body.distance + road.top_speed } else { reached }
+    could_be_placed = was.body.distance < before.sprint.line <= furthest
+    is_placed = race.sprint.finishers.has(now.name)
+    expect is_placed == could_be_placed or (was_lifted and not is_placed)
+    expect is_placed or (now.points == 0 and now.wins == 0)
+  }
+}
