@@ -13,6 +13,9 @@ None.
 7. Nobody else can ride under my name.
 8. A player is a name and its key. A second name is a fresh rider, with no points and no friends.
 9. Time away is never rest. My rider is frozen from when I leave, however long for.
+10. Nobody is still sprinting once they have passed the line that they were sprinting for.
+11. Reaching the line late earns no place and no points, and ending a sprint gives no strength back
+    by itself.
 
 ## Other rules
 ### The race
@@ -26,6 +29,9 @@ None.
 - A newcomer can score in the next sprint only if it's at least half a lap away.
 - A sprint closes 20 seconds after the first rider reaches the line. An exact tie goes to whoever
   has been on the road longer. The standings cover the last ten sprints.
+- A rider's sprint ends in the second that they cross the line, on any lap, however late and whether
+  or not they can score, or when the broom wagon lifts them. They go back to `follow 8`, steering
+  for shelter. `10` and `pull 10` are sprints too. The line and a lift end no other order.
 
 ### Being judged
 - A turn is riding in front at effort 5 or more, while giving someone shelter.

@@ -59,7 +59,7 @@ pub fn Situation.decide(self, view: View) -> Orders {
 
 // A tired rider leaves it later. Once a sprint has begun, it goes on to the line.
 fn Situation.is_sprinting(self) -> Bool {
-  has_begun = @orders.pace is :steady and @orders.effort == 10
+  has_begun = @orders.is_sprint()
   @board.to_line > 0 and (has_begun or @board.to_line <= @bot.kick * (25 + @strength_percent))
 }
 

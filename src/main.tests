@@ -265,9 +265,12 @@ test "a late sprinter who had chosen a lane steers for shelter again" {
     (_, crossing) = arrive_late("lane 7\npull 10", "| effort 10:")
     expect crossing.text.contains("| follow 8:") and crossing.text.contains("| lane 7,")
 
-    // Only steering takes her out of lane 7 and into someone's shelter.
-    _ = ride_until("| follow 8:", second => {
-      not second.text.contains("| lane 7,") and not second.text.contains("saving 0 ")
+    // She may swing off before she finds a wheel. Only steering keeps her out of lane 7 for long.
+    var sheltered_for = 0
+    _ = ride_until(" 8: ", second => {
+      has_steered = not second.text.contains("| lane 7,") and not second.text.contains("saving 0 ")
+      sheltered_for = if has_steered { sheltered_for + 1 } else { 0 }
+      sheltered_for == 10
     })
   })
 }

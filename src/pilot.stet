@@ -23,6 +23,8 @@ pub type Pace =
 // With no lane, a rider steers for the shelter of the wheel ahead, or else holds their line.
 pub data Orders { pace: Pace = :follow, effort: Effort = 8, lane: Lane? = none }
 
+pub fn Orders.is_sprint(self) -> Bool { @pace is :steady and @effort == 10 }
+
 pub data Sighting {
   ahead: Offset,
   lane: Lane,

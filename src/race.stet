@@ -2,7 +2,7 @@
 import random
 import ./bots { Bot }
 import ./groups
-import ./pilot { Orders }
+import ./pilot
 import ./rider { Rider }
 import ./road { Body, Lane, Wind }
 import ./shelter { Gift }
@@ -71,6 +71,14 @@ pub fn Race.advance(edit self, edit dice: random.Rng) -> List<List<Gift>> {
 }
 
 fn Race.watch_the_line(edit self) {
+  // Anyone who is still sprinting is at least a second's ride past the last line.
+  claim every at in 0..@riders.size {
+    @riders[at].body == old @riders[at].body
+      and if is_sprinting(@riders[at]) {
+        @riders[at].body.distance % road.lap >= @riders[at].body.speed
+      }
+  }
+
   if @riders.any(rider => rider.body.distance >= @sprint.line) { @sprint.open(@second) }
   contenders = @riders.filter(rider => rider.contests_from <= @sprint.line)
   @sprint.place(contenders.map(rider => Contender { name: rider.name, body: rider.body }))
@@ -78,10 +86,10 @@ fn Race.watch_the_line(edit self) {
     if sprint.has_just_crossed(rider.body, @sprint.line) {
       rider.points += @sprint.points_of(rider.name)
       if @sprint.finishers.first() == rider.name { rider.wins += 1 }
-
-      // Otherwise a player who was slow to type would never get any strength back.
-      if rider.orders.pace is :steady and rider.orders.effort == 10 { rider.orders = Orders {} }
     }
+
+    // A late rider's line isn't `@sprint.line`, which has moved on by a lap.
+    if sprint.has_just_ended_a_lap(rider.body) { rider.end_sprint() }
   }
 }
 
@@ -107,6 +115,15 @@ fn behind(tail: Body) -> Body {
 // Keeps everyone in one race. A rider who is far behind gets a lift, and misses the next sprint for
 // it. One who laps the bunch gives up that lap, or nobody else could ever score again.
 fn sweep(edit riders: [Rider]) {
+  // Anyone who is still sprinting was left where they were on the circuit.
+  claim every at in 0..riders.size {
+    if is_sprinting(riders[at]) {
+      is_sprinting(old riders[at])
+        and riders[at].body.distance % road.lap == old riders[at].body.distance % road.lap
+        and riders[at].body.speed == old riders[at].body.speed
+    }
+  }
+
   if riders.is_empty() { return }
   bunch = groups.bunch(riders)
   var tail = bunch.tail().body
@@ -115,6 +132,7 @@ fn sweep(edit riders: [Rider]) {
       tail = behind(tail)
       rider.body = tail
       rider.contests_from = tail.distance + road.lap
+      rider.end_sprint()
     } else if rider.body.distance >= bunch.head().body.distance + road.lap {
       rider.body.distance -= road.lap
     }
@@ -216,6 +234,10 @@ fn pedal(edit riders: [Rider], wind: Wind, second: Size, line: Size) -> List<Lan
 // Moves everyone. If two want the same spot, the one behind has to go around, though a rider who
 // is swinging off makes way for everyone.
 fn roll(edit riders: [Rider], lanes: [Lane]) {
+  claim every at in 0..riders.size {
+    riders[at].body.distance == old riders[at].body.distance + riders[at].body.speed
+  }
+
   for edit rider in riders { rider.body.distance += rider.body.speed }
 
   var placed = List<Body>()

@@ -2,6 +2,7 @@ import random
 import ./groups
 import ./legs { Effort }
 import ./opinion
+import ./pilot { Orders }
 
 const calm = Wind { from: :n, speed: 0 }
 const far_sprint = Sprint { number: 1, line: 100 * road.lap }
@@ -221,6 +222,12 @@ test "a lift that stops short of the line ends a sprint too" {
   ann = race.second_of(road.lap - 92_000, sprinting)
   expect groups.bunch(race.riders).tail().name == "ann"
   expect ann.orders == Orders {}
+}
+
+test "a rider who is a lap ahead of the open sprint stops sprinting at the line too" {
+  var race = bunch_at(road.lap, sprint.first())
+  ann = race.second_of(2 * road.lap - 1, sprinting)
+  expect ann.orders == Orders {} and ann.points == 0
 }
 
 test "in an hour's racing, no computer rider is still sprinting as it passes the line" {

@@ -74,6 +74,19 @@ pub fn Rider.look(self, riders: [Rider], wind: Wind) -> View {
   }
 }
 
+// A sprinter goes back to following, or one who was slow to type would never get any strength back.
+pub fn Rider.end_sprint(edit self) {
+  // Only a sprinter's orders change, so this gives back no strength.
+  claim identical(self, Rider { ..old self, orders: @orders })
+  claim if old @orders.pace is :steady and old @orders.effort == 10 {
+    @orders == Orders { pace: :follow, effort: 8, lane: none }
+  } else {
+    @orders == old @orders
+  }
+
+  if @orders.is_sprint() { @orders = Orders {} }
+}
+
 // Carries out the rider's orders for a second. This sets the speed, and returns the lane that the
 // rider wants, but doesn't move them yet.
 pub fn Rider.pedal(edit self, view: View, board: bots.Board) -> road.Lane {

@@ -33,6 +33,11 @@ pub fn has_just_crossed(body: Body, line: Size) -> Bool {
   body.distance - body.speed < line <= body.distance
 }
 
+// Whether the rider has just crossed the line on any lap, even if no sprint is open there.
+pub fn has_just_ended_a_lap(body: Body) -> Bool {
+  has_just_crossed(body, body.distance - body.distance % road.lap)
+}
+
 // How many nanoseconds ago a rider crossed the line. That's fine enough to split any two riders
 // whose times differ at all.
 fn time_since_crossing(body: Body, line: Size) -> Int {
