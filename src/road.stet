@@ -45,7 +45,20 @@ pub data Wind { from: Compass, speed: WindSpeed }
 // The wind as it meets the road. A tailwind, or one from the left, is negative.
 pub data Air { from_ahead: WindPart, from_right: WindPart }
 
+// The way that the road runs, as steps to the north and to the east.
+spec fn heading(distance: Int) -> (Int, Int) {
+  along = distance % 240_000
+  if along < 60_000 { return (1, 0) }
+  if along < 120_000 { return (0, 1) }
+  if along < 180_000 { (-1, 0) } else { (0, -1) }
+}
+
 pub fn Wind.at(self, distance: Size) -> Air {
+  // Turned back from the road to the compass, it's the same wind on every side.
+  claim heading(distance) is (to_north, to_east)
+    and result.from_ahead * to_north - result.from_right * to_east == @speed * @from.north / 1000
+    and result.from_ahead * to_east + result.from_right * to_north == @speed * @from.east / 1000
+
   north = @speed * @from.north / 1000
   east = @speed * @from.east / 1000
   match distance % lap / side_length {

@@ -16,3 +16,11 @@ test "a north wind is in turn a headwind, from the left, a tailwind and from the
 expect Wind { from: :e, speed: 500 }.at(0) == Air { from_ahead: 0, from_right: 500 }
 expect Air { from_ahead: 0, from_right: 0 }.drag(1000) == 180
 expect Air { from_ahead: -800, from_right: 0 }.drag(500) == 0
+
+test "the points of the compass go clockwise from north, an eighth of a turn apart" {
+  for point in Compass.all {
+    angle = F64(45 * Int(point)).to_radians()
+    expect F64(point.north) == (1000.0 * angle.cos()).round()
+    expect F64(point.east) == (1000.0 * angle.sin()).round()
+  }
+}

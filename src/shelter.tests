@@ -38,7 +38,7 @@ test "shelter carries across the line, and between laps" {
 type Nearby = Int where 0 <= it <= 2_500
 
 // This uses angles, where the code uses products.
-test "a giver is within ten meters, and within a right angle of where the air comes from" (
+test "a giver is within ten meters upwind, and within 90 cm of the line that the air comes along" (
   spots: List<(Nearby, Lane)>,
   lane: Lane,
   speed: Speed,
@@ -52,5 +52,24 @@ test "a giver is within ten meters, and within a right angle of where the air co
     right = F64((spots[gift.from].1 - lane) * 80)
     expect ahead.hypot(right) <= 1000.0
     expect (right.atan2(ahead) - upwind).cos() > 0.0
+    expect (right.atan2(ahead) - upwind).sin().abs() * ahead.hypot(right) < 90.0
+  }
+}
+
+test "in any wind, on any side, a rider who sits straight downwind of a wheel is well sheltered" {
+  for from in road.Compass.all {
+    for side in 0..4 {
+      wind = Wind { from, speed: 600 }
+      receiver = at(side * road.side_length + 1_000, 4)
+      air = wind.at(receiver.distance)
+      ahead = if air.from_right == 0 {
+        200
+      } else {
+        80 * (air.from_ahead + 1200) / air.from_right.abs()
+      }
+
+      wheel = at(receiver.distance + ahead, 4 + air.from_right.sign())
+      expect 3 * saved(receiver, [wheel], wind) > air.drag(1200)
+    }
   }
 }
