@@ -111,6 +111,34 @@ test "riding in front isn't a turn if it's soft, or leaves everyone in the gutte
   expect race.riders[0].judged_by(:ines).turn_credit == 0
 }
 
+fn rider_at(name: Text, distance: Size) -> Rider {
+  Rider { name, body: Body { distance, lane: 4, speed: 1150 } }
+}
+
+// One who was taking a turn in the last second.
+fn leader_at(name: Text, distance: Size) -> Rider {
+  orders = Orders { pace: :steady, effort: 6 }
+  Rider { ..rider_at(name, distance), orders, watts: 310, seconds_in_front: 1 }
+}
+
+fn ines_at(distance: Size) -> Rider { Rider { ..rider_at("Ines", distance), bot: :ines } }
+
+test "a turn only counts with a judge who can see the rider that it shelters" {
+  (follower, credit) = each((5_000, 1_000), (4_999, 0))
+  riders = [leader_at("ann", 5_200), rider_at("bob", follower), ines_at(10_000)]
+  var race = Race { wind: calm, riders }
+  race.run(1)
+  expect race.riders[1].shelter > 0 and race.riders[0].judged_by(:ines).turn_credit == credit
+}
+
+test "sitting in only counts with a judge who can see whose wheel it is" {
+  (wheel, credit) = each((10_000, -250), (10_001, 0))
+  riders = [rider_at("ann", 9_800), rider_at("bob", wheel), leader_at("cy", 5_200), ines_at(5_000)]
+  var race = Race { wind: calm, riders }
+  race.run(1)
+  expect race.riders[0].shelter > 0 and race.riders[0].judged_by(:ines).turn_credit == credit
+}
+
 test "each lap has a sprint, whose points go to the first six" {
   var race = Race()
   while race.results.size < 3 { race.run(1) }

@@ -21,40 +21,58 @@ pub fn watch(edit riders: [Rider], gifts: [List<Gift>]) {
     }
   }
 
-  is_pulling = List.filled_by(riders.size, at => is_taking_a_turn(riders[at], at, gifts))
+  observations = Bot.all.map(bot => observe(bot, riders, gifts))
   for at in 0..riders.size {
-    if riders[at].bot is some(bot) { watch_as(edit riders, at, bot, is_pulling, gifts[at]) }
+    for bot in Bot.all { remember(edit riders[at], bot, observations[Int(bot)][at]) }
   }
 }
 
-// Riding in front isn't a turn if it's too soft, or if it leaves nobody any shelter.
-fn is_taking_a_turn(rider: Rider, at: Size, gifts: [List<Gift>]) -> Bool {
-  rider.seconds_in_front > 0
-    and rider.watts >= legs.sustainable_watts
-    and gifts.any(received => received.any(gift => gift.from == at))
-}
+// What a judge made of one rider in one second.
+data Observation { deed: Deed, joules_to_me: Size }
 
-// A judge also watches itself, which is how it knows when its own turn is due.
-fn watch_as(edit riders: [Rider], judge: Size, bot: Bot, is_pulling: [Bool], received: [Gift]) {
-  claim every at in 0..riders.size {
-    every other: Bot {
-      riders[at].judged_by(other) == old riders[at].judged_by(other)
-        or (other == bot and (old riders[judge]).can_see(old riders[at]))
-    }
-  }
+// Returns none for each rider who is out of the computer rider's sight. A judge also watches
+// itself, which is how it knows when its own turn is due.
+fn observe(bot: Bot, riders: [Rider], gifts: [List<Gift>]) -> List<Observation?> {
+  judge = riders.find_where(rider => rider.bot == bot) else return riders.map(_ => none)
+  is_seen = riders.map(rider => riders[judge].can_see(rider))
+  is_pulling = List.filled_by(riders.size, at => {
+    is_seen[at] and is_working_in_front(riders[at]) and is_seen_sheltering(at, is_seen, gifts)
+  })
 
-  seen = List.filled_by(riders.size, at => at).filter(at => riders[judge].can_see(riders[at]))
-  is_anyone_pulling = seen.any(at => is_pulling[at])
-  for at in seen {
+  is_anyone_pulling = is_pulling.has(true)
+  company = is_seen.count(seen => seen)
+  List.filled_by(riders.size, at => {
+    if not is_seen[at] { return none }
     deed: Deed = if is_pulling[at] {
       :pulled
-    } else if is_anyone_pulling and riders[at].shelter > 0 {
-      :sat_in(seen.size)
+    } else if is_anyone_pulling and gifts[at].any(gift => is_seen[gift.from]) {
+      :sat_in(company)
     } else {
       :other
     }
 
-    joules_to_me = received.filter(gift => gift.from == at).sum(gift => gift.joules)
-    riders[at].reputation[Int(bot)] = riders[at].reputation[Int(bot)].after(deed, joules_to_me)
+    Observation {
+      deed,
+      joules_to_me: gifts[judge].sum(gift => if gift.from == at { gift.joules } else { 0 }),
+    }
+  })
+}
+
+// Riding in front isn't a turn if it's too soft.
+fn is_working_in_front(rider: Rider) -> Bool {
+  rider.seconds_in_front > 0 and rider.watts >= legs.sustainable_watts
+}
+
+// Nor is it one if it leaves no shelter for anyone whom the judge can see.
+fn is_seen_sheltering(giver: Size, is_seen: [Bool], gifts: [List<Gift>]) -> Bool {
+  for at, received in gifts {
+    if is_seen[at] and received.any(gift => gift.from == giver) { return true }
   }
+
+  false
+}
+
+fn remember(edit rider: Rider, bot: Bot, observation: Observation?) {
+  seen = observation else return
+  rider.reputation[Int(bot)] = rider.judged_by(bot).after(seen.deed, seen.joules_to_me)
 }
