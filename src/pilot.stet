@@ -31,7 +31,7 @@ pub data Sighting {
   speed: Speed,
   watts: Watts = 0,
   is_swinging: Bool = false,
-  seconds_in_front: Size = 0,
+  seconds_in_front: Size = 0,   // as many as the viewer has watched, if that's a computer rider
   verdict: Verdict = :neutral,  // the viewer's own, if that's a computer rider
 }
 

@@ -123,9 +123,11 @@ fn leader_at(name: Text, distance: Size) -> Rider {
 
 fn ines_at(distance: Size) -> Rider { Rider { ..rider_at("Ines", distance), bot: :ines } }
 
+fn watched(rider: Rider) -> Rider { Rider { ..rider, seconds_watched: [1; bots.count] } }
+
 test "a turn only counts with a judge who can see the rider that it shelters" {
   (follower, credit) = each((5_000, 1_000), (4_999, 0))
-  riders = [leader_at("ann", 5_200), rider_at("bob", follower), ines_at(10_000)]
+  riders = [watched(leader_at("ann", 5_200)), rider_at("bob", follower), ines_at(10_000)]
   var race = Race { wind: calm, riders }
   race.run(1)
   expect race.riders[1].shelter > 0 and race.riders[0].judged_by(:ines).turn_credit == credit
@@ -133,10 +135,31 @@ test "a turn only counts with a judge who can see the rider that it shelters" {
 
 test "sitting in only counts with a judge who can see whose wheel it is" {
   (wheel, credit) = each((10_000, -250), (10_001, 0))
-  riders = [rider_at("ann", 9_800), rider_at("bob", wheel), leader_at("cy", 5_200), ines_at(5_000)]
+  cy = watched(leader_at("cy", 5_200))
+  riders = [rider_at("ann", 9_800), rider_at("bob", wheel), cy, ines_at(5_000)]
   var race = Race { wind: calm, riders }
   race.run(1)
   expect race.riders[0].shelter > 0 and race.riders[0].judged_by(:ines).turn_credit == credit
+}
+
+test "a computer rider only runs out of patience with a leader that it has watched for that long" {
+  riders = [rider_at("ann", 5_200), ines_at(5_000)]
+  var race = Race { wind: calm, riders, sprint: far_sprint }
+  race.riders[0].orders = Orders { pace: :steady, effort: 5 }
+  race.riders[0].seconds_in_front = each(0, 100)
+  race.run(20)
+  expect race.riders[1].orders.pace is :follow
+  race.run(1)
+  expect race.riders[1].orders.pace is :steady
+}
+
+test "riding in front from before a lift isn't a turn to those who only see the rider set down" {
+  var race = bunch_at(100_000, sprint.first())
+  race.riders += [leader_at("ann", 1_000), rider_at("bob", 800)]
+  race.run(2)
+  ann = race.riders[Bot.all.size]
+  expect groups.of(race.riders).size == 1 and ann.account.given > 0
+  expect ann.reputation.all(opinion => opinion.turn_credit <= 0)
 }
 
 test "each lap has a sprint, whose points go to the first six" {

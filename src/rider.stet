@@ -29,11 +29,19 @@ pub data Rider {
   // Each computer rider's memory of this one, in the order of `Bot.all`. It's kept here so that it
   // leaves the road and comes back with the rider, but each only ever reads its own.
   reputation: [Opinion; bots.count] = [Opinion {}; bots.count],
+
+  // How many of this rider's latest seconds each of them has watched, without a break.
+  seconds_watched: [Size; bots.count] = [0; bots.count],
 }
 
 pub fn Rider.judged_by(self, bot: Bot) -> Opinion { @reputation[Int(bot)] }
 
 pub fn Rider.can_see(self, other: Rider) -> Bool { @body.offset_to(other.body).abs() <= sight }
+
+// A computer rider can't tell how long someone had been in front before it came upon them.
+pub fn Rider.seconds_seen_in_front(self, bot: Bot) -> Size {
+  min(@seconds_in_front, @seconds_watched[Int(bot)])
+}
 
 fn Rider.sighting_of(self, other: Rider) -> Sighting {
   Sighting {
@@ -42,7 +50,7 @@ fn Rider.sighting_of(self, other: Rider) -> Sighting {
     speed: other.body.speed,
     watts: other.watts,
     is_swinging: other.orders.pace is :swing,
-    seconds_in_front: other.seconds_in_front,
+    seconds_in_front: @bot.map(bot => other.seconds_seen_in_front(bot)) else other.seconds_in_front,
     verdict: if @bot is some(bot) { other.judged_by(bot).verdict() } else { :neutral },
   }
 }

@@ -36,7 +36,7 @@ fn observe(bot: Bot, riders: [Rider], gifts: [List<Gift>]) -> List<Observation?>
   judge = riders.find_where(rider => rider.bot == bot) else return riders.map(_ => none)
   is_seen = riders.map(rider => riders[judge].can_see(rider))
   is_pulling = List.filled_by(riders.size, at => {
-    is_seen[at] and is_working_in_front(riders[at]) and is_seen_sheltering(at, is_seen, gifts)
+    is_seen[at] and was_working_in_front(riders[at], bot) and is_seen_sheltering(at, is_seen, gifts)
   })
 
   is_anyone_pulling = is_pulling.has(true)
@@ -58,9 +58,10 @@ fn observe(bot: Bot, riders: [Rider], gifts: [List<Gift>]) -> List<Observation?>
   })
 }
 
-// Riding in front isn't a turn if it's too soft.
-fn is_working_in_front(rider: Rider) -> Bool {
-  rider.seconds_in_front > 0 and rider.watts >= legs.sustainable_watts
+// A rider's watts are from the last second, so the judge has to have watched that one. Riding in
+// front isn't a turn if it's too soft.
+fn was_working_in_front(rider: Rider, bot: Bot) -> Bool {
+  rider.seconds_seen_in_front(bot) > 0 and rider.watts >= legs.sustainable_watts
 }
 
 // Nor is it one if it leaves no shelter for anyone whom the judge can see.
@@ -73,6 +74,10 @@ fn is_seen_sheltering(giver: Size, is_seen: [Bool], gifts: [List<Gift>]) -> Bool
 }
 
 fn remember(edit rider: Rider, bot: Bot, observation: Observation?) {
-  seen = observation else return
-  rider.reputation[Int(bot)] = rider.judged_by(bot).after(seen.deed, seen.joules_to_me)
+  if observation is some(seen) {
+    rider.reputation[Int(bot)] = rider.judged_by(bot).after(seen.deed, seen.joules_to_me)
+    rider.seconds_watched[Int(bot)] += 1
+  } else {
+    rider.seconds_watched[Int(bot)] = 0
+  }
 }
