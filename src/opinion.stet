@@ -21,9 +21,19 @@ pub type Verdict = neutral | friend | passenger
 pub type Deed = pulled | sat_in(among: Company) | other
 type Company = Int where it >= 1
 
+pub spec fn Opinion.is_followed_by(self, next: Opinion, deed: Deed, joules_to_me: Int) -> Bool {
+  next.sheltered_me == @sheltered_me + joules_to_me
+    and next.turn_credit == match deed {
+      :pulled => min(@turn_credit + 1_000, 30_000)
+      :sat_in(among) => max(@turn_credit - 1_000 / among, -30_000)
+      :other => @turn_credit
+    }
+}
+
 pub fn Opinion.after(self, deed: Deed, joules_to_me: Size) -> Opinion {
   // Only sitting in can count against a rider.
   claim result.turn_credit >= @turn_credit or deed is :sat_in(_)
+  claim @is_followed_by(result, deed, joules_to_me)
 
   turn_credit = match deed {
     :pulled => min(@turn_credit + 1_000, most_credit)

@@ -5,7 +5,7 @@ import ./groups
 import ./pilot
 import ./rider { Rider }
 import ./road { Body, Lane, Wind }
-import ./shelter { Gift }
+import ./shelter { Gift, given_by }
 import ./sprint { Contender, Sprint }
 import ./witness
 
@@ -139,10 +139,6 @@ fn sweep(edit riders: [Rider]) {
   }
 }
 
-spec fn given_by(giver: Int, gifts: [Gift]) -> Int {
-  gifts.sum(gift => if gift.from == giver { gift.joules } else { 0 })
-}
-
 // Gives each rider their shelter for the coming second, and enters it in everyone's accounts.
 fn share_shelter(edit riders: [Rider], wind: Wind) -> List<List<Gift>> {
   claim result.size == riders.size
@@ -219,6 +215,15 @@ fn front_to_back(riders: [Rider]) -> List<Int> {
 // Returns the lane that each rider wants. They go from the front to the back, so that each reacts
 // to the speed that the wheel ahead has just chosen. Otherwise a long line would surge and bunch.
 fn pedal(edit riders: [Rider], wind: Wind, second: Size, line: Size) -> List<Lane> {
+  // Each rider chooses from their own view, and from boards that give away nothing else.
+  claim before Rider.pedal(me, view, board) {
+    last Rider.look(viewer, _, _) returned shown
+      and identical(viewer, me)
+      and identical(shown, view)
+      and board.second == second
+      and board.to_line == line - me.body.distance
+  }
+
   var lanes = riders.map(rider => rider.body.lane)
   for at in front_to_back(riders) {
     view = riders[at].look(riders, wind)

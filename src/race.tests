@@ -1,7 +1,7 @@
 import random
 import ./groups
 import ./legs { Effort }
-import ./opinion
+import ./opinion { Opinion }
 import ./pilot { Orders }
 
 const calm = Wind { from: :n, speed: 0 }
@@ -101,7 +101,7 @@ test "a turn is remembered by those who saw it, and by nobody else" {
   expect leader.judged_by(:ines).seconds_owed() == -19
   expect leader.judged_by(:marco).seconds_owed() == -19
   expect race.riders[3].judged_by(:ines).seconds_owed() == 5
-  for rider in race.riders[..4] { expect rider.judged_by(:greta) == opinion.Opinion {} }
+  for rider in race.riders[..4] { expect rider.judged_by(:greta) == Opinion {} }
 }
 
 test "riding in front isn't a turn if it's soft, or leaves everyone in the gutter" {
@@ -160,6 +160,52 @@ test "riding in front from before a lift isn't a turn to those who only see the 
   ann = race.riders[Bot.all.size]
   expect groups.of(race.riders).size == 1 and ann.account.given > 0
   expect ann.reputation.all(opinion => opinion.turn_credit <= 0)
+}
+
+type WithinSight = Int where -5_000 <= it <= 5_000
+type Brief = Int where 0 <= it <= 30
+
+// What a judge can see of a player, and what it can't.
+data Shown { ahead: WithinSight, lane: Lane, effort: Effort, in_front: Brief, opinion: Opinion }
+data Hidden { unwatched: Brief, points: Brief, with_others: Opinion, far_lane: Lane, far: Orders }
+
+// Ines is among the players, and there's a pair of riders 90 m either side of her.
+fn world(wind: Wind, players: [Shown], hidden: Hidden) -> Race {
+  var riders: List<Rider> = [ines_at(100_000)]
+  for at, shown in players {
+    var player = leader_at("r{at}", 100_000 + shown.ahead)
+    player.body.lane = shown.lane
+    player.orders.effort = shown.effort
+    player.seconds_watched = [shown.in_front; bots.count]
+    player.seconds_in_front = shown.in_front + hidden.unwatched
+    player.reputation = [hidden.with_others; bots.count]
+    player.reputation[Int(Bot.ines)] = Opinion { turn_credit: shown.opinion.turn_credit }
+    player.points = hidden.points
+    riders.push(player)
+  }
+
+  for distance in [90_800, 91_000, 109_000, 109_200] {
+    var stranger = Rider { ..watched(leader_at("s{distance}", distance)), orders: hidden.far }
+    stranger.body.lane = hidden.far_lane
+    riders.push(stranger)
+  }
+
+  Race { wind, riders, sprint: far_sprint }
+}
+
+test "what a computer rider can't see changes neither its opinions nor its riding" (
+  wind: Wind,
+  players: List<Shown>,
+  first: Hidden,
+  second: Hidden,
+) {
+  var one = world(wind, players, first), other = world(wind, players, second)
+  one.run(1)
+  other.run(1)
+  expect one.riders[0] == other.riders[0]
+  expect one.riders.map(rider => rider.judged_by(:ines))[..=players.size]
+    == other.riders.map(rider => rider.judged_by(:ines))[..=players.size]
+  for stranger in one.riders.last_items(4) { expect stranger.judged_by(:ines) == Opinion {} }
 }
 
 test "each lap has a sprint, whose points go to the first six" {

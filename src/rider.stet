@@ -55,30 +55,78 @@ fn Rider.sighting_of(self, other: Rider) -> Sighting {
   }
 }
 
+fn Rider.sightings(self, riders: [Rider]) -> List<Sighting> {
+  riders.filter(other => other.name != @name and @can_see(other)).map(other => @sighting_of(other))
+}
+
+// A sighting has only what shows from the saddle, and what the viewer itself remembers.
 spec fn is_own_sighting(sighting: Sighting, viewer: Rider, other: Rider) -> Bool {
   sighting.ahead == viewer.body.offset_to(other.body)
     and sighting.ahead.abs() <= 5_000
-    and if viewer.bot is some(bot) { sighting.verdict == other.judged_by(bot).verdict() }
+    and (sighting.lane, sighting.speed) == (other.body.lane, other.body.speed)
+    and (sighting.watts, sighting.is_swinging) == (other.watts, other.orders.pace is :swing)
+    and if viewer.bot is some(bot) {
+      sighting.verdict == other.judged_by(bot).verdict()
+        and sighting.seconds_in_front
+          == min(other.seconds_in_front, other.seconds_watched[Int(bot)])
+    }
 }
 
 pub fn Rider.look(self, riders: [Rider], wind: Wind) -> View {
-  // A computer rider is shown only those within 50 meters, and only its own verdict on each.
+  // A computer rider is shown only those within 50 meters, and only what it has seen of each.
   claim every sighting in result.others {
     any other in riders { is_own_sighting(sighting, self, other) }
   }
 
-  var others = List<Sighting>()
-  for other in riders {
-    if other.name != @name and @can_see(other) { others.push(@sighting_of(other)) }
+  // Nobody who is that near is left out.
+  claim every other in riders {
+    if other.name != @name and @body.offset_to(other.body).abs() <= 5_000 {
+      any sighting in result.others { is_own_sighting(sighting, self, other) }
+    }
   }
 
-  others.sort_by(other => other.ahead)
+  others = @sightings(riders).sorted_by(other => other.ahead)
   View {
     lane: @body.lane,
     speed: @body.speed,
     air: wind.at(@body.distance),
     seconds_in_front: @seconds_in_front,
     others,
+  }
+}
+
+spec fn looks_the_same(bot: Bot, one: Rider, other: Rider) -> Bool {
+  (one.name, one.body, one.watts) == (other.name, other.body, other.watts)
+    and (one.orders.pace is :swing) == (other.orders.pace is :swing)
+    and one.judged_by(bot) == other.judged_by(bot)
+    and min(one.seconds_in_front, one.seconds_watched[Int(bot)])
+      == min(other.seconds_in_front, other.seconds_watched[Int(bot)])
+}
+
+spec fn is_all_alike_to(viewer: Rider, one: [Rider], other: [Rider]) -> Bool {
+  bot = viewer.bot else return false
+  one.size == other.size and every at in 0..one.size {
+    is_out_of_sight = viewer.body.offset_to(one[at].body).abs() > 5_000
+      and viewer.body.offset_to(other[at].body).abs() > 5_000
+    is_out_of_sight or looks_the_same(bot, one[at], other[at])
+  }
+}
+
+// A computer rider chooses from its view. That's the same whatever happens out of its sight, and
+// whatever anyone's strength, account, points, unwatched riding or name with the other judges.
+pub proof fn unseen_riding_is_not_shown(viewer: Rider, one: [Rider], other: [Rider], wind: Wind) {
+  require is_all_alike_to(viewer, one, other)
+  claim viewer.look(one, wind) == viewer.look(other, wind)
+
+  sightings_agree(viewer, one, other)
+}
+
+proof fn sightings_agree(viewer: Rider, one: [Rider], other: [Rider]) {
+  require is_all_alike_to(viewer, one, other)
+  claim viewer.sightings(one) == viewer.sightings(other)
+
+  if one.size > 0 {
+    sightings_agree(viewer, one[..one.size - 1], other[..one.size - 1])
   }
 }
 

@@ -81,6 +81,10 @@ proof fn rounding_only_narrows(flow: Flow, ahead: Int, right: Int, width: Int) {
 // One second of shelter. `from` is the giver's position in the list of riders.
 pub data Gift { from: Size, joules: Size }
 
+pub spec fn given_by(giver: Int, gifts: [Gift]) -> Int {
+  gifts.sum(gift => if gift.from == giver { gift.joules } else { 0 })
+}
+
 spec fn felt_by(rider: Body, wind: Wind) -> Flow {
   air = wind.at(rider.distance)
   Flow { from_ahead: air.from_ahead + rider.speed, from_right: air.from_right }
