@@ -1,6 +1,7 @@
 // The riders who are on the road, and one second of their race. Nothing here waits or uses a port.
 import random
 import ./bots { Bot }
+import ./fair_play
 import ./groups
 import ./pilot
 import ./rider { Rider }
@@ -51,16 +52,37 @@ spec fn rode_short_of_the_line(before: Body, after: Body) -> Bool {
 
 // Returns the gifts that each rider received, in the order of `riders`.
 pub fn Race.advance(edit self, edit dice: random.Rng) -> List<List<Gift>> {
+  claim @riders.size == old @riders.size and @second == old @second + 1
+  claim every at in 0..@riders.size {
+    @riders[at].name == old @riders[at].name and @riders[at].bot == old @riders[at].bot
+  }
+
+  // Shelter only comes from close upwind, and all of it is credited to those who gave it.
+  claim fair_play.is_from_upwind(result, old @riders, old @wind)
+  claim fair_play.is_credited(result, old @riders, @riders)
+
+  // Each computer rider's opinion of everyone moves by just what it saw.
+  claim every at in 0..@riders.size {
+    every bot: Bot {
+      witness.is_remembered(bot, at, @riders[at], old @riders, result)
+    }
+  }
+
+  // Nobody rides harder than their strength can pay for.
+  claim every at in 0..@riders.size {
+    fair_play.is_paid_for(old @riders[at], @riders[at], old @wind)
+  }
+
   // Nobody is still sprinting once they've passed the line, or been carried anywhere.
-  claim @riders.size == old @riders.size
   claim every at in 0..@riders.size {
     if is_sprinting(@riders[at]) {
       rode_short_of_the_line(old @riders[at].body, @riders[at].body)
     }
   }
 
-  gifts = share_shelter(edit @riders, @wind)
+  gifts = find_shelter(@riders, @wind)
   witness.watch(edit @riders, gifts)
+  enter_in_accounts(edit @riders, gifts)
   lanes = pedal(edit @riders, @wind, @second, @sprint.line)
   roll(edit @riders, lanes)
   @second += 1
@@ -124,6 +146,16 @@ fn sweep(edit riders: [Rider]) {
     }
   }
 
+  // Anyone who didn't get a lift is where they were, or a lap back.
+  claim every at in 0..riders.size {
+    (was, now) = (old riders[at], riders[at])
+    fair_play.is_set_down(now)
+      or (now.contests_from == was.contests_from
+        and now.body.speed == was.body.speed
+        and (now.body.distance == was.body.distance
+          or now.body.distance == was.body.distance - road.lap))
+  }
+
   if riders.is_empty() { return }
   bunch = groups.bunch(riders)
   var tail = bunch.tail().body
@@ -139,26 +171,18 @@ fn sweep(edit riders: [Rider]) {
   }
 }
 
-// Gives each rider their shelter for the coming second, and enters it in everyone's accounts.
-fn share_shelter(edit riders: [Rider], wind: Wind) -> List<List<Gift>> {
-  claim result.size == riders.size
-  claim every at in 0..riders.size {
-    every gift in result[at] {
-      gift.from < riders.size
-        and shelter.is_close_upwind(old riders[gift.from].body, old riders[at].body, wind)
-    }
-  }
-
-  // A rider's shelter is exactly those gifts, and each of them is credited to its giver.
-  claim every at in 0..riders.size {
-    riders[at].shelter == result[at].sum(gift => gift.joules)
-      and riders[at].account.received == old riders[at].account.received + riders[at].shelter
-      and riders[at].account.given
-        == old riders[at].account.given + result.sum(received => given_by(at, received))
-  }
+// Returns the shelter that each rider gets in the coming second.
+fn find_shelter(riders: [Rider], wind: Wind) -> List<List<Gift>> {
+  claim fair_play.is_from_upwind(result, riders, wind)
 
   bodies = riders.map(rider => rider.body)
-  gifts = bodies.map(body => shelter.gifts_to(body, bodies, wind))
+  bodies.map(body => shelter.gifts_to(body, bodies, wind))
+}
+
+fn enter_in_accounts(edit riders: [Rider], gifts: [List<Gift>]) {
+  require gifts.size == riders.size
+  claim fair_play.is_credited(gifts, old riders, riders)
+
   for receiver, received in gifts {
     invariant every at in 0..riders.size {
       riders[at].account.given
@@ -176,8 +200,6 @@ fn share_shelter(edit riders: [Rider], wind: Wind) -> List<List<Gift>> {
 
     credit(edit riders, receiver, received)
   }
-
-  gifts
 }
 
 fn credit(edit riders: [Rider], receiver: Size, gifts: [Gift]) {
@@ -209,6 +231,13 @@ fn credit(edit riders: [Rider], receiver: Size, gifts: [Gift]) {
 
 // Returns the riders' positions in the list, with the race leader's first.
 fn front_to_back(riders: [Rider]) -> List<Int> {
+  // Each rider comes exactly once.
+  claim every at in result { 0 <= at < riders.size }
+  claim every at in 0..riders.size { result.has(at) }
+  claim every first in 0..result.size {
+    every second in first + 1..result.size { result[first] != result[second] }
+  }
+
   List.filled_by(riders.size, at => at).sorted_by(at => -riders[at].body.distance)
 }
 
@@ -224,8 +253,23 @@ fn pedal(edit riders: [Rider], wind: Wind, second: Size, line: Size) -> List<Lan
       and board.to_line == line - me.body.distance
   }
 
+  claim every at in 0..riders.size {
+    fair_play.has_paid_for_watts(old riders[at], riders[at])
+      and fair_play.has_pedaled_for_speed(old riders[at], riders[at], wind)
+  }
+
   var lanes = riders.map(rider => rider.body.lane)
-  for at in front_to_back(riders) {
+  order = front_to_back(riders)
+  for done, at in order {
+    invariant every later in done..order.size {
+      identical(riders[order[later]], old riders[order[later]])
+    }
+
+    invariant every earlier in order[..done] {
+      fair_play.has_paid_for_watts(old riders[earlier], riders[earlier])
+        and fair_play.has_pedaled_for_speed(old riders[earlier], riders[earlier], wind)
+    }
+
     view = riders[at].look(riders, wind)
     distance = riders[at].body.distance
     is_chasing = riders.any(other => other.body.distance > distance + pilot.group_gap)
