@@ -4,6 +4,7 @@ import ./legs
 import ./rider { Rider }
 import ./road { Wind }
 import ./shelter { Gift, given_by }
+import ./sprint { Sprint }
 
 // ## Shelter
 
@@ -57,4 +58,116 @@ pub spec fn has_ridden(was: Rider, now: Rider) -> Bool {
 pub spec fn is_paid_for(was: Rider, now: Rider, wind: Wind) -> Bool {
   has_paid_for_watts(was, now)
     and (is_set_down(now) or (has_ridden(was, now) and has_pedaled_for_speed(was, now, wind)))
+}
+
+// ## Sprints
+
+pub spec fn has_distinct_names(riders: [Rider]) -> Bool {
+  every first in 0..riders.size {
+    every second in first + 1..riders.size { riders[first].name != riders[second].name }
+  }
+}
+
+spec fn points_for(place: Int) -> Int {
+  match place {
+    0 => 10
+    1 => 7
+    2 => 5
+    3 => 3
+    4 => 2
+    5 => 1
+    else => 0
+  }
+}
+
+// `earlier` and `finishers` are the sprint's places at the start and the end of the second. Points
+// and wins only come from a place that was taken in that second.
+spec fn is_scored_by_place(was: Rider, now: Rider, earlier: [Text], finishers: [Text]) -> Bool {
+  place = if earlier.has(was.name) { none } else { finishers.find_where(name => name == was.name) }
+  if place is some(at) {
+    now.points == was.points + points_for(at) and now.wins == was.wins + if at == 0 { 1 } else { 0 }
+  } else {
+    now.points == was.points and now.wins == was.wins
+  }
+}
+
+pub spec fn are_points_by_place(was: Sprint, now: Sprint, before: [Rider], after: [Rider]) -> Bool {
+  was.finishers.is_prefix_of(now.finishers)
+    and before.size == after.size
+    and every at in 0..after.size {
+      is_scored_by_place(before[at], after[at], was.finishers, now.finishers)
+    }
+}
+
+// Whether a rider who isn't sitting out gets from short of the line to it, in a second at `speed`.
+spec fn can_finish(was: Rider, speed: Int, line: Int) -> Bool {
+  was.contests_from <= line and was.body.distance < line <= was.body.distance + speed
+}
+
+// `placed` has the names that were added to the sprint's places in this second. A lift changes a
+// rider's speed, which hides how far they had ridden.
+pub spec fn are_those_who_finished(
+  placed: [Text],
+  line: Int,
+  before: [Rider],
+  after: [Rider],
+) -> Bool {
+  placed.all(name => before.any(rider => rider.name == name)) and every at in 0..before.size {
+    if is_set_down(after[at]) {
+      can_finish(before[at], road.top_speed, line) or not placed.has(before[at].name)
+    } else {
+      can_finish(before[at], after[at].body.speed, line) == placed.has(before[at].name)
+    }
+  }
+}
+
+// The time to the line is the distance over the speed, so this compares two times exactly. A tie
+// goes to whoever has been on the road longer, who is earlier in the list.
+spec fn is_first_to(line: Int, one: Int, other: Int, before: [Rider], after: [Rider]) -> Bool {
+  ones_time = (line - before[one].body.distance) * after[other].body.speed
+  others_time = (line - before[other].body.distance) * after[one].body.speed
+  ones_time < others_time or (ones_time == others_time and one < other)
+}
+
+pub spec fn is_in_order_of_arrival(
+  placed: [Text],
+  line: Int,
+  before: [Rider],
+  after: [Rider],
+) -> Bool {
+  every place in 0..placed.size {
+    every later in place + 1..placed.size {
+      every one in 0..before.size {
+        every other in 0..before.size {
+          if before[one].name == placed[place] and before[other].name == placed[later] {
+            is_set_down(after[one])
+              or is_set_down(after[other])
+              or is_first_to(line, one, other, before, after)
+          }
+        }
+      }
+    }
+  }
+}
+
+pub spec fn are_places_by_arrival(
+  was: Sprint,
+  now: Sprint,
+  before: [Rider],
+  after: [Rider],
+) -> Bool {
+  if not was.finishers.is_prefix_of(now.finishers) or before.size != after.size { return false }
+  placed = now.finishers[was.finishers.size..]
+  are_those_who_finished(placed, was.line, before, after)
+    and is_in_order_of_arrival(placed, was.line, before, after)
+}
+
+// The clock starts by the time that anyone is placed, and not before someone can be at the line.
+pub spec fn is_timed(was: Sprint, now: Sprint, second: Int, before: [Rider]) -> Bool {
+  now.line == was.line and match (was.closes_at, now.closes_at) {
+    (some(_), _) => now.closes_at == was.closes_at
+    (none, none) => now.finishers.size == was.finishers.size
+    (none, some(end)) => end == second + 20
+      and any rider in before { rider.body.distance + road.top_speed >= was.line }
+  }
 }

@@ -1,4 +1,6 @@
 // The riders who are on the road, and one second of their race. Nothing here waits or uses a port.
+part finish_line
+
 import random
 import ./bots { Bot }
 import ./fair_play
@@ -50,6 +52,11 @@ spec fn rode_short_of_the_line(before: Body, after: Body) -> Bool {
   after.distance % road.lap == before.distance % road.lap + after.speed
 }
 
+// The sprint that was open before the last second, which may have closed in it.
+pub spec fn Race.since(self, earlier: Sprint) -> Sprint {
+  if @sprint.number == earlier.number { @sprint } else { @results.last() else @sprint }
+}
+
 // Returns the gifts that each rider received, in the order of `riders`.
 pub fn Race.advance(edit self, edit dice: random.Rng) -> List<List<Gift>> {
   claim @riders.size == old @riders.size and @second == old @second + 1
@@ -73,6 +80,25 @@ pub fn Race.advance(edit self, edit dice: random.Rng) -> List<List<Gift>> {
     fair_play.is_paid_for(old @riders[at], @riders[at], old @wind)
   }
 
+  // A sprint's places are only added to, and they alone decide the points and the wins.
+  claim fair_play.are_points_by_place(old @sprint, @since(old @sprint), old @riders, @riders)
+
+  // They go to those who reach the open sprint's line, in the order that they reach it.
+  claim if fair_play.has_distinct_names(old @riders) {
+    fair_play.are_places_by_arrival(old @sprint, @since(old @sprint), old @riders, @riders)
+  }
+
+  // A sprint closes 20 seconds after the first rider arrives, and then the line moves on a lap.
+  claim fair_play.is_timed(old @sprint, @since(old @sprint), @second, old @riders)
+  claim if @since(old @sprint).closes_at is some(end) and @second >= end {
+    @sprint.number == old @sprint.number + 1
+      and @sprint.line == old @sprint.line + road.lap
+      and @sprint.finishers.is_empty()
+      and @sprint.closes_at is none
+  } else {
+    @sprint.number == old @sprint.number
+  }
+
   // Nobody is still sprinting once they've passed the line, or been carried anywhere.
   claim every at in 0..@riders.size {
     if is_sprinting(@riders[at]) {
@@ -86,33 +112,19 @@ pub fn Race.advance(edit self, edit dice: random.Rng) -> List<List<Gift>> {
   lanes = pedal(edit @riders, @wind, @second, @sprint.line)
   roll(edit @riders, lanes)
   @second += 1
+  spec rolled = @riders
   @watch_the_line()
+  spec placed = @sprint.finishers[old @sprint.finishers.size..]
   if @sprint.is_over(@second) { @close_sprint(edit dice) }
   sweep(edit @riders)
+  prove if fair_play.has_distinct_names(old @riders) {
+    fair_play.are_those_who_finished(placed, old @sprint.line, old @riders, @riders)
+      and fair_play.is_in_order_of_arrival(placed, old @sprint.line, old @riders, @riders)
+  } by {
+    photo_shows_the_arrivals(placed, old @sprint.line, old @riders, rolled, @riders)
+  }
+
   gifts
-}
-
-fn Race.watch_the_line(edit self) {
-  // Anyone who is still sprinting is at least a second's ride past the last line.
-  claim every at in 0..@riders.size {
-    @riders[at].body == old @riders[at].body
-      and if is_sprinting(@riders[at]) {
-        @riders[at].body.distance % road.lap >= @riders[at].body.speed
-      }
-  }
-
-  if @riders.any(rider => rider.body.distance >= @sprint.line) { @sprint.open(@second) }
-  contenders = @riders.filter(rider => rider.contests_from <= @sprint.line)
-  @sprint.place(contenders.map(rider => Contender { name: rider.name, body: rider.body }))
-  for edit rider in @riders {
-    if sprint.has_just_crossed(rider.body, @sprint.line) {
-      rider.points += @sprint.points_of(rider.name)
-      if @sprint.finishers.first() == rider.name { rider.wins += 1 }
-    }
-
-    // A late rider's line isn't `@sprint.line`, which has moved on by a lap.
-    if sprint.has_just_ended_a_lap(rider.body) { rider.end_sprint() }
-  }
 }
 
 // The wind shifts after each sprint, so that no two laps are alike.

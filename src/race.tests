@@ -218,6 +218,27 @@ test "each lap has a sprint, whose points go to the first six" {
   }
 }
 
+test "an exact tie goes to whoever has been on the road longer" {
+  names = each(["ann", "bob"], ["bob", "ann"])
+  var race = Race { wind: calm, riders: names.map(name => rider_at(name, road.lap - 500)) }
+  race.riders[0].body.lane = 1
+  race.run(1)
+  expect race.riders[0].body.distance == race.riders[1].body.distance
+  expect race.riders.map(rider => (rider.points, rider.wins)) == [(10, 1), (7, 0)]
+}
+
+test "a rider can be second for 20 seconds after the winner, and a second later gets nothing" {
+  (delay, points) = each((20, 7), (21, 0))
+  riders = [rider_at("ann", road.lap - 500), rider_at("bob", road.lap - 30_000)]
+  var race = Race { wind: calm, riders }
+  race.run(delay)
+  expect race.riders[1].body.distance < road.lap
+  race.riders[1].body.distance = road.lap - 500
+  race.run(1)
+  expect race.riders[1].body.distance > road.lap and race.riders[1].points == points
+  expect race.results.map(result => result.finishers.has("bob")) == [points > 0]
+}
+
 // Ann follows the bunch for up to 15 minutes, with no sprints. Returns whether she was dropped.
 fn is_dropped(wind: Wind, takes_turns: Bool) -> Bool {
   var race = Race { ..Race(), wind, sprint: far_sprint }

@@ -13,8 +13,9 @@ pub data Sprint {
   closes_at: Size? = none,
 }
 
-// A rider who has just ridden for a second, and so has come `body.speed` in that time.
-pub data Contender { name: Text, body: Body }
+// A rider who has just ridden for a second, and so has come `body.speed` in that time. `joined`
+// is lower for those who have been on the road longer.
+pub data Contender { name: Text, body: Body, joined: Size = 0 }
 
 pub fn first() -> Sprint { Sprint { number: 1, line: road.lap } }
 
@@ -26,7 +27,7 @@ pub fn Sprint.open(edit self, second: Size) { @closes_at = @closes_at else (seco
 
 // Places the riders who crossed the line in the last second.
 pub fn Sprint.place(edit self, contenders: [Contender]) {
-  for contender in finishing_order(contenders, @line) { @finishers.push(contender.name) }
+  @finishers.append(finishing_order(contenders, @line).map(contender => contender.name))
 }
 
 pub fn has_just_crossed(body: Body, line: Size) -> Bool {
@@ -49,6 +50,23 @@ spec fn crossed_no_later(first: Body, second: Body, line: Int) -> Bool {
   (first.distance - line) * second.speed >= (second.distance - line) * first.speed
 }
 
+pub spec fn beats(
+  first: Body,
+  first_joined: Int,
+  second: Body,
+  second_joined: Int,
+  line: Int,
+) -> Bool {
+  crossed_no_later(first, second, line)
+    and (first_joined < second_joined or not crossed_no_later(second, first, line))
+}
+
+pub spec fn is_in_joining_order(contenders: [Contender]) -> Bool {
+  every at in 0..contenders.size {
+    every later in at + 1..contenders.size { contenders[at].joined < contenders[later].joined }
+  }
+}
+
 // The photo finish. A faster rider may be further past the line, and still have reached it later.
 fn finishing_order(contenders: [Contender], line: Size) -> List<Contender> {
   claim every contender in contenders {
@@ -57,15 +75,47 @@ fn finishing_order(contenders: [Contender], line: Size) -> List<Contender> {
 
   claim every at in 1..result.size { crossed_no_later(result[at - 1].body, result[at].body, line) }
 
+  claim every contender in result { contenders.has(contender) }
+
+  // An exact tie goes to whoever has been on the road longer.
+  claim if is_in_joining_order(contenders) {
+    every at in 0..result.size {
+      every later in at + 1..result.size {
+        beats(result[at].body, result[at].joined, result[later].body, result[later].joined, line)
+      }
+    }
+  }
+
   crossed = contenders.filter(contender => has_just_crossed(contender.body, line))
+  prove if is_in_joining_order(contenders) { is_in_joining_order(crossed) }
   order = crossed.sorted_by(contender => -time_since_crossing(contender.body, line))
-  prove every at in 1..order.size {
-    crossed_no_later(order[at - 1].body, order[at].body, line)
+  prove every at in 0..order.size {
+    every later in at + 1..order.size {
+      crossed_no_later(order[at].body, order[later].body, line)
+        and if crossed_no_later(order[later].body, order[at].body, line) {
+          time_since_crossing(order[at].body, line) == time_since_crossing(order[later].body, line)
+        }
+    }
   } by {
-    nanoseconds_are_enough(order[at - 1].body, order[at].body, line)
+    nanoseconds_are_enough(order[at].body, order[later].body, line)
+    rounding_keeps_the_order(order[later].body, order[at].body, line)
   }
 
   order
+}
+
+proof fn rounding_keeps_the_order(first: Body, second: Body, line: Size) {
+  require has_just_crossed(first, line) and has_just_crossed(second, line)
+  claim if crossed_no_later(first, second, line) {
+    time_since_crossing(first, line) >= time_since_crossing(second, line)
+  }
+
+  second_time = time_since_crossing(second, line)
+  prove second_time * second.speed * first.speed
+    <= (second.distance - line) * 1_000_000_000 * first.speed
+  if crossed_no_later(first, second, line) {
+    prove second_time * first.speed <= (first.distance - line) * 1_000_000_000
+  }
 }
 
 proof fn nanoseconds_are_enough(first: Body, second: Body, line: Size) {
