@@ -4,10 +4,10 @@ import sha256
 import server/saved_state
 import server/store
 import ./bots { Bot }
-import ./legs
 import ./partners { Partners }
 import ./pilot { Orders }
 import ./race { Race }
+import ./referee { Ride }
 import ./rider { Rider }
 import ./seats { Request }
 
@@ -37,13 +37,12 @@ pub State is saved_state.Stored {
   }
 }
 
-fn is_strength_earned(before: State, after: State) -> Bool {
-  seconds = after.race.second - before.race.second
-  is_earned_on_the_road = after.race.riders.all(rider => {
-    earlier = before.rider(rider.name) else return true
-    rider.legs.strength - earlier.legs.strength <= seconds * (legs.sustainable_watts - rider.watts)
-  })
+fn rides(before: State, after: State) -> List<Ride> {
+  after.race.riders.map(now => Ride { was: before.rider(now.name), now })
+}
 
+fn is_strength_earned(before: State, after: State) -> Bool {
+  is_earned_on_the_road = referee.is_strength_earned(before.race, after.race, rides(before, after))
   is_frozen_at_the_roadside = after.roadside.all_changes(before.roadside, (name, _, parked) => {
     if parked is some(rider) { before.rider(name) == rider } else { after.race.has(name) }
   })

@@ -52,6 +52,42 @@ test "the store's rules refuse fresh legs, a lost rider and shelter from nowhere
   expect not is_shelter_credited(before, padded)
 }
 
+// Ann's tenth second of sprinting, from before it and from after it.
+fn a_second_of_sprinting() -> (State, State) {
+  var before = State {}
+  before.run(9, [("ann", riding_at(10))])
+  var after = copy before
+  after.run(1, [("ann", riding_at(10))])
+  (before, after)
+}
+
+type Cheat = unrecorded_watts | extra_speed | extra_distance | uncredited_shelter | a_push
+
+test "the store's rules refuse riding that strength didn't pay for, whatever watts are recorded" {
+  (before, fair) = a_second_of_sprinting()
+  was = before.race.riders[Bot.all.size]
+  var after = copy fair
+  edit ann = after.race.riders[Bot.all.size]
+  match each(Cheat.all) {
+    :unrecorded_watts => {
+      ann.watts = legs.sustainable_watts
+      ann.legs = was.legs
+    }
+    :extra_speed => {
+      ann.body.speed += 1
+      ann.body.distance += 1
+    }
+    :extra_distance => ann.body.distance += 1
+    :uncredited_shelter => ann.shelter += 1
+    :a_push => {
+      ann.shelter += 1_000
+      ann.account.received += 1_000
+    }
+  }
+
+  expect not is_strength_earned(before, after)
+}
+
 test "nobody can take a computer rider's name" {
   var state = State {}
   expect state.register("ines", "key") fails :name_taken
