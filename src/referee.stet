@@ -1,13 +1,18 @@
 // Looks over each change to the race before it's saved. It goes by what became of the riders, and
 // calls none of the code that runs the race, so that a slip there isn't repeated here.
+import ./bots { Bot }
 import ./legs
 import ./race { Race }
 import ./rider { Rider }
 import ./road { Wind }
+import ./sprint
 
 // A rider who is on the road after the change, and the same rider before it. `was` is none for a
 // player's first second.
 pub data Ride { was: Rider?, now: Rider }
+
+// The broom wagon sets a rider down at the bunch's speed, which hides how they had ridden.
+fn has_had_a_lift(now: Rider) -> Bool { now.contests_from == now.body.distance + road.lap }
 
 // ## Strength
 
@@ -25,8 +30,7 @@ fn could_pay_for(was: Rider, now: Rider, wind: Wind) -> Bool {
   paid = legs.sustainable_watts + was.legs.strength - now.legs.strength
   if paid < now.watts { return false }
 
-  // The broom wagon sets a rider down at the bunch's speed, and they can't score for a lap.
-  if now.contests_from == now.body.distance + road.lap { return true }
+  if has_had_a_lift(now) { return true }
 
   (from, to) = (was.body.speed, now.body.speed)
   drag = wind.at(was.body.distance).drag(from)
@@ -35,4 +39,81 @@ fn could_pay_for(was: Rider, now: Rider, wind: Wind) -> Bool {
     and now.shelter <= drag / 2
     and now.body.distance <= was.body.distance + to
     and (to == 0 or to * to <= from * from + 250 * spare)
+}
+
+// ## Opinions
+
+pub fn are_opinions_witnessed(before: Race, after: Race, rides: [Ride]) -> Bool {
+  rides.all(ride => {
+    was = ride.was else return Bot.all.all(bot => ride.now.judged_by(bot).turn_credit <= 0)
+    if after.second == before.second { return ride.now.reputation == was.reputation }
+    Bot.all.all(bot => {
+      ride.now.judged_by(bot) == was.judged_by(bot)
+        or (is_near(bot, was, rides) and is_credit_deserved(bot, was, ride.now))
+    })
+  })
+}
+
+fn is_near(bot: Bot, rider: Rider, rides: [Ride]) -> Bool {
+  rides.any(ride => {
+    ride.was is some(judge) and judge.bot == bot and judge.body.offset_to(rider.body).abs() <= 5_000
+  })
+}
+
+// Credit takes work in front that the judge watched, and only a sheltered rider can fall into debt.
+fn is_credit_deserved(bot: Bot, was: Rider, now: Rider) -> Bool {
+  has_worked = was.seconds_in_front > 0
+    and was.seconds_watched[Int(bot)] > 0
+    and was.watts >= legs.sustainable_watts
+  gained = now.judged_by(bot).turn_credit - was.judged_by(bot).turn_credit
+  gained == 0 or (0 < gained <= 1_000 and has_worked) or (-1_000 <= gained < 0 and now.shelter > 0)
+}
+
+// ## Sprints
+
+pub fn are_points_earned(before: Race, after: Race, rides: [Ride]) -> Bool {
+  has_closed = after.sprint.number != before.sprint.number
+  contested = if has_closed { after.results.last() else return false } else { after.sprint }
+  (earlier, finishers) = (before.sprint.finishers, contested.finishers)
+  if finishers.first_items(earlier.size) != earlier { return false }
+
+  placed = finishers[earlier.size..]
+  if not rides.all(ride => is_paid_by_place(ride, earlier, finishers)) { return false }
+  if after.second == before.second { return placed.is_empty() }
+  placed.all(name => rides.any(ride => ride.now.name == name))
+    and rides.all(ride => is_placed_rightly(ride, placed, before.sprint.line))
+    and every at in 1..placed.size {
+      not was_sooner(placed[at], placed[at - 1], before.sprint.line, rides)
+    }
+}
+
+fn is_paid_by_place(ride: Ride, earlier: [Text], finishers: [Text]) -> Bool {
+  now = ride.now
+  points = now.points - (ride.was?.points else 0)
+  wins = now.wins - (ride.was?.wins else 0)
+  if not earlier.has(now.name) and finishers.find_where(name => name == now.name) is some(place) {
+    points == (sprint.points_by_place.get(place) else 0) and wins == if place == 0 { 1 } else { 0 }
+  } else {
+    points == 0 and wins == 0
+  }
+}
+
+// Only the open sprint's line gives a place, so a late rider gets none.
+fn is_placed_rightly(ride: Ride, placed: [Text], line: Size) -> Bool {
+  is_placed = placed.has(ride.now.name)
+  was = ride.was else return not is_placed
+  could_score = was.contests_from <= line and was.body.distance < line
+  if has_had_a_lift(ride.now) { return could_score or not is_placed }
+  is_placed == (could_score and line <= was.body.distance + ride.now.body.speed)
+}
+
+fn was_sooner(name: Str, rival: Str, line: Size, rides: [Ride]) -> Bool {
+  one = rides.first_where(ride => ride.now.name == name) else return false
+  other = rides.first_where(ride => ride.now.name == rival) else return false
+  if has_had_a_lift(one.now) or has_had_a_lift(other.now) { return false }
+
+  // The time to the line is the distance over the speed. This compares two without dividing.
+  ones_way = line - (one.was?.body.distance else return false)
+  others_way = line - (other.was?.body.distance else return false)
+  ones_way * other.now.body.speed < others_way * one.now.body.speed
 }

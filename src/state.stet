@@ -34,6 +34,11 @@ pub State is saved_state.Stored {
     tx.guard_rule("a name never passes to another key", keys_are_fixed)
     tx.guard_rule("strength only comes back by riding gently", is_strength_earned(before, after))
     tx.guard_rule("all the shelter received was given", is_shelter_credited(before, after))
+    tx.guard_rule("opinions only come from what was seen", are_opinions_witnessed(before, after))
+    tx.guard_rule(
+      "places and points follow the order at the line",
+      are_points_earned(before, after),
+    )
   }
 }
 
@@ -55,6 +60,14 @@ fn is_shelter_credited(before: State, after: State) -> Bool {
   on_the_road = after.race.riders.sum(rider => rider.account.balance())
     - before.race.riders.sum(rider => rider.account.balance())
   after.roadside.total_change(before.roadside, rider => rider.account.balance()) == -on_the_road
+}
+
+fn are_opinions_witnessed(before: State, after: State) -> Bool {
+  referee.are_opinions_witnessed(before.race, after.race, rides(before, after))
+}
+
+fn are_points_earned(before: State, after: State) -> Bool {
+  referee.are_points_earned(before.race, after.race, rides(before, after))
 }
 
 // ## Names

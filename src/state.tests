@@ -1,13 +1,25 @@
 import ./legs { Effort }
+import ./road
+import ./sprint
 
 fn riding_at(effort: Effort) -> Request { Request { pace: (:steady, effort) } }
+
+fn keeps_the_rules(before: State, after: State) -> Bool {
+  is_strength_earned(before, after)
+    and is_shelter_credited(before, after)
+    and are_opinions_witnessed(before, after)
+    and are_points_earned(before, after)
+}
 
 // Runs a second with these players connected, and checks it against the store's rules.
 fn State.step(edit self, requests: Map<Text, Request>) {
   before = copy self
   var dice = random.new(@race.second)
   @advance(requests, edit dice)
-  expect is_strength_earned(before, self) and is_shelter_credited(before, self)
+  expect keeps_the_rules(before, self)
+
+  // A change in which no second passes, such as a new name, can come at any point.
+  expect keeps_the_rules(self, self)
 }
 
 fn State.run(edit self, seconds: Int, connected: [(Text, Request)]) {
@@ -86,6 +98,87 @@ test "the store's rules refuse riding that strength didn't pay for, whatever wat
   }
 
   expect not is_strength_earned(before, after)
+}
+
+type Rumor = from_afar | unearned_credit | unearned_debt | of_a_newcomer | between_seconds
+
+test "the store's rules refuse an opinion that no witnessed riding explains" {
+  // Ines leads, Marco follows, and Felix is far up the road. It's Ann's first second.
+  var before = State {}
+  before.run(5, [])
+  before.race.riders[Int(Bot.felix)].body.distance += 20_000
+  var after = copy before
+  after.run(1, [("ann", Request {})])
+  edit riders = after.race.riders
+  (ines, marco, felix) = (Int(Bot.ines), Int(Bot.marco), Int(Bot.felix))
+  match each(Rumor.all) {
+    :from_afar => riders[ines].reputation[felix].sheltered_me += 1
+    :unearned_credit => riders[marco].reputation[ines].turn_credit =
+      before.race.riders[marco].reputation[ines].turn_credit + 1
+    :unearned_debt => riders[ines].reputation[marco].turn_credit =
+      before.race.riders[ines].reputation[marco].turn_credit - 1
+    :of_a_newcomer => riders[Bot.all.size].reputation[ines].turn_credit = 1
+    :between_seconds => after.race.second = before.race.second
+  }
+
+  expect not are_opinions_witnessed(before, after)
+}
+
+// The second in which Ines and Marco cross the line, just ahead of Greta, and the state before it.
+fn a_finish(open: sprint.Sprint) -> (State, State) {
+  var before = State {}
+  for edit rider in before.race.riders { rider.body.distance += road.lap - 3_100 }
+  before.race.sprint = open
+  var after = copy before
+  after.run(1, [])
+  expect after.race.riders.count(rider => rider.body.distance >= road.lap) == 2
+  (before, after)
+}
+
+fn State.award(edit self, bot: Bot, points: Size, wins: Size = 0) {
+  @race.riders[Int(bot)].points = points
+  @race.riders[Int(bot)].wins = wins
+}
+
+type Fix = swapped | left_out | short_of_the_line | stranger | extra_point | extra_win
+
+test "the store's rules refuse any result but the order at the line" {
+  (before, fair) = a_finish(sprint.first())
+  expect fair.race.sprint.finishers == ["Ines", "Marco"]
+  var after = copy fair
+  match each(Fix.all) {
+    :swapped => {
+      after.race.sprint.finishers.reverse()
+      after.award(:marco, 10, wins: 1)
+      after.award(:ines, 7)
+    }
+    :left_out => {
+      after.race.sprint.finishers.truncate(1)
+      after.award(:marco, 0)
+    }
+    :short_of_the_line => {
+      after.race.sprint.finishers.push("Greta")
+      after.award(:greta, 5)
+    }
+    :stranger => after.race.sprint.finishers.push("ann")
+    :extra_point => after.award(:marco, 8)
+    :extra_win => after.award(:marco, 7, wins: 1)
+  }
+
+  expect not are_points_earned(before, after)
+}
+
+test "the store's rules refuse a place for a late rider, and a change to an earlier place" {
+  (late, fair) = a_finish(sprint.first().next())
+  var placed = copy fair
+  placed.race.sprint.finishers = ["Ines"]
+  placed.award(:ines, 10, wins: 1)
+  expect not are_points_earned(late, placed)
+
+  (_, finished) = a_finish(sprint.first())
+  var rewritten = copy finished
+  rewritten.race.sprint.finishers.reverse()
+  expect are_points_earned(finished, finished) and not are_points_earned(finished, rewritten)
 }
 
 test "nobody can take a computer rider's name" {
