@@ -1,14 +1,18 @@
 // Everything that's saved.
+part line_up
+
 import random
 import sha256
 import server/saved_state
 import server/store
 import ./bots { Bot }
+import ./fair_play
 import ./partners { Partners }
 import ./pilot { Orders }
 import ./race { Race }
 import ./referee { Ride }
 import ./rider { Rider }
+import ./road
 import ./seats { Request }
 
 const max_players = 100_000
@@ -98,40 +102,49 @@ pub fn State.is_key_of(self, name: Str, key: Str) -> Bool {
 // Finds a rider, whether on the road or not.
 fn State.rider(self, name: Str) -> Rider? { @race.rider(name) else @roadside.get(name) }
 
+spec fn State.find(self, name: Str) -> Rider? {
+  @race.riders.first_where(rider => rider.name == name) else @roadside.row(name)
+}
+
+spec fn State.is_riding(self, name: Str) -> Bool { @race.riders.any(rider => rider.name == name) }
+
+// Each name has at most one rider, who is either on the road or at the roadside.
+spec fn State.is_valid(self) -> Bool {
+  fair_play.has_distinct_names(@race.riders)
+    and every rider in @race.riders { @roadside.row(rider.name) is none }
+}
+
+pub proof fn a_new_state_is_valid() { claim State {}.is_valid() }
+
 // Runs a second of the race. `requests` has an entry for each player who is connected.
 pub fn State.advance(edit self, requests: Map<Text, Request>, edit dice: random.Rng) {
-  gone = @race.riders.filter(rider => rider.bot is none and not requests.has(rider.name))
-  for rider in gone { @park(rider.name) }
+  claim if (old self).is_valid() { @is_valid() }
 
-  for name, _ in requests { @bring_on(name) }
-
-  for edit rider in @race.riders {
-    if requests.get(rider.name) is some(request) { rider.orders = request.applied_to(rider.orders) }
+  // A player who is away is frozen, whether they left just now or long ago.
+  claim if (old self).is_valid() {
+    every name: Text {
+      if not requests.has(name) and (old self).find(name) is some(was) and was.bot is none {
+        not @is_riding(name) and identical(@find(name), some(was))
+      }
+    }
   }
 
+  // Everyone who is connected rides. Coming back restores nothing, since strength only moves by
+  // what a rider pedals.
+  claim if (old self).is_valid() {
+    every name: Text {
+      if requests.has(name) {
+        @is_riding(name)
+          and if (old self).find(name) is some(was) {
+            @find(name) is some(now) and fair_play.has_paid_for_watts(was, now)
+          }
+      }
+    }
+  }
+
+  @line_up(requests)
+  spec start = self
   gifts = @race.advance(edit dice)
   @partners.record(@race.riders, gifts)
-}
-
-fn State.park(edit self, name: Str) {
-  claim @roadside.get(name) == (old @race).rider(name)
-
-  at = @race.riders.find_where(rider => rider.name == name) else panic("it's on the road")
-  @roadside.insert(name, @race.riders.remove(at))
-}
-
-// A rider goes on from where they stopped, but not with their old orders, which may be a sprint.
-fn State.bring_on(edit self, name: Str) {
-  // Coming back doesn't change a rider's strength, their account or anyone's opinion of them.
-  claim if (old self).rider(name) is some(before) {
-    @race.rider(name) is some(after)
-      and after.legs == before.legs
-      and after.account == before.account
-      and after.reputation == before.reputation
-  }
-
-  if @race.has(name) { return }
-  rider = @roadside.get(name) else @race.newcomer(name)
-  @roadside.remove(name)
-  @race.riders.push(Rider { ..rider, name, orders: Orders {} })
+  proof if (old self).is_valid() { same_names_same_places(start.race.riders, @race.riders) }
 }
