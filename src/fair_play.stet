@@ -14,7 +14,9 @@ pub spec fn is_from_upwind(gifts: [List<Gift>], before: [Rider], wind: Wind) -> 
     body = before[at].body
     gifts[at].sum(gift => gift.joules) <= wind.at(body.distance).drag(body.speed) / 2
       and every gift in gifts[at] {
-        gift.from < before.size and shelter.is_close_upwind(before[gift.from].body, body, wind)
+        gift.joules > 0
+          and gift.from < before.size
+          and shelter.is_close_upwind(before[gift.from].body, body, wind)
       }
   }
 }
@@ -28,6 +30,9 @@ pub spec fn is_credited(gifts: [List<Gift>], before: [Rider], after: [Rider]) ->
         == before[at].account.given + gifts.sum(received => given_by(at, received))
   }
 }
+
+// What these riders have given, less what they've received.
+pub spec fn balance_of(riders: [Rider]) -> Int { riders.sum(rider => rider.account.balance()) }
 
 // ## Strength
 

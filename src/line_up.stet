@@ -30,8 +30,15 @@ spec fn State.carries_on_from(self, earlier: State) -> Bool {
   }
 }
 
+// No shelter was entered or erased, on the road or off it.
+spec fn State.has_balance_of(self, earlier: State) -> Bool {
+  @roadside.sum_change(earlier.roadside, rider => rider.account.balance()) is some(change)
+    and change + fair_play.balance_of(@race.riders) == fair_play.balance_of(earlier.race.riders)
+}
+
 // Puts just the connected players on the road, with the orders that they've given.
 fn State.line_up(edit self, requests: Map<Text, Request>) {
+  claim @has_balance_of(old self)
   claim if (old self).is_valid() { @is_valid() and @carries_on_from(old self) }
   claim if (old self).is_valid() {
     every name: Text {
@@ -54,6 +61,7 @@ fn State.line_up(edit self, requests: Map<Text, Request>) {
 }
 
 fn State.park_all_but(edit self, requests: Map<Text, Request>) {
+  claim @has_balance_of(old self)
   claim if (old self).is_valid() {
     @is_valid() and every name: Text {
       identical(@find(name), (old self).find(name))
@@ -73,11 +81,14 @@ fn State.park_all_but(edit self, requests: Map<Text, Request>) {
       }
     }
 
+    invariant @has_balance_of(old self)
+
     @park(rider.name)
   }
 }
 
 fn State.bring_on_all(edit self, requests: Map<Text, Request>) {
+  claim @has_balance_of(old self)
   claim if (old self).is_valid() {
     @is_valid() and @carries_on_from(old self) and every name: Text {
       @is_riding(name) == ((old self).is_riding(name) or requests.has(name))
@@ -92,11 +103,14 @@ fn State.bring_on_all(edit self, requests: Map<Text, Request>) {
       }
     }
 
+    invariant @has_balance_of(old self)
+
     @bring_on(name)
   }
 }
 
 fn State.park(edit self, name: Str) {
+  claim @has_balance_of(old self)
   claim @roadside.get(name) == (old @race).rider(name)
   claim if (old self).is_valid() {
     @is_valid() and every other: Text {
@@ -111,6 +125,8 @@ fn State.park(edit self, name: Str) {
 
 // A rider goes on from where they stopped, but not with their old orders, which may be a sprint.
 fn State.bring_on(edit self, name: Str) {
+  claim @has_balance_of(old self)
+
   // Coming back doesn't change a rider's strength, their account or anyone's opinion of them.
   claim if (old self).rider(name) is some(before) {
     @race.rider(name) is some(after)

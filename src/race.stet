@@ -67,6 +67,7 @@ pub fn Race.advance(edit self, edit dice: random.Rng) -> List<List<Gift>> {
   // Shelter only comes from close upwind, and all of it is credited to those who gave it.
   claim fair_play.is_from_upwind(result, old @riders, old @wind)
   claim fair_play.is_credited(result, old @riders, @riders)
+  claim fair_play.balance_of(@riders) == fair_play.balance_of(old @riders)
 
   // Each computer rider's opinion of everyone moves by just what it saw.
   claim every at in 0..@riders.size {
@@ -95,6 +96,7 @@ pub fn Race.advance(edit self, edit dice: random.Rng) -> List<List<Gift>> {
       and @sprint.line == old @sprint.line + road.lap
       and @sprint.finishers.is_empty()
       and @sprint.closes_at is none
+      and not @results.is_empty()
   } else {
     @sprint.number == old @sprint.number
   }
@@ -194,6 +196,7 @@ fn find_shelter(riders: [Rider], wind: Wind) -> List<List<Gift>> {
 fn enter_in_accounts(edit riders: [Rider], gifts: [List<Gift>]) {
   require gifts.size == riders.size
   claim fair_play.is_credited(gifts, old riders, riders)
+  claim fair_play.balance_of(riders) == fair_play.balance_of(old riders)
 
   for receiver, received in gifts {
     invariant every at in 0..riders.size {
@@ -210,6 +213,8 @@ fn enter_in_accounts(edit riders: [Rider], gifts: [List<Gift>]) {
       riders[at].account.received == old riders[at].account.received
     }
 
+    invariant fair_play.balance_of(riders) == fair_play.balance_of(old riders)
+
     credit(edit riders, receiver, received)
   }
 }
@@ -219,6 +224,7 @@ fn credit(edit riders: [Rider], receiver: Size, gifts: [Gift]) {
     riders[at].account.given == old riders[at].account.given + given_by(at, gifts)
   }
 
+  claim fair_play.balance_of(riders) == fair_play.balance_of(old riders)
   claim riders[receiver].shelter == gifts.sum(gift => gift.joules)
   claim every at in 0..riders.size {
     riders[at].account.received
@@ -233,6 +239,9 @@ fn credit(edit riders: [Rider], receiver: Size, gifts: [Gift]) {
     invariant every at in 0..riders.size {
       riders[at].account.given == old riders[at].account.given + given_by(at, gifts[..done])
     }
+
+    invariant fair_play.balance_of(riders)
+      == fair_play.balance_of(old riders) + gifts[..done].sum(earlier => earlier.joules)
 
     riders[gift.from].account.given += gift.joules
   }

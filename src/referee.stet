@@ -54,14 +54,14 @@ pub fn are_opinions_witnessed(before: Race, after: Race, rides: [Ride]) -> Bool 
   })
 }
 
-fn is_near(bot: Bot, rider: Rider, rides: [Ride]) -> Bool {
+pub fn is_near(bot: Bot, rider: Rider, rides: [Ride]) -> Bool {
   rides.any(ride => {
     ride.was is some(judge) and judge.bot == bot and judge.body.offset_to(rider.body).abs() <= 5_000
   })
 }
 
 // Credit takes work in front that the judge watched, and only a sheltered rider can fall into debt.
-fn is_credit_deserved(bot: Bot, was: Rider, now: Rider) -> Bool {
+pub fn is_credit_deserved(bot: Bot, was: Rider, now: Rider) -> Bool {
   has_worked = was.seconds_in_front > 0
     and was.seconds_watched[Int(bot)] > 0
     and was.watts >= legs.sustainable_watts

@@ -100,7 +100,9 @@ pub spec fn is_close_upwind(giver: Body, receiver: Body, wind: Wind) -> Bool {
 // gifts, so no shelter can go uncredited.
 pub fn gifts_to(receiver: Body, bodies: [Body], wind: Wind) -> List<Gift> {
   claim every gift in result {
-    gift.from < bodies.size and is_close_upwind(bodies[gift.from], receiver, wind)
+    gift.joules > 0
+      and gift.from < bodies.size
+      and is_close_upwind(bodies[gift.from], receiver, wind)
   }
 
   // Nobody is pushed along by shelter.

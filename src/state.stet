@@ -1,5 +1,5 @@
 // Everything that's saved.
-part line_up
+part line_up, proofs/state
 
 import random
 import sha256
@@ -14,6 +14,8 @@ import ./referee { Ride }
 import ./rider { Rider }
 import ./road
 import ./seats { Request }
+import ./shelter { Gift }
+import ./witness
 
 const max_players = 100_000
 
@@ -35,14 +37,33 @@ pub const database = saved_state.Database<State>.new()
 pub State is saved_state.Stored {
   fn rules(before: State, after: State, edit tx: saved_state.Tx) {
     keys_are_fixed = after.key_hashes.all_old_rows(before.key_hashes, _ => false)
-    tx.guard_rule("a name never passes to another key", keys_are_fixed)
-    tx.guard_rule("strength only comes back by riding gently", is_strength_earned(before, after))
-    tx.guard_rule("all the shelter received was given", is_shelter_credited(before, after))
-    tx.guard_rule("opinions only come from what was seen", are_opinions_witnessed(before, after))
-    tx.guard_rule(
-      "places and points follow the order at the line",
-      are_points_earned(before, after),
-    )
+    kept_keys = tx.keeps_rule("a name never passes to another key", keys_are_fixed)
+    proved require kept_keys
+
+    is_earned = is_strength_earned(before, after)
+    is_frozen = is_roadside_frozen(before, after)
+    is_credited = is_shelter_credited(before, after)
+    is_witnessed = are_opinions_witnessed(before, after)
+    is_scored = are_points_earned(before, after)
+    tx.guard_rule("strength only comes back by riding gently", is_earned)
+    tx.guard_rule("a rider who is away is frozen", is_frozen)
+    tx.guard_rule("all the shelter received was given", is_credited)
+    tx.guard_rule("opinions only come from what was seen", is_witnessed)
+    tx.guard_rule("places and points follow the order at the line", is_scored)
+
+    // A broken rule would pause the race for good, so no change may be able to break one.
+    proof if before.is_valid() and identical(before.race, after.race) {
+      nothing_is_scored(before, after)
+    }
+
+    if not tx.skips_proof {
+      proved require if before.is_valid() { after.is_valid() }
+      proved require if before.is_valid() { is_earned }
+      proved require if before.is_valid() { is_frozen }
+      proved require if before.is_valid() { is_credited }
+      proved require if before.is_valid() { is_witnessed }
+      proved require if before.is_valid() { is_scored }
+    }
   }
 }
 
@@ -51,13 +72,16 @@ fn rides(before: State, after: State) -> List<Ride> {
 }
 
 fn is_strength_earned(before: State, after: State) -> Bool {
-  is_earned_on_the_road = referee.is_strength_earned(before.race, after.race, rides(before, after))
+  referee.is_strength_earned(before.race, after.race, rides(before, after))
+}
+
+fn is_roadside_frozen(before: State, after: State) -> Bool {
   is_frozen_at_the_roadside = after.roadside.all_changes(before.roadside, (name, _, parked) => {
     if parked is some(rider) { before.rider(name) == rider } else { after.race.has(name) }
   })
 
   nobody_is_lost = before.race.riders.all(rider => after.rider(rider.name) is not none)
-  is_earned_on_the_road and is_frozen_at_the_roadside and nobody_is_lost
+  is_frozen_at_the_roadside and nobody_is_lost
 }
 
 fn is_shelter_credited(before: State, after: State) -> Bool {
@@ -142,9 +166,22 @@ pub fn State.advance(edit self, requests: Map<Text, Request>, edit dice: random.
     }
   }
 
+  claim if (old self).is_valid() { is_strength_earned(old self, self) }
+  claim if (old self).is_valid() { is_roadside_frozen(old self, self) }
+  claim if (old self).is_valid() { is_shelter_credited(old self, self) }
+  claim if (old self).is_valid() { are_opinions_witnessed(old self, self) }
+  claim if (old self).is_valid() { are_points_earned(old self, self) }
+
   @line_up(requests)
   spec start = self
   gifts = @race.advance(edit dice)
   @partners.record(@race.riders, gifts)
-  proof if (old self).is_valid() { same_names_same_places(start.race.riders, @race.riders) }
+  proof if (old self).is_valid() {
+    shelter_is_credited(old self, self)
+    same_names_same_places(start.race.riders, @race.riders)
+    rides_begin_at(old self, start, self)
+    strength_is_earned(old @race, start.race.riders, @race, gifts, rides(old self, self))
+    opinions_are_witnessed(old @race, start.race.riders, @race, gifts, rides(old self, self))
+    points_are_earned(old @race, start.race.riders, @race, rides(old self, self))
+  }
 }

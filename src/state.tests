@@ -6,6 +6,7 @@ fn riding_at(effort: Effort) -> Request { Request { pace: (:steady, effort) } }
 
 fn keeps_the_rules(before: State, after: State) -> Bool {
   is_strength_earned(before, after)
+    and is_roadside_frozen(before, after)
     and is_shelter_credited(before, after)
     and are_opinions_witnessed(before, after)
     and are_points_earned(before, after)
@@ -60,7 +61,7 @@ test "the store's rules refuse fresh legs, a lost rider and shelter from nowhere
   refreshed.race.riders[Bot.all.size].legs = legs.Legs()
   _ = lost.race.riders.pop()
   padded.race.riders[0].account.received += 1
-  expect not is_strength_earned(before, refreshed) and not is_strength_earned(before, lost)
+  expect not is_strength_earned(before, refreshed) and not is_roadside_frozen(before, lost)
   expect not is_shelter_credited(before, padded)
 }
 
