@@ -5,7 +5,8 @@ import server/auth_throttle
 import server/listener
 import server/rate
 import server/rules
-import ./state { Refusal, database }
+import server/saved_state
+import ./state { Refusal, State, database }
 
 pub const max_line_size = 256
 
@@ -20,6 +21,10 @@ const greeting = """
 
 // Returns the player's name, or none if the connection should close.
 pub fn sign_in(edit connection: listener.Connection) -> Text? {
+  claim if succeeds and result is some(name) {
+    join(_, name) returned true or resume(_, name, _) returned true
+  }
+
   connection.send(greeting)
   loop {
     connection.mark_idle()
@@ -38,6 +43,11 @@ pub fn sign_in(edit connection: listener.Connection) -> Text? {
 }
 
 fn join(edit connection: listener.Connection, name: Str) -> Bool {
+  // The name was registered, and that was saved.
+  claim if succeeds and result {
+    State.register(_, name, _) returned _ and saved_state.Database.change returned _
+  }
+
   if not rate.spend(joins, "{connection.source()}", 1) {
     connection.send("Your address has tried too many new names today.\n")
     return false
@@ -68,6 +78,8 @@ table explain(refusal: Refusal) -> Str {
 }
 
 fn resume(edit connection: listener.Connection, name: Str, key: Str) -> Bool {
+  claim if succeeds and result { State.is_key_of(_, name, key) returned true }
+
   source = auth_throttle.from_conn(connection.socket).unless_long_token_text(key)
   outcome = auth_throttle.attempt(source, () => {
     if database.state().is_key_of(name, key) { some(true) } else { none }

@@ -12,6 +12,9 @@ import ./state { database }
 import ./talk
 import ./ticker
 
+// There's no way to a rider's seat but through a connection that has signed in.
+claim never uses seats.sit except [talk.handle_connection]
+
 data Options is cli.Cli {
   listen: net.Address,  // where players connect
   data: cli.File?,      // the folder that holds the race (data by default)

@@ -1,8 +1,10 @@
 // These tests run the real main on a simulated network, disk and clock.
+import codec
+import sha256
 import tasks
 import server/scenarios {
-  close, kill, power_loss, set_disk_fault, send_sigterm, start, wait, write_bytes,
-  write_bytes_until,
+  checkpoint, close, count_files_containing, kill, power_loss, set_disk_fault, send_sigterm, start,
+  wait, write_bytes, write_bytes_until,
 }
 
 with scenarios
@@ -39,6 +41,39 @@ test "a name belongs to its key, even after a power failure" {
     refusal = write_bytes("thief", "{bob.replace("bob", "ann")}\n", 1s)
     expect refusal.bytes() == "That name and key don't match.\n" and refusal.is_closed()
     expect answers("owner", ann, "Welcome back, ann.")
+  })
+}
+
+test "only the whole key lets a client in, and a client that's refused gives no orders" {
+  with_server(() => {
+    key = join("ann").last_bytes(32)
+    guess = each(key.first_bytes(31), key + "0", codec.hex(sha256.sha256(key)), "0".repeat(32))
+    refusal = write_bytes("thief", "resume ann {guess}\nattack\n", 1s)
+    expect refusal.bytes().ends_with("That name and key don't match.\n") and refusal.is_closed()
+    wait(2s)
+    expect answers("ann", "status", "| follow 8:")
+  })
+}
+
+test "a key is shown to its player once, and is never shown to others, logged or saved" {
+  with_server(() => {
+    since = checkpoint()
+    resume = join("ann")
+    key = resume.last_bytes(32)
+    var shown = ask("bob", "join ann\nresume ann\njoin bob", "resume bob")
+    shown += ask("thief", "resume ann 0", "don't match")
+    shown += ask("again", resume, "Welcome back")
+    wait(4m)
+    for connection in ["bob", "again"] {
+      shown += ask(connection, "help\nstatus\nlook\ngaps\nresults\naccount", "Total")
+    }
+
+    expect shown.count("Total") == 2 and shown.contains("That name is taken")
+    for secret in [key, codec.hex(sha256.sha256(key))] {
+      expect not shown.contains(secret) and not since.was_logged(secret)
+    }
+
+    expect count_files_containing("ann") > 0 and count_files_containing(key) == 0
   })
 }
 

@@ -1,5 +1,5 @@
 // Everything that's saved.
-part line_up, proofs/state
+part line_up, proofs/keys, proofs/state
 
 import random
 import sha256
@@ -111,6 +111,18 @@ fn is_valid_name(name: Str) -> Bool {
 }
 
 pub fn State.register(edit self, name: Str, key: Str) fails Refusal {
+  // A name is only given out if it's nobody's, and then it belongs to that key.
+  claim if succeeds {
+    (old @key_hashes).row(name) is none and @key_hashes.row(name) == sha256.sha256(key)
+  }
+
+  // A free name can be had while there's room.
+  claim succeeds
+    == (is_valid_name(name)
+      and Bot.from_name(name) is none
+      and (old @key_hashes).row(name) is none
+      and (old @key_hashes).size() < 100_000)
+
   if not is_valid_name(name) { fail Refusal.bad_name }
   if @key_hashes.has(name) or Bot.from_name(name) is not none { fail Refusal.name_taken }
   if @key_hashes.size() >= max_players { fail Refusal.no_room }
@@ -118,6 +130,8 @@ pub fn State.register(edit self, name: Str, key: Str) fails Refusal {
 }
 
 pub fn State.is_key_of(self, name: Str, key: Str) -> Bool {
+  claim result == (@key_hashes.row(name) == sha256.sha256(key))
+
   @key_hashes.get(name) is some(hash) and sha256.constant_time_eq(hash, sha256.sha256(key))
 }
 

@@ -22,6 +22,9 @@ pub const options: listener.Options = listener.Options {
 const not_yet = "You aren't on the road yet. Try again in a second.\n"
 
 pub fn handle_connection(edit connection: listener.Connection) {
+  // A connection only gets the seat of the name that it has signed in under.
+  claim before seats.sit(name) { last lobby.sign_in returned signed_in and signed_in == name }
+
   name = lobby.sign_in(edit connection) else return
   seat = seats.sit(name)
   connection.send("You're following the wheel ahead. Type `help` for the commands.\n")
