@@ -195,6 +195,19 @@ test "when two connections resume one rider at once, one is left in control" {
   })
 }
 
+test "a rider comes back following, even by taking over from a connection that's still open" {
+  with_server(() => {
+    resume = join("ann")
+    expect answers("ann", "lane 7\nsprint", "effort 10")
+    wait(3s)
+    if each(false, true) { close("ann") }
+    expect answers("again", resume, "You're following")
+    wait(2s)
+    _ = write_bytes("again", "", 10ms)
+    expect answers("again", "status", "| follow 8:")
+  })
+}
+
 test "whatever fails during a sprint, strength that was shown as spent stays spent" {
   with_server(() => {
     resume = join("ann")

@@ -20,7 +20,10 @@ pub fn Request.applied_to(self, orders: Orders) -> Orders {
   Orders { pace, effort, lane }
 }
 
-data Occupant { ticket: Int, request: Request = Request {} }
+// A connection starts out following, even if the rider never left the road and is still sprinting.
+const first_request = Request { pace: (:follow, Orders {}.effort), steering: :automatic }
+
+data Occupant { ticket: Int, request: Request = first_request }
 
 pub type Occupants { by_name: Table<Text, Occupant> = Table(), last_ticket: Int = 0 }
 

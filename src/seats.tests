@@ -17,7 +17,7 @@ test "a connection that has been replaced can't steer the rider, or take it off 
   older.ask(Request { steering: :to(1) })
   expect not older.is_current()
   _ = take older
-  expect take_requests().get("ann") == Request {}
+  expect take_requests().get("ann") == Request { pace: (:follow, 8), steering: :automatic }
 
   _ = take newer
   expect take_requests().is_empty()
