@@ -238,6 +238,27 @@ test "the race waits while the disk is full, and then carries out the orders" {
   })
 }
 
+test "a player who leaves while the race is paused doesn't ride when it goes on" {
+  with_server(() => {
+    resume = join("ann")
+    expect answers("ann", "sprint", "effort 10")
+    wait(10s)
+    expect answers("ann", "0", "effort 0")
+    wait(2s)
+    set_disk_fault(:full)
+    wait(2s)
+    left_with = strength("ann")
+    close("ann")
+    wait(2s)
+    set_disk_fault(:ok)
+    wait(10s)
+
+    expect answers("again", "{resume}\n5", "Riding at effort 5.")
+    wait(2s)
+    expect strength("again") == left_with
+  })
+}
+
 test "two players race a lap, see each other, and are told the result" {
   with_server(() => {
     _ = join("ann")

@@ -69,6 +69,10 @@ pub fn Seat.ask(self, request: Request) {
   })
 }
 
+pub fn is_connected(name: Str) -> Bool {
+  shared_state.read(Seats, occupants => occupants.by_name.has(name))
+}
+
 // Returns a request for everyone who is connected, even if it's empty.
 pub fn take_requests() -> Map<Text, Request> {
   shared_state.change(Seats, (occupants, _) => {
