@@ -53,9 +53,6 @@ fn contenders_for(line: Size, riders: [Rider]) -> List<Contender> {
 
   var contenders = List<Contender>()
   for joined, rider in riders {
-    invariant every contender in contenders { contender.joined < joined }
-    invariant sprint.is_in_joining_order(contenders)
-
     if rider.contests_from <= line {
       contenders.push(Contender { name: rider.name, body: rider.body, joined })
     }

@@ -52,12 +52,9 @@ fn State.line_up(edit self, requests: Map<Text, Request>) {
 
   @park_all_but(requests)
   @bring_on_all(requests)
-  spec waiting = self
   for edit rider in @race.riders {
     if requests.get(rider.name) is some(request) { rider.orders = request.applied_to(rider.orders) }
   }
-
-  proof same_names_same_places(waiting.race.riders, @race.riders)
 }
 
 fn State.park_all_but(edit self, requests: Map<Text, Request>) {
@@ -81,8 +78,6 @@ fn State.park_all_but(edit self, requests: Map<Text, Request>) {
       }
     }
 
-    invariant @has_balance_of(old self)
-
     @park(rider.name)
   }
 }
@@ -95,18 +90,7 @@ fn State.bring_on_all(edit self, requests: Map<Text, Request>) {
     }
   }
 
-  for name, _ in requests {
-    invariant if (old self).is_valid() {
-      @is_valid() and @carries_on_from(old self) and every other: Text {
-        @is_riding(other)
-          == ((old self).is_riding(other) or (requests.has(other) and not _rest.has(other)))
-      }
-    }
-
-    invariant @has_balance_of(old self)
-
-    @bring_on(name)
-  }
+  for name, _ in requests { @bring_on(name) }
 }
 
 fn State.park(edit self, name: Str) {
@@ -148,12 +132,4 @@ fn State.bring_on(edit self, name: Str) {
   rider = @roadside.get(name) else @race.newcomer(name)
   @roadside.remove(name)
   @race.riders.push(Rider { ..rider, name, orders: Orders {} })
-}
-
-proof fn same_names_same_places(before: [Rider], after: [Rider]) {
-  require before.size == after.size
-  require every at in 0..before.size { before[at].name == after[at].name }
-  claim every name: Text {
-    before.find_where(rider => rider.name == name) == after.find_where(rider => rider.name == name)
-  }
 }

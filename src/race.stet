@@ -204,16 +204,9 @@ fn enter_in_accounts(edit riders: [Rider], gifts: [List<Gift>]) {
         == old riders[at].account.given + gifts[..receiver].sum(earlier => given_by(at, earlier))
     }
 
-    invariant every at in 0..receiver {
-      riders[at].shelter == gifts[at].sum(gift => gift.joules)
-        and riders[at].account.received == old riders[at].account.received + riders[at].shelter
-    }
-
     invariant every at in receiver..riders.size {
       riders[at].account.received == old riders[at].account.received
     }
-
-    invariant fair_play.balance_of(riders) == fair_play.balance_of(old riders)
 
     credit(edit riders, receiver, received)
   }

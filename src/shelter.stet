@@ -57,9 +57,14 @@ pub fn cover(flow: Flow, ahead: Offset, right: Sideways) -> Thousandths {
   if upwind <= 0 or speed == 0 { return 0 }
 
   off_center = (ahead * flow.from_right - right * flow.from_ahead).abs() / speed
-  proof rounding_only_narrows(flow, ahead, right, 41)
-  proof rounding_only_narrows(flow, ahead, right, 66)
-  proof rounding_only_narrows(flow, ahead, right, 90)
+
+  // One step for each width that's claimed above.
+  proof {
+    rounding_only_narrows(flow, ahead, right, 41)
+    rounding_only_narrows(flow, ahead, right, 66)
+    rounding_only_narrows(flow, ahead, right, 90)
+  }
+
   fade(upwind / speed, full_length, reach) * fade(off_center, full_width, edge_width) / 1000
 }
 

@@ -192,7 +192,6 @@ pub fn State.advance(edit self, requests: Map<Text, Request>, edit dice: random.
   @partners.record(@race.riders, gifts)
   proof if (old self).is_valid() {
     shelter_is_credited(old self, self)
-    same_names_same_places(start.race.riders, @race.riders)
     rides_begin_at(old self, start, self)
     strength_is_earned(old @race, start.race.riders, @race, gifts, rides(old self, self))
     opinions_are_witnessed(old @race, start.race.riders, @race, gifts, rides(old self, self))

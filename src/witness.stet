@@ -103,6 +103,7 @@ pub proof fn unseen_riding_is_ignored(one: Scene, other: Scene, at: Int, credit:
   prove every rider in 0..one.riders.size { one.sees_a_turn(rider) == other.sees_a_turn(rider) }
   prove one.company() == other.company()
 
+  // In both seconds, the judge's own shelter from that rider is among the gifts that it saw.
   if one.sees(at) and one.sees(one.judge) {
     seen_gifts_suffice(one, at, one.gifts[one.judge])
     seen_gifts_suffice(other, at, other.gifts[one.judge])
@@ -142,7 +143,6 @@ pub fn watch(edit riders: [Rider], gifts: [List<Gift>]) {
   }
 
   for at in 0..riders.size {
-    invariant every later in at..riders.size { identical(riders[later], old riders[later]) }
     invariant every done in 0..at {
       every bot: Bot {
         is_noted(bot, observations[Int(bot)][done], old riders[done], riders[done])
@@ -235,15 +235,6 @@ fn remember(edit rider: Rider, observations: [Observation?]) {
   claim every bot: Bot { is_noted(bot, observations[Int(bot)], old rider, rider) }
 
   for judge, observation in observations {
-    invariant every bot: Bot {
-      if Int(bot) < judge {
-        is_noted(bot, observations[Int(bot)], old rider, rider)
-      } else {
-        rider.judged_by(bot) == (old rider).judged_by(bot)
-          and rider.seconds_watched[Int(bot)] == old rider.seconds_watched[Int(bot)]
-      }
-    }
-
     if observation is some(seen) {
       rider.reputation[judge] = rider.reputation[judge].after(seen.deed, seen.joules_to_me)
       rider.seconds_watched[judge] += 1

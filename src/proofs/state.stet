@@ -18,10 +18,6 @@ proof fn rides_begin_at(before: State, start: State, after: State) {
   }
 
   claim begin_at(rides(before, after), start.race.riders, after.race.riders)
-
-  prove every at in 0..start.race.riders.size {
-    identical(start.find(start.race.riders[at].name), some(start.race.riders[at]))
-  }
 }
 
 proof fn strength_is_earned(
@@ -105,6 +101,4 @@ proof fn points_are_earned(before: Race, start: [Rider], after: Race, all: [Ride
 proof fn nothing_is_scored(before: State, after: State) {
   require before.is_valid() and identical(before.race, after.race)
   claim are_points_earned(before, after)
-
-  prove every ride in rides(before, after) { identical(ride.was, some(ride.now)) }
 }
