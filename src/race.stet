@@ -160,11 +160,14 @@ fn sweep(edit riders: [Rider]) {
     }
   }
 
-  // Anyone who didn't get a lift is where they were, or a lap back.
+  // A lift is the exception to several claims, so it's only for those 400 m behind the bunch.
+  // Anyone else is where they were, or a lap back.
   claim every at in 0..riders.size {
     (was, now) = (old riders[at], riders[at])
-    fair_play.is_set_down(now)
-      or (now.contests_from == was.contests_from
+    is_far_back = was.body.distance < groups.bunch(old riders).tail().body.distance - 40_000
+    (is_far_back and fair_play.is_set_down(now))
+      or (not is_far_back
+        and now.contests_from == was.contests_from
         and now.body.speed == was.body.speed
         and (now.body.distance == was.body.distance
           or now.body.distance == was.body.distance - road.lap))
@@ -258,7 +261,7 @@ fn front_to_back(riders: [Rider]) -> List<Int> {
 // Returns the lane that each rider wants. They go from the front to the back, so that each reacts
 // to the speed that the wheel ahead has just chosen. Otherwise a long line would surge and bunch.
 fn pedal(edit riders: [Rider], wind: Wind, second: Size, line: Size) -> List<Lane> {
-  // Each rider chooses from their own view, and from boards that give away nothing else.
+  // Each rider chooses from their own view, and from the roadside boards.
   claim before Rider.pedal(me, view, board) {
     last Rider.look(viewer, _, _) returned shown
       and identical(viewer, me)

@@ -282,6 +282,18 @@ test "the broom wagon brings a rider back, no fresher, and out of the next sprin
   expect race.sprint.closes_at is not none and race.sprint.finishers == []
 }
 
+test "the broom wagon takes a rider who ends a second over 400 m behind, and nobody nearer" {
+  (gap, is_lifted) = each((40_000, false), (40_001, true))
+  var alone = bunch_at(100_000, sprint.first()), race = copy alone
+  alone.run(1)
+  distance = groups.bunch(alone.riders).tail().body.distance - gap
+  body = Body { distance, lane: 4, speed: 0 }
+  race.riders.push(Rider { name: "ann", body, orders: Orders { pace: :steady, effort: 0 } })
+  race.run(1)
+  ann = race.riders[Bot.all.size]
+  expect (ann.body != body) == is_lifted and (ann.contests_from > race.sprint.line) == is_lifted
+}
+
 test "a newcomer contests the next sprint only if it's at least half a lap away" {
   var race = Race()
   expect race.newcomer("ann").contests_from <= race.sprint.line

@@ -180,6 +180,7 @@ pub fn State.advance(edit self, requests: Map<Text, Request>, edit dice: random.
     }
   }
 
+  // It passes each check that's made on saving.
   claim if (old self).is_valid() { is_strength_earned(old self, self) }
   claim if (old self).is_valid() { is_roadside_frozen(old self, self) }
   claim if (old self).is_valid() { is_shelter_credited(old self, self) }
