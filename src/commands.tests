@@ -8,3 +8,10 @@ test "a number that's out of range isn't a command" {
   line = each("11", "-1", "pull 11", "follow x", "lane 0", "lane 8", "watch -1", "9".repeat(30))
   expect parse(line, 4) is none
 }
+
+test "swinging off, or `lane auto`, gives up a chosen lane" {
+  (line, pace, effort) = each(("swing", Pace.swing, 8), ("lane auto", Pace.steady, 6))
+  some(:order(request)) = parse(line, 4) else panic("it's an order")
+  orders = request.applied_to(Orders { pace: :steady, effort: 6, lane: 7 })
+  expect (orders.pace, orders.effort) == (pace, effort) and orders.lane is none
+}

@@ -36,8 +36,7 @@ pub const database = saved_state.Database<State>.new()
 
 pub State is saved_state.Stored {
   fn rules(before: State, after: State, edit tx: saved_state.Tx) {
-    keys_are_fixed = after.key_hashes.all_old_rows(before.key_hashes, _ => false)
-    kept_keys = tx.keeps_rule("a name never passes to another key", keys_are_fixed)
+    kept_keys = tx.keeps_rule("a name never passes to another key", are_keys_fixed(before, after))
     proved require kept_keys
 
     is_earned = is_strength_earned(before, after)
@@ -65,6 +64,10 @@ pub State is saved_state.Stored {
       proved require if before.is_valid() { is_scored }
     }
   }
+}
+
+fn are_keys_fixed(before: State, after: State) -> Bool {
+  after.key_hashes.all_old_rows(before.key_hashes, _ => false)
 }
 
 fn rides(before: State, after: State) -> List<Ride> {

@@ -65,6 +65,32 @@ test "the store's rules refuse fresh legs, a lost rider and shelter from nowhere
   expect not is_shelter_credited(before, padded)
 }
 
+test "the store's rules refuse rest at the roadside, or on the way to it or back" {
+  var riding = State {}
+  riding.run(10, [("ann", riding_at(10))])
+  var away = copy riding
+  away.run(1, [])
+  var rested = copy away, back = copy away
+  parked = away.rider("ann") else panic("ann has ridden")
+  rested.roadside.put("ann", Rider { ..parked, legs: legs.Legs() })
+  expect not is_roadside_frozen(away, rested) and not is_roadside_frozen(riding, rested)
+
+  back.run(1, [("ann", riding_at(5))])
+  back.race.riders[Bot.all.size].legs = legs.Legs()
+  expect not is_strength_earned(away, back)
+}
+
+test "the store's rules refuse a new key for a name, or none, and allow a new name" {
+  var before = State {}
+  before.register("ann", "key")
+  var stolen = copy before, freed = copy before, joined = copy before
+  stolen.key_hashes.put("ann", sha256.sha256("other"))
+  freed.key_hashes.remove("ann")
+  joined.register("bob", "other")
+  expect not are_keys_fixed(before, stolen) and not are_keys_fixed(before, freed)
+  expect are_keys_fixed(before, joined)
+}
+
 // Ann's tenth second of sprinting, from before it and from after it.
 fn a_second_of_sprinting() -> (State, State) {
   var before = State {}
@@ -74,7 +100,13 @@ fn a_second_of_sprinting() -> (State, State) {
   (before, after)
 }
 
-type Cheat = unrecorded_watts | extra_speed | extra_distance | uncredited_shelter | a_push
+type Cheat =
+  | unpaid_watts
+  | unrecorded_watts
+  | extra_speed
+  | extra_distance
+  | uncredited_shelter
+  | a_push
 
 test "the store's rules refuse riding that strength didn't pay for, whatever watts are recorded" {
   (before, fair) = a_second_of_sprinting()
@@ -82,6 +114,11 @@ test "the store's rules refuse riding that strength didn't pay for, whatever wat
   var after = copy fair
   edit ann = after.race.riders[Bot.all.size]
   match each(Cheat.all) {
+    :unpaid_watts => {
+      ann.legs = was.legs
+      ann.body.speed = 0
+      ann.body.distance = was.body.distance
+    }
     :unrecorded_watts => {
       ann.watts = legs.sustainable_watts
       ann.legs = was.legs
