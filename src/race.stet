@@ -268,6 +268,8 @@ fn pedal(edit riders: [Rider], wind: Wind, second: Size, line: Size) -> List<Lan
       and identical(shown, view)
       and board.second == second
       and board.to_line == line - me.body.distance
+      and board.is_chasing
+        == (old riders).any(other => other.body.distance > me.body.distance + 3_000)
   }
 
   claim every at in 0..riders.size {
