@@ -37,7 +37,8 @@ None.
 - A turn is riding in front at effort 5 or more, while giving someone shelter.
 - A computer rider sees 50 m each way. It only sees shelter if it sees both the riders, so shelter
   to or from someone further off is neither a turn nor sitting in.
-- It counts someone's time in front from when they last came into its sight.
+- It can tell how hard anyone in sight is riding, and whether they're in front or swinging off. It
+  counts their time in front from when they last came into its sight.
 - While a computer rider sees someone take a turn, each sheltered rider that it sees owes an equal
   share of that time. It counts at most 30 seconds of debt or of credit, and never forgets.
 - A passenger owes 15 seconds. A friend has given that judge 1.5 kJ, and owes at most 12 seconds.
