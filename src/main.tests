@@ -259,6 +259,22 @@ test "a player who leaves while the race is paused doesn't ride when it goes on"
   })
 }
 
+test "a player who takes over while the race is paused doesn't ride the old connection's sprint" {
+  with_server(() => {
+    resume = join("ann")
+    expect answers("ann", "sprint", "effort 10")
+    wait(5s)
+    set_disk_fault(:full)
+    wait(2s)
+    left_with = strength("ann")
+    expect answers("again", "{resume}\n5", "Riding at effort 5.")
+    wait(2s)
+    set_disk_fault(:ok)
+    wait(4s)
+    expect strength("again") == left_with
+  })
+}
+
 test "two players race a lap, see each other, and are told the result" {
   with_server(() => {
     _ = join("ann")
