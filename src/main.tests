@@ -275,6 +275,38 @@ test "a player who takes over while the race is paused doesn't ride the old conn
   })
 }
 
+type Move = nothing | ease_off | take_over | come_back
+
+test "whatever a player does during a pause, the first second after it has their latest orders" {
+  with_server(() => {
+    resume = join("ann")
+    expect answers("ann", "watch 1\nsprint", "| effort 10:")
+    set_disk_fault(:full)
+    var connection = "ann", doing = "| effort 10:"
+    for move in [each(Move.all), each(Move.all)] {
+      wait(2s)
+      if move is :ease_off {
+        expect answers(connection, "3", "Riding at effort 3.")
+        doing = "| effort 3:"
+      } else if move is not :nothing {
+        if move is :come_back {
+          close(connection)
+          wait(2s)
+        }
+
+        connection += "-again"
+        expect answers(connection, "{resume}\nwatch 1", "every 1 s")
+        doing = "| follow 8:"
+      }
+    }
+
+    _ = write_bytes(connection, "", 2s)
+    set_disk_fault(:ok)
+    first = write_bytes_until(connection, "", 5s, reply => reply.bytes().contains(" m to go | "))
+    expect first.bytes().contains(doing)
+  })
+}
+
 test "two players race a lap, see each other, and are told the result" {
   with_server(() => {
     _ = join("ann")
