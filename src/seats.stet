@@ -20,6 +20,10 @@ pub fn Request.applied_to(self, orders: Orders) -> Orders {
   Orders { pace, effort, lane }
 }
 
+fn Request.followed_by(self, later: Request) -> Request {
+  Request { pace: later.pace else @pace, steering: later.steering else @steering }
+}
+
 // A connection starts out following, even if the rider never left the road and is still sprinting.
 const first_request = Request { pace: (:follow, Orders {}.effort), steering: :automatic }
 
@@ -63,22 +67,19 @@ pub fn Seat.is_current(self) -> Bool {
 pub fn Seat.ask(self, request: Request) {
   shared_state.change(Seats, (occupants, _) => {
     if not occupants.has(@name, @ticket) { return }
-    edit waiting = occupants.by_name.at_to_edit(@name).request
-    waiting.pace = request.pace else waiting.pace
-    waiting.steering = request.steering else waiting.steering
+    edit occupant = occupants.by_name.at_to_edit(@name)
+    occupant.request = occupant.request.followed_by(request)
   })
 }
 
-pub fn is_connected(name: Str) -> Bool {
-  shared_state.read(Seats, occupants => occupants.by_name.has(name))
-}
-
-// Returns a request for everyone who is connected, even if it's empty.
-pub fn take_requests() -> Map<Text, Request> {
+// Returns a request for just those who are connected, even if it's empty. `unsaved` has any that
+// were taken for a second that couldn't be saved, which stand unless a later one replaces them.
+pub fn take_requests(unsaved: Map<Text, Request> = Map()) -> Map<Text, Request> {
   shared_state.change(Seats, (occupants, _) => {
     var requests = Map<Text, Request>()
     for name in occupants.by_name.keys() {
-      requests[name] = replace(edit occupants.by_name.at_to_edit(name).request, Request {})
+      latest = replace(edit occupants.by_name.at_to_edit(name).request, Request {})
+      requests[name] = (unsaved.get(name) else Request {}).followed_by(latest)
     }
 
     requests

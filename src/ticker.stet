@@ -25,13 +25,10 @@ pub fn run() {
 
     second_passed.wake_all()
     if tasks.sleep(max(1s - (Clock.monotonic() - began), 0s)) is not :woke { return }
-
-    if is_paused {
-      // Orders that weren't saved are tried again, and newer ones wait behind them. A player who
-      // has left meanwhile doesn't ride that second.
-      requests.retain((name, _) => seats.is_connected(name))
+    requests = if is_paused {
+      seats.take_requests(unsaved: requests)
     } else {
-      requests = seats.take_requests()
+      seats.take_requests()
     }
   }
 }
