@@ -104,6 +104,25 @@ test "nobody is given a key that wasn't saved" {
   })
 }
 
+// Returns the line that resumes Ann, if the reply has one.
+fn anns_line(reply: Str) -> Text? {
+  (try reply.lines().first_where(line => line.starts_with("  resume ann "))).trim()
+}
+
+test "a player whose name is saved just as the server stops is given its key" {
+  with_server(() => {
+    wait(2500ms)
+    set_disk_fault(:slow(10s))
+    _ = write_bytes("ann", "join ann\n", 100ms)
+    send_sigterm()
+    reply = write_bytes("ann", "", 1s).bytes().utf8_lossy()
+    set_disk_fault(:ok)
+    start([])
+    expect answers("thief", "join ann", "That name is taken")
+    expect anns_line(reply) is some(line) and answers("again", line, "Welcome back, ann.")
+  })
+}
+
 test "a stranger's protocol closes the connection, and its later lines aren't run" {
   with_server(() => {
     expect not answers("stranger", "EHLO there\njoin ann", "Welcome")
