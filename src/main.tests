@@ -123,6 +123,29 @@ test "a player whose name is saved just as the server stops is given its key" {
   })
 }
 
+test "whatever the disk does, a player who is answered has the name's key, or can still take it" {
+  with_server(() => {
+    wait(2500ms)
+    set_disk_fault(each(:ok, :full, :error, :slow(1s), :slow(3s), :slow(10s)))
+    var reply = write_bytes("ann", "join ann\n", 100ms).bytes().utf8_lossy()
+    ending = each(Interruption.restart, Interruption.crash, Interruption.power_cut)
+    if ending is :restart { send_sigterm() } else { wait(30s) }
+    reply += write_bytes("ann", "", 1s).bytes().utf8_lossy()
+    if ending is :crash { kill() }
+    if ending is :power_cut { power_loss() }
+    set_disk_fault(:ok)
+    start([])
+
+    line = anns_line(reply)
+    expect line is not none or reply.contains("can't save")
+    if answers("other", "join ann", "Welcome, ann") {
+      expect not reply.contains("Welcome")
+    } else {
+      expect line is some(resume) and answers("again", resume, "Welcome back, ann.")
+    }
+  })
+}
+
 test "a stranger's protocol closes the connection, and its later lines aren't run" {
   with_server(() => {
     expect not answers("stranger", "EHLO there\njoin ann", "Welcome")
