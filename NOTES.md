@@ -48,6 +48,7 @@ None.
 ### Players
 - A name is 2 to 12 letters or digits, begins with a letter, and ignores case. It's kept for good,
   and a lost key can't be replaced. There's room for 100,000, and an address may try 200 a day.
+- If the server can't tell whether a new name was saved, it says so, and gives the key anyway.
 - Before signing in, a wrong key, a line that isn't a command or two silent minutes closes the
   connection. At any time, so does a line of over 256 bytes, or one that stalls for a minute.
 - Resuming takes over from an older connection. A rider comes back where they stopped, following,

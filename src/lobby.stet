@@ -54,20 +54,27 @@ fn join(edit connection: listener.Connection, name: Str) -> Bool {
   }
 
   key = codec.hex(Random.bytes(16))
+  way_back = "  resume {name} {key}\n"
+
+  // Each reply is sent whole, since a server that's stopping may refuse a second part.
   database.change(rules.no_caller(), (state, _) => state.register(name, key)) catch e {
     match e {
       Refusal(refusal) => connection.send("{explain(refusal)}\n")
       error.Error(failure) => {
         Log.line("can't save a new player: {failure}")
-        connection.send("The server can't save right now. Try again later.\n")
+        var reply = "The server can't save right now. Try again later.\n"
+        if not failure.had_no_effect() {
+          reply += "The name may have been saved even so. If it's taken by then, type:\n{way_back}"
+        }
+
+        connection.send(reply)
       }
     }
 
     return false
   }
 
-  connection.send("Welcome, {name}. Keep this line, to come back as the same rider:\n")
-  connection.send("  resume {name} {key}\n")
+  connection.send("Welcome, {name}. Keep this line, to come back as the same rider:\n{way_back}")
   true
 }
 

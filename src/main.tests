@@ -95,10 +95,11 @@ test "when several clients want one name at once, only one gets it" {
   })
 }
 
-test "nobody is given a key that wasn't saved" {
+test "nobody is given a key that the server knows wasn't saved" {
   with_server(() => {
     set_disk_fault(:full)
-    expect answers("ann", "join ann", "can't save")
+    reply = ask("ann", "join ann", "can't save")
+    expect reply.contains("can't save") and anns_line(reply) is none
     set_disk_fault(:ok)
     expect answers("ann", "join ann", "Welcome, ann")
   })
