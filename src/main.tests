@@ -238,6 +238,25 @@ test "when two connections resume one rider at once, one is left in control" {
   })
 }
 
+// Joins as r0, r1 and so on, and returns each one's line that resumes.
+fn fill_the_road() -> List<Text> { tasks.map_index(100, number => join("r{number}")) }
+
+test "on a full road, a player can still take over from their own older connection" {
+  with_server(() => {
+    resumes = fill_the_road()
+    expect answers("again", resumes[0], "You're following")
+    expect answers("r0", "", "resumed on another connection")
+  })
+}
+
+test "clients that never sign in don't keep a player off the road" {
+  with_server(() => {
+    _ = tasks.map_index(200, number => write_bytes("idler-{number}", "help\n", 100ms))
+    wait(10s)
+    expect answers("ann", "join ann", "You're following")
+  })
+}
+
 test "a rider comes back following, even by taking over from a connection that's still open" {
   with_server(() => {
     resume = join("ann")
