@@ -239,11 +239,17 @@ test "when two connections resume one rider at once, one is left in control" {
 }
 
 // Joins as r0, r1 and so on, and returns each one's line that resumes.
-fn fill_the_road() -> List<Text> { tasks.map_index(100, number => join("r{number}")) }
+fn join_all(players: Size) -> List<Text> { tasks.map_index(players, number => join("r{number}")) }
+
+// Opens more connections than the server holds. Each types a line, and then nothing.
+fn crowd_the_lobby() {
+  _ = tasks.map_index(200, number => write_bytes("idler-{number}", "help\n", 100ms))
+  wait(10s)
+}
 
 test "on a full road, a player can still take over from their own older connection" {
   with_server(() => {
-    resumes = fill_the_road()
+    resumes = join_all(100)
     expect answers("again", resumes[0], "You're following")
     expect answers("r0", "", "resumed on another connection")
   })
@@ -251,9 +257,37 @@ test "on a full road, a player can still take over from their own older connecti
 
 test "clients that never sign in don't keep a player off the road" {
   with_server(() => {
-    _ = tasks.map_index(200, number => write_bytes("idler-{number}", "help\n", 100ms))
-    wait(10s)
+    crowd_the_lobby()
     expect answers("ann", "join ann", "You're following")
+  })
+}
+
+type Arrival = newcomer | returning | taking_over
+
+test "a player is only turned away by 100 others, and nobody loses their seat to make room" {
+  set_time_limit(120s)
+  with_server(() => {
+    away = join("ann")
+    close("ann")
+    wait(1s)
+    players = each(99, 100)
+    resumes = join_all(players)
+    _ = tasks.map_index(players, number => ask("r{number}", "watch 0", "No more"))
+    if each(false, true) { crowd_the_lobby() }
+
+    arrival = each(Arrival.all)
+    line = match arrival {
+      :newcomer => "join bob"
+      :returning => away
+      :taking_over => resumes[0]
+    }
+
+    has_room = players < 100 or arrival is :taking_over
+    expect answers("late", line, if has_room { "You're following" } else { "The road is full" })
+    expect write_bytes("late", "", 1s).is_closed() == not has_room
+    kept = tasks.map_index(players, number => answers("r{number}", "status", "| strength"))
+    expect kept.count(is_kept => is_kept)
+      == if arrival is :taking_over { players - 1 } else { players }
   })
 }
 
