@@ -51,6 +51,9 @@ None.
 - If the server can't tell whether a new name was saved, it says so, and gives the key anyway.
 - Before signing in, a wrong key, a line that isn't a command or two silent minutes closes the
   connection. At any time, so does a line of over 256 bytes, or one that stalls for a minute.
-- Resuming takes over from an older connection. A rider comes back where they stopped, following,
-  so after more than about half a minute away, the broom wagon collects them.
+- A player is turned away, after signing in, if 100 others are on the road. A new name is still
+  theirs. With 110 connections open, one that hasn't signed in and has been silent for 5 seconds is
+  closed to make room.
+- Resuming takes over from an older connection, even on a full road. A rider comes back where they
+  stopped, following, so after more than about half a minute away, the broom wagon collects them.
 - An account lists up to 64 other riders, dropping the smallest. Its totals are always complete.

@@ -273,6 +273,7 @@ test "a player is only turned away by 100 others, and nobody loses their seat to
     players = each(99, 100)
     resumes = join_all(players)
     _ = tasks.map_index(players, number => ask("r{number}", "watch 0", "No more"))
+    wait(2s)
     if each(false, true) { crowd_the_lobby() }
 
     arrival = each(Arrival.all)
@@ -283,8 +284,10 @@ test "a player is only turned away by 100 others, and nobody loses their seat to
     }
 
     has_room = players < 100 or arrival is :taking_over
-    expect answers("late", line, if has_room { "You're following" } else { "The road is full" })
-    expect write_bytes("late", "", 1s).is_closed() == not has_room
+    reply = write_bytes("late", "{line}\n", 1s)
+    expect reply.bytes().contains(if has_room { "You're following" } else { "The road is full" })
+    expect reply.is_closed() == not has_room
+    wait(1s)
     kept = tasks.map_index(players, number => answers("r{number}", "status", "| strength"))
     expect kept.count(is_kept => is_kept)
       == if arrival is :taking_over { players - 1 } else { players }

@@ -4,6 +4,8 @@ import ./legs { Effort }
 import ./pilot { Orders, Pace }
 import ./road { Lane }
 
+pub const count = 100  // How many players the road holds.
+
 pub type Steering = automatic | to(Lane)
 
 // A change to a rider's orders. A part that's none is left as it is.
@@ -43,11 +45,13 @@ pub fn new() -> SharedState<Occupants> { shared_state.new(Occupants {}, Occupant
 pub unique type Seat { pub readonly name: Text, ticket: Int } cleanup leave(name, ticket)
 
 // This takes over from any older connection, which may be dead without our knowing it yet.
-pub fn sit(name: Str) -> Seat {
-  ticket = shared_state.change(Seats, (occupants, _) => {
+// Returns none if other players have all the seats.
+pub fn sit(name: Str) -> Seat? {
+  ticket = try shared_state.change(Seats, (occupants, _) => {
+    if occupants.by_name.size() >= count and not occupants.by_name.has(name) { return none }
     occupants.last_ticket += 1
     occupants.by_name.put(name, Occupant { ticket: occupants.last_ticket })
-    occupants.last_ticket
+    some(occupants.last_ticket)
   })
 
   Seat { name, ticket }

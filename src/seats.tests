@@ -1,7 +1,7 @@
 with Seats = new()
 
 test "orders that are typed in the same second add up, and are taken once" {
-  seat = sit("ann")
+  seat = sit("ann") else panic("there's room")
   seat.ask(Request { pace: (:steady, 9) })
   seat.ask(Request { steering: :to(2) })
   seat.ask(Request { pace: (:steady, 6) })
@@ -12,8 +12,8 @@ test "orders that are typed in the same second add up, and are taken once" {
 }
 
 test "a connection that has been replaced can't steer the rider, or take it off the road" {
-  older = sit("ann")
-  newer = sit("ann")
+  older = sit("ann") else panic("there's room")
+  newer = sit("ann") else panic("there's room")
   older.ask(Request { steering: :to(1) })
   expect not older.is_current()
   _ = take older

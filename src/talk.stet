@@ -12,13 +12,15 @@ import ./state { State, database }
 import ./ticker
 
 pub const options: listener.Options = listener.Options {
-  max_connections: 100,  // This is also how many players the road holds.
+  max_connections: seats.count + 10,  // There's room to sign in, even when the road is full.
+  evict_when_full: :any_idle,         // This only lasts until a client has a seat.
   idle_timeout: 2m,
   read_timeout: 1m,
   shutdown_timeout: 4s,
   files_per_connection: 0,
 }
 
+const road_is_full = "The road is full. Try again soon.\n"
 const not_yet = "You aren't on the road yet. Try again in a second.\n"
 
 pub fn handle_connection(edit connection: listener.Connection) {
@@ -26,7 +28,8 @@ pub fn handle_connection(edit connection: listener.Connection) {
   claim before seats.sit(name) { last lobby.sign_in returned signed_in and signed_in == name }
 
   name = lobby.sign_in(edit connection) else return
-  seat = seats.sit(name)
+  seat = seats.sit(name) else return connection.send(road_is_full)
+  connection.evict_when_full = :never
   connection.send("You're following the wheel ahead. Type `help` for the commands.\n")
   connection.idle_timeout = forever  // A player may only watch. TCP keepalive drops a dead one.
 
@@ -94,7 +97,7 @@ fn Session.respond(edit self, state: State, seat: Seat, line: Str) -> Text? {
 
 pub fn send_goodbye(socket: net.Conn, reason: listener.EndReason) {
   _ = Net.write(socket, match reason {
-    :full => "The road is full. Try again soon.\n"
+    :full => road_is_full
     :draining => "The server is stopping. Your rider is saved.\n"
     :idle => "Nothing heard from you. Goodbye.\n"
     :too_long => "That line is too long. Goodbye.\n"

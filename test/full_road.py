@@ -39,7 +39,14 @@ try:
     for number, player in enumerate(players):
         player.send(f"join rider{number}\nwatch 1")
     keys = [player.until(r"resume rider\d+ \w+")[0] for player in players]
-    Client().until("The road is full")
+    extra = Client()
+    extra.send("join extra")
+    extra.until("The road is full")
+
+    # A player can take over their own seat, even now.
+    older, players[99] = players[99], Client()
+    players[99].send(f"{keys[99]}\nwatch 1")
+    older.until("resumed on another connection")
 
     # One player asks for far more than it reads, which mustn't hold up the others.
     players[1].send("help\n" * 10_000)
