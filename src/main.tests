@@ -238,6 +238,20 @@ test "when two connections resume one rider at once, one is left in control" {
   })
 }
 
+test "a connection that has been replaced is told so, in place of any answer" {
+  with_server(() => {
+    resume = join("ann")
+    expect answers("ann", "watch 0", "No more")
+    wait(2s)
+    if each(false, true) { set_disk_fault(:full) }
+    expect answers("again", resume, "You're following")
+    reply = write_bytes("ann", "{each("sprint", "lane 1", "status", "account", "quit")}\n", 1s)
+    expect reply.bytes().utf8_lossy().lines().filter(line => not line.starts_with("* "))
+      == ["Your rider has been resumed on another connection."]
+    expect reply.is_closed()
+  })
+}
+
 // Joins as r0, r1 and so on, and returns each one's line that resumes.
 fn join_all(players: Size) -> List<Text> { tasks.map_index(players, number => join("r{number}")) }
 
