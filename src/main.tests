@@ -242,8 +242,8 @@ test "a connection that has been replaced is told so, in place of any answer" {
   with_server(() => {
     resume = join("ann")
     expect answers("ann", "watch 0", "No more")
-    wait(2s)
     if each(false, true) { set_disk_fault(:full) }
+    wait(2s)
     expect answers("again", resume, "You're following")
     reply = write_bytes("ann", "{each("sprint", "lane 1", "status", "account", "quit")}\n", 1s)
     expect reply.bytes().utf8_lossy().lines().filter(line => not line.starts_with("* "))

@@ -35,19 +35,20 @@ pub fn handle_connection(edit connection: listener.Connection) {
 
   var session = Session {}
   loop {
-    if not seat.is_current() {
-      return connection.send("Your rider has been resumed on another connection.\n")
-    }
-
     connection.send(session.catch_up(database.state(), name))
     connection.mark_idle()
     line = connection.read_line_or(
       lobby.max_line_size,
       ticker.second_passed,
       () => database.state().race.second != session.second,
-    ) else continue
+    )
 
-    reply = session.respond(database.state(), seat, line.utf8_lossy())
+    if not seat.is_current() {
+      return connection.send("Your rider has been resumed on another connection.\n")
+    }
+
+    typed = line else continue
+    reply = session.respond(database.state(), seat, typed.utf8_lossy())
       else return connection.send("Goodbye. Your rider will be as you left it.\n")
     connection.send(reply)
   }
