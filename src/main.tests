@@ -321,6 +321,23 @@ test "a rider comes back following, even by taking over from a connection that's
   })
 }
 
+test "a returning player is told of the broom wagon just when it collects them" {
+  with_server(() => {
+    resume = join("ann")
+    wait(5s)
+    close("ann")
+    (away, lifts) = each((2s, 0), (1m, 1), (5m, 1))
+    wait(away)
+    if each(false, true) {
+      kill()
+      start([])
+    }
+
+    heard = write_bytes_until("again", "{resume}\n", 5s, _ => false).bytes().utf8_lossy()
+    expect heard.contains("Welcome back") and heard.count("The broom wagon has brought") == lifts
+  })
+}
+
 test "whatever fails during a sprint, strength that was shown as spent stays spent" {
   with_server(() => {
     resume = join("ann")
