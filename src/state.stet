@@ -141,7 +141,7 @@ pub fn State.is_key_of(self, name: Str, key: Str) -> Bool {
 // ## Riding
 
 // Finds a rider, whether on the road or not.
-fn State.rider(self, name: Str) -> Rider? { @race.rider(name) else @roadside.get(name) }
+pub fn State.rider(self, name: Str) -> Rider? { @race.rider(name) else @roadside.get(name) }
 
 spec fn State.find(self, name: Str) -> Rider? {
   @race.riders.first_where(rider => rider.name == name) else @roadside.row(name)

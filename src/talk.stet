@@ -33,7 +33,7 @@ pub fn handle_connection(edit connection: listener.Connection) {
   connection.send("You're following the wheel ahead. Type `help` for the commands.\n")
   connection.idle_timeout = forever  // A player may only watch. TCP keepalive drops a dead one.
 
-  var session = Session {}
+  var session = Session(database.state(), name)
   loop {
     connection.send(session.catch_up(database.state(), name))
     connection.mark_idle()
@@ -58,7 +58,12 @@ type Session {
   second: Size = 0,  // the latest that the player has been told about
   interval: Interval = 5,
   status_due: Size = 0,
-  commentary: Commentary? = none,  // This begins once the rider is on the road.
+  commentary: Commentary?,  // A new player's begins once they're on the road.
+}
+
+// A returning rider's commentary goes on from where they stopped, since a lift may come at once.
+fn Session.new(state: State, name: Str) -> Session {
+  Session { commentary: state.rider(name).map(me => Commentary(state.race, me)) }
 }
 
 // Returns what the player should be told without asking.
