@@ -53,3 +53,24 @@ test "with 100 players riding at random, every screen can be drawn and the sprin
 
   expect race.results.size >= 2
 }
+
+test "two riders who are lifted together both follow, and neither is told that it's their turn" {
+  var race = Race(), dice = random.new(1)
+  for edit rider in race.riders { rider.body.distance += 100_000 }
+  race.riders += [
+    Rider {
+      name: "ann",
+      body: road.Body { distance: 1_500, lane: 4, speed: 1000 },
+      seconds_in_front: 30,
+    },
+    Rider { name: "bob", body: road.Body { distance: 0, lane: 4, speed: 1000 } },
+  ]
+
+  var commentary = Commentary(race, race.riders[bots.count])
+  _ = race.advance(edit dice)
+  news = commentary.news(race, race.riders[bots.count])
+  expect news.contains("broom wagon") and not news.contains("YOUR TURN")
+
+  _ = race.advance(edit dice)
+  expect race.riders.last_items(2).all(rider => rider.orders.pace is :follow)
+}

@@ -43,6 +43,20 @@ test "a rider is frozen while away, and comes back as tired, and as well known" 
   expect back.reputation == left.reputation
 }
 
+test "a leader who leaves, and comes back in the middle of the line, is following" {
+  var state = State {}
+  state.run(1, [("ann", Request {})])
+  while (state.rider("ann")?.seconds_in_front else 0) < 10 { state.run(1, [("ann", riding_at(8))]) }
+  state.run(1, [("ann", riding_at(5))])
+  stopped_at = state.rider("ann")?.body.distance else panic("ann has ridden")
+  while state.race.riders.all(rider => rider.body.distance < stopped_at + 400) { state.run(1, []) }
+  state.run(1, [("ann", Request {})])
+  back = state.race.rider("ann") else panic("ann is on the road")
+  view = back.look(state.race.riders, state.race.wind)
+  expect view.wheel() is not none and view.follower() is not none
+  expect back.orders.pace is :follow
+}
+
 type Player = ann | bob | cy
 
 test "however players come, go and ride, the store's rules hold" (
