@@ -81,6 +81,14 @@ pub fn Race.advance(edit self, edit dice: random.Rng) -> List<List<Gift>> {
     fair_play.is_paid_for(old @riders[at], @riders[at], old @wind)
   }
 
+  // Time in front is one unbroken run, which a lift ends.
+  claim every at in 0..@riders.size {
+    (was, now) = (old @riders[at], @riders[at])
+    now.seconds_in_front == 0
+      or (now.seconds_in_front == was.seconds_in_front + 1
+        and now.contests_from == was.contests_from)
+  }
+
   // A sprint's places are only added to, and they alone decide the points and the wins.
   claim fair_play.are_points_by_place(old @sprint, @since(old @sprint), old @riders, @riders)
 

@@ -183,6 +183,15 @@ pub fn State.advance(edit self, requests: Map<Text, Request>, edit dice: random.
     }
   }
 
+  // Nobody has been in front for longer than they've been back on the road.
+  claim if (old self).is_valid() {
+    every name: Text {
+      if @is_riding(name) and not (old self).is_riding(name) {
+        @find(name) is some(now) and now.seconds_in_front <= 1
+      }
+    }
+  }
+
   // It passes each check that's made on saving.
   claim if (old self).is_valid() { is_strength_earned(old self, self) }
   claim if (old self).is_valid() { is_roadside_frozen(old self, self) }
