@@ -23,7 +23,8 @@ None.
 - The wind shifts after each sprint. Riders more than 30 m apart are in different groups, and the
   bunch is the group with the most computer riders.
 - Nobody crashes or blocks the road. A rider whose spot is taken is moved to the nearest free lane.
-- A follower who reaches the front soft-pedals for 8 seconds, and then swings off.
+- A follower who reaches the front soft-pedals for 8 seconds, and then swings off. A lift or time
+  away ends a rider's time in front.
 - The broom wagon takes anyone who is 400 m behind the bunch to the back of it, with the strength
   that they had, and they sit out the next sprint. A rider who laps the bunch gives up the lap.
 - A newcomer can score in the next sprint only if it's at least half a lap away.

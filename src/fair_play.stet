@@ -65,6 +65,14 @@ pub spec fn is_paid_for(was: Rider, now: Rider, wind: Wind) -> Bool {
     and (is_set_down(now) or (has_ridden(was, now) and has_pedaled_for_speed(was, now, wind)))
 }
 
+// ## Turns
+
+// Only a lift changes `contests_from`.
+pub spec fn is_in_front_without_a_break(was: Rider, now: Rider) -> Bool {
+  now.seconds_in_front == 0
+    or (now.seconds_in_front == was.seconds_in_front + 1 and now.contests_from == was.contests_from)
+}
+
 // ## Sprints
 
 pub spec fn has_distinct_names(riders: [Rider]) -> Bool {

@@ -14,16 +14,20 @@ spec fn is_fresh(rider: Rider) -> Bool {
     }
 }
 
-// Someone who has ridden before is just as they were, apart from their orders.
+// Someone who has ridden before is just as they were, apart from their orders, and that their time
+// in front may have ended.
 spec fn is_same_rider(was: Rider?, now: Rider) -> Bool {
   earlier = was else return is_fresh(now)
-  identical(now, Rider { ..earlier, name: now.name, orders: now.orders })
+  seconds_in_front = if now.seconds_in_front == 0 { 0 } else { earlier.seconds_in_front }
+  identical(now, Rider { ..earlier, name: now.name, orders: now.orders, seconds_in_front })
 }
 
 spec fn State.carries_on_from(self, earlier: State) -> Bool {
   every name: Text {
     if @is_riding(name) {
-      @find(name) is some(now) and is_same_rider(earlier.find(name), now)
+      @find(name) is some(now)
+        and is_same_rider(earlier.find(name), now)
+        and (earlier.is_riding(name) or now.seconds_in_front == 0)
     } else {
       identical(@find(name), earlier.find(name))
     }
@@ -107,7 +111,8 @@ fn State.park(edit self, name: Str) {
   @roadside.insert(name, @race.riders.remove(at))
 }
 
-// A rider goes on from where they stopped, but not with their old orders, which may be a sprint.
+// A rider goes on from where they stopped, but not with their old orders, which may be a sprint,
+// or their time in front, since the line has moved on.
 fn State.bring_on(edit self, name: Str) {
   claim @has_balance_of(old self)
 
@@ -121,6 +126,7 @@ fn State.bring_on(edit self, name: Str) {
 
   claim if (old self).is_valid() { @is_valid() }
   claim @is_riding(name) and @find(name) is some(now) and is_same_rider((old self).find(name), now)
+  claim (old self).is_riding(name) or @find(name)?.seconds_in_front == 0
   claim every other: Text {
     if other != name or (old self).is_riding(name) {
       identical(@find(other), (old self).find(other))
@@ -131,5 +137,5 @@ fn State.bring_on(edit self, name: Str) {
   if @race.has(name) { return }
   rider = @roadside.get(name) else @race.newcomer(name)
   @roadside.remove(name)
-  @race.riders.push(Rider { ..rider, name, orders: Orders {} })
+  @race.riders.push(Rider { ..rider, name, orders: Orders {}, seconds_in_front: 0 })
 }

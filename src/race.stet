@@ -83,10 +83,7 @@ pub fn Race.advance(edit self, edit dice: random.Rng) -> List<List<Gift>> {
 
   // Time in front is one unbroken run, which a lift ends.
   claim every at in 0..@riders.size {
-    (was, now) = (old @riders[at], @riders[at])
-    now.seconds_in_front == 0
-      or (now.seconds_in_front == was.seconds_in_front + 1
-        and now.contests_from == was.contests_from)
+    fair_play.is_in_front_without_a_break(old @riders[at], @riders[at])
   }
 
   // A sprint's places are only added to, and they alone decide the points and the wins.
@@ -173,9 +170,10 @@ fn sweep(edit riders: [Rider]) {
   claim every at in 0..riders.size {
     (was, now) = (old riders[at], riders[at])
     is_far_back = was.body.distance < groups.bunch(old riders).tail().body.distance - 40_000
-    (is_far_back and fair_play.is_set_down(now))
+    (is_far_back and fair_play.is_set_down(now) and now.seconds_in_front == 0)
       or (not is_far_back
         and now.contests_from == was.contests_from
+        and now.seconds_in_front == was.seconds_in_front
         and now.body.speed == was.body.speed
         and (now.body.distance == was.body.distance
           or now.body.distance == was.body.distance - road.lap))
@@ -189,6 +187,7 @@ fn sweep(edit riders: [Rider]) {
       tail = behind(tail)
       rider.body = tail
       rider.contests_from = tail.distance + road.lap
+      rider.seconds_in_front = 0
       rider.end_sprint()
     } else if rider.body.distance >= bunch.head().body.distance + road.lap {
       rider.body.distance -= road.lap
@@ -283,6 +282,7 @@ fn pedal(edit riders: [Rider], wind: Wind, second: Size, line: Size) -> List<Lan
   claim every at in 0..riders.size {
     fair_play.has_paid_for_watts(old riders[at], riders[at])
       and fair_play.has_pedaled_for_speed(old riders[at], riders[at], wind)
+      and fair_play.is_in_front_without_a_break(old riders[at], riders[at])
   }
 
   var lanes = riders.map(rider => rider.body.lane)
@@ -295,6 +295,7 @@ fn pedal(edit riders: [Rider], wind: Wind, second: Size, line: Size) -> List<Lan
     invariant every earlier in order[..done] {
       fair_play.has_paid_for_watts(old riders[earlier], riders[earlier])
         and fair_play.has_pedaled_for_speed(old riders[earlier], riders[earlier], wind)
+        and fair_play.is_in_front_without_a_break(old riders[earlier], riders[earlier])
     }
 
     view = riders[at].look(riders, wind)
