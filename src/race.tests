@@ -347,6 +347,19 @@ test "a lift over the line ends a sprint, and no other order" {
   expect ann.orders == after
 }
 
+test "a lifted rider sits out the next sprint, even if the bunch was too late for the last one" {
+  var race = bunch_at(road.lap - 10_000, sprint.first().next())
+  ann = race.second_of(road.lap - 60_000, Orders {})
+  expect groups.bunch(race.riders).tail().name == "ann"
+
+  // A lap later, she's first to the line.
+  for edit rider in race.riders { rider.body.distance += road.lap }
+  race.riders[Bot.all.size].body.distance = race.sprint.line - 100
+  race.run(1)
+  expect race.sprint.closes_at is not none and race.sprint.finishers == []
+  expect race.riders[Bot.all.size].points == ann.points
+}
+
 test "a lift that stops short of the line ends a sprint too" {
   var race = bunch_at(road.lap - 50_000, sprint.first())
   ann = race.second_of(road.lap - 92_000, sprinting)
