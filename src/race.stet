@@ -86,6 +86,13 @@ pub fn Race.advance(edit self, edit dice: random.Rng) -> List<List<Gift>> {
     fair_play.is_in_front_without_a_break(old @riders[at], @riders[at])
   }
 
+  // A rider who is carried anywhere can't score in the open sprint, or at the next line ahead.
+  claim every at in 0..@riders.size {
+    now = @riders[at]
+    fair_play.has_ridden(old @riders[at], now)
+      or (now.contests_from > @sprint.line and now.contests_from > now.body.distance + road.lap)
+  }
+
   // A sprint's places are only added to, and they alone decide the points and the wins.
   claim fair_play.are_points_by_place(old @sprint, @since(old @sprint), old @riders, @riders)
 
