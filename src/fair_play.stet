@@ -50,8 +50,10 @@ pub spec fn has_pedaled_for_speed(was: Rider, now: Rider, wind: Wind) -> Bool {
     or now.body.speed * now.body.speed <= was.body.speed * was.body.speed + 250 * spare
 }
 
-// The broom wagon has just set the rider down, and they can't score for a lap.
-pub spec fn is_set_down(now: Rider) -> Bool { now.contests_from == now.body.distance + road.lap }
+// The broom wagon has just set the rider down, and they can't score for at least a lap.
+pub spec fn is_set_down(was: Rider, now: Rider) -> Bool {
+  now.contests_from > was.contests_from and now.contests_from > now.body.distance + road.lap
+}
 
 // The rider went as far as their speed takes them, and may have given up a lap.
 pub spec fn has_ridden(was: Rider, now: Rider) -> Bool {
@@ -62,7 +64,7 @@ pub spec fn has_ridden(was: Rider, now: Rider) -> Bool {
 
 pub spec fn is_paid_for(was: Rider, now: Rider, wind: Wind) -> Bool {
   has_paid_for_watts(was, now)
-    and (is_set_down(now) or (has_ridden(was, now) and has_pedaled_for_speed(was, now, wind)))
+    and (is_set_down(was, now) or (has_ridden(was, now) and has_pedaled_for_speed(was, now, wind)))
 }
 
 // ## Turns
@@ -126,7 +128,7 @@ pub spec fn are_those_who_finished(
   after: [Rider],
 ) -> Bool {
   placed.all(name => before.any(rider => rider.name == name)) and every at in 0..before.size {
-    if is_set_down(after[at]) {
+    if is_set_down(before[at], after[at]) {
       can_finish(before[at], road.top_speed, line) or not placed.has(before[at].name)
     } else {
       can_finish(before[at], after[at].body.speed, line) == placed.has(before[at].name)
@@ -153,8 +155,8 @@ pub spec fn is_in_order_of_arrival(
       every one in 0..before.size {
         every other in 0..before.size {
           if before[one].name == placed[place] and before[other].name == placed[later] {
-            is_set_down(after[one])
-              or is_set_down(after[other])
+            is_set_down(before[one], after[one])
+              or is_set_down(before[other], after[other])
               or is_first_to(line, one, other, before, after)
           }
         }

@@ -93,7 +93,8 @@ proof fn photo_shows_the_arrivals(
     rolled[at].name == before[at].name
       and rolled[at].contests_from == before[at].contests_from
       and rolled[at].body.distance == before[at].body.distance + rolled[at].body.speed
-      and (fair_play.is_set_down(after[at]) or after[at].body.speed == rolled[at].body.speed)
+      and (fair_play.is_set_down(before[at], after[at])
+        or after[at].body.speed == rolled[at].body.speed)
   }
 
   claim fair_play.are_those_who_finished(placed, line, before, after)

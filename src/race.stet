@@ -130,7 +130,7 @@ pub fn Race.advance(edit self, edit dice: random.Rng) -> List<List<Gift>> {
   @watch_the_line()
   spec placed = @sprint.finishers[old @sprint.finishers.size..]
   if @sprint.is_over(@second) { @close_sprint(edit dice) }
-  sweep(edit @riders)
+  sweep(edit @riders, @sprint.line)
   prove if fair_play.has_distinct_names(old @riders) {
     fair_play.are_those_who_finished(placed, old @sprint.line, old @riders, @riders)
       and fair_play.is_in_order_of_arrival(placed, old @sprint.line, old @riders, @riders)
@@ -162,7 +162,7 @@ fn behind(tail: Body) -> Body {
 
 // Keeps everyone in one race. A rider who is far behind gets a lift, and misses the next sprint for
 // it. One who laps the bunch gives up that lap, or nobody else could ever score again.
-fn sweep(edit riders: [Rider]) {
+fn sweep(edit riders: [Rider], line: Size) {
   // Anyone who is still sprinting was left where they were on the circuit.
   claim every at in 0..riders.size {
     if is_sprinting(riders[at]) {
@@ -177,7 +177,10 @@ fn sweep(edit riders: [Rider]) {
   claim every at in 0..riders.size {
     (was, now) = (old riders[at], riders[at])
     is_far_back = was.body.distance < groups.bunch(old riders).tail().body.distance - 40_000
-    (is_far_back and fair_play.is_set_down(now) and now.seconds_in_front == 0)
+    (is_far_back
+        and fair_play.is_set_down(was, now)
+        and now.contests_from > line
+        and now.seconds_in_front == 0)
       or (not is_far_back
         and now.contests_from == was.contests_from
         and now.seconds_in_front == was.seconds_in_front
@@ -193,7 +196,9 @@ fn sweep(edit riders: [Rider]) {
     if rider.body.distance < bunch.tail().body.distance - broom_gap {
       tail = behind(tail)
       rider.body = tail
-      rider.contests_from = tail.distance + road.lap
+
+      // The open sprint's line may be over a lap away. This always grows, which shows the lift.
+      rider.contests_from = max(max(tail.distance + road.lap, line), rider.contests_from) + 1
       rider.seconds_in_front = 0
       rider.end_sprint()
     } else if rider.body.distance >= bunch.head().body.distance + road.lap {

@@ -12,7 +12,9 @@ import ./sprint
 pub data Ride { was: Rider?, now: Rider }
 
 // The broom wagon sets a rider down at the bunch's speed, which hides how they had ridden.
-fn has_had_a_lift(now: Rider) -> Bool { now.contests_from == now.body.distance + road.lap }
+fn has_had_a_lift(was: Rider, now: Rider) -> Bool {
+  now.contests_from > was.contests_from and now.contests_from > now.body.distance + road.lap
+}
 
 // ## Strength
 
@@ -30,7 +32,7 @@ fn could_pay_for(was: Rider, now: Rider, wind: Wind) -> Bool {
   paid = legs.sustainable_watts + was.legs.strength - now.legs.strength
   if paid < now.watts { return false }
 
-  if has_had_a_lift(now) { return true }
+  if has_had_a_lift(was, now) { return true }
 
   (from, to) = (was.body.speed, now.body.speed)
   drag = wind.at(was.body.distance).drag(from)
@@ -103,17 +105,19 @@ fn is_placed_rightly(ride: Ride, placed: [Text], line: Size) -> Bool {
   is_placed = placed.has(ride.now.name)
   was = ride.was else return not is_placed
   could_score = was.contests_from <= line and was.body.distance < line
-  if has_had_a_lift(ride.now) { return could_score or not is_placed }
+  if has_had_a_lift(was, ride.now) { return could_score or not is_placed }
   is_placed == (could_score and line <= was.body.distance + ride.now.body.speed)
 }
 
 fn was_sooner(name: Str, rival: Str, line: Size, rides: [Ride]) -> Bool {
   one = rides.first_where(ride => ride.now.name == name) else return false
   other = rides.first_where(ride => ride.now.name == rival) else return false
-  if has_had_a_lift(one.now) or has_had_a_lift(other.now) { return false }
+  one_was = one.was else return false
+  other_was = other.was else return false
+  if has_had_a_lift(one_was, one.now) or has_had_a_lift(other_was, other.now) { return false }
 
   // The time to the line is the distance over the speed. This compares two without dividing.
-  ones_way = line - (one.was?.body.distance else return false)
-  others_way = line - (other.was?.body.distance else return false)
+  ones_way = line - one_was.body.distance
+  others_way = line - other_was.body.distance
   ones_way * other.now.body.speed < others_way * one.now.body.speed
 }
