@@ -24,6 +24,39 @@ test "new partners add up, even when a player's list is full" {
   expect partners.received_by_ann("Ines") == 12_000 and partners.received_by_ann("bob") == 2_000
 }
 
+type Companion = ines | marco | bob | cy | dee
+type Joules = Int where 1 <= it <= 200
+type Seconds = Int where 1 <= it <= 5
+
+test "whoever a player rides with, only a player who has left and is among the least is forgotten" (
+  earlier: Joules,
+  stints: List<(Map<Companion, Joules>, Seconds)>,
+) {
+  var partners = Partners(), ever = Map<Text, Int>(), in_one_stint = Map<Text, Int>()
+  for number in 0..64 { partners.shelter_ann([("p{number}", earlier)]) }
+  for (company, seconds) in stints {
+    givers: List<(Text, Size)> =
+      company.map((who, joules) => { (Text(Bot.from_name(who.name)?.title else who.name), joules) })
+
+    for _ in 0..seconds { partners.shelter_ann(givers) }
+    for (name, joules) in givers {
+      ever.get_or_insert(name, 0) += joules * seconds
+      in_one_stint[name] = joules * seconds
+      expect joules * seconds <= partners.received_by_ann(name) <= ever[name]
+    }
+
+    players = partners.of("ann").filter(partner => rider_named(partner.name).bot is none)
+    expect players.size <= 64 + 3
+    for name, joules in ever {
+      if rider_named(name).bot is not none {
+        expect partners.received_by_ann(name) == joules
+      } else if in_one_stint[name] > (players.get(63)?.account.received else 0) {
+        expect partners.received_by_ann(name) >= in_one_stint[name]
+      }
+    }
+  }
+}
+
 test "a full list drops its smallest partner, and leaves other players' lists alone" {
   var partners = Partners()
   partners.add("anna", "bob", Account { given: 1 })
