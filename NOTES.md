@@ -57,4 +57,5 @@ None.
   closed to make room.
 - Resuming takes over from an older connection, even on a full road. A rider comes back where they
   stopped, following, so after more than about half a minute away, the broom wagon collects them.
-- An account lists up to 64 other riders, dropping the smallest. Its totals are always complete.
+- An account lists every computer rider and the 64 largest other players. A smaller one is only
+  forgotten once one of the two has left the road. Its totals are always complete.

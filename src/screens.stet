@@ -3,7 +3,7 @@ import unicode
 import ./bots { Bot }
 import ./groups { Group }
 import ./opinion { Opinion }
-import ./partners { Partner }
+import ./partners { Partner, max_players }
 import ./race { Race }
 import ./rider { Account, Rider }
 import ./road { Air, Body, Lane, Wind }
@@ -235,14 +235,14 @@ pub fn account(me: Rider, partners: [Partner]) -> Text {
     rows.push(account_row(bot.title, exchanged, describe_opinion(me.judged_by(bot))))
   }
 
-  for partner in partners {
-    is_player = not Bot.all.any(bot => bot.title == partner.name)
-    if is_player { rows.push(account_row(partner.name, partner.account)) }
-  }
+  var players = partners.filter(partner => partner.is_player())
+  players.truncate(max_players)
+  for player in players { rows.push(account_row(player.name, player.account)) }
 
+  listed = partners.filter(partner => not partner.is_player()) + players
   unlisted = Account {
-    given: me.account.given - partners.sum(partner => partner.account.given),
-    received: me.account.received - partners.sum(partner => partner.account.received),
+    given: me.account.given - listed.sum(partner => partner.account.given),
+    received: me.account.received - listed.sum(partner => partner.account.received),
   }
 
   if unlisted != Account {} { rows.push(account_row("Not listed", unlisted)) }

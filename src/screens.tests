@@ -77,3 +77,11 @@ test "the account has each partner, each computer rider's view, and the totals" 
   expect lines[2] == "Marco 0.0 kJ 0.0 kJ has nothing to go on"
   expect lines[13..] == ["bob 1.2 kJ 1.0 kJ", "Not listed 0.3 kJ 0.0 kJ", "Total 1.5 kJ 9.0 kJ"]
 }
+
+test "the account lists the largest 64 players, and the rest together" {
+  ann = Rider { ..rider_at("ann", 0, 4), account: Account { given: 70_000 } }
+  partners = List.filled_by(70, at => Partner { name: "p{at}", account: Account { given: 1_000 } })
+  lines = account(ann, partners).lines().map(line => line.words().list().join(" "))
+  expect lines.last_items(3)
+    == ["p63 1.0 kJ 0.0 kJ", "Not listed 6.0 kJ 0.0 kJ", "Total 70.0 kJ 0.0 kJ"]
+}

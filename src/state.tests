@@ -251,3 +251,19 @@ test "a player's partners add up to their totals, and two players' accounts agre
   expect state.partners.of("bob").first_where(partner => partner.name == "ann")?.account
     == rider.Account { given: with_bob.account.received, received: with_bob.account.given }
 }
+
+test "a player who leaves keeps 64 other players on their list, however many they rode with" {
+  var state = State {}
+  state.run(1, [("ann", Request {})])
+  ann = state.race.riders[Bot.all.size]
+  for number in 0..99 {
+    state.partners.record(
+      [ann] + List.filled_by(99, at => Rider { ..ann, name: "p{at}" }),
+      [[Gift { from: 1 + number, joules: 1 }]] + List.filled(99, List<Gift>()),
+    )
+  }
+
+  expect state.partners.of("ann").count(partner => partner.is_player()) == 99
+  state.run(1, [])
+  expect state.partners.of("ann").count(partner => partner.is_player()) == 64
+}
