@@ -36,10 +36,9 @@ pub spec fn balance_of(riders: [Rider]) -> Int { riders.sum(rider => rider.accou
 
 // ## Strength
 
-// Every watt above effort 5 comes out of the rider's strength, and only easier riding restores any.
+// Every watt above effort 5 comes out of the rider's strength, and every watt below goes back in.
 pub spec fn has_paid_for_watts(was: Rider, now: Rider) -> Bool {
-  gained = now.legs.strength - was.legs.strength
-  if now.watts >= 250 { gained == 250 - now.watts } else { 0 <= gained <= 250 - now.watts }
+  now.legs.strength == min(was.legs.strength + 250 - now.watts, 15_000)
 }
 
 // The watts are enough for the speed, against the tires and all the air that shelter didn't save.

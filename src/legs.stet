@@ -42,8 +42,11 @@ pub fn Legs.ride(
   claim if result.watts >= sustainable_watts {
     @strength == old @strength - (result.watts - sustainable_watts)
   } else {
-    old @strength <= @strength <= old @strength + (sustainable_watts - result.watts)
+    @strength == min(old @strength + (sustainable_watts - result.watts), 15_000)
   }
+
+  // A rider only falls short of their effort at the speed limit, or with nothing left.
+  claim result.watts == effort_watts[effort] or result.speed == speed_limit or @strength == 0
 
   // Nobody gains speed that they didn't pedal for.
   claim result.speed == 0
