@@ -151,6 +151,9 @@ fn Race.close_sprint(edit self, edit dice: random.Rng) {
 
 // A first-time player starts at the back of the bunch. Fresh legs can't go straight into a sprint.
 pub fn Race.newcomer(self, name: Str) -> Rider {
+  claim result.body.distance == max(groups.bunch(@riders).tail().body.distance - 200, 0)
+  claim result.body.speed == groups.bunch(@riders).tail().body.speed
+
   body = behind(groups.bunch(@riders).tail().body)
   Rider { name, body, contests_from: body.distance + road.lap / 2 }
 }
@@ -172,21 +175,25 @@ fn sweep(edit riders: [Rider], line: Size) {
     }
   }
 
-  // A lift is the exception to several claims, so it's only for those 400 m behind the bunch.
-  // Anyone else is where they were, or a lap back.
+  // A lift is the exception to several claims, so it's only for those 400 m behind the bunch. It
+  // leaves them in a line behind the bunch, at its speed. Anyone else stays put, unless they've
+  // lapped it.
   claim every at in 0..riders.size {
     (was, now) = (old riders[at], riders[at])
-    is_far_back = was.body.distance < groups.bunch(old riders).tail().body.distance - 40_000
-    (is_far_back
-        and fair_play.is_set_down(was, now)
+    (first, last) = (groups.bunch(old riders).head().body, groups.bunch(old riders).tail().body)
+    if was.body.distance < last.distance - 40_000 {
+      fair_play.is_set_down(was, now)
+        and last.distance - 200 * (at + 1) <= now.body.distance < last.distance
+        and now.body.speed == last.speed
         and now.contests_from > line
-        and now.seconds_in_front == 0)
-      or (not is_far_back
+        and now.seconds_in_front == 0
+    } else {
+      given_up = if was.body.distance >= first.distance + road.lap { road.lap } else { 0 }
+      now.body.distance == was.body.distance - given_up
+        and now.body.speed == was.body.speed
         and now.contests_from == was.contests_from
         and now.seconds_in_front == was.seconds_in_front
-        and now.body.speed == was.body.speed
-        and (now.body.distance == was.body.distance
-          or now.body.distance == was.body.distance - road.lap))
+    }
   }
 
   if riders.is_empty() { return }
