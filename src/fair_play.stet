@@ -176,12 +176,24 @@ pub spec fn are_places_by_arrival(
     and is_in_order_of_arrival(placed, was.line, before, after)
 }
 
-// The clock starts by the time that anyone is placed, and not before someone can be at the line.
-pub spec fn is_timed(was: Sprint, now: Sprint, second: Int, before: [Rider]) -> Bool {
-  now.line == was.line and match (was.closes_at, now.closes_at) {
+// The clock starts in the second that the first rider reaches the line. A lift hides how far a
+// rider had ridden, so one who is lifted may or may not have started it.
+pub spec fn is_timed(
+  was: Sprint,
+  now: Sprint,
+  second: Int,
+  before: [Rider],
+  after: [Rider],
+) -> Bool {
+  now.line == was.line and before.size == after.size and match (was.closes_at, now.closes_at) {
     (some(_), _) => now.closes_at == was.closes_at
-    (none, none) => now.finishers.size == was.finishers.size
-    (none, some(end)) => end == second + 20
-      and any rider in before { rider.body.distance + road.top_speed >= was.line }
+    (none, none) => now.finishers.size == was.finishers.size and every at in 0..before.size {
+      is_set_down(before[at], after[at])
+        or before[at].body.distance + after[at].body.speed < was.line
+    }
+    (none, some(end)) => end == second + 20 and any at in 0..before.size {
+      speed = if is_set_down(before[at], after[at]) { road.top_speed } else { after[at].body.speed }
+      before[at].body.distance + speed >= was.line
+    }
   }
 }

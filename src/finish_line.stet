@@ -2,22 +2,16 @@
 part of race
 
 fn Race.watch_the_line(edit self) {
-  // Anyone who is still sprinting is at least a second's ride past the last line.
+  // A sprint goes on just if the rider is at least a second's ride past the last line.
   claim every at in 0..@riders.size {
-    @riders[at].body == old @riders[at].body
-      and if is_sprinting(@riders[at]) {
-        @riders[at].body.distance % road.lap >= @riders[at].body.speed
-      }
+    body = @riders[at].body
+    body == old @riders[at].body
+      and is_sprinting(@riders[at])
+        == (is_sprinting(old @riders[at]) and body.distance % road.lap >= body.speed)
   }
 
   claim @sprint.number == old @sprint.number and @sprint.line == old @sprint.line
-  claim match (old @sprint.closes_at, @sprint.closes_at) {
-    (some(end), _) => @sprint.closes_at == end
-    (none, none) => @sprint.finishers.size == old @sprint.finishers.size
-    (none, some(end)) => end == @second + 20
-      and any rider in old @riders { rider.body.distance >= @sprint.line }
-  }
-
+  claim is_clocked(old @sprint, @sprint, @second, old @riders)
   claim fair_play.are_points_by_place(old @sprint, @sprint, old @riders, @riders)
   claim if fair_play.has_distinct_names(old @riders) {
     is_photo_finish(@sprint.finishers[old @sprint.finishers.size..], old @sprint.line, old @riders)
@@ -81,6 +75,40 @@ spec fn is_photo_finish(placed: [Text], line: Size, riders: [Rider]) -> Bool {
     }
 }
 
+// The clock starts once anyone is at the line or past it.
+spec fn is_clocked(was: Sprint, now: Sprint, second: Int, riders: [Rider]) -> Bool {
+  has_arrived = any rider in riders { rider.body.distance >= was.line }
+  match (was.closes_at, now.closes_at) {
+    (some(end), _) => now.closes_at == end
+    (none, none) => not has_arrived and now.finishers.size == was.finishers.size
+    (none, some(end)) => has_arrived and end == second + 20
+  }
+}
+
+// `rolled` has the riders after they've moved, and before the broom wagon comes.
+spec fn is_between(before: [Rider], rolled: [Rider], after: [Rider]) -> Bool {
+  before.size == rolled.size == after.size and every at in 0..before.size {
+    rolled[at].name == before[at].name
+      and rolled[at].contests_from == before[at].contests_from
+      and rolled[at].body.distance == before[at].body.distance + rolled[at].body.speed
+      and (fair_play.is_set_down(before[at], after[at])
+        or after[at].body.speed == rolled[at].body.speed)
+  }
+}
+
+proof fn clock_follows_the_arrivals(
+  was: Sprint,
+  now: Sprint,
+  second: Int,
+  before: [Rider],
+  rolled: [Rider],
+  after: [Rider],
+) {
+  require now.line == was.line and is_clocked(was, now, second, rolled)
+  require is_between(before, rolled, after)
+  claim fair_play.is_timed(was, now, second, before, after)
+}
+
 proof fn photo_shows_the_arrivals(
   placed: [Text],
   line: Size,
@@ -88,15 +116,8 @@ proof fn photo_shows_the_arrivals(
   rolled: [Rider],
   after: [Rider],
 ) {
-  require before.size == rolled.size == after.size and is_photo_finish(placed, line, rolled)
-  require every at in 0..before.size {
-    rolled[at].name == before[at].name
-      and rolled[at].contests_from == before[at].contests_from
-      and rolled[at].body.distance == before[at].body.distance + rolled[at].body.speed
-      and (fair_play.is_set_down(before[at], after[at])
-        or after[at].body.speed == rolled[at].body.speed)
-  }
-
+  require is_photo_finish(placed, line, rolled)
+  require is_between(before, rolled, after)
   claim fair_play.are_those_who_finished(placed, line, before, after)
   claim fair_play.is_in_order_of_arrival(placed, line, before, after)
 }

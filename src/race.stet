@@ -47,6 +47,11 @@ spec fn is_sprinting(rider: Rider) -> Bool {
   rider.orders.pace is :steady and rider.orders.effort == 10
 }
 
+// A computer rider gives itself new orders each second.
+spec fn keeps_sprinting(was: Rider, now: Rider) -> Bool {
+  if was.bot is none and is_sprinting(was) { is_sprinting(now) }
+}
+
 // The rider is further round the circuit by just what they rode, and still short of the line.
 spec fn rode_short_of_the_line(before: Body, after: Body) -> Bool {
   after.distance % road.lap == before.distance % road.lap + after.speed
@@ -102,7 +107,7 @@ pub fn Race.advance(edit self, edit dice: random.Rng) -> List<List<Gift>> {
   }
 
   // A sprint closes 20 seconds after the first rider arrives, and then the line moves on a lap.
-  claim fair_play.is_timed(old @sprint, @since(old @sprint), @second, old @riders)
+  claim fair_play.is_timed(old @sprint, @since(old @sprint), @second, old @riders, @riders)
   claim if @since(old @sprint).closes_at is some(end) and @second >= end {
     @sprint.number == old @sprint.number + 1
       and @sprint.line == old @sprint.line + road.lap
@@ -120,8 +125,19 @@ pub fn Race.advance(edit self, edit dice: random.Rng) -> List<List<Gift>> {
     }
   }
 
+  // A player's sprint ends with the line or a lift, and not before.
+  claim every at in 0..@riders.size {
+    (was, now) = (old @riders[at], @riders[at])
+    if was.bot is none and is_sprinting(was) {
+      is_sprinting(now)
+        == (not fair_play.is_set_down(was, now)
+          and was.body.distance % road.lap + now.body.speed < road.lap)
+    }
+  }
+
   gifts = find_shelter(@riders, @wind)
   witness.watch(edit @riders, gifts)
+  spec judged = @riders
   enter_in_accounts(edit @riders, gifts)
   lanes = pedal(edit @riders, @wind, @second, @sprint.line)
   roll(edit @riders, lanes)
@@ -129,8 +145,19 @@ pub fn Race.advance(edit self, edit dice: random.Rng) -> List<List<Gift>> {
   spec rolled = @riders
   @watch_the_line()
   spec placed = @sprint.finishers[old @sprint.finishers.size..]
+  spec contested = @sprint
   if @sprint.is_over(@second) { @close_sprint(edit dice) }
   sweep(edit @riders, @sprint.line)
+  prove every at in 0..@riders.size {
+    identical(@riders[at].reputation, judged[at].reputation)
+      and identical(@riders[at].seconds_watched, judged[at].seconds_watched)
+  }
+
+  prove identical(@since(old @sprint), contested)
+  prove fair_play.is_timed(old @sprint, contested, @second, old @riders, @riders) by {
+    clock_follows_the_arrivals(old @sprint, contested, @second, old @riders, rolled, @riders)
+  }
+
   prove if fair_play.has_distinct_names(old @riders) {
     fair_play.are_those_who_finished(placed, old @sprint.line, old @riders, @riders)
       and fair_play.is_in_order_of_arrival(placed, old @sprint.line, old @riders, @riders)
@@ -185,12 +212,14 @@ fn sweep(edit riders: [Rider], line: Size) {
       fair_play.is_set_down(was, now)
         and last.distance - 200 * (at + 1) <= now.body.distance < last.distance
         and now.body.speed == last.speed
+        and not is_sprinting(now)
         and now.contests_from > line
         and now.seconds_in_front == 0
     } else {
       given_up = if was.body.distance >= first.distance + road.lap { road.lap } else { 0 }
       now.body.distance == was.body.distance - given_up
         and now.body.speed == was.body.speed
+        and now.orders == was.orders
         and now.contests_from == was.contests_from
         and now.seconds_in_front == was.seconds_in_front
     }
@@ -302,6 +331,7 @@ fn pedal(edit riders: [Rider], wind: Wind, second: Size, line: Size) -> List<Lan
     fair_play.has_paid_for_watts(old riders[at], riders[at])
       and fair_play.has_pedaled_for_speed(old riders[at], riders[at], wind)
       and fair_play.is_in_front_without_a_break(old riders[at], riders[at])
+      and keeps_sprinting(old riders[at], riders[at])
   }
 
   var lanes = riders.map(rider => rider.body.lane)
@@ -315,6 +345,7 @@ fn pedal(edit riders: [Rider], wind: Wind, second: Size, line: Size) -> List<Lan
       fair_play.has_paid_for_watts(old riders[earlier], riders[earlier])
         and fair_play.has_pedaled_for_speed(old riders[earlier], riders[earlier], wind)
         and fair_play.is_in_front_without_a_break(old riders[earlier], riders[earlier])
+        and keeps_sprinting(old riders[earlier], riders[earlier])
     }
 
     view = riders[at].look(riders, wind)
