@@ -17,6 +17,18 @@ expect Wind { from: :e, speed: 500 }.at(0) == Air { from_ahead: 0, from_right: 5
 expect Air { from_ahead: 0, from_right: 0 }.drag(1000) == 180
 expect Air { from_ahead: -800, from_right: 0 }.drag(500) == 0
 
+// This works in meters and floats. The code rounds the air's speed down, and then the joules.
+test "drag is the air's force along the road, times the distance ridden" (
+  from_ahead: WindPart,
+  from_right: WindPart,
+  speed: Speed,
+) {
+  along = max(F64(from_ahead + speed), 0.0) / 100.0
+  joules = 0.18 * along * along.hypot(F64(from_right) / 100.0) * F64(speed) / 100.0
+  drag = F64(Air { from_ahead, from_right }.drag(speed))
+  expect joules - 2.5 < drag <= joules + 0.001
+}
+
 test "the points of the compass go clockwise from north, an eighth of a turn apart" {
   for point in Compass.all {
     angle = F64(45 * Int(point)).to_radians()
