@@ -128,7 +128,8 @@ test "whatever the disk does, a player who is answered has the name's key, or ca
   with_server(() => {
     wait(2500ms)
     set_disk_fault(each(:ok, :full, :error, :slow(1s), :slow(3s), :slow(10s)))
-    var reply = write_bytes("ann", "join ann\n", 100ms).bytes().utf8_lossy()
+    typed = each("join ann\n", "join ann\nwatch 1\n")
+    var reply = write_bytes("ann", typed, 100ms).bytes().utf8_lossy()
     ending = each(Interruption.restart, Interruption.crash, Interruption.power_cut)
     if ending is :restart { send_sigterm() } else { wait(30s) }
     reply += write_bytes("ann", "", 1s).bytes().utf8_lossy()
