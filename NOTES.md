@@ -1,7 +1,17 @@
 # Notes
 
 ## Open questions
-None.
+The spec doesn't settle these, so each stands as it was built.
+- Should an idle player lose their seat? Today a seat is kept for as long as its connection is, so
+  someone with 100 names and two addresses can keep everyone else out. The alternative is a limit on
+  idle time, which would also end players who only watch.
+- Should unused names expire? Today they're kept for good, so 500 addresses can use them all up in a
+  day. A crash just after a name is saved also loses it, if the key hadn't been sent yet.
+- Should the server offer TLS? Today a key crosses the network in the clear, so rule 7 doesn't hold
+  against an eavesdropper. With TLS, players would need more than `nc`.
+- How soon does a silent network failure count as leaving (rule 9)? Today the rider rides on under
+  their last orders, resting or tiring, until TCP gives up or the player resumes. The alternative is
+  to have players type something every so often.
 
 ## Rules that must always hold
 1. I only get shelter from riders who are really upwind of me, and close.
