@@ -1,17 +1,11 @@
 # Notes
 
 ## Open questions
-The spec doesn't settle these, so each stands as it was built.
-- Should an idle player lose their seat? Today a seat is kept for as long as its connection is, so
-  someone with 100 names and two addresses can keep everyone else out. The alternative is a limit on
-  idle time, which would also end players who only watch.
-- Should unused names expire? Today they're kept for good, so 500 addresses can use them all up in a
-  day. A crash just after a name is saved also loses it, if the key hadn't been sent yet.
-- Should the server offer TLS? Today a key crosses the network in the clear, so rule 7 doesn't hold
-  against an eavesdropper. With TLS, players would need more than `nc`.
-- How soon does a silent network failure count as leaving (rule 9)? Today the rider rides on under
-  their last orders, resting or tiring, until TCP gives up or the player resumes. The alternative is
-  to have players type something every so often.
+The ticket for lead-outs doesn't settle these.
+- Should taking a friend's wheel reset the player's effort to 8, as typing `follow NAME` would?
+  Today it keeps the effort that they were following at, so `follow 10` works during a lead-out.
+- Should a player keep the friend's wheel when a lead-out ends? Today they go back to plain
+  `follow`, or they'd drift back with a friend who has pulled off.
 
 ## Rules that must always hold
 1. I only get shelter from riders who are really upwind of me, and close.
@@ -26,6 +20,11 @@ The spec doesn't settle these, so each stands as it was built.
 10. Nobody is still sprinting once they have passed the line that they were sprinting for.
 11. Reaching the line late earns no place and no points, and ending a sprint gives no strength back
     by itself.
+12. A computer rider only leads out a friend whom it can see, and one at a time.
+13. I get at most one lead-out for a sprint. Neither reconnecting nor a restart gives that back, or
+    any credit.
+14. A chosen wheel or a lead-out only gives me the shelter that's really there, and it's all
+    credited.
 
 ## Other rules
 ### The race
@@ -42,7 +41,26 @@ The spec doesn't settle these, so each stands as it was built.
   has been on the road longer. The standings cover the last ten sprints.
 - A rider's sprint ends in the second that they cross the line, on any lap, however late and whether
   or not they can score, or when the broom wagon lifts them. They go back to `follow 8`, steering
-  for shelter. `10` and `pull 10` are sprints too. The line and a lift end no other order.
+  for shelter. `10` and `pull 10` are sprints too. The line ends no other order, and a lift only
+  a chosen wheel.
+
+### A chosen wheel
+- It can be any rider ahead within 50 m on the circuit, on whichever lap. It's held even if that
+  rider slows or swings off, and its follower never swings off unasked.
+- It ends, and the player is told, once that rider is out of sight, off the road or no longer ahead.
+  Any new pace ends it, plain `follow` included, and so do a lift and a resume. A lane doesn't.
+
+### Lead-outs
+- A request is answered at the next second, on the race as it stood. If a player makes several in
+  one second, only the last is heard, and `leadout off` withdraws one that hasn't been heard yet.
+- A player can't score, and so is refused, once anyone has reached that line. A lead-out that has
+  been granted goes on even if the sprint closes.
+- One that ends in a second frees the friend for those who ask in that second.
+- A follower gives up any other wheel when a friend agrees, and takes the friend's whenever it's
+  ahead and they have chosen no other.
+- From 500 m, a second in the friend's shelter takes a second of credit with it, or what's left. A
+  debt stays as it is.
+- Each connection is told once a lap who would agree.
 
 ### Being judged
 - A turn is riding in front at effort 5 or more, while giving someone shelter.
