@@ -110,6 +110,7 @@ fn State.park(edit self, name: Str) {
   at = @race.riders.find_where(rider => rider.name == name) else panic("it's on the road")
   @roadside.insert(name, @race.riders.remove(at))
   @partners.trim(name, company: [])
+  @race.messages.retain(message => message.to != name)
 }
 
 // A rider goes on from where they stopped, but not with their old orders, which may be a sprint,

@@ -8,6 +8,7 @@ import ./shelter
 pub const wheel_gap = 200    // From one front wheel to the next, in a tight line.
 pub const group_gap = 3_000  // Riders further apart than this are in different groups.
 pub const lost_wheel_gap = 500
+const half_a_wheel = 20
 const much_slower = 300
 const fastest_closing = 300
 const drift_back_speed = 120
@@ -21,18 +22,25 @@ pub type Pace =
   | swing   // Drift to the back of the line, and then follow.
 
 // With no lane, a rider steers for the shelter of the wheel ahead, or else holds their line.
-pub data Orders { pace: Pace = :follow, effort: Effort = 8, lane: Lane? = none }
+pub data Orders {
+  pace: Pace = :follow,
+  effort: Effort = 8,
+  lane: Lane? = none,
+  chosen_wheel: Text? = none,  // whom to follow, in place of the wheel ahead
+}
 
 pub fn Orders.is_sprint(self) -> Bool { @pace is :steady and @effort == 10 }
 
 pub data Sighting {
+  name: Text = "",
   ahead: Offset,
   lane: Lane,
   speed: Speed,
   watts: Watts = 0,
   is_swinging: Bool = false,
-  seconds_in_front: Size = 0,   // as many as the viewer has watched, if that's a computer rider
+  seconds_in_front: Size = 0,  // as many as the viewer has watched, if that's a computer rider
   verdict: Verdict = :neutral,  // the viewer's own, if that's a computer rider
+  calls_me_a_passenger: Bool = false,  // Only a player is told this.
 }
 
 // What a rider can see from the saddle. `others` are in order from the back to the front.
@@ -66,6 +74,10 @@ pub fn View.wheel(self) -> Sighting? {
   none
 }
 
+pub fn View.find(self, name: Str) -> read Sighting? {
+  @others.first_where(other => other.name == name)
+}
+
 // The nearest rider in the line behind, unless the line is broken there.
 pub fn View.follower(self) -> Sighting? {
   @others.last_where(other => -2 * lost_wheel_gap < other.ahead <= 0 and @is_in_line(other))
@@ -93,11 +105,31 @@ pub fn Orders.updated(self, view: View) -> Orders {
   has_follower = view.follower() is not none
   match @pace {
     :swing if not has_follower => Orders { ..self, pace: :follow }
-    :follow if has_follower and view.seconds_in_front >= turn_grace => {
+    :follow if has_follower and view.seconds_in_front >= turn_grace and @chosen_wheel is none => {
       Orders { ..self, pace: :swing }
     }
     else => self
   }
+}
+
+// The rider whom these orders follow, if any.
+pub fn Orders.wheel(self, view: View) -> Sighting? {
+  if @pace is not :follow { return none }
+  if @chosen_wheel is some(name) and view.find(name) is some(chosen) and chosen.ahead > 0 {
+    return chosen
+  }
+
+  view.wheel()
+}
+
+// Of two riders who want one spot, the one behind is moved. So getting past whoever is already on a
+// wheel takes sitting a little closer than they do, and nobody lets a passenger do that.
+fn View.gap_to_chosen(self, wheel: Sighting) -> Int {
+  is_shut_out = @others.any(other => {
+    other.calls_me_a_passenger and 0 < wheel.ahead - other.ahead <= lost_wheel_gap
+  })
+
+  if is_shut_out { wheel_gap + half_a_wheel } else { wheel_gap - half_a_wheel }
 }
 
 pub data Action { effort: Effort, speed_limit: Speed = road.top_speed, lane: Lane }
@@ -106,11 +138,12 @@ pub fn Orders.action(self, view: View) -> Action {
   claim result.effort <= @effort
   claim (result.lane - view.lane).abs() <= 1
 
-  wheel = if @pace is :follow { view.wheel() } else { none }
+  wheel = @wheel(view)
   target = @lane else wheel.map(rider => view.lane_behind(rider)) else view.lane
   lane = view.lane + (target - view.lane).sign()
   if wheel is some(rider) {
-    closing = min((rider.ahead - wheel_gap) / 2, fastest_closing)
+    gap = if @chosen_wheel is none { wheel_gap } else { view.gap_to_chosen(rider) }
+    closing = min((rider.ahead - gap) / 2, fastest_closing)
     return Action { effort: @effort, speed_limit: possible_speed(rider.speed + closing), lane }
   }
 

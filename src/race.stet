@@ -1,10 +1,11 @@
 // The riders who are on the road, and one second of their race. Nothing here waits or uses a port.
-part finish_line
+part finish_line, wheels
 
 import random
 import ./bots { Bot }
 import ./fair_play
 import ./groups
+import ./messages { Event, Message }
 import ./pilot
 import ./rider { Rider }
 import ./road { Body, Lane, Wind }
@@ -24,7 +25,8 @@ pub data Race {
   wind: Wind,
   riders: List<Rider>,
   sprint: Sprint = sprint.first(),
-  results: List<Sprint> = [],  // the latest sprints, with the newest last
+  results: List<Sprint> = [],    // the latest sprints, with the newest last
+  messages: List<Message> = [],  // for the players who are on the road
 }
 
 // The computer riders roll out in a line.
@@ -42,6 +44,10 @@ pub fn Race.rider(self, name: Str) -> read Rider? {
 }
 
 pub fn Race.has(self, name: Str) -> Bool { @riders.any(rider => rider.name == name) }
+
+fn Race.tell(edit self, player: Str, take event: Event) {
+  messages.post(edit @messages, Message { to: player, second: @second, event })
+}
 
 spec fn is_sprinting(rider: Rider) -> Bool {
   rider.orders.pace is :steady and rider.orders.effort == 10
@@ -148,6 +154,7 @@ pub fn Race.advance(edit self, edit dice: random.Rng) -> List<List<Gift>> {
   spec contested = @sprint
   if @sprint.is_over(@second) { @close_sprint(edit dice) }
   sweep(edit @riders, @sprint.line)
+  @drop_lost_wheels()
   prove every at in 0..@riders.size {
     identical(@riders[at].reputation, judged[at].reputation)
       and identical(@riders[at].seconds_watched, judged[at].seconds_watched)
@@ -213,6 +220,7 @@ fn sweep(edit riders: [Rider], line: Size) {
         and last.distance - 200 * (at + 1) <= now.body.distance < last.distance
         and now.body.speed == last.speed
         and not is_sprinting(now)
+        and now.orders.chosen_wheel is none
         and now.contests_from > line
         and now.seconds_in_front == 0
     } else {
@@ -237,6 +245,7 @@ fn sweep(edit riders: [Rider], line: Size) {
       rider.contests_from = max(max(tail.distance + road.lap, line), rider.contests_from) + 1
       rider.seconds_in_front = 0
       rider.end_sprint()
+      rider.orders.chosen_wheel = none
     } else if rider.body.distance >= bunch.head().body.distance + road.lap {
       rider.body.distance -= road.lap
     }

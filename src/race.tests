@@ -442,7 +442,14 @@ test "wherever the riders are, the line or a lift ends a sprint, and only the op
       // A swing ends by itself, once nobody is behind.
       is_swing_over = was.orders.pace is :swing and now.orders.pace is :follow
       pace = if is_swing_over { now.orders.pace } else { was.orders.pace }
-      expect now.orders == Orders { ..was.orders, pace }
+
+      // A lift ends a chosen wheel, and so does its not being within 50 m ahead.
+      is_held = not was_lifted and race.riders.any(other => {
+        other.name == was.orders.chosen_wheel and 0 < now.body.offset_to(other.body) <= 5_000
+      })
+
+      chosen_wheel = if is_held { was.orders.chosen_wheel } else { none }
+      expect now.orders == Orders { ..was.orders, pace, chosen_wheel }
     }
 
     // A lift changes the rider's speed, which hides how far they rode before it.
@@ -452,4 +459,71 @@ test "wherever the riders are, the line or a lift ends a sprint, and only the op
     expect is_placed == could_be_placed or (was_lifted and not is_placed)
     expect is_placed or (now.points == 0 and now.wins == 0)
   }
+}
+
+// ## A chosen wheel
+
+fn on_the_wheel_of(name: Text, effort: Effort = 8) -> Orders {
+  Orders { effort, chosen_wheel: name }
+}
+
+test "a rider passes three others to reach a chosen wheel, and gets its shelter" {
+  (wind, lane) = each((calm, 1), (Wind { from: :w, speed: 600 }, 2))
+  var race = line_of(7, wind, 6, lane: 1)
+  race.riders[4].orders = on_the_wheel_of("r0", 10)
+  race.run(15)
+  (wheel, ann) = (race.riders[0], race.riders[4])
+  expect groups.of(race.riders)[0].riders[1].name == ann.name and ann.body.lane == lane
+  expect ann.body.offset_to(wheel.body) <= 200
+
+  // One rider's wake saves at most 38% of the drag.
+  expect 100 * ann.shelter / wind.at(ann.body.distance).drag(ann.body.speed) >= 37
+  expect ann.orders == on_the_wheel_of("r0", 10) and race.messages == []
+  for other in race.riders.filter(other => other.name != ann.name) {
+    expect other.body.lane != ann.body.lane or ann.body.offset_to(other.body).abs() >= bike_length
+  }
+}
+
+test "a chosen wheel doesn't get a passenger into the line" {
+  (turn_credit, is_let_in) = each((0, true), (-30_000, false))
+  var race = line_of(3, calm, 6)
+  race.riders[1].bot = :ines
+  race.riders[1].reputation[Int(Bot.ines)].turn_credit = 30_000
+  race.riders[2].reputation[Int(Bot.ines)].turn_credit = turn_credit
+  race.riders[2].orders = on_the_wheel_of("r0")
+  race.sprint = far_sprint
+  race.run(15)
+  expect (race.riders[2].body.lane == race.riders[0].body.lane) == is_let_in
+}
+
+test "a rider who leads a group across to a chosen wheel doesn't swing off" {
+  var race = line_of(2, calm, 5)
+  race.riders[0].orders = on_the_wheel_of("bob", 6)
+  race.riders.push(leader_at("bob", 5_000))
+  race.run(20)
+  expect race.riders[0].seconds_in_front == 20
+    and race.riders[0].orders == on_the_wheel_of("bob", 6)
+}
+
+test "a chosen wheel is lost once it's out of sight, off the road or no longer ahead" {
+  (ahead, is_held) = each((5_000, true), (5_001, false), (1, true), (0, false), (-200, false))
+  is_on_the_road = each(true, false)
+  orders = on_the_wheel_of("bob", 9)
+  var race = Race { wind: calm, riders: [Rider { ..rider_at("ann", 1_000), orders }] }
+  if is_on_the_road {
+    race.riders.push(rider_at("bob", 1_000 + ahead + each(0, road.lap)))
+  }
+
+  race.drop_lost_wheels()
+  if is_held and is_on_the_road {
+    expect race.riders[0].orders == orders and race.messages == []
+  } else {
+    expect race.riders[0].orders == Orders { effort: 9 }
+    expect race.messages == [Message { to: "ann", second: 0, event: :lost_wheel("bob") }]
+  }
+}
+
+test "a lift ends a chosen wheel, even if it sets the rider down just behind it" {
+  var race = bunch_at(100_000, sprint.first())
+  expect race.second_of(1_000, on_the_wheel_of("Felix", 9)).orders == Orders { effort: 9 }
 }

@@ -38,6 +38,9 @@ pub fn Rider.judged_by(self, bot: Bot) -> Opinion { @reputation[Int(bot)] }
 
 pub fn Rider.can_see(self, other: Rider) -> Bool { @body.offset_to(other.body).abs() <= sight }
 
+// Whether the other rider's wheel can be chosen.
+pub fn Rider.can_follow(self, other: Rider) -> Bool { 0 < @body.offset_to(other.body) <= sight }
+
 // A computer rider can't tell how long someone had been in front before it came upon them.
 pub fn Rider.seconds_seen_in_front(self, bot: Bot) -> Size {
   min(@seconds_in_front, @seconds_watched[Int(bot)])
@@ -45,6 +48,7 @@ pub fn Rider.seconds_seen_in_front(self, bot: Bot) -> Size {
 
 fn Rider.sighting_of(self, other: Rider) -> Sighting {
   Sighting {
+    name: other.name,
     ahead: @body.offset_to(other.body),
     lane: other.body.lane,
     speed: other.body.speed,
@@ -52,6 +56,9 @@ fn Rider.sighting_of(self, other: Rider) -> Sighting {
     is_swinging: other.orders.pace is :swing,
     seconds_in_front: @bot.map(bot => other.seconds_seen_in_front(bot)) else other.seconds_in_front,
     verdict: if @bot is some(bot) { other.judged_by(bot).verdict() } else { :neutral },
+    calls_me_a_passenger: @bot is none
+      and other.bot is some(judge)
+      and @judged_by(judge).verdict() is :passenger,
   }
 }
 

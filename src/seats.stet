@@ -19,7 +19,7 @@ pub fn Request.applied_to(self, orders: Orders) -> Orders {
     some(:to(chosen)) => chosen
   }
 
-  Orders { pace, effort, lane }
+  Orders { ..orders, pace, effort, lane }
 }
 
 fn Request.followed_by(self, later: Request) -> Request {

@@ -1,0 +1,12 @@
+// What a player has to be told, but that doesn't show in the race afterwards. Messages are saved
+// with the second that they belong to, so nobody hears of something that a crash could undo.
+
+pub type Event = lost_wheel(Text)
+
+pub data Message { to: Text, second: Size, event: Event }
+
+// A player's latest message of each kind is kept, so a slow client can skip seconds.
+pub fn post(edit messages: List<Message>, take message: Message) {
+  messages.retain(earlier => earlier.to != message.to)
+  messages.push(message)
+}
