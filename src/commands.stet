@@ -7,11 +7,19 @@ import ./seats { Request }
 pub type Interval = Int where 0 <= it <= 3_600  // Seconds between status lines, or 0 for none.
 
 pub type Screen = status | look | gaps | results | account
-pub type Command = order(Request) | show(Screen) | watch(Interval) | help | quit
+
+pub type Command =
+  | order(Request)
+  | follow(name: Text, effort: Effort)  // This is only an order if that rider is in sight.
+  | show(Screen)
+  | watch(Interval)
+  | help
+  | quit
 
 pub const help = """
   Effort goes from 0 to 10. Above 5 it spends strength, and below 5 it restores some.
     follow [N]  f   hold the wheel ahead and steer for its shelter, at up to effort N (8)
+    follow NAME [N] the same, behind any rider who is up to 50 m ahead, passing those between
     pull [N]    p   ride at effort N (7), past anyone slower. A number alone does the same
     attack      a   effort 9
     sprint      x   effort 10 until the line. It empties full legs in 24 seconds
@@ -34,6 +42,10 @@ fn pace(pace: Pace, effort: Effort) -> Command {
   :order(Request { pace: (pace, effort), steering })
 }
 
+pub fn follow(name: Str, effort: Effort) -> Request {
+  Request { pace: (:follow, effort), chosen_wheel: name, steering: :automatic }
+}
+
 fn steer_to(lane: Lane) -> Command { :order(Request { steering: :to(lane) }) }
 
 // `lane` is where the rider is now. Returns none for anything that isn't a command.
@@ -46,6 +58,10 @@ pub fn parse(line: Str, lane: Lane) -> Command? {
     ["account" | "w"] => :show(:account)
     ["results" | "r"] => :show(:results)
     ["follow" | "f"] => pace(:follow, usual_limit)
+    ["follow" | "f", name] if name[0].is_letter() => :follow(name, usual_limit)
+    ["follow" | "f", name, effort] if name[0].is_letter() => {
+      :follow(name, try Effort.of(try effort.to_int()))
+    }
     ["follow" | "f", effort] => pace(:follow, try Effort.of(try effort.to_int()))
     ["pull" | "p"] => pace(:steady, 7)
     ["pull" | "p" | "effort", effort] => pace(:steady, try Effort.of(try effort.to_int()))
@@ -67,7 +83,10 @@ pub fn parse(line: Str, lane: Lane) -> Command? {
 pub fn acknowledgment(request: Request) -> Text {
   match (request.pace, request.steering) {
     (some((:steady, effort)), _) => "Riding at effort {effort}."
-    (some((:follow, effort)), _) => "Following, at up to effort {effort}."
+    (some((:follow, effort)), _) => match request.chosen_wheel {
+      some(name) => "Following {name}, at up to effort {effort}."
+      none => "Following, at up to effort {effort}."
+    }
     (some((:swing, _)), _) => "Swinging off."
     (none, some(:to(lane))) => "Moving to lane {lane}."
     (none, _) => "Steering for shelter when you follow."

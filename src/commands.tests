@@ -5,8 +5,27 @@ expect parse("left", 4) == parse("lane 3", 4)
 expect parse("right", 7) == parse("lane 7", 4)
 
 test "a number that's out of range isn't a command" {
-  line = each("11", "-1", "pull 11", "follow x", "lane 0", "lane 8", "watch -1", "9".repeat(30))
+  line = each("11", "-1", "pull 11", "follow 11", "lane 0", "lane 8", "watch -1", "9".repeat(30))
   expect parse(line, 4) is none
+}
+
+expect parse("follow GRETA 10", 4) == :follow("greta", 10)
+expect parse("f x", 4) == :follow("x", 8)
+expect parse(each("follow greta 11", "follow greta x", "follow -1", "follow 5 5"), 4) is none
+
+test "any new pace ends a chosen wheel, and a lane doesn't" {
+  (line, is_held) = each(
+    ("follow", false),
+    ("follow 9", false),
+    ("pull", false),
+    ("sprint", false),
+    ("swing", false),
+    ("left", true),
+    ("lane auto", true),
+  )
+  some(:order(request)) = parse(line, 4) else panic("it's an order")
+  orders = request.applied_to(follow("Greta", 9).applied_to(Orders {}))
+  expect orders.chosen_wheel == if is_held { some("Greta") } else { none }
 }
 
 test "swinging off, or `lane auto`, gives up a chosen lane" {

@@ -1,7 +1,8 @@
 // What a player is told without asking. It's worked out by comparing each second with the last one
-// that they were told about, so the server keeps no queue of messages.
+// that they were told about, so the server keeps no queue for a connection.
 import ./bots { Bot }
 import ./legs
+import ./messages { Event, Message }
 import ./opinion { Verdict }
 import ./pilot { View }
 import ./race { Race }
@@ -33,15 +34,18 @@ fn is_wake_off_the_road(lane: road.Lane, view: View) -> Bool {
 
 fn Notice.applies(self, race: Race, me: Rider, view: View) -> Bool {
   is_following = me.orders.pace is :follow
-  wheel = if is_following { view.wheel() } else { none }
+  wheel = me.orders.wheel(view)
+  takes_turns = is_following and me.orders.chosen_wheel is none
   leads_others = me.seconds_in_front > 0 and view.follower() is not none
   is_pulling = leads_others and not is_following and me.watts >= legs.sustainable_watts
   is_contesting = me.contests_from <= race.sprint.line
   to_line = race.sprint.line - me.body.distance
   match self {
-    :second_wheel =>
-      wheel is some(rider) and rider.seconds_in_front > 0 and view.follower() is not none
-    :your_turn => is_following and leads_others
+    :second_wheel => takes_turns
+      and wheel is some(rider)
+      and rider.seconds_in_front > 0
+      and view.follower() is not none
+    :your_turn => takes_turns and leads_others
     :turn_done => is_pulling and me.seconds_in_front >= fair_turn and not is_in_debt(race, me)
     :giving_nothing => is_pulling and me.shelter == 0 and is_wake_off_the_road(view.lane, view)
     :in_the_gutter => wheel is some(rider)
@@ -81,16 +85,18 @@ fn is_swerving_ahead_of(other: Rider, me: Rider, ahead: road.Offset) -> Bool {
 pub type Commentary {
   sprint_number: Size,
   contests_from: Size,
+  messages: List<Message>,
   verdicts: List<Verdict> = List.filled(bots.count, Verdict.neutral),
   last_applied: Map<Notice, Size> = Map(),
 }
 
-pub fn Commentary.new(race: Race, me: Rider) -> Commentary {
-  Commentary { sprint_number: race.sprint.number, contests_from: me.contests_from }
+// `told` has the messages that were for an earlier connection.
+pub fn Commentary.new(race: Race, me: Rider, take told: List<Message> = []) -> Commentary {
+  Commentary { sprint_number: race.sprint.number, contests_from: me.contests_from, messages: told }
 }
 
 pub fn Commentary.news(edit self, race: Race, me: Rider) -> Text {
-  lines = @sprint_news(race, me) + @verdict_news(me) + @notices(race, me)
+  lines = @sprint_news(race, me) + @message_news(race, me) + @verdict_news(me) + @notices(race, me)
   lines.map(line => "* {line}\n").join("")
 }
 
@@ -108,6 +114,17 @@ fn Commentary.sprint_news(edit self, race: Race, me: Rider) -> List<Text> {
   @sprint_number = race.sprint.number
   @contests_from = me.contests_from
   lines
+}
+
+fn describe(event: Event) -> Text {
+  match event {
+    :lost_wheel(name) => "You've lost {name}'s wheel."
+  }
+}
+
+fn Commentary.message_news(edit self, race: Race, me: Rider) -> List<Text> {
+  told = replace(edit @messages, race.messages_to(me))
+  @messages.filter(message => not told.has(message)).map(message => describe(message.event))
 }
 
 table verdict_words(verdict: Verdict) -> Str {

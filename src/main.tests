@@ -554,3 +554,63 @@ test "a sprint that begins after the line is a new one, which lasts until the ne
     expect end.text.contains("| follow 8:")
   })
 }
+
+// ## A chosen wheel
+
+// Returns all that arrives on the connection in that time.
+fn listen(connection: Str, time: Duration) -> Text {
+  write_bytes_until(connection, "", time, _ => false).bytes().utf8_lossy()
+}
+
+// Returns the next status line, after discarding what has arrived so far.
+fn status(connection: Str) -> Text {
+  _ = write_bytes(connection, "", 10ms)
+  ask(connection, "status", "| strength")
+}
+
+test "a player picks a wheel by name, and keeps it when another name is refused" {
+  with_server(() => {
+    _ = join("ann")
+    wait(2s)
+    _ = join("bob")
+    wait(2s)
+    expect answers("ann", "follow GRETA 10", "Following Greta, at up to effort 10.")
+    for name in ["bob", "ann", "nobody"] {
+      expect answers("ann", "follow {name}", "You can't see that rider ahead of you.")
+    }
+
+    expect answers("ann", "follow greta 11", "its number is out of range")
+    wait(12s)
+    line = status("ann")
+    expect line.contains("| follow Greta 10:") and line.contains(", wheel 2 m")
+  })
+}
+
+test "a player is told once of a wheel that leaves the road, and doesn't go back to it" {
+  with_server(() => {
+    resume = join("bob")
+    wait(2s)
+    _ = join("ann")
+    wait(2s)
+    expect answers("ann", "follow bob 9", "Following bob, at up to effort 9.")
+    wait(each(0s, 2s))
+    _ = write_bytes("bob", "quit\n", 10ms)
+    expect listen("ann", 3s).count("* You've lost bob's wheel.") == 1
+    expect status("ann").contains("| follow 9:")
+
+    expect answers("again", "{resume}\nattack", "Riding at effort 9.")
+    expect not listen("ann", 20s).contains("bob")
+  })
+}
+
+test "resuming ends a chosen wheel" {
+  with_server(() => {
+    resume = join("ann")
+    wait(2s)
+    expect answers("ann", "watch 1\nfollow felix 9", "| follow Felix 9:")
+    if each(false, true) { close("ann") }
+    expect answers("again", resume, "You're following")
+    wait(2s)
+    expect status("again").contains("| follow 8:")
+  })
+}

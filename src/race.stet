@@ -45,6 +45,10 @@ pub fn Race.rider(self, name: Str) -> read Rider? {
 
 pub fn Race.has(self, name: Str) -> Bool { @riders.any(rider => rider.name == name) }
 
+pub fn Race.messages_to(self, player: Rider) -> List<Message> {
+  @messages.filter(message => message.to == player.name)
+}
+
 fn Race.tell(edit self, player: Str, take event: Event) {
   messages.post(edit @messages, Message { to: player, second: @second, event })
 }

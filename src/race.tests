@@ -527,3 +527,12 @@ test "a lift ends a chosen wheel, even if it sets the rider down just behind it"
   var race = bunch_at(100_000, sprint.first())
   expect race.second_of(1_000, on_the_wheel_of("Felix", 9)).orders == Orders { effort: 9 }
 }
+
+test "any rider up to 50 m ahead can be chosen, in any case, and nobody else" {
+  ann = rider_at("ann", 1_000)
+  others = [rider_at("Greta", 1_800), rider_at("Piet", 600), rider_at("bob", 6_000)]
+  race = Race { wind: calm, riders: [ann] + others + [rider_at("cy", 6_001)] }
+  expect race.wheel_named("GRETA", ann)?.name == "Greta"
+    and race.wheel_named("bob", ann) is not none
+  expect race.wheel_named(each("piet", "ann", "nobody", "cy"), ann) is none
+}

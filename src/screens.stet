@@ -74,7 +74,7 @@ fn describe_place(race: Race, me: Rider) -> Text {
   riders = all[at].riders
   place = 1 + riders.count(rider => rider.body.distance > me.body.distance)
   var text: Text = if riders.size == 1 { "alone" } else { "{ordinal(place)} of {riders.size}" }
-  if me.orders.pace is :follow and me.look(race.riders, race.wind).wheel() is some(wheel) {
+  if me.orders.wheel(me.look(race.riders, race.wind)) is some(wheel) {
     text.add(", wheel {meters(wheel.ahead)} m")
   }
 
@@ -88,7 +88,8 @@ fn describe_place(race: Race, me: Rider) -> Text {
 
 pub fn status(race: Race, me: Rider) -> Text {
   air = race.wind.at(me.body.distance)
-  doing = if me.orders.pace is :steady { "effort" } else { me.orders.pace.name }
+  var doing: Text = if me.orders.pace is :steady { "effort" } else { me.orders.pace.name }
+  if me.orders.chosen_wheel is some(name) { doing.add(" {name}") }
   parts = [
     "{meters(distance_to_line(race, me))} m to go",
     "{km_per_hour(me.body.speed)} km/h",

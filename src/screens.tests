@@ -22,6 +22,14 @@ test "the status line has strength, shelter and gaps" {
       + " | lane 2, wind from left | 2nd of 2, wheel 2 m, group ahead 120 m, behind 60 m\n"
 }
 
+test "the status line names a chosen wheel, and has the gap to it" {
+  var race = sample()
+  race.riders.push(rider_at("Greta", 20_800, 1))
+  race.riders[0].orders.chosen_wheel = "Greta"
+  line = status(race, race.riders[0])
+  expect line.contains("| follow Greta 8: 240 W") and line.contains(", wheel 8 m,")
+}
+
 test "the picture of the road shows who is near, and which lanes have shelter" {
   var race = sample()
   race.riders[0].body.lane = 4

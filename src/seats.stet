@@ -9,7 +9,11 @@ pub const count = 100  // How many players the road holds.
 pub type Steering = automatic | to(Lane)
 
 // A change to a rider's orders. A part that's none is left as it is.
-pub data Request { pace: (Pace, Effort)? = none, steering: Steering? = none }
+pub data Request {
+  pace: (Pace, Effort)? = none,
+  chosen_wheel: Text? = none,  // This goes with the pace, so any other pace ends it.
+  steering: Steering? = none,
+}
 
 pub fn Request.applied_to(self, orders: Orders) -> Orders {
   (pace, effort) = @pace else (orders.pace, orders.effort)
@@ -19,11 +23,16 @@ pub fn Request.applied_to(self, orders: Orders) -> Orders {
     some(:to(chosen)) => chosen
   }
 
-  Orders { ..orders, pace, effort, lane }
+  chosen_wheel = if @pace is none { orders.chosen_wheel } else { @chosen_wheel }
+  Orders { pace, effort, lane, chosen_wheel }
 }
 
 fn Request.followed_by(self, later: Request) -> Request {
-  Request { pace: later.pace else @pace, steering: later.steering else @steering }
+  Request {
+    pace: later.pace else @pace,
+    chosen_wheel: if later.pace is none { @chosen_wheel } else { later.chosen_wheel },
+    steering: later.steering else @steering,
+  }
 }
 
 // A connection starts out following, even if the rider never left the road and is still sprinting.

@@ -22,3 +22,14 @@ test "a connection that has been replaced can't steer the rider, or take it off 
   _ = take newer
   expect take_requests().is_empty()
 }
+
+test "a chosen wheel goes with the last pace that's typed in a second" {
+  seat = sit("ann") else panic("there's room")
+  seat.ask(Request { pace: (:follow, 9), chosen_wheel: "Greta" })
+  seat.ask(Request { steering: :to(2) })
+  expect take_requests().get("ann")?.chosen_wheel == "Greta"
+
+  seat.ask(Request { pace: (:follow, 9), chosen_wheel: "Greta" })
+  seat.ask(Request { pace: (:follow, 7) })
+  expect take_requests().get("ann") == Request { pace: (:follow, 7) }
+}

@@ -7,7 +7,7 @@ import ./commentary { Commentary }
 import ./lobby
 import ./rider { Rider }
 import ./screens
-import ./seats { Seat }
+import ./seats { Request, Seat }
 import ./state { State, database }
 import ./ticker
 
@@ -21,6 +21,7 @@ pub const options: listener.Options = listener.Options {
 }
 
 const road_is_full = "The road is full. Try again soon.\n"
+const not_in_sight = "You can't see that rider ahead of you.\n"
 const not_yet = "You aren't on the road yet. Try again in a second.\n"
 
 pub fn handle_connection(edit connection: listener.Connection) {
@@ -63,7 +64,9 @@ type Session {
 
 // A returning rider's commentary goes on from where they stopped, since a lift may come at once.
 fn Session.new(state: State, name: Str) -> Session {
-  Session { commentary: state.rider(name).map(me => Commentary(state.race, me)) }
+  Session {
+    commentary: state.rider(name).map(me => Commentary(state.race, me, state.race.messages_to(me))),
+  }
 }
 
 // Returns what the player should be told without asking.
@@ -86,9 +89,10 @@ fn Session.respond(edit self, state: State, seat: Seat, line: Str) -> Text? {
   command = commands.parse(line, me?.body.lane else 4)
     else return "That isn't a command, or its number is out of range. Try `help`.\n"
   match command {
-    :order(request) => {
-      seat.ask(request)
-      "{commands.acknowledgment(request)}\n"
+    :order(request) => pass_on(request, seat)
+    :follow(name, effort) => {
+      wheel = state.race.wheel_named(name, me else return not_in_sight) else return not_in_sight
+      pass_on(commands.follow(wheel.name, effort), seat)
     }
     :show(screen) => show(screen, state, me else return not_yet)
     :watch(interval) => {
@@ -99,6 +103,11 @@ fn Session.respond(edit self, state: State, seat: Seat, line: Str) -> Text? {
     :help => commands.help
     :quit => none
   }
+}
+
+fn pass_on(request: Request, seat: Seat) -> Text {
+  seat.ask(request)
+  "{commands.acknowledgment(request)}\n"
 }
 
 pub fn send_goodbye(socket: net.Conn, reason: listener.EndReason) {

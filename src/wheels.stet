@@ -1,5 +1,10 @@
-// Ends a player's choice of wheel once there's no such wheel to hold.
+// Which wheels a player can choose, and when that choice ends.
 part of race
+
+// Finds the rider whose name a player has typed, if that's a wheel that they can choose.
+pub fn Race.wheel_named(self, typed: Str, me: Rider) -> read Rider? {
+  @riders.first_where(other => other.name.equals_no_case_ascii(typed) and me.can_follow(other))
+}
 
 fn Race.drop_lost_wheels(edit self) {
   for at in 0..@riders.size {
