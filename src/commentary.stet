@@ -1,6 +1,7 @@
 // What a player is told without asking. It's worked out by comparing each second with the last one
 // that they were told about, so the server keeps no queue for a connection.
 import ./bots { Bot }
+import ./lead_outs { Refusal }
 import ./legs
 import ./messages { Event, Message }
 import ./opinion { Verdict }
@@ -119,6 +120,20 @@ fn Commentary.sprint_news(edit self, race: Race, me: Rider) -> List<Text> {
 fn describe(event: Event) -> Text {
   match event {
     :lost_wheel(name) => "You've lost {name}'s wheel."
+    :answered(:agreed(friend)) => "{friend.title} will lead you out."
+    :answered(:refused(reason)) => explain(reason)
+  }
+}
+
+fn explain(refusal: Refusal) -> Text {
+  match refusal {
+    :not_now => "You can only ask for a lead-out 500 to 1,200 m from a line where you can score."
+    :already_granted => "You've already been granted a lead-out for this sprint."
+    :not_nearby => "That isn't a computer rider within 50 m of you."
+    :not_earned(bot) => "{bot.title} only leads out a friend who is at least 10 seconds in credit."
+    :too_tired(bot) => "{bot.title} has under 30% strength, and is too tired to lead you out."
+    :busy(bot) => "{bot.title} is leading out someone else."
+    :nobody => "Nobody will lead you out."
   }
 }
 

@@ -1,12 +1,25 @@
 // What a player has to be told, but that doesn't show in the race afterwards. Messages are saved
 // with the second that they belong to, so nobody hears of something that a crash could undo.
+import ./lead_outs { Answer }
 
-pub type Event = lost_wheel(Text)
+pub type Event = lost_wheel(Text) | answered(Answer)
+
+type Kind = lost_wheel | agreement | refusal
+
+fn Event.kind(self) -> Kind {
+  match self {
+    :lost_wheel(_) => :lost_wheel
+    :answered(:agreed(_)) => :agreement
+    :answered(:refused(_)) => :refusal
+  }
+}
 
 pub data Message { to: Text, second: Size, event: Event }
 
 // A player's latest message of each kind is kept, so a slow client can skip seconds.
 pub fn post(edit messages: List<Message>, take message: Message) {
-  messages.retain(earlier => earlier.to != message.to)
+  messages.retain(
+    earlier => earlier.to != message.to or earlier.event.kind() != message.event.kind()
+  )
   messages.push(message)
 }

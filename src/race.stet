@@ -1,14 +1,16 @@
 // The riders who are on the road, and one second of their race. Nothing here waits or uses a port.
-part finish_line, wheels
+part calls, finish_line, wheels
 
 import random
 import ./bots { Bot }
 import ./fair_play
 import ./groups
+import ./lead_outs { LeadOuts }
 import ./messages { Event, Message }
 import ./pilot
 import ./rider { Rider }
 import ./road { Body, Lane, Wind }
+import ./seats { Request }
 import ./shelter { Gift, given_by }
 import ./sprint { Contender, Sprint }
 import ./witness
@@ -25,7 +27,8 @@ pub data Race {
   wind: Wind,
   riders: List<Rider>,
   sprint: Sprint = sprint.first(),
-  results: List<Sprint> = [],    // the latest sprints, with the newest last
+  results: List<Sprint> = [],  // the latest sprints, with the newest last
+  lead_outs: LeadOuts = LeadOuts(),
   messages: List<Message> = [],  // for the players who are on the road
 }
 
@@ -184,6 +187,7 @@ fn Race.close_sprint(edit self, edit dice: random.Rng) {
   @results.push(@sprint)
   if @results.size > remembered_sprints { _ = @results.remove(0) }
   @sprint = @sprint.next()
+  @lead_outs.forget()
   @wind = road.random_wind(edit dice)
 }
 

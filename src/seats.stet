@@ -1,5 +1,6 @@
 // Who is connected, and the orders that they've typed since the last second. None of this is saved.
 import shared_state { SharedState, Table, Visitor }
+import ./lead_outs { Ask }
 import ./legs { Effort }
 import ./pilot { Orders, Pace }
 import ./road { Lane }
@@ -13,6 +14,7 @@ pub data Request {
   pace: (Pace, Effort)? = none,
   chosen_wheel: Text? = none,  // This goes with the pace, so any other pace ends it.
   steering: Steering? = none,
+  ask: Ask? = none,  // for a lead-out
 }
 
 pub fn Request.applied_to(self, orders: Orders) -> Orders {
@@ -32,6 +34,7 @@ fn Request.followed_by(self, later: Request) -> Request {
     pace: later.pace else @pace,
     chosen_wheel: if later.pace is none { @chosen_wheel } else { later.chosen_wheel },
     steering: later.steering else @steering,
+    ask: later.ask else @ask,
   }
 }
 

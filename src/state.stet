@@ -200,6 +200,7 @@ pub fn State.advance(edit self, requests: Map<Text, Request>, edit dice: random.
   claim if (old self).is_valid() { are_points_earned(old self, self) }
 
   @line_up(requests)
+  @race.hear(requests)
   spec start = self
   gifts = @race.advance(edit dice)
   @partners.record(@race.riders, gifts)

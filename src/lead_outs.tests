@@ -1,0 +1,129 @@
+import ./messages { Event }
+import ./opinion { Opinion }
+import ./race { Race }
+import ./road { Body, Wind }
+import ./seats { Request }
+
+const calm = Wind { from: :n, speed: 0 }
+
+fn player_at(name: Text, to_line: Int) -> Rider {
+  Rider { name, body: Body { distance: road.lap - to_line, lane: 4, speed: 1200 } }
+}
+
+// Ann is this many centimeters from the line, and Bob is just behind her.
+fn approach(to_line: Int = 90_000) -> Race {
+  Race { wind: calm, riders: [player_at("ann", to_line), player_at("bob", to_line + 200)] }
+}
+
+fn Race.get(self, name: Str) -> edit Rider {
+  @riders.first_where(rider => rider.name == name) else panic("{name} is on the road")
+}
+
+// Adds a computer rider who counts Ann and Bob as friends, with this many milliseconds of credit.
+fn Race.add_friend(edit self, bot: Bot, percent: Int = 60, credit: Int = 25_000, ahead: Int = 200) {
+  body = @get("ann").body
+  var friend = Rider {
+    name: bot.title,
+    bot,
+    body: Body { ..body, distance: body.distance + ahead },
+  }
+
+  // Holding a speed against 400 joules spends 1%.
+  for _ in percent..100 { _ = friend.legs.ride(1000, 400, 10, 1000) }
+
+  for edit rider in @riders {
+    if rider.bot is none {
+      rider.reputation[Int(bot)] = Opinion { turn_credit: credit, sheltered_me: 1_500 }
+    }
+  }
+
+  @riders.push(friend)
+}
+
+fn Race.heard(self, name: Str) -> Event? { @messages_to(@get(name)).last()?.event }
+
+fn Race.asks(edit self, name: Str, ask: Ask) -> Answer {
+  @hear(Map.of_pairs([(copy name, Request { ask })]))
+  some(:answered(answer)) = @heard(name) else panic("every call is answered")
+  answer
+}
+
+// A refusal has to leave all but its message as it was.
+fn Race.refusal(self, ask: Ask) -> Refusal? {
+  var after = copy self
+  :refused(reason) = after.asks("ann", ask) else return none
+  expect Race { ..after, messages: @messages } == self
+  reason
+}
+
+test "a lead-out can be had from 1,200 m to 500 m" {
+  (to_line, is_granted) = each(
+    (130_000, false),
+    (120_001, false),
+    (120_000, true),
+    (50_000, true),
+    (49_999, false),
+    (45_000, false),
+    (90_000 - road.lap, false),
+  )
+  var race = approach(to_line)
+  race.add_friend(:greta)
+  expect race.asks("ann", each(Ask.anyone, Ask.named(:greta)))
+    == if is_granted { Answer.agreed(:greta) } else { Answer.refused(:not_now) }
+}
+
+type Bar = sitting_out | clock_running | closed
+
+test "a player who can't score at the line is refused" {
+  var race = approach()
+  race.add_friend(:greta)
+  match each(Bar.all) {
+    :sitting_out => race.get("ann").contests_from = race.sprint.line + 1
+    :clock_running => race.sprint.open(0)
+    :closed => race.sprint = race.sprint.next()
+  }
+
+  expect race.refusal(each(Ask.anyone, Ask.named(:greta), Ask.named(none))) == :not_now
+}
+
+test "a computer rider gives the first reason that applies, and no refusal uses up the lead-out" {
+  var race = approach()
+  race.add_friend(:ines, percent: 20, credit: 9_500)
+  race.add_friend(:marco, percent: 29, credit: 10_000)
+  race.add_friend(:tomas, percent: 20, credit: 0, ahead: 5_001)
+  race.add_friend(:yuki)
+  race.get("ann").reputation[Int(Bot.yuki)].sheltered_me = 1_499
+  expect race.refusal(:named(none)) == :not_nearby and race.refusal(:named(:tomas)) == :not_nearby
+  expect race.refusal(:named(:ines)) == :not_earned(:ines)
+  expect race.refusal(:named(:yuki)) == :not_earned(:yuki)
+  expect race.refusal(:named(:marco)) == :too_tired(:marco)
+  expect race.refusal(:anyone) == :nobody
+
+  race.add_friend(:dario, percent: 30, credit: 10_000, ahead: each(5_000, -5_000))
+  expect race.get("Dario").legs.strength == 4_500
+  expect race.asks("ann", :named(:dario)) == :agreed(:dario)
+  expect race.refusal(each(Ask.anyone, Ask.named(:dario), Ask.named(none))) == :already_granted
+}
+
+test "with no name, the strongest who would agree is asked, and a tie goes by the account's order" {
+  var race = approach()
+  race.add_friend(:piet, percent: 70)
+  race.add_friend(:ines, percent: 55)
+  race.add_friend(:greta, percent: 70)
+  race.add_friend(:lena, percent: 90, credit: 5_000)
+  expect race.asks("ann", :anyone) == :agreed(:greta)
+  expect race.asks("bob", :anyone) == :agreed(:piet)
+}
+
+test "of two who ask in one second, whoever has been on the road longer is heard first" {
+  var race = approach()
+  race.add_friend(:greta)
+  race.add_friend(:piet)
+  if each(false, true) { race.riders.swap(0, 1) }
+  (first, second) = (copy race.riders[0].name, copy race.riders[1].name)
+  request = Request { ask: :named(:greta) }
+  race.hear(Map.of_pairs([("bob", request), ("ann", request)]))
+  expect race.heard(first) == :answered(:agreed(:greta))
+  expect race.heard(second) == :answered(:refused(:busy(:greta)))
+  expect race.asks(second, :named(:piet)) == :agreed(:piet)
+}
