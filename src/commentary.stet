@@ -1,7 +1,7 @@
 // What a player is told without asking. It's worked out by comparing each second with the last one
 // that they were told about, so the server keeps no queue for a connection.
 import ./bots { Bot }
-import ./lead_outs { Refusal }
+import ./lead_outs { Ending, Refusal }
 import ./legs
 import ./messages { Event, Message }
 import ./opinion { Verdict }
@@ -122,7 +122,24 @@ fn describe(event: Event) -> Text {
     :lost_wheel(name) => "You've lost {name}'s wheel."
     :answered(:agreed(friend)) => "{friend.title} will lead you out."
     :answered(:refused(reason)) => explain(reason)
+    :ended(friend, ending) => describe_ending(ending, friend.title)
   }
+}
+
+fn describe_ending(ending: Ending, friend: Str) -> Text {
+  why: Text = match ending {
+    :pulled_off => return "{friend} pulls off. Go!"
+    :canceled(:called_off) => "you called it off"
+    :canceled(:resumed) => "you resumed"
+    :left => "you left"
+    :player_lifted => "the broom wagon has lifted you"
+    :friend_lifted => "the broom wagon has lifted {friend}"
+    :out_of_sight => "{friend} has lost sight of you"
+    :spent => "{friend} has run out of strength"
+    :no_longer_a_friend => "{friend} no longer counts you a friend"
+  }
+
+  "Your lead-out is over, since {why}."
 }
 
 fn explain(refusal: Refusal) -> Text {

@@ -1,12 +1,15 @@
-// A computer rider's promise to lead a player out for a sprint, and when it will make one.
+// A computer rider's promise to lead a player out for a sprint, when it will make one, and when
+// that ends.
 import server/store
 import ./bots { Bot }
 import ./rider { Rider }
+import ./road
 import ./sprint { Sprint }
 
 // The player's distances from the line.
 const earliest_ask = 120_000
 const wind_up = 50_000
+const pull_off = 25_000
 
 const credit_needed = 10_000  // in milliseconds, like an opinion's
 const strength_needed = 30    // percent
@@ -25,9 +28,24 @@ pub type Refusal =
 
 pub type Answer = agreed(Bot) | refused(Refusal)
 
-pub data LeadOut { player: Text, friend: Bot, line: Size }
+pub type Cancel = called_off | resumed
 
-// The lead-outs that have been granted for the open sprint.
+// All but the first of these are early.
+pub type Ending =
+  | pulled_off
+  | canceled(Cancel)
+  | left
+  | player_lifted
+  | friend_lifted
+  | out_of_sight
+  | spent
+  | no_longer_a_friend
+
+pub data LeadOut { player: Text, friend: Bot, line: Size, ending: Ending? = none }
+
+pub fn LeadOut.is_on(self) -> Bool { @ending is none }
+
+// Every lead-out that has been granted for the open sprint, and any that outlasted an earlier one.
 pub type LeadOuts { pub readonly granted: List<LeadOut> = [] }
 
 pub LeadOuts is store.Row
@@ -40,11 +58,13 @@ fn LeadOuts.has_granted(self, player: Str, line: Size) -> Bool {
 
 // The lead-out that this computer rider is giving.
 pub fn LeadOuts.given_by(self, bot: Bot) -> read LeadOut? {
-  @granted.first_where(lead_out => lead_out.friend == bot)
+  @granted.first_where(lead_out => lead_out.friend == bot and lead_out.is_on())
 }
 
+pub fn LeadOuts.end(edit self, at: Size, ending: Ending) { @granted[at].ending = ending }
+
 // Call this when a sprint closes.
-pub fn LeadOuts.forget(edit self) { @granted.clear() }
+pub fn LeadOuts.forget_ended(edit self) { @granted.retain(lead_out => lead_out.is_on()) }
 
 pub fn rider_of(bot: Bot, riders: [Rider]) -> read Rider? {
   riders.first_where(rider => rider.bot == bot)
@@ -94,4 +114,21 @@ pub fn LeadOuts.ask(edit self, ask: Ask, player: Rider, riders: [Rider], sprint:
   if @objection_of(friend, player, riders) is some(reason) { return :refused(reason) }
   @granted.push(LeadOut { player: player.name, friend, line: sprint.line })
   :agreed(friend)
+}
+
+// ## Ending
+
+// This goes by the circuit, so that a player who gives up a lap isn't led around another.
+fn to_line(player: Rider) -> Int { road.lap - player.body.distance % road.lap }
+
+// Returns why the lead-out has to end now, if it does.
+pub fn LeadOut.due_ending(self, riders: [Rider], lifted: [Text]) -> Ending? {
+  player = riders.first_where(rider => rider.name == @player) else return :left
+  friend = rider_of(@friend, riders) else return :out_of_sight
+  if lifted.has(player.name) { return :player_lifted }
+  if lifted.has(friend.name) { return :friend_lifted }
+  if not friend.can_see(player) { return :out_of_sight }
+  if to_line(player) <= pull_off or player.orders.is_sprint() { return :pulled_off }
+  if friend.legs.strength == 0 { return :spent }
+  if player.judged_by(@friend).verdict() is :friend { none } else { :no_longer_a_friend }
 }

@@ -1,5 +1,7 @@
+import random
 import ./messages { Event }
 import ./opinion { Opinion }
+import ./pilot { Orders }
 import ./race { Race }
 import ./road { Body, Wind }
 import ./seats { Request }
@@ -126,4 +128,86 @@ test "of two who ask in one second, whoever has been on the road longer is heard
   expect race.heard(first) == :answered(:agreed(:greta))
   expect race.heard(second) == :answered(:refused(:busy(:greta)))
   expect race.asks(second, :named(:piet)) == :agreed(:piet)
+}
+
+// ## Ending
+
+const sprinting = Orders { pace: :steady, effort: 10 }
+
+fn Race.run(edit self, seconds: Int, requests: Map<Text, Request> = Map()) {
+  var dice = random.new(@second)
+  for _ in 0..seconds {
+    @hear(requests)
+    _ = @advance(edit dice)
+  }
+}
+
+// Greta has just agreed to lead Ann out. Piet would have too.
+fn led_out(to_line: Int = 90_000, percent: Int = 60, credit: Int = 25_000) -> Race {
+  var race = approach(to_line)
+  race.add_friend(:greta, percent, credit)
+  race.add_friend(:piet, ahead: -400)
+  expect race.asks("ann", :named(:greta)) == :agreed(:greta)
+  race
+}
+
+fn Race.move_up(edit self, names: [Str], distance: Int) {
+  for name in names { @get(name).body.distance += distance }
+}
+
+test "a lead-out that ends early frees the friend, and isn't given back" {
+  var race = led_out(110_000), requests = Map<Text, Request>()
+  ending = each(
+    Ending.canceled(:called_off),
+    Ending.canceled(:resumed),
+    Ending.player_lifted,
+    Ending.friend_lifted,
+    Ending.out_of_sight,
+    Ending.spent,
+    Ending.no_longer_a_friend,
+  )
+  match ending {
+    :canceled(cancel) => requests["ann"] = Request { cancel }
+    :player_lifted | :friend_lifted => {
+      race.add_friend(:ines)
+      race.add_friend(:lena)
+      race.move_up(["Piet", "Ines", "Lena"], if ending is :friend_lifted { 39_000 } else { 45_000 })
+      race.move_up(["Greta"], if ending is :friend_lifted { -4_000 } else { 0 })
+    }
+    :out_of_sight => race.move_up(["Greta"], 4_801)
+    :spent => while race.get("Greta").legs.strength > 0 {
+      _ = race.get("Greta").legs.ride(1000, 0, 10, road.top_speed)
+    }
+    :no_longer_a_friend => race.get("ann").reputation[Int(Bot.greta)].turn_credit = -12_001
+    :pulled_off | :left => panic("these have tests of their own")
+  }
+
+  race.run(1, requests)
+  expect race.heard("ann") == :ended(:greta, ending) and race.lead_outs.given_by(:greta) is none
+  expect race.refusal(:named(:piet))
+    == if ending is :player_lifted { Refusal.not_now } else { Refusal.already_granted }
+}
+
+test "a friend whose player leaves can agree to another in that same second" {
+  var race = led_out()
+  _ = race.riders.remove(0)
+  expect race.asks("bob", :named(:greta)) == :agreed(:greta)
+}
+
+test "the friend pulls off in the second that the player reaches 250 m, even if the sprint has closed" {
+  var race = led_out(60_000, percent: 100)
+  if each(false, true) { race.sprint.closes_at = 1 }
+  while road.lap - race.get("ann").body.distance > 25_000 {
+    expect race.lead_outs.given_by(:greta)?.player == "ann"
+    race.run(1)
+  }
+
+  expect race.heard("ann") == :ended(:greta, :pulled_off)
+}
+
+test "the friend pulls off as soon as the player sprints" {
+  var race = led_out()
+  race.get("ann").orders = sprinting
+  race.hear(Map())
+  expect race.heard("ann") == :ended(:greta, :pulled_off)
 }

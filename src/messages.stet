@@ -1,16 +1,18 @@
 // What a player has to be told, but that doesn't show in the race afterwards. Messages are saved
 // with the second that they belong to, so nobody hears of something that a crash could undo.
-import ./lead_outs { Answer }
+import ./bots { Bot }
+import ./lead_outs { Answer, Ending }
 
-pub type Event = lost_wheel(Text) | answered(Answer)
+pub type Event = lost_wheel(Text) | answered(Answer) | ended(Bot, Ending)
 
-type Kind = lost_wheel | agreement | refusal
+type Kind = lost_wheel | agreement | refusal | ending
 
 fn Event.kind(self) -> Kind {
   match self {
     :lost_wheel(_) => :lost_wheel
     :answered(:agreed(_)) => :agreement
     :answered(:refused(_)) => :refusal
+    :ended(_, _) => :ending
   }
 }
 

@@ -5,7 +5,7 @@ import random
 import ./bots { Bot }
 import ./fair_play
 import ./groups
-import ./lead_outs { LeadOuts }
+import ./lead_outs { Ending, LeadOuts }
 import ./messages { Event, Message }
 import ./pilot
 import ./rider { Rider }
@@ -160,8 +160,9 @@ pub fn Race.advance(edit self, edit dice: random.Rng) -> List<List<Gift>> {
   spec placed = @sprint.finishers[old @sprint.finishers.size..]
   spec contested = @sprint
   if @sprint.is_over(@second) { @close_sprint(edit dice) }
-  sweep(edit @riders, @sprint.line)
+  lifted = sweep(edit @riders, @sprint.line)
   @drop_lost_wheels()
+  @review_lead_outs(lifted)
   prove every at in 0..@riders.size {
     identical(@riders[at].reputation, judged[at].reputation)
       and identical(@riders[at].seconds_watched, judged[at].seconds_watched)
@@ -187,7 +188,7 @@ fn Race.close_sprint(edit self, edit dice: random.Rng) {
   @results.push(@sprint)
   if @results.size > remembered_sprints { _ = @results.remove(0) }
   @sprint = @sprint.next()
-  @lead_outs.forget()
+  @lead_outs.forget_ended()
   @wind = road.random_wind(edit dice)
 }
 
@@ -206,8 +207,9 @@ fn behind(tail: Body) -> Body {
 }
 
 // Keeps everyone in one race. A rider who is far behind gets a lift, and misses the next sprint for
-// it. One who laps the bunch gives up that lap, or nobody else could ever score again.
-fn sweep(edit riders: [Rider], line: Size) {
+// it. One who laps the bunch gives up that lap, or nobody else could ever score again. Returns
+// the names of those who were lifted.
+fn sweep(edit riders: [Rider], line: Size) -> List<Text> {
   // Anyone who is still sprinting was left where they were on the circuit.
   claim every at in 0..riders.size {
     if is_sprinting(riders[at]) {
@@ -241,9 +243,9 @@ fn sweep(edit riders: [Rider], line: Size) {
     }
   }
 
-  if riders.is_empty() { return }
+  if riders.is_empty() { return [] }
   bunch = groups.bunch(riders)
-  var tail = bunch.tail().body
+  var tail = bunch.tail().body, lifted = List<Text>()
   for edit rider in riders {
     if rider.body.distance < bunch.tail().body.distance - broom_gap {
       tail = behind(tail)
@@ -254,10 +256,13 @@ fn sweep(edit riders: [Rider], line: Size) {
       rider.seconds_in_front = 0
       rider.end_sprint()
       rider.orders.chosen_wheel = none
+      lifted.push(rider.name)
     } else if rider.body.distance >= bunch.head().body.distance + road.lap {
       rider.body.distance -= road.lap
     }
   }
+
+  lifted
 }
 
 // Returns the shelter that each rider gets in the coming second.

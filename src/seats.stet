@@ -1,6 +1,6 @@
 // Who is connected, and the orders that they've typed since the last second. None of this is saved.
 import shared_state { SharedState, Table, Visitor }
-import ./lead_outs { Ask }
+import ./lead_outs { Ask, Cancel }
 import ./legs { Effort }
 import ./pilot { Orders, Pace }
 import ./road { Lane }
@@ -14,7 +14,8 @@ pub data Request {
   pace: (Pace, Effort)? = none,
   chosen_wheel: Text? = none,  // This goes with the pace, so any other pace ends it.
   steering: Steering? = none,
-  ask: Ask? = none,  // for a lead-out
+  cancel: Cancel? = none,  // This ends a lead-out, before any `ask` for one is heard.
+  ask: Ask? = none,
 }
 
 pub fn Request.applied_to(self, orders: Orders) -> Orders {
@@ -34,12 +35,18 @@ fn Request.followed_by(self, later: Request) -> Request {
     pace: later.pace else @pace,
     chosen_wheel: if later.pace is none { @chosen_wheel } else { later.chosen_wheel },
     steering: later.steering else @steering,
-    ask: later.ask else @ask,
+    cancel: @cancel else later.cancel,
+    ask: if later.cancel is none { later.ask else @ask } else { later.ask },
   }
 }
 
-// A connection starts out following, even if the rider never left the road and is still sprinting.
-const first_request = Request { pace: (:follow, Orders {}.effort), steering: :automatic }
+// A connection starts out following, even if the rider never left the road and is still sprinting,
+// or being led out.
+const first_request = Request {
+  pace: (:follow, Orders {}.effort),
+  steering: :automatic,
+  cancel: :resumed,
+}
 
 data Occupant { ticket: Int, request: Request = first_request }
 

@@ -17,7 +17,8 @@ test "a connection that has been replaced can't steer the rider, or take it off 
   older.ask(Request { steering: :to(1) })
   expect not older.is_current()
   _ = take older
-  expect take_requests().get("ann") == Request { pace: (:follow, 8), steering: :automatic }
+  expect take_requests().get("ann")
+    == Request { pace: (:follow, 8), steering: :automatic, cancel: :resumed }
 
   _ = take newer
   expect take_requests().is_empty()
@@ -32,4 +33,17 @@ test "a chosen wheel goes with the last pace that's typed in a second" {
   seat.ask(Request { pace: (:follow, 9), chosen_wheel: "Greta" })
   seat.ask(Request { pace: (:follow, 7) })
   expect take_requests().get("ann") == Request { pace: (:follow, 7) }
+}
+
+test "calling off a lead-out withdraws an earlier request for one, but not a later one" {
+  seat = sit("ann") else panic("there's room")
+  _ = take_requests()
+  seat.ask(Request { ask: :anyone })
+  seat.ask(Request { cancel: :called_off })
+  expect take_requests().get("ann") == Request { cancel: :called_off }
+
+  seat.ask(Request { cancel: :called_off })
+  seat.ask(Request { ask: :anyone })
+  seat.ask(Request {})
+  expect take_requests().get("ann") == Request { cancel: :called_off, ask: :anyone }
 }
