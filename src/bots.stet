@@ -28,11 +28,28 @@ const gentle_turn = 20
 const extra_for_a_friend = 3
 const longest_turn = 30
 
+const just_ahead = 170  // A friend who is any nearer than this leaves no wheel to sit on.
+
 // What the roadside boards tell every rider. They say nothing of how anyone has ridden.
 pub data Board {
   second: Size,
   to_line: Int,      // This is negative from the line until that sprint closes.
   is_chasing: Bool,  // Someone is more than a group's gap up the road.
+}
+
+// What a computer rider has promised for this sprint.
+pub type Duty =
+  | free
+  | escorting(Text)  // It's keeping just ahead of that player, until it's time to lead them out.
+  | leading(Text)
+  | done  // It has pulled off, and leaves the sprint to others.
+
+// The player whom it has to stay with.
+pub fn Duty.player(self, view: View) -> Sighting? {
+  match self {
+    :escorting(name) | :leading(name) => view.find(name)
+    :free | :done => none
+  }
 }
 
 pub data Situation {
@@ -41,11 +58,13 @@ pub data Situation {
   strength_percent: Int,
   seconds_owed: Int,  // by its own count
   board: Board,
+  duty: Duty = :free,
 }
 
 pub fn Situation.decide(self, view: View) -> Orders {
-  if @is_sprinting() { return Orders { pace: :steady, effort: 10 } }
-  if @is_attacking() { return Orders { pace: :steady, effort: 9 } }
+  if @duty.player(view) is some(player) { return @lead_out(player, view) }
+  if @duty is :free and @is_sprinting() { return Orders { pace: :steady, effort: 10 } }
+  if @duty is :free and @is_attacking() { return Orders { pace: :steady, effort: 9 } }
   if @orders.pace is :swing { return @orders }
   match view.wheel() {
     some(wheel) if @should_take_over_from(wheel) => {
@@ -167,4 +186,25 @@ fn Situation.weave(self, view: View) -> Lane? {
 
   if not is_towing or view.follower() is not none or @strength_percent < 20 { return none }
   if @board.second / 4 % 2 == 0 { 1 } else { road.lanes }
+}
+
+// ## Lead-outs
+
+// These orders are only ridden as fast as the player keeps up (`pilot.speed_just_ahead_of`).
+fn Situation.lead_out(self, player: Sighting, view: View) -> Orders {
+  lane = lane_with_room_for(road.lanes, view)
+  if @duty is :leading(_) {
+    return Orders { pace: :steady, effort: @lead_out_effort(), lane }
+  }
+
+  if player.ahead > -just_ahead { return Orders { pace: :steady, effort: 9 } }
+
+  // Until then it saves its legs, but doesn't swing off, which would take the player to the back.
+  if view.wheel() is some(wheel) and not @should_take_over_from(wheel) { return Orders {} }
+  Orders { pace: :steady, effort: 5, lane }
+}
+
+// It eases off as it tires, so as to last until it pulls off.
+fn Situation.lead_out_effort(self) -> Effort {
+  if @strength_percent > 40 { 9 } else if @strength_percent > 10 { 8 } else { 7 }
 }

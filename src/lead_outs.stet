@@ -1,7 +1,7 @@
 // A computer rider's promise to lead a player out for a sprint, when it will make one, and when
 // that ends.
 import server/store
-import ./bots { Bot }
+import ./bots { Bot, Duty }
 import ./rider { Rider }
 import ./road
 import ./sprint { Sprint }
@@ -116,10 +116,27 @@ pub fn LeadOuts.ask(edit self, ask: Ask, player: Rider, riders: [Rider], sprint:
   :agreed(friend)
 }
 
-// ## Ending
+// ## Riding
 
 // This goes by the circuit, so that a player who gives up a lap isn't led around another.
 fn to_line(player: Rider) -> Int { road.lap - player.body.distance % road.lap }
+
+// `line` is the open sprint's.
+pub fn LeadOuts.duty_of(self, rider: Rider, riders: [Rider], line: Size) -> Duty {
+  bot = rider.bot else return :free
+  if @given_by(bot) is some(lead_out)
+      and riders.first_where(other => other.name == lead_out.player) is some(player) {
+    return if to_line(player) <= wind_up { :leading(player.name) } else { :escorting(player.name) }
+  }
+
+  has_pulled_off = @granted.any(lead_out => {
+    lead_out.friend == bot and lead_out.line == line and lead_out.ending == :pulled_off
+  })
+
+  if has_pulled_off { :done } else { :free }
+}
+
+// ## Ending
 
 // Returns why the lead-out has to end now, if it does.
 pub fn LeadOut.due_ending(self, riders: [Rider], lifted: [Text]) -> Ending? {

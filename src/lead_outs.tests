@@ -211,3 +211,106 @@ test "the friend pulls off as soon as the player sprints" {
   race.hear(Map())
   expect race.heard("ann") == :ended(:greta, :pulled_off)
 }
+
+// ## Riding
+
+fn Race.to_line(self, name: Str) -> Int {
+  road.lap - (@rider(name) else panic("{name} is on the road")).body.distance
+}
+
+fn Race.gap(self, from: Str, to: Str) -> Int { @to_line(from) - @to_line(to) }
+
+fn Race.run_to(edit self, to_line: Int) {
+  while @to_line("ann") > to_line { @run(1) }
+}
+
+test "the friend comes to just ahead of the player, who takes its wheel if following" {
+  var race = approach(120_000)
+  race.add_friend(:greta, percent: 100, ahead: each(-2_000, 0, 4_500))
+  steady = Orders { pace: :steady, effort: 5 }
+  (orders, later) = each(
+    (Orders { effort: 9, lane: 7 }, Orders { effort: 9, chosen_wheel: "Greta" }),
+    (steady, steady),
+  )
+  race.riders.retain(rider => rider.name != "bob")
+  race.get("ann").orders = orders
+  expect race.asks("ann", :anyone) == :agreed(:greta)
+  race.run(30)
+  expect 150 <= race.gap("ann", "Greta") <= 350 and race.get("ann").orders == later
+}
+
+test "the friend's wheel replaces one that was chosen before, but not one that's chosen since" {
+  var race = approach()
+  race.add_friend(:greta)
+  race.add_friend(:piet, ahead: 2_000)
+  race.get("ann").orders.chosen_wheel = "Piet"
+  expect race.asks("ann", :named(:greta)) == :agreed(:greta)
+  race.run(1)
+  expect race.get("ann").orders.chosen_wheel == "Greta"
+  race.get("ann").orders.chosen_wheel = "Piet"
+  race.run(1)
+  expect race.get("ann").orders.chosen_wheel == "Piet"
+}
+
+test "from 500 m, the friend takes the player past a line of others, in shelter whatever the wind" {
+  var race = approach(50_000)
+  race.wind = Wind { from: each(road.Compass.all), speed: each(0, 400, 800) }
+  for at in 0..6 {
+    var other = player_at("r{at}", 48_600 + 200 * at)
+    if at == 0 { other.orders = Orders { pace: :steady, effort: 6 } }
+    race.riders.push(other)
+  }
+
+  race.add_friend(:greta, percent: 100)
+  expect race.asks("ann", :anyone) == :agreed(:greta)
+  race.run_to(27_500)
+  expect race.gap("ann", "Greta") <= 350 and race.get("ann").shelter > 0
+  expect every at in 0..6 { race.gap("ann", "r{at}") < 0 }
+}
+
+test "the friend goes no faster than the player can hold" {
+  var race = led_out(50_000, percent: 100)
+  race.get("ann").orders.effort = each(3, 5, 8)
+  race.riders.retain(rider => rider.name == "ann" or rider.name == "Greta")
+  while race.lead_outs.given_by(:greta) is not none {
+    expect 0 < race.gap("ann", "Greta") <= 350
+    race.run(1)
+  }
+
+  expect race.heard("ann") == :ended(:greta, :pulled_off)
+}
+
+test "the friend doesn't stop for a player who stops" {
+  var race = led_out(120_000)
+  race.riders.retain(rider => rider.name == "ann" or rider.name == "Greta")
+  race.get("ann").orders = Orders { pace: :steady, effort: 0 }
+  race.get("ann").body.speed = 0
+  race.run(15)
+  expect race.heard("ann") == :ended(:greta, :out_of_sight)
+}
+
+test "the friend pulls aside, and gives up its attack and its sprint, and the player only follows" {
+  var race = led_out(100_000, percent: 100)
+  race.riders.retain(rider => rider.name == "ann" or rider.name == "Greta")
+  race.run_to(60_000)
+  expect race.get("Greta").legs.percent() >= 95
+  race.run_to(25_000)
+  expect race.get("ann").orders == Orders {}
+  race.run(1)
+  expect race.get("Greta").body.lane != 4
+  while race.to_line("Greta") > 0 {
+    expect race.get("Greta").orders.effort < 10 and race.get("ann").orders.effort == 8
+    race.run(1)
+  }
+}
+
+test "a friend whose lead-out is called off attacks and sprints as usual" {
+  var race = led_out(100_000, percent: 100)
+  race.run(1)
+  race.hear(Map.of_pairs([("ann", Request { cancel: :called_off })]))
+  expect race.get("ann").orders == Orders {}
+  race.run_to(85_000)
+  expect race.get("Greta").orders == Orders { pace: :steady, effort: 9 }
+  while race.to_line("Greta") > 5_000 { race.run(1) }
+  expect race.get("Greta").orders == sprinting
+}

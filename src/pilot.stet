@@ -13,6 +13,12 @@ const much_slower = 300
 const fastest_closing = 300
 const drift_back_speed = 120
 
+// A friend may go this much faster than the player on its wheel, or neither could ever speed up.
+const stretch = 50
+
+// It won't wait at less than this speed, so players can't park the bunch by asking for lead-outs.
+const slowest_escort = 400
+
 // How many seconds a follower who reaches the front has to start a turn, before swinging off.
 pub const turn_grace = 8
 
@@ -85,10 +91,10 @@ pub fn View.follower(self) -> Sighting? {
 
 // How many lanes to the right each rider should sit of the one ahead, to be in the wake. A smaller
 // step is worth a little shelter, since it leaves room for more riders.
-pub fn View.echelon_step(self) -> Int {
+pub fn View.echelon_step(self, gap: Offset = wheel_gap) -> Int {
   flow = @air.felt_at(@speed)
   worth = [-2, -1, 0, 1, 2].map(step => {
-    (step, shelter.cover(flow, wheel_gap, -step * road.lane_width) - 100 * step.abs())
+    (step, shelter.cover(flow, gap, -step * road.lane_width) - 100 * step.abs())
   })
 
   best = worth.max_by(((_, value)) => value) else panic("there are five steps")
@@ -96,8 +102,8 @@ pub fn View.echelon_step(self) -> Int {
 }
 
 // The best lane behind `wheel`. If its wake is off the road, that's the gutter.
-pub fn View.lane_behind(self, wheel: Sighting) -> Lane {
-  (wheel.lane + @echelon_step()).clamp(1, road.lanes)
+pub fn View.lane_behind(self, wheel: Sighting, gap: Offset = wheel_gap) -> Lane {
+  (wheel.lane + @echelon_step(gap)).clamp(1, road.lanes)
 }
 
 // Returns the orders after the changes that a rider makes without being told.
@@ -132,6 +138,12 @@ fn View.gap_to_chosen(self, wheel: Sighting) -> Int {
   if is_shut_out { wheel_gap + half_a_wheel } else { wheel_gap - half_a_wheel }
 }
 
+// A lead-out stretches the gap, and in a crosswind that puts the wake further to the side.
+fn Orders.lane_for(self, wheel: Sighting, view: View) -> Lane {
+  if @chosen_wheel is none { return view.lane_behind(wheel) }
+  view.lane_behind(wheel, gap: wheel.ahead.clamp(wheel_gap, wheel_gap + 2 * stretch))
+}
+
 pub data Action { effort: Effort, speed_limit: Speed = road.top_speed, lane: Lane }
 
 pub fn Orders.action(self, view: View) -> Action {
@@ -139,7 +151,7 @@ pub fn Orders.action(self, view: View) -> Action {
   claim (result.lane - view.lane).abs() <= 1
 
   wheel = @wheel(view)
-  target = @lane else wheel.map(rider => view.lane_behind(rider)) else view.lane
+  target = @lane else wheel.map(rider => @lane_for(rider, view)) else view.lane
   lane = view.lane + (target - view.lane).sign()
   if wheel is some(rider) {
     gap = if @chosen_wheel is none { wheel_gap } else { view.gap_to_chosen(rider) }
@@ -157,6 +169,12 @@ pub fn Orders.action(self, view: View) -> Action {
     (_, some(_)) => Action { effort: min(@effort, 4), lane }
     (_, none) => Action { effort: min(@effort, 5), lane }
   }
+}
+
+// The fastest that a rider may go, to come to just ahead of `player` and not ride away from them.
+pub fn speed_just_ahead_of(player: Sighting) -> Speed {
+  closing = ((wheel_gap + player.ahead) / 2 + stretch).clamp(-fastest_closing, fastest_closing)
+  possible_speed(max(player.speed + closing, slowest_escort))
 }
 
 fn possible_speed(speed: Int) -> Speed { speed.clamp(0, road.top_speed) }

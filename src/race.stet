@@ -5,9 +5,9 @@ import random
 import ./bots { Bot }
 import ./fair_play
 import ./groups
-import ./lead_outs { Ending, LeadOuts }
+import ./lead_outs { Ending, LeadOuts, rider_of }
 import ./messages { Event, Message }
-import ./pilot
+import ./pilot { Orders }
 import ./rider { Rider }
 import ./road { Body, Lane, Wind }
 import ./seats { Request }
@@ -152,7 +152,7 @@ pub fn Race.advance(edit self, edit dice: random.Rng) -> List<List<Gift>> {
   witness.watch(edit @riders, gifts)
   spec judged = @riders
   enter_in_accounts(edit @riders, gifts)
-  lanes = pedal(edit @riders, @wind, @second, @sprint.line)
+  lanes = pedal(edit @riders, @wind, @second, @sprint.line, @lead_outs)
   roll(edit @riders, lanes)
   @second += 1
   spec rolled = @riders
@@ -163,6 +163,7 @@ pub fn Race.advance(edit self, edit dice: random.Rng) -> List<List<Gift>> {
   lifted = sweep(edit @riders, @sprint.line)
   @drop_lost_wheels()
   @review_lead_outs(lifted)
+  @take_friends_wheels()
   prove every at in 0..@riders.size {
     identical(@riders[at].reputation, judged[at].reputation)
       and identical(@riders[at].seconds_watched, judged[at].seconds_watched)
@@ -337,9 +338,15 @@ fn front_to_back(riders: [Rider]) -> List<Int> {
 
 // Returns the lane that each rider wants. They go from the front to the back, so that each reacts
 // to the speed that the wheel ahead has just chosen. Otherwise a long line would surge and bunch.
-fn pedal(edit riders: [Rider], wind: Wind, second: Size, line: Size) -> List<Lane> {
-  // Each rider chooses from their own view, and from the roadside boards.
-  claim before Rider.pedal(me, view, board) {
+fn pedal(
+  edit riders: [Rider],
+  wind: Wind,
+  second: Size,
+  line: Size,
+  lead_outs: LeadOuts,
+) -> List<Lane> {
+  // Each rider chooses from their own view, the roadside boards and what they have promised.
+  claim before Rider.pedal(me, view, board, _) {
     last Rider.look(viewer, _, _) returned shown
       and identical(viewer, me)
       and identical(shown, view)
@@ -374,7 +381,8 @@ fn pedal(edit riders: [Rider], wind: Wind, second: Size, line: Size) -> List<Lan
     distance = riders[at].body.distance
     is_chasing = riders.any(other => other.body.distance > distance + pilot.group_gap)
     board = bots.Board { second, to_line: line - distance, is_chasing }
-    lanes[at] = riders[at].pedal(view, board)
+    duty = lead_outs.duty_of(riders[at], riders, line)
+    lanes[at] = riders[at].pedal(view, board, duty)
   }
 
   lanes

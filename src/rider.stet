@@ -152,7 +152,7 @@ pub fn Rider.end_sprint(edit self) {
 
 // Carries out the rider's orders for a second. This sets the speed, and returns the lane that the
 // rider wants, but doesn't move them yet.
-pub fn Rider.pedal(edit self, view: View, board: bots.Board) -> road.Lane {
+pub fn Rider.pedal(edit self, view: View, board: bots.Board, duty: bots.Duty) -> road.Lane {
   if @bot is some(bot) {
     situation = bots.Situation {
       bot,
@@ -160,13 +160,18 @@ pub fn Rider.pedal(edit self, view: View, board: bots.Board) -> road.Lane {
       strength_percent: @legs.percent(),
       seconds_owed: @judged_by(bot).seconds_owed(),
       board,
+      duty,
     }
 
     @orders = situation.decide(view)
   }
 
   @orders = @orders.updated(view)
-  action = @orders.action(view)
+  var action = @orders.action(view)
+  if duty.player(view) is some(player) {
+    action.speed_limit = min(action.speed_limit, pilot.speed_just_ahead_of(player))
+  }
+
   resistance = view.air.drag(@body.speed) - @shelter + legs.rolling_resistance(@body.speed)
   stroke = @legs.ride(@body.speed, resistance, action.effort, action.speed_limit)
   @body.speed = stroke.speed
