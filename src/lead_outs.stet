@@ -121,6 +121,13 @@ pub fn LeadOuts.ask(edit self, ask: Ask, player: Rider, riders: [Rider], sprint:
 // This goes by the circuit, so that a player who gives up a lap isn't led around another.
 fn to_line(player: Rider) -> Int { road.lap - player.body.distance % road.lap }
 
+// Whether the rider has to pay for any shelter that this computer rider gives them now.
+pub fn LeadOuts.is_charging(self, bot: Bot, rider: Rider) -> Bool {
+  to_line(rider) <= wind_up and @granted.any(lead_out => {
+    lead_out.is_on() and lead_out.friend == bot and lead_out.player == rider.name
+  })
+}
+
 // `line` is the open sprint's.
 pub fn LeadOuts.duty_of(self, rider: Rider, riders: [Rider], line: Size) -> Duty {
   bot = rider.bot else return :free

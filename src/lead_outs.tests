@@ -314,3 +314,35 @@ test "a friend whose lead-out is called off attacks and sprints as usual" {
   while race.to_line("Greta") > 5_000 { race.run(1) }
   expect race.get("Greta").orders == sprinting
 }
+
+// ## The price
+
+fn Race.credit(self, name: Str, bot: Bot) -> Int {
+  (@rider(name) else panic("{name} is on the road")).judged_by(bot).turn_credit
+}
+
+test "18 seconds in the friend's shelter cost 18 seconds of credit, or all that there is" {
+  (credit, left) = each((22_000, 4_000), (12_000, 0))
+  var race = led_out(50_000, percent: 100, credit: credit)
+  for edit rider in race.riders { rider.body.speed = 1_300 }
+  var seconds = 0
+  while race.heard("ann") != :ended(:greta, :pulled_off) {
+    race.run(1)
+    seconds += 1
+    expect race.get("ann").shelter > 0
+  }
+
+  expect seconds == 18 and race.credit("ann", :greta) == left
+
+  // Piet saw her sit in for all but the first second, which is before Greta was seen at work.
+  expect race.credit("ann", :piet) == 25_000 - 17 * 250
+}
+
+test "a lead-out only costs from 500 m, and only while the friend shelters the player" {
+  (to_line, lane, cost) = each((50_000, 4, 1_000), (50_001, 4, 0), (50_000, 7, 0))
+  var race = led_out(to_line)
+  race.get("ann").body.lane = lane
+  race.run(1)
+  expect race.credit("ann", :greta) == 25_000 - cost
+  expect race.credit("ann", :piet) == 25_000 and race.credit("bob", :greta) == 25_000
+}

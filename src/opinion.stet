@@ -17,8 +17,9 @@ pub data Opinion {
 pub type Verdict = neutral | friend | passenger
 
 // What a rider was seen doing for a second. `sat_in` has the number of riders who could have
-// shared the turn, since in a group of ten, a fair share is one second in ten.
-pub type Deed = pulled | sat_in(among: Company) | other
+// shared the turn, since in a group of ten, a fair share is one second in ten. `led_out` is a
+// second in the shelter of the judge's own lead-out.
+pub type Deed = pulled | sat_in(among: Company) | led_out | other
 type Company = Int where it >= 1
 
 pub spec fn Opinion.is_followed_by(self, next: Opinion, deed: Deed, joules_to_me: Int) -> Bool {
@@ -26,18 +27,21 @@ pub spec fn Opinion.is_followed_by(self, next: Opinion, deed: Deed, joules_to_me
     and next.turn_credit == match deed {
       :pulled => min(@turn_credit + 1_000, 30_000)
       :sat_in(among) => max(@turn_credit - 1_000 / among, -30_000)
+      :led_out => if @turn_credit > 1_000 { @turn_credit - 1_000 } else { min(@turn_credit, 0) }
       :other => @turn_credit
     }
 }
 
 pub fn Opinion.after(self, deed: Deed, joules_to_me: Size) -> Opinion {
-  // Only sitting in can count against a rider.
-  claim result.turn_credit >= @turn_credit or deed is :sat_in(_)
+  // Only sitting in can add to a rider's debt, and only that or a lead-out can cost them credit.
+  claim result.turn_credit >= min(@turn_credit, 0) or deed is :sat_in(_)
+  claim result.turn_credit >= @turn_credit or deed is :sat_in(_) | :led_out
   claim @is_followed_by(result, deed, joules_to_me)
 
   turn_credit = match deed {
     :pulled => min(@turn_credit + 1_000, most_credit)
     :sat_in(among) => max(@turn_credit - 1_000 / among, -most_debt)
+    :led_out => @turn_credit - @turn_credit.clamp(0, 1_000)
     :other => @turn_credit
   }
 

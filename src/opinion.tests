@@ -21,3 +21,8 @@ test "a friend has to have sheltered the judge, and to do a share" {
   expect Opinion {}.after_many(15, :pulled, 100).verdict() is :friend
   expect Opinion {}.after_many(200, :sat_in(10), 100).verdict() is :passenger
 }
+
+test "a second of a lead-out takes up to a second of credit, and adds no debt" {
+  (before, after) = each((22_000, 21_000), (1_000, 0), (400, 0), (0, 0), (-3_000, -3_000))
+  expect Opinion { turn_credit: before }.after(:led_out, 0).turn_credit == after
+}

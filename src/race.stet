@@ -90,7 +90,7 @@ pub fn Race.advance(edit self, edit dice: random.Rng) -> List<List<Gift>> {
   // Each computer rider's opinion of everyone moves by just what it saw.
   claim every at in 0..@riders.size {
     every bot: Bot {
-      witness.is_remembered(bot, at, @riders[at], old @riders, result)
+      witness.is_remembered(bot, at, @riders[at], old @riders, result, old @lead_outs)
     }
   }
 
@@ -149,7 +149,7 @@ pub fn Race.advance(edit self, edit dice: random.Rng) -> List<List<Gift>> {
   }
 
   gifts = find_shelter(@riders, @wind)
-  witness.watch(edit @riders, gifts)
+  witness.watch(edit @riders, gifts, @lead_outs)
   spec judged = @riders
   enter_in_accounts(edit @riders, gifts)
   lanes = pedal(edit @riders, @wind, @second, @sprint.line, @lead_outs)

@@ -7,6 +7,7 @@ import server/saved_state
 import server/store
 import ./bots { Bot }
 import ./fair_play
+import ./lead_outs { LeadOuts }
 import ./partners { Partners }
 import ./pilot { Orders }
 import ./race { Race }
@@ -208,7 +209,14 @@ pub fn State.advance(edit self, requests: Map<Text, Request>, edit dice: random.
     shelter_is_credited(old self, self)
     rides_begin_at(old self, start, self)
     strength_is_earned(old @race, start.race.riders, @race, gifts, rides(old self, self))
-    opinions_are_witnessed(old @race, start.race.riders, @race, gifts, rides(old self, self))
+    opinions_are_witnessed(
+      old @race,
+      start.race.riders,
+      @race,
+      gifts,
+      start.race.lead_outs,
+      rides(old self, self),
+    )
     points_are_earned(old @race, start.race.riders, @race, rides(old self, self))
   }
 }

@@ -1,5 +1,6 @@
 // Lets each computer rider watch a second of the race.
 import ./bots { Bot }
+import ./lead_outs { LeadOuts }
 import ./legs
 import ./opinion { Deed }
 import ./rider { Rider }
@@ -20,7 +21,13 @@ spec fn looks_hard_at_work(rider: Rider, bot: Bot) -> Bool {
 }
 
 // One second of the race, and the computer rider who is judging it, which is `riders[judge]`.
-pub spec data Scene { bot: Bot, judge: Int, riders: [Rider], gifts: [List<Gift>] }
+pub spec data Scene {
+  bot: Bot,
+  judge: Int,
+  riders: [Rider],
+  gifts: [List<Gift>],
+  lead_outs: LeadOuts,
+}
 
 spec fn Scene.sees(self, at: Int) -> Bool {
   0 <= @judge < @riders.size
@@ -46,6 +53,16 @@ spec fn Scene.sees_sitting_in(self, at: Int) -> Bool {
     and any from in 0..@riders.size { @sees_shelter(from, at) }
 }
 
+// The judge is leading the rider out, within 500 m of the line.
+spec fn Scene.is_leading_out(self, at: Int) -> Bool {
+  rider = @riders.get(at) else return false
+  rider.body.distance % 240_000 >= 190_000 and any lead_out in @lead_outs.granted {
+    lead_out.ending is none and lead_out.friend == @bot and lead_out.player == rider.name
+  }
+}
+
+spec fn Scene.charges(self, at: Int) -> Bool { @is_leading_out(at) and @sees_shelter(@judge, at) }
+
 spec fn Scene.company(self) -> Int { range_list(0, @riders.size).count(at => @sees(at)) }
 
 spec fn Scene.joules_from(self, at: Int) -> Int {
@@ -53,12 +70,22 @@ spec fn Scene.joules_from(self, at: Int) -> Int {
 }
 
 spec fn Scene.credit_after(self, at: Int, before: Int) -> Int {
+  if @charges(at) {
+    return if before > 0 { max(before - 1_000, 0) } else { before }
+  }
+
   if @sees_a_turn(at) { return min(before + 1_000, 30_000) }
   if @sees_sitting_in(at) { max(before - 1_000 / max(@company(), 1), -30_000) } else { before }
 }
 
-spec fn scene(bot: Bot, riders: [Rider], gifts: [List<Gift>]) -> Scene {
-  Scene { bot, judge: riders.find_where(rider => rider.bot == bot) else -1, riders, gifts }
+spec fn scene(bot: Bot, riders: [Rider], gifts: [List<Gift>], lead_outs: LeadOuts) -> Scene {
+  Scene {
+    bot,
+    judge: riders.find_where(rider => rider.bot == bot) else -1,
+    riders,
+    gifts,
+    lead_outs,
+  }
 }
 
 // Whether `now` is `riders[at]`, as the computer rider should remember them after the second.
@@ -68,8 +95,9 @@ pub spec fn is_remembered(
   now: Rider,
   riders: [Rider],
   gifts: [List<Gift>],
+  lead_outs: LeadOuts,
 ) -> Bool {
-  seen = scene(bot, riders, gifts)
+  seen = scene(bot, riders, gifts, lead_outs)
   was = riders.get(at) else return false
   now.judged_by(bot).turn_credit == seen.credit_after(at, was.judged_by(bot).turn_credit)
     and now.judged_by(bot).sheltered_me == was.judged_by(bot).sheltered_me + seen.joules_from(at)
@@ -86,6 +114,7 @@ pub proof fn unseen_riding_is_ignored(one: Scene, other: Scene, at: Int, credit:
     one.sees(rider) == other.sees(rider)
       and if one.sees(rider) {
         one.riders[rider].watts == other.riders[rider].watts
+          and one.is_leading_out(rider) == other.is_leading_out(rider)
           and one.riders[rider].seconds_seen_in_front(one.bot)
             == other.riders[rider].seconds_seen_in_front(one.bot)
           and one.gifts[rider].filter(gift => one.sees(gift.from))
@@ -119,7 +148,7 @@ proof fn seen_gifts_suffice(seen: Scene, giver: Int, gifts: [Gift]) {
 // ## Watching
 
 // `gifts` has the shelter that each rider is receiving.
-pub fn watch(edit riders: [Rider], gifts: [List<Gift>]) {
+pub fn watch(edit riders: [Rider], gifts: [List<Gift>], lead_outs: LeadOuts) {
   require gifts.size == riders.size
 
   // A computer rider's opinion of someone only changes if they're within 50 meters of it.
@@ -131,14 +160,16 @@ pub fn watch(edit riders: [Rider], gifts: [List<Gift>]) {
   }
 
   claim every at in 0..riders.size {
-    every bot: Bot { is_remembered(bot, at, riders[at], old riders, gifts) }
+    every bot: Bot {
+      is_remembered(bot, at, riders[at], old riders, gifts, lead_outs)
+    }
   }
 
-  observations = Bot.all.map(bot => observe(bot, riders, gifts))
+  observations = Bot.all.map(bot => observe(bot, riders, gifts, lead_outs))
   prove every bot: Bot { Bot.all[Int(bot)] == bot }
   prove every at in 0..riders.size {
     every bot: Bot {
-      scene(bot, riders, gifts).shows(at, observations[Int(bot)][at])
+      scene(bot, riders, gifts, lead_outs).shows(at, observations[Int(bot)][at])
     }
   }
 
@@ -159,22 +190,28 @@ data Observation { deed: Deed, joules_to_me: Size }
 spec fn Scene.shows(self, at: Int, observation: Observation?) -> Bool {
   seen = observation else return not @sees(at)
   @sees(at) and seen.joules_to_me == @joules_from(at) and match seen.deed {
-    :pulled => @sees_a_turn(at)
-    :sat_in(among) => @sees_sitting_in(at) and among == @company()
-    :other => not @sees_a_turn(at) and not @sees_sitting_in(at)
+    :led_out => @charges(at)
+    :pulled => not @charges(at) and @sees_a_turn(at)
+    :sat_in(among) => not @charges(at) and @sees_sitting_in(at) and among == @company()
+    :other => not @charges(at) and not @sees_a_turn(at) and not @sees_sitting_in(at)
   }
 }
 
 // Returns none for each rider who is out of the computer rider's sight. A judge also watches
 // itself, which is how it knows when its own turn is due.
-fn observe(bot: Bot, riders: [Rider], gifts: [List<Gift>]) -> List<Observation?> {
+fn observe(
+  bot: Bot,
+  riders: [Rider],
+  gifts: [List<Gift>],
+  lead_outs: LeadOuts,
+) -> List<Observation?> {
   require gifts.size == riders.size
   claim result.size == riders.size
-  claim every at in 0..riders.size { scene(bot, riders, gifts).shows(at, result[at]) }
+  claim every at in 0..riders.size { scene(bot, riders, gifts, lead_outs).shows(at, result[at]) }
 
   judge = riders.find_where(rider => rider.bot == bot) else return riders.map(_ => none)
   is_seen = riders.map(rider => riders[judge].can_see(rider))
-  spec seen = scene(bot, riders, gifts)
+  spec seen = scene(bot, riders, gifts, lead_outs)
   prove every at in 0..riders.size { is_seen[at] == seen.sees(at) }
   is_pulling = List.filled_by(riders.size, at => {
     is_seen[at] and was_working_in_front(riders[at], bot) and is_seen_sheltering(at, is_seen, gifts)
@@ -187,7 +224,10 @@ fn observe(bot: Bot, riders: [Rider], gifts: [List<Gift>]) -> List<Observation?>
   prove company == seen.company()
   List.filled_by(riders.size, at => {
     if not is_seen[at] { return none }
-    deed: Deed = if is_pulling[at] {
+    deed: Deed = if lead_outs.is_charging(bot, riders[at])
+        and gifts[at].any(gift => gift.from == judge) {
+      :led_out
+    } else if is_pulling[at] {
       :pulled
     } else if is_anyone_pulling and gifts[at].any(gift => is_seen[gift.from]) {
       :sat_in(company)

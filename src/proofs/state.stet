@@ -47,6 +47,7 @@ proof fn opinions_are_witnessed(
   start: [Rider],
   after: Race,
   gifts: [List<Gift>],
+  lead_outs: LeadOuts,
   all: [Ride],
 ) {
   require begin_at(all, start, after.riders) and after.second == before.second + 1
@@ -57,7 +58,7 @@ proof fn opinions_are_witnessed(
 
   require every at in 0..start.size {
     every bot: Bot {
-      witness.is_remembered(bot, at, after.riders[at], start, gifts)
+      witness.is_remembered(bot, at, after.riders[at], start, gifts, lead_outs)
     }
   }
 
