@@ -1,4 +1,5 @@
 // What a player can type while riding.
+import ./bots { Bot }
 import ./legs { Effort }
 import ./pilot { Orders, Pace }
 import ./road { Lane }
@@ -24,6 +25,9 @@ pub const help = """
     attack      a   effort 9
     sprint      x   effort 10 until the line. It empties full legs in 24 seconds
     swing       s   drift to the back of the line, and follow
+    leadout [NAME]  500 to 1,200 m from the line, ask a friend (the strongest) to lead you out.
+                    You need 10 seconds of credit with them, which their shelter spends from 500 m
+    leadout off     call it off. You only get one for each sprint
     lane N          ride in lane 1 (left) to 7 (right). Also: left, right, lane auto
     look        l   the road around you, and where the shelter is
     gaps        g   every group on the circuit
@@ -68,6 +72,9 @@ pub fn parse(line: Str, lane: Lane) -> Command? {
     ["attack" | "a"] => pace(:steady, 9)
     ["sprint" | "x"] => pace(:steady, 10)
     ["swing" | "s"] => pace(:swing, usual_limit)
+    ["leadout"] => :order(Request { ask: :anyone })
+    ["leadout", "off"] => :order(Request { cancel: :called_off })
+    ["leadout", name] => :order(Request { ask: :named(Bot.from_name(name)) })
     ["lane", "auto"] => :order(Request { steering: :automatic })
     ["lane", number] => steer_to(try Lane.of(try number.to_int()))
     ["left"] => steer_to(max(lane - 1, 1))
@@ -81,6 +88,8 @@ pub fn parse(line: Str, lane: Lane) -> Command? {
 }
 
 pub fn acknowledgment(request: Request) -> Text {
+  if request.ask is not none { return "Asking for a lead-out." }
+  if request.cancel is not none { return "Calling off any lead-out." }
   match (request.pace, request.steering) {
     (some((:steady, effort)), _) => "Riding at effort {effort}."
     (some((:follow, effort)), _) => match request.chosen_wheel {

@@ -34,3 +34,9 @@ test "swinging off, or `lane auto`, gives up a chosen lane" {
   orders = request.applied_to(Orders { pace: :steady, effort: 6, lane: 7 })
   expect (orders.pace, orders.effort) == (pace, effort) and orders.lane is none
 }
+
+expect parse("leadout", 4) == :order(Request { ask: :anyone })
+expect parse("LEADOUT Greta", 4) == :order(Request { ask: :named(:greta) })
+expect parse("leadout bob", 4) == :order(Request { ask: :named(none) })
+expect parse("leadout off", 4) == :order(Request { cancel: :called_off })
+expect parse("leadout greta now", 4) is none

@@ -87,6 +87,7 @@ pub type Commentary {
   sprint_number: Size,
   contests_from: Size,
   messages: List<Message>,
+  offered_for: Size? = none,  // the last sprint for which they heard who would lead them out
   verdicts: List<Verdict> = List.filled(bots.count, Verdict.neutral),
   last_applied: Map<Notice, Size> = Map(),
 }
@@ -97,7 +98,11 @@ pub fn Commentary.new(race: Race, me: Rider, take told: List<Message> = []) -> C
 }
 
 pub fn Commentary.news(edit self, race: Race, me: Rider) -> Text {
-  lines = @sprint_news(race, me) + @message_news(race, me) + @verdict_news(me) + @notices(race, me)
+  lines = @sprint_news(race, me)
+    + @message_news(race, me)
+    + @verdict_news(me)
+    + @offers(race, me)
+    + @notices(race, me)
   lines.map(line => "* {line}\n").join("")
 }
 
@@ -172,6 +177,16 @@ fn Commentary.verdict_news(edit self, me: Rider) -> List<Text> {
     if changed.is_empty() { return none }
     "{verdict_words(verdict)}: {changed.map(bot => bot.title).join(", ")}."
   })
+}
+
+fn Commentary.offers(edit self, race: Race, me: Rider) -> List<Text> {
+  if @offered_for == race.sprint.number { return [] }
+  willing = race.lead_outs.willing(me, race.riders, race.sprint)
+  if willing.is_empty() { return [] }
+  @offered_for = race.sprint.number
+  [
+    "{willing.map(bot => bot.title).join(", ")} would lead you out. Type `leadout` or `leadout NAME`.",
+  ]
 }
 
 fn Commentary.notices(edit self, race: Race, me: Rider) -> List<Text> {

@@ -1,5 +1,7 @@
 import random
+import ./opinion { Opinion }
 import ./pilot { Orders }
+import ./seats { Request }
 
 // Returns all that Ann is told. If she takes turns, she does so only by reading the commentary.
 fn hear(seconds: Int, takes_turns: Bool) -> Text {
@@ -73,4 +75,45 @@ test "two riders who are lifted together both follow, and neither is told that i
 
   _ = race.advance(edit dice)
   expect race.riders.last_items(2).all(rider => rider.orders.pace is :follow)
+}
+
+// Ann is 900 m from the line, and Greta and Piet would lead her out. Piet is the stronger.
+fn among_friends() -> Race {
+  var race = Race()
+  race.riders.push(race.newcomer("ann"))
+  for edit rider in race.riders { rider.body.distance += 150_000 }
+  _ = race.riders[Int(Bot.greta)].legs.ride(1000, 0, 10, road.top_speed)
+  edit ann = race.riders[bots.count]
+  ann.reputation[Int(Bot.greta)] = Opinion { turn_credit: 25_000, sheltered_me: 1_500 }
+  ann.reputation[Int(Bot.piet)] = ann.reputation[Int(Bot.greta)]
+  race
+}
+
+test "a player hears who would lead them out once a lap" {
+  var race = among_friends(), commentary = Commentary(race, race.riders[bots.count])
+  for _ in 0..2 {
+    expect commentary.news(race, race.riders[bots.count])
+      .contains("* Piet, Greta would lead you out.")
+    expect not commentary.news(race, race.riders[bots.count]).contains("lead you out")
+    race.sprint = race.sprint.next()
+    expect not commentary.news(race, race.riders[bots.count]).contains("lead you out")
+    for edit rider in race.riders { rider.body.distance += road.lap }
+  }
+}
+
+test "a client that skips seconds still hears each answer once, in order" {
+  var race = among_friends(), commentary = Commentary(race, race.riders[bots.count])
+  _ = commentary.news(race, race.riders[bots.count])
+  for request in [Request { ask: :named(:greta) }, Request { cancel: :called_off, ask: :anyone }] {
+    race.hear(Map.of_pairs([("ann", request)]))
+    race.second += 1
+  }
+
+  expect commentary.news(race, race.riders[bots.count]) == """
+    * Greta will lead you out.
+    * Your lead-out is over, since you called it off.
+    * You've already been granted a lead-out for this sprint.
+
+    """
+  expect commentary.news(race, race.riders[bots.count]) == ""
 }

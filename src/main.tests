@@ -614,3 +614,79 @@ test "resuming ends a chosen wheel" {
     expect status("again").contains("| follow 8:")
   })
 }
+
+// ## Lead-outs
+
+// Ann takes her turns, until she hears that someone would lead her out. Returns the first name.
+fn earn_a_lead_out() -> Text {
+  for _ in 0..1_200 {
+    text = next_second().text
+    if text.lines().first_where(line => line.contains(" would lead you out.")) is some(line) {
+      _ = write_bytes("ann", "follow\n", 10ms)
+      return line.trim_prefix("* ").cut(' ').0.trim_suffix(",")
+    }
+
+    if text.contains("YOUR TURN") { _ = write_bytes("ann", "pull 6\n", 10ms) }
+    if text.contains("fair turn") { _ = write_bytes("ann", "swing\n", 10ms) }
+  }
+
+  panic("it didn't happen in twenty minutes")
+}
+
+const second_ask = "* You've already been granted a lead-out for this sprint."
+
+test "a newcomer who asks for a lead-out at once is answered, each time" {
+  with_server(() => {
+    expect answers("ann", "join ann\nleadout", "* You can only ask for a lead-out 500 to 1,200 m")
+    expect answers("ann", "leadout greta", "* You can only ask for a lead-out 500 to 1,200 m")
+  })
+}
+
+test "a player who has taken turns is led out to 250 m, and then has to sprint themselves" {
+  with_server(() => {
+    join_and_watch()
+    friend = earn_a_lead_out()
+    expect answers("ann", "leadout bob", "* That isn't a computer rider within 50 m of you.")
+    expect answers("ann", "leadout {friend}", "* {friend} will lead you out.")
+    expect answers("ann", "look", "{friend} is leading you out.")
+    _ = ride_until("", second => second.meters_to_go <= 500)
+    end = ride_until("| follow {friend} 8:", second => second.meters_to_go <= 250)
+    expect end.text.contains("* {friend} pulls off. Go!") and end.text.contains("| follow 8:")
+  })
+}
+
+// Returns how many seconds of credit Ann has with a friend.
+fn credit(connection: Str, friend: Str) -> Int {
+  row = ask(connection, "account", "Total")
+    .lines()
+    .first_where(line => line.starts_with("{friend} "))
+  (row?.cut_text("friend: you're ").1 else panic("no credit")).cut(' ').0.to_int()
+    else panic("no number")
+}
+
+test "coming back ends a lead-out, and gives neither it nor any credit back" {
+  set_time_limit(120s)
+  with_server(() => {
+    resume = join("ann")
+    _ = write_bytes("ann", "watch 1\n", 10ms)
+    friend = earn_a_lead_out()
+    expect answers("ann", "leadout {friend}", "* {friend} will lead you out.")
+    left_with = credit("ann", friend)
+    interruption = each(Interruption.all)
+    match interruption {
+      :hang_up => close("ann")
+      :second_connection => {}
+      :restart => send_sigterm()
+      :crash => kill()
+      :power_cut => power_loss()
+    }
+
+    if interruption is :restart | :crash | :power_cut { start([]) }
+    if interruption is not :second_connection { wait(3s) }
+    heard = ask("again", "{resume}\nleadout piet", second_ask)
+    expect heard.contains(second_ask) and not heard.contains("will lead you out")
+    expect heard.contains("over, since you resumed") == (interruption is :second_connection)
+    expect status("again").contains("| follow 8:") and credit("again", friend) <= left_with
+    expect not ask("again", "look", "You save").contains("is leading")
+  })
+}

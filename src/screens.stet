@@ -132,6 +132,20 @@ fn describe_riding(rider: Rider) -> Str {
   if rider.seconds_in_front > 0 { "in front" } else { "" }
 }
 
+fn describe_lead_outs(race: Race, me: Rider) -> Text {
+  var text = ""
+  for lead_out in race.lead_outs.granted {
+    (friend, player) = (lead_out.friend.title, lead_out.player)
+    is_in_sight =
+      race.riders.any(rider => (rider.name == friend or rider.name == player) and me.can_see(rider))
+    if lead_out.is_on() and is_in_sight {
+      text.add("{friend} is leading {name_for(me, player)} out.\n")
+    }
+  }
+
+  text
+}
+
 pub fn look(race: Race, me: Rider) -> Text {
   seen = race.riders
     .filter(rider => me.can_see(rider))
@@ -159,6 +173,7 @@ pub fn look(race: Race, me: Rider) -> Text {
   "Side {side + 1} of 4, {here}. In {meters(to_corner)} m, {next}. "
     + "The wind is {describe_wind(race.wind)}.\n"
     + unicode.format_table(rows_and_key, [:right, :left, :left, :right])
+    + describe_lead_outs(race, me)
     + "You save {shelter_in_lane(race, me, me.body.lane)}% of the drag. "
     + "Beside you, # is good shelter and + is some.\n"
 }

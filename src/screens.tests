@@ -1,4 +1,5 @@
 import ./road { Body, Lane, Wind }
+import ./seats { Request }
 
 fn rider_at(name: Text, distance: Size, lane: Lane) -> Rider {
   Rider { name, body: Body { distance, lane, speed: 1200 } }
@@ -41,6 +42,20 @@ test "the picture of the road shows who is near, and which lanes have shelter" {
     You save 0% of the drag. Beside you, # is good shelter and + is some.
 
     """
+}
+
+test "the picture of the road says who is leading out whom, to those who can see either" {
+  var race = sample()
+  for edit rider in race.riders { rider.body.distance += 130_000 }
+  race.riders[0].reputation[Int(Bot.ines)] = Opinion { turn_credit: 10_000, sheltered_me: 1_500 }
+  race.riders.push(rider_at("di", 155_200, 4))
+  race.hear(Map.of_pairs([("ann", Request { ask: :anyone })]))
+  expect look(race, race.riders[0]).contains("\nInes is leading you out.\n")
+  expect look(race, race.riders[4]).contains("\nInes is leading ann out.\n")
+  expect not look(race, race.riders[2]).contains("leading")
+
+  race.hear(Map.of_pairs([("ann", Request { cancel: :called_off })]))
+  expect not look(race, race.riders[0]).contains("leading")
 }
 
 test "the gaps are measured from the leader" {
