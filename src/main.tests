@@ -690,3 +690,86 @@ test "coming back ends a lead-out, and gives neither it nor any credit back" {
     expect not ask("again", "look", "You save").contains("is leading")
   })
 }
+
+// ## A race that was saved before there were lead-outs
+
+// Ann and Bob are on the road, about 1,140 m from the line, and Cy is away. Each key is the name's
+// first letter, 32 times. riders.txt has the riders as that version read them back.
+const old_data = embed "old_race/data/"
+const old_riders: Str = embed "old_race/riders.txt"
+
+fn with_old_race(program: concurrent fn() -> u8, autostart: Bool, scenario: fn()) {
+  paths = old_data.map(file => "data/{file.0}")
+  files = List.filled_by(paths.size, at => (paths[at][..], old_data[at].1))
+  scenarios.run(
+    program,
+    autostart,
+    settings: ["--listen", "127.0.0.1:8090"],
+    files: files,
+    scene: scenario,
+  )
+}
+
+fn check_old_race() -> u8 {
+  saved = database.open_in("data", saved_state.Options {}) catch _ { return 1 }
+  with saved_state.Store = take saved {
+    state = database.state()
+    for line in old_riders.lines() {
+      name = line.cut(' ').0
+      rider = state.rider(name) else panic("{name} is missing")
+      opinions = rider.reputation.map(opinion => "{opinion.turn_credit}/{opinion.sheltered_me}")
+      expect line
+        == "{name} {rider.body.distance} {rider.legs.strength} {rider.points} {rider.wins} "
+          + opinions.join(" ")
+      expect rider.orders.chosen_wheel is none
+      expect state.is_key_of(name, name[..1].repeat(32)) == (rider.bot is none)
+    }
+
+    expect state.race.lead_outs.granted == [] and state.race.messages == []
+  }
+
+  0
+}
+
+test "an old race loads with every name, key, strength, opinion and point, and no lead-outs" {
+  with_old_race(check_old_race, false, () => { expect scenarios.run_command("").exit_code == 0 })
+}
+
+fn come_back(name: Str) {
+  expect answers(name, "resume {name} {name[..1].repeat(32)}", "Welcome back")
+}
+
+test "when two players ask one friend at once, one gets the lead-out, and the other can ask again" {
+  with_old_race(main, true, () => {
+    names = ["ann", "bob"]
+    for name in names { come_back(name) }
+    replies = simulate(only: [], () => {
+      tasks.map(
+        names,
+        name => write_bytes_until(name, "leadout greta\n", 2s, _ => false).bytes().utf8_lossy(),
+      )
+    })
+
+    expect replies.count(reply => reply.contains("* Greta will lead you out.")) == 1
+    refused = replies.find_where(reply => reply.contains("* Greta is leading out someone else."))
+      else panic("one is refused")
+    expect answers(names[refused], "leadout piet", "* Piet will lead you out.")
+  })
+}
+
+test "a friend whose player hangs up is free for another, even after a restart" {
+  with_old_race(main, true, () => {
+    come_back("ann")
+    expect answers("ann", "leadout greta", "* Greta will lead you out.")
+    close("ann")
+    if each(false, true) {
+      kill()
+      start([])
+    }
+
+    come_back("bob")
+    expect answers("bob", "leadout greta", "* Greta will lead you out.")
+    come_back("ann")
+    expect answers("ann", "leadout piet", second_ask)
+  })
+}
