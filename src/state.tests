@@ -1,4 +1,5 @@
 import ./legs { Effort }
+import ./opinion { Opinion }
 import ./road
 import ./sprint
 
@@ -266,4 +267,75 @@ test "a player who leaves keeps 64 other players on their list, however many the
   expect state.partners.of("ann").count(partner => partner.is_player()) == 99
   state.run(1, [])
   expect state.partners.of("ann").count(partner => partner.is_player()) == 64
+}
+
+// ## Lead-outs
+
+type Deed = leave | come_back | ask(Friend?) | call_off | pick(Friend) | order(Request) | ride_on
+type Friend = ines | marco | greta
+
+fn Friend.bot(self) -> Bot { Bot.from_name(@name) else panic("it's a computer rider") }
+
+// Three players are among friends, about 700 m from the line.
+fn among_friends() -> State {
+  var state = State {}
+  state.run(1, Player.all.map(player => (copy player.name, Request {})))
+  for edit rider in state.race.riders {
+    rider.body.distance += 168_000
+    if rider.bot is none {
+      rider.reputation = [Opinion { turn_credit: 12_000, sheltered_me: 1_500 }; bots.count]
+    }
+  }
+
+  state
+}
+
+test "whatever players do, each gets one lead-out a sprint, from a friend who has no other" (
+  steps: List<(Player, Deed)>,
+) {
+  var state = among_friends(), connected = Set.of(Player.all), granted = Set<(Text, Size)>()
+  for (player, deed) in steps {
+    var request = Request {}
+    match deed {
+      :leave => _ = connected.swap_remove(player)
+      :come_back => {
+        connected.add(player)
+        request = Request { pace: (:follow, 8), cancel: :resumed }
+      }
+      :ask(friend) => request.ask = if friend is some(named) {
+        :named(named.bot())
+      } else {
+        :anyone
+      }
+      :call_off => request.cancel = :called_off
+      :pick(friend) => request = Request { pace: (:follow, 9), chosen_wheel: friend.bot().title }
+      :order(any_request) => request = any_request
+      :ride_on => {}
+    }
+
+    for _ in 0..3 {
+      before = copy state
+      state.run(
+        1,
+        connected.map(
+          each_one => (copy each_one.name, if each_one == player { request } else { Request {} })
+        ),
+      )
+      request = Request {}
+      for message in state.race.messages {
+        if message.event is :answered(:agreed(_)) and message.second == before.race.second {
+          expect granted.add((message.to, before.race.sprint.number))
+        }
+      }
+
+      on = state.race.lead_outs.granted.filter(lead_out => lead_out.is_on())
+      for lead_out in on {
+        led = state.race.rider(lead_out.player) else panic("only someone on the road is led out")
+        friend = state.race.riders[Int(lead_out.friend)]
+        expect (friend.body.distance - led.body.distance).abs() <= 5_000
+        expect led.judged_by(lead_out.friend).verdict() is :friend and not friend.orders.is_sprint()
+        expect on.count(other => other.friend == lead_out.friend) == 1
+      }
+    }
+  }
 }
