@@ -37,17 +37,16 @@ pub data Board {
   is_chasing: Bool,  // Someone is more than a group's gap up the road.
 }
 
-// What a computer rider has promised for this sprint.
+// What a computer rider has promised for this sprint, and what it sees of the player.
 pub type Duty =
   | free
-  | escorting(Text)  // It's keeping just ahead of that player, until it's time to lead them out.
-  | leading(Text)
+  | escorting(Sighting)  // It keeps just ahead of them, until it's time to lead them out.
+  | leading(Sighting)
   | done  // It has pulled off, and leaves the sprint to others.
 
-// The player whom it has to stay with.
-pub fn Duty.player(self, view: View) -> Sighting? {
+pub fn Duty.player(self) -> Sighting? {
   match self {
-    :escorting(name) | :leading(name) => view.find(name)
+    :escorting(player) | :leading(player) => player
     :free | :done => none
   }
 }
@@ -62,7 +61,7 @@ pub data Situation {
 }
 
 pub fn Situation.decide(self, view: View) -> Orders {
-  if @duty.player(view) is some(player) { return @lead_out(player, view) }
+  if @duty.player() is some(player) { return @lead_out(player, view) }
   if @duty is :free and @is_sprinting() { return Orders { pace: :steady, effort: 10 } }
   if @duty is :free and @is_attacking() { return Orders { pace: :steady, effort: 9 } }
   if @orders.pace is :swing { return @orders }

@@ -132,8 +132,10 @@ pub fn LeadOuts.is_charging(self, bot: Bot, rider: Rider) -> Bool {
 pub fn LeadOuts.duty_of(self, rider: Rider, riders: [Rider], line: Size) -> Duty {
   bot = rider.bot else return :free
   if @given_by(bot) is some(lead_out)
-      and riders.first_where(other => other.name == lead_out.player) is some(player) {
-    return if to_line(player) <= wind_up { :leading(player.name) } else { :escorting(player.name) }
+      and riders.first_where(other => other.name == lead_out.player) is some(player)
+      and rider.can_see(player) {
+    seen = rider.sighting_of(player)
+    return if to_line(player) <= wind_up { :leading(seen) } else { :escorting(seen) }
   }
 
   has_pulled_off = @granted.any(lead_out => {

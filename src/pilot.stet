@@ -38,12 +38,12 @@ pub data Orders {
 pub fn Orders.is_sprint(self) -> Bool { @pace is :steady and @effort == 10 }
 
 pub data Sighting {
-  name: Text = "",
   ahead: Offset,
   lane: Lane,
   speed: Speed,
   watts: Watts = 0,
   is_swinging: Bool = false,
+  is_chosen: Bool = false,  // This is the viewer's chosen wheel.
   seconds_in_front: Size = 0,  // as many as the viewer has watched, if that's a computer rider
   verdict: Verdict = :neutral,  // the viewer's own, if that's a computer rider
   calls_me_a_passenger: Bool = false,  // Only a player is told this.
@@ -78,10 +78,6 @@ pub fn View.wheel(self) -> Sighting? {
   }
 
   none
-}
-
-pub fn View.find(self, name: Str) -> read Sighting? {
-  @others.first_where(other => other.name == name)
 }
 
 // The nearest rider in the line behind, unless the line is broken there.
@@ -121,11 +117,7 @@ pub fn Orders.updated(self, view: View) -> Orders {
 // The rider whom these orders follow, if any.
 pub fn Orders.wheel(self, view: View) -> Sighting? {
   if @pace is not :follow { return none }
-  if @chosen_wheel is some(name) and view.find(name) is some(chosen) and chosen.ahead > 0 {
-    return chosen
-  }
-
-  view.wheel()
+  view.others.first_where(other => other.is_chosen and other.ahead > 0) else view.wheel()
 }
 
 // Of two riders who want one spot, the one behind is moved. So getting past whoever is already on a

@@ -46,14 +46,14 @@ pub fn Rider.seconds_seen_in_front(self, bot: Bot) -> Size {
   min(@seconds_in_front, @seconds_watched[Int(bot)])
 }
 
-fn Rider.sighting_of(self, other: Rider) -> Sighting {
+pub fn Rider.sighting_of(self, other: Rider) -> Sighting {
   Sighting {
-    name: other.name,
     ahead: @body.offset_to(other.body),
     lane: other.body.lane,
     speed: other.body.speed,
     watts: other.watts,
     is_swinging: other.orders.pace is :swing,
+    is_chosen: @orders.chosen_wheel == other.name,
     seconds_in_front: @bot.map(bot => other.seconds_seen_in_front(bot)) else other.seconds_in_front,
     verdict: if @bot is some(bot) { other.judged_by(bot).verdict() } else { :neutral },
     calls_me_a_passenger: @bot is none
@@ -168,7 +168,7 @@ pub fn Rider.pedal(edit self, view: View, board: bots.Board, duty: bots.Duty) ->
 
   @orders = @orders.updated(view)
   var action = @orders.action(view)
-  if duty.player(view) is some(player) {
+  if duty.player() is some(player) {
     action.speed_limit = min(action.speed_limit, pilot.speed_just_ahead_of(player))
   }
 
