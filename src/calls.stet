@@ -1,9 +1,44 @@
 // Hears the players' calls for lead-outs, and ends those that are over.
 part of race
 
+// Nothing but orders has changed. Nobody has begun to sprint, and no player has stopped.
+spec fn differ_only_in_orders(before: [Rider], after: [Rider]) -> Bool {
+  before.size == after.size and every at in 0..after.size {
+    (was, now) = (before[at], after[at])
+    identical(now, Rider { ..was, orders: now.orders })
+      and keeps_sprinting(was, now)
+      and (is_sprinting(was) or not is_sprinting(now))
+  }
+}
+
+// Each lead-out is still in its place, though it may have ended.
+spec fn are_kept(before: [LeadOut], after: [LeadOut]) -> Bool {
+  before.size <= after.size and every at in 0..before.size {
+    after[at] == LeadOut { ..before[at], ending: before[at].ending else after[at].ending }
+  }
+}
+
+proof fn orders_hide_nobody(lead_outs: [LeadOut], before: [Rider], after: [Rider]) {
+  require differ_only_in_orders(before, after)
+  require fair_play.are_for_friends_in_sight(lead_outs, before)
+  claim fair_play.are_for_friends_in_sight(lead_outs, after)
+}
+
+proof fn kept_is_remembered(before: [LeadOut], after: [LeadOut], line: Int) {
+  require are_kept(before, after)
+  claim fair_play.are_remembered(before, after, line)
+}
+
 // This comes before each second. Lead-outs end first, which frees their friends for others.
 pub fn Race.hear(edit self, requests: Map<Text, Request>) {
+  claim differ_only_in_orders(old @riders, @riders)
+  claim fair_play.are_for_friends_in_sight(@lead_outs.granted, @riders)
+  claim are_kept(old @lead_outs.granted, @lead_outs.granted)
+
   for at in 0..@lead_outs.granted.size {
+    invariant differ_only_in_orders(old @riders, @riders)
+    invariant are_kept(old @lead_outs.granted, @lead_outs.granted)
+
     lead_out = @lead_outs.granted[at]
     if lead_out.is_on() and requests.get(lead_out.player)?.cancel is some(cancel) {
       @end_lead_out(at, :canceled(cancel))
@@ -14,24 +49,72 @@ pub fn Race.hear(edit self, requests: Map<Text, Request>) {
 
   // The riders are listed by who has been on the road longest.
   for at in 0..@riders.size {
-    ask = requests.get(@riders[at].name)?.ask else continue
-    answer = @lead_outs.ask(ask, @riders[at], @riders, @sprint)
-    @tell(@riders[at].name, :answered(answer))
-    if answer is :agreed(_) { @riders[at].orders.chosen_wheel = none }
+    invariant differ_only_in_orders(old @riders, @riders)
+    invariant fair_play.are_for_friends_in_sight(@lead_outs.granted, @riders)
+    invariant are_kept(old @lead_outs.granted, @lead_outs.granted)
+
+    if requests.get(@riders[at].name)?.ask is some(ask) { @answer(at, ask) }
   }
 }
 
-// `lifted` has the names of those whom the broom wagon has just moved.
-fn Race.review_lead_outs(edit self, lifted: [Text]) {
-  for at in 0..@lead_outs.granted.size {
-    lead_out = @lead_outs.granted[at]
-    if lead_out.is_on() and lead_out.due_ending(@riders, lifted) is some(ending) {
-      @end_lead_out(at, ending)
-    }
+fn Race.answer(edit self, at: Size, ask: Ask) {
+  claim differ_only_in_orders(old @riders, @riders)
+  claim are_kept(old @lead_outs.granted, @lead_outs.granted)
+  claim if fair_play.are_for_friends_in_sight(old @lead_outs.granted, old @riders) {
+    fair_play.are_for_friends_in_sight(@lead_outs.granted, @riders)
+  } by {
+    prove fair_play.are_for_friends_in_sight(@lead_outs.granted, old @riders)
+    orders_hide_nobody(@lead_outs.granted, old @riders, @riders)
   }
+
+  answer = @lead_outs.ask(ask, @riders[at], @riders, @sprint)
+  @tell(@riders[at].name, :answered(answer))
+  if answer is :agreed(_) { @riders[at].orders.chosen_wheel = none }
+}
+
+// This comes after each second. `lifted` has the names of those whom the broom wagon has just
+// moved.
+fn Race.review(edit self, lifted: [Text]) {
+  claim differ_only_in_orders(old @riders, @riders)
+  claim fair_play.are_for_friends_in_sight(@lead_outs.granted, @riders)
+  claim are_kept(old @lead_outs.granted, @lead_outs.granted)
+
+  @drop_lost_wheels()
+  @review_lead_outs(lifted)
+  spec reviewed = @riders
+  @take_friends_wheels()
+  proof orders_hide_nobody(@lead_outs.granted, reviewed, @riders)
+}
+
+fn Race.review_lead_outs(edit self, lifted: [Text]) {
+  claim differ_only_in_orders(old @riders, @riders)
+  claim fair_play.are_for_friends_in_sight(@lead_outs.granted, @riders)
+  claim are_kept(old @lead_outs.granted, @lead_outs.granted)
+
+  endings = @lead_outs.granted.map(lead_out => lead_out.due_ending(@riders, lifted))
+  for at, due in endings {
+    invariant differ_only_in_orders(old @riders, @riders)
+    invariant are_kept(old @lead_outs.granted, @lead_outs.granted)
+    invariant @lead_outs.granted.size == endings.size
+    invariant every done in 0..at {
+      endings[done] is none or @lead_outs.granted[done].ending is not none
+    }
+
+    if @lead_outs.granted[at].is_on() and due is some(ending) { @end_lead_out(at, ending) }
+  }
+
+  prove fair_play.are_for_friends_in_sight(@lead_outs.granted, old @riders)
+  proof orders_hide_nobody(@lead_outs.granted, old @riders, @riders)
 }
 
 fn Race.end_lead_out(edit self, at: Size, ending: Ending) {
+  claim differ_only_in_orders(old @riders, @riders)
+  claim @lead_outs.granted.size == old @lead_outs.granted.size
+  claim every other in 0..@lead_outs.granted.size {
+    was = old @lead_outs.granted[other]
+    @lead_outs.granted[other] == if other == at { LeadOut { ..was, ending } } else { was }
+  }
+
   lead_out = @lead_outs.granted[at]
   @lead_outs.end(at, ending)
   player = @rider(lead_out.player)?.body
@@ -65,7 +148,11 @@ fn pulling_aside(friend: Body, player: Body) -> Orders {
 
 // A follower takes their friend's wheel whenever it's ahead, unless they've since chosen another.
 fn Race.take_friends_wheels(edit self) {
+  claim differ_only_in_orders(old @riders, @riders)
+
   for lead_out in @lead_outs.granted {
+    invariant differ_only_in_orders(old @riders, @riders)
+
     if not lead_out.is_on() { continue }
     friend = rider_of(lead_out.friend, @riders) else continue
     edit player = @riders.first_where(rider => rider.name == lead_out.player) else continue

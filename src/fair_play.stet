@@ -1,5 +1,6 @@
 // The rules that a second of the race has to keep, for `Race.advance` to claim. None of this runs.
 // `before` and `after` have the same riders in the same order, and `gifts` has what each received.
+import ./lead_outs { LeadOut }
 import ./legs
 import ./rider { Rider }
 import ./road { Wind }
@@ -72,6 +73,38 @@ pub spec fn is_paid_for(was: Rider, now: Rider, wind: Wind) -> Bool {
 pub spec fn is_in_front_without_a_break(was: Rider, now: Rider) -> Bool {
   now.seconds_in_front == 0
     or (now.seconds_in_front == was.seconds_in_front + 1 and now.contests_from == was.contests_from)
+}
+
+// ## Lead-outs
+
+// The player is on the road, and the computer rider can see them and counts them a friend.
+pub spec fn is_for_a_friend_in_sight(lead_out: LeadOut, riders: [Rider]) -> Bool {
+  any player in 0..riders.size {
+    opinion = riders[player].judged_by(lead_out.friend)
+    riders[player].name == lead_out.player
+      and opinion.sheltered_me >= 1_500
+      and opinion.turn_credit >= -12_000
+      and any friend in 0..riders.size {
+        riders[friend].bot == lead_out.friend
+          and riders[friend].body.offset_to(riders[player].body).abs() <= 5_000
+      }
+  }
+}
+
+pub spec fn are_for_friends_in_sight(lead_outs: [LeadOut], riders: [Rider]) -> Bool {
+  every lead_out in lead_outs {
+    lead_out.ending is not none or is_for_a_friend_in_sight(lead_out, riders)
+  }
+}
+
+// No lead-out for the open sprint's `line` is forgotten, and none that has ended starts again.
+pub spec fn are_remembered(before: [LeadOut], after: [LeadOut], line: Int) -> Bool {
+  every was in before {
+    was.line < line or any now in after {
+      (now.player, now.friend, now.line) == (was.player, was.friend, was.line)
+        and (was.ending is none or now.ending == was.ending)
+    }
+  }
 }
 
 // ## Sprints

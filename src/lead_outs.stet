@@ -2,7 +2,8 @@
 // that ends.
 import server/store
 import ./bots { Bot, Duty }
-import ./rider { Rider }
+import ./fair_play
+import ./rider { Rider, is_own_sighting }
 import ./road
 import ./sprint { Sprint }
 
@@ -47,6 +48,16 @@ pub fn LeadOut.is_on(self) -> Bool { @ending is none }
 
 // Every lead-out that has been granted for the open sprint, and any that outlasted an earlier one.
 pub type LeadOuts { pub readonly granted: List<LeadOut> = [] }
+  // allow(slow-guard): it holds about one sprint's, and each took a player with credit.
+  claim every first in 0..@granted.size {
+    every second in first + 1..@granted.size {
+      (one, other) = (@granted[first], @granted[second])
+
+      // A player gets one for a sprint, and a computer rider gives one at a time.
+      (one.player != other.player or one.line != other.line)
+        and (one.friend != other.friend or one.ending is not none or other.ending is not none)
+    }
+  }
 
 pub LeadOuts is store.Row
 
@@ -63,8 +74,10 @@ pub fn LeadOuts.given_by(self, bot: Bot) -> read LeadOut? {
 
 pub fn LeadOuts.end(edit self, at: Size, ending: Ending) { @granted[at].ending = ending }
 
-// Call this when a sprint closes.
-pub fn LeadOuts.forget_ended(edit self) { @granted.retain(lead_out => lead_out.is_on()) }
+// `line` is the open sprint's.
+pub fn LeadOuts.forget_before(edit self, line: Size) {
+  @granted.retain(lead_out => lead_out.is_on() or lead_out.line >= line)
+}
 
 pub fn rider_of(bot: Bot, riders: [Rider]) -> read Rider? {
   riders.first_where(rider => rider.bot == bot)
@@ -98,13 +111,84 @@ fn LeadOuts.objection_of(self, bot: Bot, player: Rider, riders: [Rider]) -> Refu
 
 // Returns those who would agree, with the strongest first, and ties in the order of `Bot.all`.
 pub fn LeadOuts.willing(self, player: Rider, riders: [Rider], sprint: Sprint) -> List<Bot> {
+  claim every bot: Bot {
+    result.has(bot) == (@answer_of(bot, player, riders, sprint) is :agreed(_))
+  }
+
+  claim every at in 1..result.size { comes_before(result[0], result[at], riders) }
+
   if @bar_to(player, sprint) is not none { return [] }
   Bot.all
     .filter(bot => @objection_of(bot, player, riders) is none)
-    .sorted_by(bot => -(rider_of(bot, riders) else panic("it's in sight")).legs.strength)
+    .sorted_by(
+      bot => (-(rider_of(bot, riders) else panic("it's in sight")).legs.strength, Int(bot))
+    )
+}
+
+spec fn strength_of(bot: Bot, riders: [Rider]) -> Int {
+  riders.first_where(rider => rider.bot == bot)?.legs.strength else 0
+}
+
+spec fn comes_before(one: Bot, other: Bot, riders: [Rider]) -> Bool {
+  (ones, others) = (strength_of(one, riders), strength_of(other, riders))
+  ones > others or (ones == others and Int(one) <= Int(other))
+}
+
+spec fn LeadOuts.answer_of(
+  self,
+  named: Bot?,
+  player: Rider,
+  riders: [Rider],
+  sprint: Sprint,
+) -> Answer {
+  is_in_range = 50_000 <= sprint.line - player.body.distance <= 120_000
+  if not is_in_range or player.contests_from > sprint.line or sprint.closes_at is not none {
+    return :refused(:not_now)
+  }
+
+  if any earlier in @granted {
+    earlier.player == player.name and earlier.line == sprint.line
+  } {
+    return :refused(:already_granted)
+  }
+
+  bot = named else return :refused(:not_nearby)
+  friend = riders.first_where(rider => rider.bot == bot) else return :refused(:not_nearby)
+  if friend.body.offset_to(player.body).abs() > 5_000 { return :refused(:not_nearby) }
+  opinion = player.judged_by(bot)
+  if opinion.sheltered_me < 1_500 or opinion.turn_credit < 10_000 {
+    return :refused(:not_earned(bot))
+  }
+
+  if friend.legs.strength < 4_500 { return :refused(:too_tired(bot)) }
+  if any other in @granted { other.friend == bot and other.ending is none } {
+    return :refused(:busy(bot))
+  }
+
+  :agreed(bot)
 }
 
 pub fn LeadOuts.ask(edit self, ask: Ask, player: Rider, riders: [Rider], sprint: Sprint) -> Answer {
+  // A refusal changes nothing.
+  claim @granted == match result {
+    :agreed(friend) => old @granted + [LeadOut { player: player.name, friend, line: sprint.line }]
+    :refused(_) => old @granted
+  }
+
+  // The answer is the first reason that applies.
+  claim if ask is :named(bot) { result == (old self).answer_of(bot, player, riders, sprint) }
+
+  // With no name, nobody who would have agreed is stronger, or as strong and listed earlier.
+  claim if result is :agreed(friend) {
+    result == (old self).answer_of(friend, player, riders, sprint)
+  }
+
+  claim every bot: Bot {
+    if ask is :anyone and (old self).answer_of(bot, player, riders, sprint) is :agreed(_) {
+      result is :agreed(friend) and (friend == bot or comes_before(friend, bot, riders))
+    }
+  }
+
   if @bar_to(player, sprint) is some(reason) { return :refused(reason) }
   friend = match ask {
     :anyone => @willing(player, riders, sprint).first() else return :refused(:nobody)
@@ -130,6 +214,15 @@ pub fn LeadOuts.is_charging(self, bot: Bot, rider: Rider) -> Bool {
 
 // `line` is the open sprint's.
 pub fn LeadOuts.duty_of(self, rider: Rider, riders: [Rider], line: Size) -> Duty {
+  // A computer rider only rides for the player that it agreed to, and only while it sees them.
+  claim if result.player() is some(seen) {
+    any lead_out in @granted {
+      lead_out.ending is none and rider.bot == lead_out.friend and any player in riders {
+        player.name == lead_out.player and is_own_sighting(seen, rider, player)
+      }
+    }
+  }
+
   bot = rider.bot else return :free
   if @given_by(bot) is some(lead_out)
       and riders.first_where(other => other.name == lead_out.player) is some(player)
@@ -149,6 +242,8 @@ pub fn LeadOuts.duty_of(self, rider: Rider, riders: [Rider], line: Size) -> Duty
 
 // Returns why the lead-out has to end now, if it does.
 pub fn LeadOut.due_ending(self, riders: [Rider], lifted: [Text]) -> Ending? {
+  claim if result is none { fair_play.is_for_a_friend_in_sight(self, riders) }
+
   player = riders.first_where(rider => rider.name == @player) else return :left
   friend = rider_of(@friend, riders) else return :out_of_sight
   if lifted.has(player.name) { return :player_lifted }

@@ -5,7 +5,7 @@ import random
 import ./bots { Bot }
 import ./fair_play
 import ./groups
-import ./lead_outs { Ending, LeadOuts, rider_of }
+import ./lead_outs { Ask, Ending, LeadOut, LeadOuts, rider_of }
 import ./messages { Event, Message }
 import ./pilot { Orders }
 import ./rider { Rider }
@@ -148,6 +148,10 @@ pub fn Race.advance(edit self, edit dice: random.Rng) -> List<List<Gift>> {
     }
   }
 
+  // A lead-out only goes on for a friend in sight, and having had one isn't forgotten.
+  claim fair_play.are_for_friends_in_sight(@lead_outs.granted, @riders)
+  claim fair_play.are_remembered(old @lead_outs.granted, @lead_outs.granted, @sprint.line)
+
   gifts = find_shelter(@riders, @wind)
   witness.watch(edit @riders, gifts, @lead_outs)
   spec judged = @riders
@@ -161,9 +165,10 @@ pub fn Race.advance(edit self, edit dice: random.Rng) -> List<List<Gift>> {
   spec contested = @sprint
   if @sprint.is_over(@second) { @close_sprint(edit dice) }
   lifted = sweep(edit @riders, @sprint.line)
-  @drop_lost_wheels()
-  @review_lead_outs(lifted)
-  @take_friends_wheels()
+  spec carried_on = @lead_outs.granted
+  @review(lifted)
+  prove fair_play.are_remembered(old @lead_outs.granted, carried_on, @sprint.line)
+  proof kept_is_remembered(carried_on, @lead_outs.granted, @sprint.line)
   prove every at in 0..@riders.size {
     identical(@riders[at].reputation, judged[at].reputation)
       and identical(@riders[at].seconds_watched, judged[at].seconds_watched)
@@ -189,7 +194,7 @@ fn Race.close_sprint(edit self, edit dice: random.Rng) {
   @results.push(@sprint)
   if @results.size > remembered_sprints { _ = @results.remove(0) }
   @sprint = @sprint.next()
-  @lead_outs.forget_ended()
+  @lead_outs.forget_before(@sprint.line)
   @wind = road.random_wind(edit dice)
 }
 
@@ -207,6 +212,28 @@ fn behind(tail: Body) -> Body {
   Body { ..tail, distance: max(tail.distance - pilot.wheel_gap, 0) }
 }
 
+// A lift is the exception to several claims, so it's only for those 400 m behind the bunch. It
+// leaves them in a line behind the bunch, at its speed. Anyone else stays put, unless they've
+// lapped it. The bunch runs from `first` to `last`, and `at` is the rider's position in the list.
+spec fn is_swept(was: Rider, now: Rider, at: Int, first: Body, last: Body, line: Int) -> Bool {
+  if was.body.distance < last.distance - 40_000 {
+    fair_play.is_set_down(was, now)
+      and last.distance - 200 * (at + 1) <= now.body.distance < last.distance
+      and now.body.speed == last.speed
+      and not is_sprinting(now)
+      and now.orders.chosen_wheel is none
+      and now.contests_from > line
+      and now.seconds_in_front == 0
+  } else {
+    given_up = if was.body.distance >= first.distance + road.lap { road.lap } else { 0 }
+    now.body.distance == was.body.distance - given_up
+      and now.body.speed == was.body.speed
+      and now.orders == was.orders
+      and now.contests_from == was.contests_from
+      and now.seconds_in_front == was.seconds_in_front
+  }
+}
+
 // Keeps everyone in one race. A rider who is far behind gets a lift, and misses the next sprint for
 // it. One who laps the bunch gives up that lap, or nobody else could ever score again. Returns
 // the names of those who were lifted.
@@ -220,34 +247,21 @@ fn sweep(edit riders: [Rider], line: Size) -> List<Text> {
     }
   }
 
-  // A lift is the exception to several claims, so it's only for those 400 m behind the bunch. It
-  // leaves them in a line behind the bunch, at its speed. Anyone else stays put, unless they've
-  // lapped it.
   claim every at in 0..riders.size {
-    (was, now) = (old riders[at], riders[at])
     (first, last) = (groups.bunch(old riders).head().body, groups.bunch(old riders).tail().body)
-    if was.body.distance < last.distance - 40_000 {
-      fair_play.is_set_down(was, now)
-        and last.distance - 200 * (at + 1) <= now.body.distance < last.distance
-        and now.body.speed == last.speed
-        and not is_sprinting(now)
-        and now.orders.chosen_wheel is none
-        and now.contests_from > line
-        and now.seconds_in_front == 0
-    } else {
-      given_up = if was.body.distance >= first.distance + road.lap { road.lap } else { 0 }
-      now.body.distance == was.body.distance - given_up
-        and now.body.speed == was.body.speed
-        and now.orders == was.orders
-        and now.contests_from == was.contests_from
-        and now.seconds_in_front == was.seconds_in_front
-    }
+    is_swept(old riders[at], riders[at], at, first, last, line)
   }
 
   if riders.is_empty() { return [] }
   bunch = groups.bunch(riders)
   var tail = bunch.tail().body, lifted = List<Text>()
-  for edit rider in riders {
+  for done, edit rider in riders {
+    invariant bunch.tail().body.distance - 200 * done <= tail.distance <= bunch.tail().body.distance
+    invariant tail.speed == bunch.tail().body.speed
+    invariant every at in 0..done {
+      is_swept(old riders[at], riders[at], at, bunch.head().body, bunch.tail().body, line)
+    }
+
     if rider.body.distance < bunch.tail().body.distance - broom_gap {
       tail = behind(tail)
       rider.body = tail
@@ -346,10 +360,13 @@ fn pedal(
   lead_outs: LeadOuts,
 ) -> List<Lane> {
   // Each rider chooses from their own view, the roadside boards and what they have promised.
-  claim before Rider.pedal(me, view, board, _) {
+  claim before Rider.pedal(me, view, board, duty) {
     last Rider.look(viewer, _, _) returned shown
       and identical(viewer, me)
       and identical(shown, view)
+      and last LeadOuts.duty_of(_, promiser, _, _) returned promised
+      and identical(promiser, me)
+      and identical(promised, duty)
       and board.second == second
       and board.to_line == line - me.body.distance
       and board.is_chasing

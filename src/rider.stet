@@ -67,13 +67,14 @@ fn Rider.sightings(self, riders: [Rider]) -> List<Sighting> {
 }
 
 // A sighting has only what shows from the saddle, and what the viewer itself remembers.
-spec fn is_own_sighting(sighting: Sighting, viewer: Rider, other: Rider) -> Bool {
+pub spec fn is_own_sighting(sighting: Sighting, viewer: Rider, other: Rider) -> Bool {
   sighting.ahead == viewer.body.offset_to(other.body)
     and sighting.ahead.abs() <= 5_000
     and (sighting.lane, sighting.speed) == (other.body.lane, other.body.speed)
     and (sighting.watts, sighting.is_swinging) == (other.watts, other.orders.pace is :swing)
     and if viewer.bot is some(bot) {
-      sighting.verdict == other.judged_by(bot).verdict()
+      not sighting.calls_me_a_passenger
+        and sighting.verdict == other.judged_by(bot).verdict()
         and sighting.seconds_in_front
           == min(other.seconds_in_front, other.seconds_watched[Int(bot)])
     }

@@ -193,6 +193,14 @@ pub fn State.advance(edit self, requests: Map<Text, Request>, edit dice: random.
     }
   }
 
+  // A lead-out is only for a friend in sight, and leaving or coming back doesn't earn another.
+  claim fair_play.are_for_friends_in_sight(@race.lead_outs.granted, @race.riders)
+  claim fair_play.are_remembered(
+    old @race.lead_outs.granted,
+    @race.lead_outs.granted,
+    @race.sprint.line,
+  )
+
   // It passes each check that's made on saving.
   claim if (old self).is_valid() { is_strength_earned(old self, self) }
   claim if (old self).is_valid() { is_roadside_frozen(old self, self) }
