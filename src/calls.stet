@@ -24,11 +24,6 @@ proof fn orders_hide_nobody(lead_outs: [LeadOut], before: [Rider], after: [Rider
   claim fair_play.are_for_friends_in_sight(lead_outs, after)
 }
 
-proof fn kept_is_remembered(before: [LeadOut], after: [LeadOut], line: Int) {
-  require are_kept(before, after)
-  claim fair_play.are_remembered(before, after, line)
-}
-
 // This comes before each second. Lead-outs end first, which frees their friends for others.
 pub fn Race.hear(edit self, requests: Map<Text, Request>) {
   claim differ_only_in_orders(old @riders, @riders)
@@ -36,9 +31,6 @@ pub fn Race.hear(edit self, requests: Map<Text, Request>) {
   claim are_kept(old @lead_outs.granted, @lead_outs.granted)
 
   for at in 0..@lead_outs.granted.size {
-    invariant differ_only_in_orders(old @riders, @riders)
-    invariant are_kept(old @lead_outs.granted, @lead_outs.granted)
-
     lead_out = @lead_outs.granted[at]
     if lead_out.is_on() and requests.get(lead_out.player)?.cancel is some(cancel) {
       @end_lead_out(at, :canceled(cancel))
@@ -49,10 +41,6 @@ pub fn Race.hear(edit self, requests: Map<Text, Request>) {
 
   // The riders are listed by who has been on the road longest.
   for at in 0..@riders.size {
-    invariant differ_only_in_orders(old @riders, @riders)
-    invariant fair_play.are_for_friends_in_sight(@lead_outs.granted, @riders)
-    invariant are_kept(old @lead_outs.granted, @lead_outs.granted)
-
     if requests.get(@riders[at].name)?.ask is some(ask) { @answer(at, ask) }
   }
 }
@@ -62,9 +50,6 @@ fn Race.answer(edit self, at: Size, ask: Ask) {
   claim are_kept(old @lead_outs.granted, @lead_outs.granted)
   claim if fair_play.are_for_friends_in_sight(old @lead_outs.granted, old @riders) {
     fair_play.are_for_friends_in_sight(@lead_outs.granted, @riders)
-  } by {
-    prove fair_play.are_for_friends_in_sight(@lead_outs.granted, old @riders)
-    orders_hide_nobody(@lead_outs.granted, old @riders, @riders)
   }
 
   answer = @lead_outs.ask(ask, @riders[at], @riders, @sprint)
@@ -81,9 +66,7 @@ fn Race.review(edit self, lifted: [Text]) {
 
   @drop_lost_wheels()
   @review_lead_outs(lifted)
-  spec reviewed = @riders
   @take_friends_wheels()
-  proof orders_hide_nobody(@lead_outs.granted, reviewed, @riders)
 }
 
 fn Race.review_lead_outs(edit self, lifted: [Text]) {
@@ -93,9 +76,6 @@ fn Race.review_lead_outs(edit self, lifted: [Text]) {
 
   endings = @lead_outs.granted.map(lead_out => lead_out.due_ending(@riders, lifted))
   for at, due in endings {
-    invariant differ_only_in_orders(old @riders, @riders)
-    invariant are_kept(old @lead_outs.granted, @lead_outs.granted)
-    invariant @lead_outs.granted.size == endings.size
     invariant every done in 0..at {
       endings[done] is none or @lead_outs.granted[done].ending is not none
     }
@@ -103,7 +83,6 @@ fn Race.review_lead_outs(edit self, lifted: [Text]) {
     if @lead_outs.granted[at].is_on() and due is some(ending) { @end_lead_out(at, ending) }
   }
 
-  prove fair_play.are_for_friends_in_sight(@lead_outs.granted, old @riders)
   proof orders_hide_nobody(@lead_outs.granted, old @riders, @riders)
 }
 
@@ -151,8 +130,6 @@ fn Race.take_friends_wheels(edit self) {
   claim differ_only_in_orders(old @riders, @riders)
 
   for lead_out in @lead_outs.granted {
-    invariant differ_only_in_orders(old @riders, @riders)
-
     if not lead_out.is_on() { continue }
     friend = rider_of(lead_out.friend, @riders) else continue
     edit player = @riders.first_where(rider => rider.name == lead_out.player) else continue

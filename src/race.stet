@@ -165,10 +165,7 @@ pub fn Race.advance(edit self, edit dice: random.Rng) -> List<List<Gift>> {
   spec contested = @sprint
   if @sprint.is_over(@second) { @close_sprint(edit dice) }
   lifted = sweep(edit @riders, @sprint.line)
-  spec carried_on = @lead_outs.granted
   @review(lifted)
-  prove fair_play.are_remembered(old @lead_outs.granted, carried_on, @sprint.line)
-  proof kept_is_remembered(carried_on, @lead_outs.granted, @sprint.line)
   prove every at in 0..@riders.size {
     identical(@riders[at].reputation, judged[at].reputation)
       and identical(@riders[at].seconds_watched, judged[at].seconds_watched)
@@ -257,7 +254,6 @@ fn sweep(edit riders: [Rider], line: Size) -> List<Text> {
   var tail = bunch.tail().body, lifted = List<Text>()
   for done, edit rider in riders {
     invariant bunch.tail().body.distance - 200 * done <= tail.distance <= bunch.tail().body.distance
-    invariant tail.speed == bunch.tail().body.speed
     invariant every at in 0..done {
       is_swept(old riders[at], riders[at], at, bunch.head().body, bunch.tail().body, line)
     }

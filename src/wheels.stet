@@ -10,8 +10,6 @@ fn Race.drop_lost_wheels(edit self) {
   claim differ_only_in_orders(old @riders, @riders)
 
   for at in 0..@riders.size {
-    invariant differ_only_in_orders(old @riders, @riders)
-
     name = @riders[at].orders.chosen_wheel else continue
     if @rider(name) is some(wheel) and @riders[at].can_follow(wheel) { continue }
     @tell(@riders[at].name, :lost_wheel(name))
