@@ -56,6 +56,13 @@ try:
     for player in players[2:]:
         player.until("^Total")
 
+    # Everyone picks a wheel and asks for a lead-out at once, by the longest name that a line holds.
+    for number in range(2, 100):
+        players[number].send(f"follow rider{number - 1} 10\nfollow {'x' * 240}\nleadout {'x' * 240}")
+    for player in players[2:]:
+        player.until("You can't see that rider")
+        player.until(r"^\* You can only ask for a lead-out")
+
     players[0].send("sprint")
     players[0].until(r"strength [0-6]?\d%")
     server.kill()
