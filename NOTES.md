@@ -6,6 +6,9 @@ The ticket for lead-outs doesn't settle these.
   Today it keeps the effort that they were following at, so `follow 10` works during a lead-out.
 - Should a player keep the friend's wheel when a lead-out ends? Today they go back to plain
   `follow`, or they'd drift back with a friend who has pulled off.
+- Who gets a chosen wheel that someone is already on? Today the chooser rides past them and sits
+  20 cm closer, so by the rule for a taken spot the other is moved. Otherwise the chooser would ride
+  beside them in the wind. A computer rider doesn't give way like this to a passenger.
 
 ## Rules that must always hold
 1. I only get shelter from riders who are really upwind of me, and close.
@@ -47,8 +50,8 @@ The ticket for lead-outs doesn't settle these.
 ### A chosen wheel
 - It can be any rider ahead within 50 m on the circuit, on whichever lap. It's held even if that
   rider slows or swings off, and its follower never swings off unasked.
-- It ends, and the player is told, once that rider is out of sight, off the road or no longer ahead.
-  Any new pace ends it, plain `follow` included, and so do a lift and a resume. A lane doesn't.
+- Plain `follow` ends it, like any other pace. A choice of lane doesn't.
+- After `follow`, a word is a name if it begins with a letter.
 
 ### Lead-outs
 - A request is answered at the next second, on the race as it stood. If a player makes several in
@@ -60,7 +63,10 @@ The ticket for lead-outs doesn't settle these.
   ahead and they have chosen no other.
 - From 500 m, a second in the friend's shelter takes a second of credit with it, or what's left. A
   debt stays as it is.
-- Each connection is told once a lap who would agree.
+- Before 500 m the friend follows, or rides at effort 5 in front, and doesn't swing off. It won't
+  wait for a player at under 14 km/h, so one who stops loses the lead-out.
+- A sprint at any distance makes the friend pull off, and it still gives up its own.
+- Each connection is told once a lap of everyone who would agree, strongest first.
 
 ### Being judged
 - A turn is riding in front at effort 5 or more, while giving someone shelter.
