@@ -184,9 +184,8 @@ fn Commentary.offers(edit self, race: Race, me: Rider) -> List<Text> {
   willing = race.lead_outs.willing(me, race.riders, race.sprint)
   if willing.is_empty() { return [] }
   @offered_for = race.sprint.number
-  [
-    "{willing.map(bot => bot.title).join(", ")} would lead you out. Type `leadout` or `leadout NAME`.",
-  ]
+  names = willing.map(bot => bot.title).join(", ")
+  ["{names} would lead you out. Type `leadout` or `leadout NAME`."]
 }
 
 fn Commentary.notices(edit self, race: Race, me: Rider) -> List<Text> {
