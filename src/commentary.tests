@@ -1,4 +1,5 @@
 import random
+import ./commands
 import ./opinion { Opinion }
 import ./pilot { Orders }
 import ./seats { Request }
@@ -116,4 +117,170 @@ test "a client that skips seconds still hears each answer once, in order" {
 
     """
   expect commentary.news(race, race.riders[bots.count]) == ""
+}
+
+// ## The run to the line
+
+const calm = road.Wind { from: :n, speed: 0 }
+const your_turn = "* YOUR TURN IN FRONT."
+const turn_calls: List<Text> = ["second wheel", "YOUR TURN", "fair turn", "no road left"]
+
+fn has_turn_call(heard: Str) -> Bool { turn_calls.any(call => heard.contains(call)) }
+
+// A race, and Ann's connection to it.
+type Ride { race: Race, commentary: Commentary }
+
+fn Ride.get(self, name: Str) -> edit Rider {
+  @race.riders.first_where(rider => rider.name == name) else panic("{name} is on the road")
+}
+
+fn Ride.to_line(self) -> Int { road.lap - @get("ann").body.distance }
+
+// The riders are in a tight line, and Ann is this many centimeters from the end of the first lap.
+// Any computer rider would lead her out.
+fn line_of(names: [Str], to_line: Int) -> Ride {
+  anns_place = names.find("ann") else panic("Ann is riding")
+  var race = Race { wind: calm, riders: [] }
+  for place, name in names {
+    distance = road.lap - to_line + (anns_place - place) * pilot.wheel_gap
+    bot = Bot.from_name(name.lower_ascii())
+    race.riders.push(Rider { name, bot, body: road.Body { distance, lane: 4, speed: 1200 } })
+  }
+
+  friendship = Opinion { turn_credit: 25_000, sheltered_me: 1_500 }
+  for bot in race.riders.filter_map(rider => rider.bot) {
+    race.riders[anns_place].reputation[Int(bot)] = friendship
+  }
+
+  commentary = Commentary(race, race.riders[anns_place])
+  Ride { race, commentary }
+}
+
+fn Ride.request(self, typed: Str) -> Request {
+  match commands.parse(typed, @get("ann").body.lane) {
+    some(:order(request)) => request
+    some(:follow(name, effort)) => {
+      wheel = @race.wheel_named(name, @get("ann")) else return Request {}
+      commands.follow(wheel.name, effort)
+    }
+    some(_) => Request {}
+    none => panic("`{typed}` is a command")
+  }
+}
+
+// Ann types a line, and then they ride. Returns all that she's told.
+fn Ride.run(edit self, seconds: Int, typed: Str = "") -> Text {
+  var request = @request(typed), dice = random.new(@race.second), heard = ""
+  for _ in 0..seconds {
+    @get("ann").orders = request.applied_to(@get("ann").orders)
+    @race.hear(Map.of_pairs([("ann", replace(edit request, Request {}))]))
+    _ = @race.advance(edit dice)
+    heard.add(@commentary.news(@race, @race.rider("ann") else panic("Ann is riding")))
+  }
+
+  heard
+}
+
+// Moves everyone, so that one more second brings Ann to just this distance. Returns its news.
+fn Ride.jump_to(edit self, to_line: Int) -> Text {
+  var trial = copy self
+  _ = trial.run(1)
+  for edit rider in @race.riders { rider.body.distance += trial.to_line() - to_line }
+  @run(1)
+}
+
+// Returns what Ann is told before she crosses the line, and what in the second that she does.
+fn Ride.finish(edit self) -> (Text, Text) {
+  var heard = ""
+  loop {
+    news = @run(1)
+    if @to_line() <= 0 { return (heard, news) }
+    heard.add(news)
+  }
+}
+
+test "a player whose friend has just pulled off isn't told to take a turn" {
+  is_second_wheel = each(false, true)
+  var ride = line_of(["Greta", "ann", "bob"], 90_000)
+  expect ride.run(2, "leadout").contains("* Greta will lead you out.")
+  if is_second_wheel {
+    body = road.Body { ..ride.get("Greta").body, distance: ride.get("Greta").body.distance + 200 }
+    ride.race.riders.push(Rider { name: "cy", body, orders: Orders { pace: :steady, effort: 6 } })
+  }
+
+  expect ride.jump_to(23_900) == "* Greta pulls off. Go!\n* 250 m to go!\n"
+  expect ride.run(3) == ""
+  expect ride.get(if is_second_wheel { "cy" } else { "ann" }).seconds_in_front >= 3
+}
+
+test "a player who leads the sprint hears no turn call, but does hear that their legs are going" {
+  var ride = line_of(["ann", "bob"], 24_000)
+  ride.get("bob").orders.effort = 10
+  for _ in 0..7 { _ = ride.get("ann").legs.ride(1000, 0, 10, road.top_speed) }
+  if each(false, true) {
+    ride.race.wind = road.Wind { from: :n, speed: 700 }
+    for edit rider in ride.race.riders { rider.body.lane = 1 }
+  }
+
+  heard = ride.run(15, "sprint")
+  expect ride.to_line() > 0 and ride.get("ann").seconds_in_front == 15
+  expect not has_turn_call(heard) and heard.contains("* Your legs are nearly gone.")
+}
+
+test "a sprint from far out gets no turn call, but an attack does" {
+  (typed, is_called) = each(("sprint", false), ("10", false), ("pull 10", false), ("attack", true))
+  var ride = line_of(["ann", "bob"], 90_000)
+  ride.get("bob").orders.effort = 10
+  heard = ride.run(12, typed)
+  expect has_turn_call(heard) == is_called
+  expect heard.contains("* That's a fair turn.") == is_called
+  expect ride.run(1, "pull").contains("* That's a fair turn.") == not is_called
+}
+
+type Stake = can_score | clock_running | sitting_out | closed
+
+test "turn calls stop at 250 m, unless the player is sitting out or the sprint has closed" {
+  var ride = line_of(["ann", "bob"], 30_000)
+  stake = each(Stake.all)
+  match stake {
+    :can_score => {}
+    :clock_running => ride.race.sprint.open(0)
+    :sitting_out => ride.get("ann").contests_from = ride.race.sprint.line + 1
+    :closed => ride.race.sprint = ride.race.sprint.next()
+  }
+
+  (to_line, is_run_in) =
+    each((25_100, false), (25_001, false), (25_000, true), (20_000, true), (1, true), (0, false))
+  expect ride.jump_to(to_line).contains(your_turn)
+    == (not is_run_in or stake is :sitting_out | :closed)
+  expect ride.to_line() == to_line
+}
+
+test "a call that was held back is made in the second that the player crosses the line" {
+  var ride = line_of(["ann", "bob"], 30_000)
+  expect ride.jump_to(3_000) + ride.run(2) == "" and ride.to_line() > 0
+  expect ride.run(1).contains(your_turn) and ride.to_line() <= 0
+  expect ride.run(3) == ""
+}
+
+test "a call that was held back is made as soon as the sprint closes" {
+  var ride = line_of(["ann", "bob"], 9_000)
+  ride.race.sprint.closes_at = 3
+  expect ride.run(2) == ""
+  expect ride.run(1).contains(your_turn) and ride.to_line() > 0
+}
+
+test "a call that was made before 250 m, and has stayed true, isn't made again at the line" {
+  var ride = line_of(["cy", "ann", "bob"], 30_000)
+  ride.get("cy").orders = Orders { pace: :steady, effort: 6 }
+  expect ride.run(1).contains("* You're second wheel.")
+  expect ride.finish() == ("* 250 m to go!\n", "")
+}
+
+test "a follower who is left in front near the line still soft-pedals and swings off, untold" {
+  var ride = line_of(["ann", "bob"], 30_000)
+  expect not has_turn_call(ride.jump_to(24_000) + ride.run(7))
+  expect ride.get("ann").orders == Orders {} and ride.get("ann").watts == legs.effort_watts[4]
+  expect ride.run(1) == "" and ride.get("ann").orders.pace is :swing
+  expect not has_turn_call(ride.finish().0)
 }
