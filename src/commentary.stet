@@ -102,7 +102,7 @@ pub fn Commentary.news(edit self, race: Race, me: Rider) -> Text {
     + @message_news(race, me)
     + @verdict_news(me)
     + @offers(race, me)
-    + @notices(race, me)
+    + @notices(race, me).map(notice => copy notice.words)
   lines.map(line => "* {line}\n").join("")
 }
 
@@ -188,15 +188,45 @@ fn Commentary.offers(edit self, race: Race, me: Rider) -> List<Text> {
   ["{names} would lead you out. Type `leadout` or `leadout NAME`."]
 }
 
-fn Commentary.notices(edit self, race: Race, me: Rider) -> List<Text> {
+fn Commentary.is_recent(self, notice: Notice, race: Race) -> Bool {
+  @last_applied.get(notice) is some(second) and race.second - second <= quiet_seconds
+}
+
+// Taking a turn, or swinging off, would throw the player's sprint away.
+spec fn would_spoil_a_sprint(notice: Notice, race: Race, me: Rider) -> Bool {
+  line = race.sprint.line
+  is_sprinting = me.orders.pace is :steady and me.orders.effort == 10
+  is_in_the_run_in = me.contests_from <= line and line - 25_000 <= me.body.distance < line
+  notice is :second_wheel | :your_turn | :turn_done | :giving_nothing
+    and (is_sprinting or is_in_the_run_in)
+}
+
+fn Commentary.notices(edit self, race: Race, me: Rider) -> List<Notice> {
+  claim every notice in result { not would_spoil_a_sprint(notice, race, me) }
+
+  // Any other call is made if it's true, and isn't a repeat.
+  claim every notice: Notice {
+    if not would_spoil_a_sprint(notice, race, me) {
+      result.has(notice)
+        == (notice.applies(race, me, me.look(race.riders, race.wind))
+          and not (old self).is_recent(notice, race))
+    }
+  }
+
+  // One that's held back doesn't count as made, so it won't be a repeat later.
+  claim every notice: Notice {
+    result.has(notice)
+      or (old self).is_recent(notice, race)
+      or @last_applied.get(notice) == (old @last_applied).get(notice)
+  }
+
   view = me.look(race.riders, race.wind)
-  var lines = List<Text>()
+  var due = List<Notice>()
   for notice in Notice.all {
     if not notice.applies(race, me, view) { continue }
-    is_recent = @last_applied.get(notice) is some(second) and race.second - second <= quiet_seconds
-    if not is_recent { lines.push(notice.words) }
+    if not @is_recent(notice, race) { due.push(notice) }
     @last_applied[notice] = race.second
   }
 
-  lines
+  due
 }

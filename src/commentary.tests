@@ -284,3 +284,57 @@ test "a follower who is left in front near the line still soft-pedals and swings
   expect ride.run(1) == "" and ride.get("ann").orders.pace is :swing
   expect not has_turn_call(ride.finish().0)
 }
+
+// ## Any play
+
+table Move   | typed: Str {
+  follow     | "follow"
+  ease       | "follow 3"
+  pick_greta | "follow greta 2"
+  pick_cy    | "follow CY 2"
+  pull       | "pull"
+  attack     | "attack"
+  sprint     | "sprint"
+  swing      | "swing"
+  gutter     | "lane 1"
+  ask        | "leadout"
+  ask_piet   | "leadout piet"
+  call_off   | "leadout off"
+}
+
+// Ann starts somewhere in a line of five, and rides for some seconds after each move.
+data Play {
+  meters_to_go: Int where 1 <= it <= 900,
+  place: Int where 0 <= it <= 4,
+  wind: road.Wind,
+  moves: List<(Move, Pause)> where 4 <= it.size <= 12,
+}
+
+type Pause = Int where 1 <= it <= 20
+
+// `check` is given the ride and Ann's news after each second.
+fn Play.run(self, check: fn(Ride, Str)) {
+  var names: List<Str> = ["cy", "Greta", "Piet", "bob"]
+  names.insert(@place, "ann")
+  var ride = line_of(names, 100 * @meters_to_go)
+  ride.race.wind = @wind
+  ride.get("cy").orders = Orders { pace: :steady, effort: 6 }
+  for (move, seconds) in @moves {
+    for second in 0..seconds {
+      news = ride.run(1, if second == 0 { move.typed } else { "" })
+      check(ride, news)
+    }
+  }
+}
+
+test "whatever a player does, nothing tells them to pull or swing during their sprint" (
+  play: Play,
+) {
+  play.run((ride, news) => {
+    ann = ride.get("ann")
+    can_score = ride.race.sprint.number == 1 and ann.contests_from <= road.lap
+    if ann.orders.is_sprint() or (can_score and 0 < ride.to_line() <= 25_000) {
+      expect not has_turn_call(news) and not news.contains("`pull") and not news.contains("`swing")
+    }
+  })
+}
