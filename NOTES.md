@@ -28,6 +28,9 @@ The ticket for lead-outs doesn't settle these.
     any credit.
 14. A chosen wheel or a lead-out only gives me the shelter that's really there, and it's all
     credited.
+15. I never hear a turn call while I'm sprinting, or in the last 250 m of a sprint that I can score
+    in.
+16. What I'm told changes nothing in the race by itself.
 
 ## Other rules
 ### The race
@@ -67,6 +70,12 @@ The ticket for lead-outs doesn't settle these.
   wait for a player at under 14 km/h, so one who stops loses the lead-out.
 - A sprint at any distance makes the friend pull off, and it still gives up its own.
 - Each connection is told once a lap of everyone who would agree, strongest first.
+
+### Calls
+- The turn calls are "You're second wheel", "YOUR TURN IN FRONT", "That's a fair turn" and "There's
+  no road left in your wake". One that was held back is made in the first second that it can be.
+- A call isn't repeated until it has been untrue for 10 seconds.
+- Calls go by the second that was just ridden, so they don't allow for an order typed since.
 
 ### Being judged
 - A turn is riding in front at effort 5 or more, while giving someone shelter.

@@ -14,6 +14,7 @@ import ./screens
 // A notice isn't repeated until it has been untrue for this many seconds.
 const quiet_seconds = 10
 const fair_turn = 12
+const run_in = 25_000  // The player's distance from the line when it's time to sprint.
 
 table Notice     | words: Str {
   second_wheel   | "You're second wheel. Your turn is next."
@@ -27,6 +28,16 @@ table Notice     | words: Str {
   sitting_out    | "You can't score in this sprint, since you joined the bunch too late."
   sprint_near    | "600 m to the sprint. Move up, if you want it."
   sprint_now     | "250 m to go!"
+}
+
+fn Notice.is_turn_call(self) -> Bool {
+  self is :second_wheel | :your_turn | :turn_done | :giving_nothing
+}
+
+// A sprint that has closed doesn't count, since the open one's line is a lap further on.
+fn is_racing_for_the_line(race: Race, me: Rider) -> Bool {
+  to_line = race.sprint.line - me.body.distance
+  me.orders.is_sprint() or (me.contests_from <= race.sprint.line and 0 < to_line <= run_in)
 }
 
 fn is_wake_off_the_road(lane: road.Lane, view: View) -> Bool {
@@ -63,7 +74,7 @@ fn Notice.applies(self, race: Race, me: Rider, view: View) -> Bool {
     :nearly_spent => me.legs.percent() < 15
     :sitting_out => not is_contesting and 40_000 < to_line <= 60_000
     :sprint_near => is_contesting and 40_000 < to_line <= 60_000
-    :sprint_now => is_contesting and 10_000 < to_line <= 25_000
+    :sprint_now => is_contesting and 10_000 < to_line <= run_in
   }
 }
 
@@ -222,9 +233,24 @@ fn Commentary.notices(edit self, race: Race, me: Rider) -> List<Notice> {
 
   view = me.look(race.riders, race.wind)
   var due = List<Notice>()
-  for notice in Notice.all {
+  for done, notice in Notice.all {
+    invariant every other: Notice {
+      if Int(other) < done {
+        due.has(other)
+          == (other.applies(race, me, view)
+            and not (old self).is_recent(other, race)
+            and not would_spoil_a_sprint(other, race, me))
+      } else {
+        not due.has(other) and @last_applied.get(other) == (old @last_applied).get(other)
+      }
+    }
+
     if not notice.applies(race, me, view) { continue }
-    if not @is_recent(notice, race) { due.push(notice) }
+    if not @is_recent(notice, race) {
+      if notice.is_turn_call() and is_racing_for_the_line(race, me) { continue }
+      due.push(notice)
+    }
+
     @last_applied[notice] = race.second
   }
 
