@@ -285,6 +285,42 @@ test "a follower who is left in front near the line still soft-pedals and swings
   expect not has_turn_call(ride.finish().0)
 }
 
+// ## The 600 m call
+
+const move_up = "* 600 m to the sprint. Move up, if you want it."
+const follow_greta = "* 600 m to the sprint. Follow Greta."
+
+// Ann types a line, and rides until she's within this distance. Returns all that she's told.
+fn Ride.run_to(edit self, to_line: Int, typed: Str = "") -> Text {
+  var heard = @run(1, typed)
+  while @to_line() > to_line { heard.add(@run(1)) }
+  heard
+}
+
+test "there's one 600 m call, which says to follow the friend if there's a lead-out just then" {
+  (at_700, at_550, call) =
+    each(("", "", follow_greta), ("", "leadout off", follow_greta), ("leadout off", "", move_up))
+  var ride = line_of(["Greta", "ann", "bob"], 90_000)
+  expect ride.run_to(70_000, "leadout").contains("* Greta will lead you out.")
+  heard = ride.run_to(55_000, at_700) + ride.run_to(0, at_550)
+  expect heard.contains(call) and heard.count("600 m") == 1
+}
+
+test "a lead-out that's agreed after the 600 m call doesn't bring another" {
+  var ride = line_of(["Piet", "ann", "bob"], 65_000)
+  expect ride.run_to(55_000).contains(move_up)
+  heard = ride.run_to(0, "leadout")
+  expect heard.contains("* Piet will lead you out.") and not heard.contains("600 m")
+}
+
+test "someone else's lead-out doesn't change the 600 m call" {
+  var ride = line_of(["Greta", "bob", "ann"], 90_000)
+  ride.get("bob").reputation = ride.get("ann").reputation
+  ride.race.hear(Map.of_pairs([("bob", Request { ask: :anyone })]))
+  expect ride.run_to(60_000).contains(move_up)
+  expect ride.race.lead_outs.given_by(:greta)?.player == "bob"
+}
+
 // ## Any play
 
 table Move   | typed: Str {
