@@ -374,3 +374,21 @@ test "whatever a player does, nothing tells them to pull or swing during their s
     }
   })
 }
+
+test "whatever a player does, the 600 m call fits what they last heard of their lead-out" (
+  play: Play,
+) {
+  var friend: Text? = none
+  play.run((_, news) => {
+    for line in news.lines() {
+      if line.strip_suffix(" will lead you out.") is some(start) and start != "* Nobody" {
+        friend = start.trim_prefix("* ")
+      }
+
+      if line.contains("pulls off") or line.contains("Your lead-out is over") { friend = none }
+      if line.strip_prefix("* 600 m to the sprint. ") is some(advice) {
+        expect advice == (friend.map(name => "Follow {name}.") else "Move up, if you want it.")
+      }
+    }
+  })
+}
