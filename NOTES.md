@@ -74,7 +74,8 @@ The ticket for lead-outs doesn't settle these.
 ### Calls
 - The turn calls are "You're second wheel", "YOUR TURN IN FRONT", "That's a fair turn" and "There's
   no road left in your wake". One that was held back is made in the first second that it can be.
-- A call isn't repeated until it has been untrue for 10 seconds.
+- A call isn't repeated, in any wording, until it has been untrue for 10 seconds.
+- The 600 m call names the friend whenever a lead-out is on, whatever the player's orders.
 - Calls go by the second that was just ridden, so they don't allow for an order typed since.
 
 ### Being judged

@@ -30,6 +30,16 @@ table Notice     | words: Str {
   sprint_now     | "250 m to go!"
 }
 
+// The usual words would lose some players their wheel. In either wording, it's the same notice.
+fn Notice.words_for(self, race: Race, me: Rider) -> Text {
+  match self {
+    :sprint_near if race.lead_outs.given_to(me) is some(lead_out) => {
+      "600 m to the sprint. Follow {lead_out.friend.title}."
+    }
+    else => @words
+  }
+}
+
 fn Notice.is_turn_call(self) -> Bool {
   self is :second_wheel | :your_turn | :turn_done | :giving_nothing
 }
@@ -113,7 +123,7 @@ pub fn Commentary.news(edit self, race: Race, me: Rider) -> Text {
     + @message_news(race, me)
     + @verdict_news(me)
     + @offers(race, me)
-    + @notices(race, me).map(notice => copy notice.words)
+    + @notices(race, me).map(notice => notice.words_for(race, me))
   lines.map(line => "* {line}\n").join("")
 }
 

@@ -72,6 +72,11 @@ pub fn LeadOuts.given_by(self, bot: Bot) -> read LeadOut? {
   @granted.first_where(lead_out => lead_out.friend == bot and lead_out.is_on())
 }
 
+// The lead-out that this player is getting.
+pub fn LeadOuts.given_to(self, player: Rider) -> read LeadOut? {
+  @granted.first_where(lead_out => lead_out.player == player.name and lead_out.is_on())
+}
+
 pub fn LeadOuts.end(edit self, at: Size, ending: Ending) { @granted[at].ending = ending }
 
 // `line` is the open sprint's.
