@@ -321,6 +321,50 @@ test "someone else's lead-out doesn't change the 600 m call" {
   expect ride.race.lead_outs.given_by(:greta)?.player == "bob"
 }
 
+// ## The hint to chase
+
+// Ann types a line, and rides until she's told to chase. Returns what the hint says to type.
+fn Ride.fall_behind(edit self, typed: Str) -> Text {
+  for second in 0..60 {
+    if hint_to_chase(@run(1, if second == 0 { typed } else { "" })) is some(hint) { return hint }
+  }
+
+  panic("she kept the wheel for a minute")
+}
+
+fn hint_to_chase(news: Str) -> Text? {
+  rest = try news.cut_text("* You're losing the wheel. `").1
+  rest.cut_text("` chases harder.\n").0
+}
+
+fn Ride.status(self) -> Text { screens.status(@race, @get("ann")) }
+
+test "the hint to chase names a chosen wheel as the status line does, and typing it keeps that" {
+  (wheel, typed, chase) = each(
+    ("Piet", "follow PIET 3", "follow Piet 10"),
+    ("bob", "follow BOB 3", "follow bob 10"),
+    ("Piet", "follow 3", "follow 10"),
+  )
+  var ride = line_of(["cy", wheel, "ann"], 200_000)
+  ride.get("cy").orders = Orders { pace: :steady, effort: 7 }
+  hint = ride.fall_behind(typed)
+  expect hint == chase
+  _ = ride.run(1, hint)
+  expect ride.status().contains("| {chase}:")
+}
+
+test "the hint to chase names a friend's wheel too, and typing it keeps the lead-out" {
+  var ride = line_of(["Greta", "ann"], 110_000)
+  expect ride.run(1, "leadout").contains("* Greta will lead you out.")
+  ride.get("Greta").body.distance += 3_000
+  ride.get("ann").body.speed = 100
+  hint = ride.fall_behind("")
+  expect hint == "follow Greta 10"
+  _ = ride.run(1, hint)
+  expect ride.status().contains("| follow Greta 10:")
+  expect ride.run_to(25_000).contains("* Greta pulls off. Go!")
+}
+
 // ## Any play
 
 table Move   | typed: Str {

@@ -603,6 +603,18 @@ test "a player is told once of a wheel that leaves the road, and doesn't go back
   })
 }
 
+test "a player who types the hint to chase gets back onto the wheel that they chose" {
+  with_server(() => {
+    join_and_watch()
+    wait(2s)
+    expect answers("ann", "follow FELIX 0", "| follow Felix 0:")
+    warning = ride_until("| follow Felix 0:", second => second.text.contains("losing the wheel"))
+    hint = warning.text.split('`').get(1) else panic("no hint")
+    expect answers("ann", hint, "| follow Felix 10:")
+    _ = ride_until("| follow Felix 10:", second => second.text.contains(", wheel 2 m"))
+  })
+}
+
 test "resuming ends a chosen wheel" {
   with_server(() => {
     resume = join("ann")
