@@ -436,3 +436,18 @@ test "whatever a player does, the 600 m call fits what they last heard of their 
     }
   })
 }
+
+test "whatever a player does, each order that a call quotes keeps their chosen wheel" (play: Play) {
+  play.run((ride, news) => {
+    orders = ride.get("ann").orders
+    for at, quoted in news.split('`').list() {
+      if at % 2 == 0 { continue }
+      expect ride.request(quoted).applied_to(orders).chosen_wheel == orders.chosen_wheel
+    }
+
+    if hint_to_chase(news) is some(hint) {
+      expect ride.request(hint).applied_to(orders)
+        == Orders { effort: 10, chosen_wheel: orders.chosen_wheel }
+    }
+  })
+}
