@@ -31,6 +31,7 @@ The ticket for lead-outs doesn't settle these.
 15. I never hear a turn call while I'm sprinting, or in the last 250 m of a sprint that I can score
     in.
 16. What I'm told changes nothing in the race by itself.
+17. Typing the hint to chase never loses me the wheel that I chose.
 
 ## Other rules
 ### The race

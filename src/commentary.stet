@@ -33,6 +33,9 @@ table Notice     | words: Str {
 // The usual words would lose some players their wheel. In either wording, it's the same notice.
 fn Notice.words_for(self, race: Race, me: Rider) -> Text {
   match self {
+    :losing_wheel if me.orders.chosen_wheel is some(name) => {
+      "You're losing the wheel. `follow {name} 10` chases harder."
+    }
     :sprint_near if race.lead_outs.given_to(me) is some(lead_out) => {
       "600 m to the sprint. Follow {lead_out.friend.title}."
     }
