@@ -1,14 +1,9 @@
 # Notes
 
 ## Open questions
-The ticket for lead-outs doesn't settle these.
-- Should taking a friend's wheel reset the player's effort to 8, as typing `follow NAME` would?
-  Today it keeps the effort that they were following at, so `follow 10` works during a lead-out.
-- Should a player keep the friend's wheel when a lead-out ends? Today they go back to plain
-  `follow`, or they'd drift back with a friend who has pulled off.
-- Who gets a chosen wheel that someone is already on? Today the chooser rides past them and sits
-  20 cm closer, so by the rule for a taken spot the other is moved. Otherwise the chooser would ride
-  beside them in the wind. A computer rider doesn't give way like this to a passenger.
+- Should a turn call that was made before 250 m, or before a sprint, be made again afterwards if it
+  has stayed true all the while? Today it isn't. It was made and not held back, so the usual rule
+  against repeats applies.
 
 ## Rules that must always hold
 1. I only get shelter from riders who are really upwind of me, and close.
@@ -55,6 +50,8 @@ The ticket for lead-outs doesn't settle these.
 - It can be any rider ahead within 50 m on the circuit, on whichever lap. It's held even if that
   rider slows or swings off, and its follower never swings off unasked.
 - Plain `follow` ends it, like any other pace. A choice of lane doesn't.
+- If someone is already on that wheel, the chooser rides past them and sits 20 cm closer, so by the
+  rule for a taken spot the other is moved. A computer rider doesn't give way to a passenger.
 - After `follow`, a word is a name if it begins with a letter.
 
 ### Lead-outs
@@ -64,7 +61,8 @@ The ticket for lead-outs doesn't settle these.
   been granted goes on even if the sprint closes.
 - One that ends in a second frees the friend for those who ask in that second.
 - A follower gives up any other wheel when a friend agrees, and takes the friend's whenever it's
-  ahead and they have chosen no other.
+  ahead and they have chosen no other. They keep their effort, and go back to plain `follow` when
+  the lead-out ends.
 - From 500 m, a second in the friend's shelter takes a second of credit with it, or what's left. A
   debt stays as it is.
 - Before 500 m the friend follows, or rides at effort 5 in front, and doesn't swing off. It won't
