@@ -83,6 +83,7 @@ fn Race.review_lead_outs(edit self, lifted: [Text]) {
     if @lead_outs.granted[at].is_on() and due is some(ending) { @end_lead_out(at, ending) }
   }
 
+  // The endings were worked out before any orders changed, which moves nobody out of sight.
   proof orders_hide_nobody(@lead_outs.granted, old @riders, @riders)
 }
 
