@@ -1,9 +1,9 @@
 # Notes
 
 ## Open questions
-- Should a turn call that was made before 250 m, or before a sprint, be made again afterwards if it
-  has stayed true all the while? Today it isn't. It was made and not held back, so the usual rule
-  against repeats applies.
+- Should credit come back when a lead-out ends because I leave or resume, or the server restarts?
+  Today it doesn't, even if the connection dropped by accident, since rule 13 says that neither
+  reconnecting nor a restart gives any credit back.
 
 ## Rules that must always hold
 1. I only get shelter from riders who are really upwind of me, and close.
@@ -27,6 +27,8 @@
     in.
 16. What I'm told changes nothing in the race by itself.
 17. Typing the hint to chase never loses me the wheel that I chose.
+18. I never get back more than a lead-out took from me, and never get it twice.
+19. A lead-out that's delivered is paid for in full.
 
 ## Other rules
 ### The race
@@ -65,6 +67,13 @@
   the lead-out ends.
 - From 500 m, a second in the friend's shelter takes a second of credit with it, or what's left. A
   debt stays as it is.
+- One falls through if the friend runs out of strength, loses sight of the player or stops counting
+  them a friend, or if either is lifted. In that second the friend gives back all that it took, the
+  last second's price too. Whatever would pass the limit of 30 seconds is lost.
+- The player is told what was really added, rounded down, unless that's under a second.
+- At 250 m the friend pulls off, and keeps the price, even if its strength or its friendship ends in
+  that second. A lift or losing sight in that second comes first, so there's no "Go!".
+- A refund doesn't restart a lead-out, even if it makes the player a friend again.
 - Before 500 m the friend follows, or rides at effort 5 in front, and doesn't swing off. It won't
   wait for a player at under 14 km/h, so one who stops loses the lead-out.
 - A sprint at any distance makes the friend pull off, and it still gives up its own.
@@ -73,7 +82,8 @@
 ### Calls
 - The turn calls are "You're second wheel", "YOUR TURN IN FRONT", "That's a fair turn" and "There's
   no road left in your wake". One that was held back is made in the first second that it can be.
-- A call isn't repeated, in any wording, until it has been untrue for 10 seconds.
+- A call isn't repeated, in any wording, until it has been untrue for 10 seconds. So a turn call
+  that was made before 250 m or a sprint, and has stayed true, isn't made again afterwards.
 - The 600 m call names the friend whenever a lead-out is on, whatever the player's orders.
 - Calls go by the second that was just ridden, so they don't allow for an order typed since.
 
