@@ -711,8 +711,17 @@ const old_data = embed "old_race/data/"
 const old_riders: Str = embed "old_race/riders.txt"
 
 fn with_old_race(program: concurrent fn() -> u8, autostart: Bool, scenario: fn()) {
-  paths = old_data.map(file => "data/{file.0}")
-  files = List.filled_by(paths.size, at => (paths[at][..], old_data[at].1))
+  with_saved(old_data, program, autostart, scenario)
+}
+
+fn with_saved(
+  saved: [(Str, [u8])],
+  program: concurrent fn() -> u8,
+  autostart: Bool,
+  scenario: fn(),
+) {
+  paths = saved.map(file => "data/{file.0}")
+  files = List.filled_by(paths.size, at => (paths[at][..], saved[at].1))
   scenarios.run(
     program,
     autostart,
@@ -783,5 +792,43 @@ test "a friend whose player hangs up is free for another, even after a restart" 
     expect answers("bob", "leadout greta", "* Greta will lead you out.")
     come_back("ann")
     expect answers("ann", "leadout piet", second_ask)
+  })
+}
+
+// ## A race that was saved before there were refunds
+
+// This is the same race a minute later. Greta is leading Ann out, 416 m from the line, and has been
+// charging her. Bob has called off a lead-out from Piet.
+const led_out_data = embed "old_race/led_out/"
+
+fn check_led_out_race() -> u8 {
+  saved = database.open_in("data", saved_state.Options {}) catch _ { return 1 }
+  with saved_state.Store = take saved {
+    race = database.state().race
+    expect race.lead_outs.granted.map(one => (copy one.player, one.friend, one.ending))
+      == [("ann", :greta, none), ("bob", :piet, :canceled(:called_off))]
+    expect race.messages.map(message => (copy message.to, message.event)) == [
+      ("ann", :answered(:agreed(:greta))),
+      ("bob", :answered(:agreed(:piet))),
+      ("bob", :ended(:piet, :canceled(:called_off))),
+    ]
+    expect race.rider("ann")?.judged_by(:greta).turn_credit == 12_800
+  }
+
+  0
+}
+
+test "a race that was saved during a lead-out loads with its lead-outs, messages and credit" {
+  with_saved(led_out_data, check_led_out_race, false, () => {
+    expect scenarios.run_command("").exit_code == 0
+  })
+}
+
+test "a race that was saved during a lead-out carries on, and gives no credit back" {
+  with_saved(led_out_data, main, true, () => {
+    come_back("ann")
+    heard = listen("ann", 2s)
+    expect heard.contains(" m to go | ") and not heard.contains("credit back")
+    expect credit("ann", "Greta") == 12
   })
 }

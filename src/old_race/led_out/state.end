@@ -1,0 +1,2 @@
+
+628479115 8419 5 2 3896

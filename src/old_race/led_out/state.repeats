@@ -1,0 +1,1 @@
+„†ÇÆ§TsöûkÀÖåŒ%öÑâs5TO¶·Å£8É?üÒ„+
