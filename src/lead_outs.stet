@@ -42,7 +42,13 @@ pub type Ending =
   | spent
   | no_longer_a_friend
 
-pub data LeadOut { player: Text, friend: Bot, line: Size, ending: Ending? = none }
+pub data LeadOut {
+  player: Text,
+  friend: Bot,
+  line: Size,
+  ending: Ending? = none,
+  taken: Size = 0,  // all the credit that the friend has taken as its price, in milliseconds
+}
 
 pub fn LeadOut.is_on(self) -> Bool { @ending is none }
 
@@ -75,6 +81,13 @@ pub fn LeadOuts.given_by(self, bot: Bot) -> read LeadOut? {
 // The lead-out that this player is getting.
 pub fn LeadOuts.given_to(self, player: Rider) -> read LeadOut? {
   @granted.first_where(lead_out => lead_out.player == player.name and lead_out.is_on())
+}
+
+// `prices` has what each lead-out has just taken.
+pub fn LeadOuts.record(edit self, prices: [Size]) {
+  require prices.size == @granted.size
+
+  for at, price in prices { @granted[at].taken += price }
 }
 
 pub fn LeadOuts.end(edit self, at: Size, ending: Ending) { @granted[at].ending = ending }

@@ -322,7 +322,7 @@ fn Race.credit(self, name: Str, bot: Bot) -> Int {
 }
 
 test "18 seconds in the friend's shelter cost 18 seconds of credit, or all that there is" {
-  (credit, left) = each((22_000, 4_000), (12_000, 0))
+  (credit, left) = each((22_000, 4_000), (12_000, 0), (12_400, 0))
   var race = led_out(50_000, percent: 100, credit: credit)
   for edit rider in race.riders { rider.body.speed = 1_300 }
   var seconds = 0
@@ -333,6 +333,7 @@ test "18 seconds in the friend's shelter cost 18 seconds of credit, or all that 
   }
 
   expect seconds == 18 and race.credit("ann", :greta) == left
+  expect race.lead_outs.granted[0].taken == credit - left
 
   // Piet saw her sit in for all but the first second, which is before Greta was seen at work.
   expect race.credit("ann", :piet) == 25_000 - 17 * 250
@@ -343,6 +344,6 @@ test "a lead-out only costs from 500 m, and only while the friend shelters the p
   var race = led_out(to_line)
   race.get("ann").body.lane = lane
   race.run(1)
-  expect race.credit("ann", :greta) == 25_000 - cost
+  expect race.credit("ann", :greta) == 25_000 - cost and race.lead_outs.granted[0].taken == cost
   expect race.credit("ann", :piet) == 25_000 and race.credit("bob", :greta) == 25_000
 }

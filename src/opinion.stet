@@ -32,6 +32,9 @@ pub spec fn Opinion.is_followed_by(self, next: Opinion, deed: Deed, joules_to_me
     }
 }
 
+// What a second in the shelter of the judge's lead-out would take.
+pub fn Opinion.price(self) -> Size { @turn_credit.clamp(0, 1_000) }
+
 pub fn Opinion.after(self, deed: Deed, joules_to_me: Size) -> Opinion {
   // Only sitting in can add to a rider's debt, and only that or a lead-out can cost them credit.
   claim result.turn_credit >= min(@turn_credit, 0) or deed is :sat_in(_)
@@ -41,7 +44,7 @@ pub fn Opinion.after(self, deed: Deed, joules_to_me: Size) -> Opinion {
   turn_credit = match deed {
     :pulled => min(@turn_credit + 1_000, most_credit)
     :sat_in(among) => max(@turn_credit - 1_000 / among, -most_debt)
-    :led_out => @turn_credit - @turn_credit.clamp(0, 1_000)
+    :led_out => @turn_credit - @price()
     :other => @turn_credit
   }
 

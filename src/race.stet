@@ -153,7 +153,8 @@ pub fn Race.advance(edit self, edit dice: random.Rng) -> List<List<Gift>> {
   claim fair_play.are_remembered(old @lead_outs.granted, @lead_outs.granted, @sprint.line)
 
   gifts = find_shelter(@riders, @wind)
-  witness.watch(edit @riders, gifts, @lead_outs)
+  prices = witness.watch(edit @riders, gifts, @lead_outs)
+  @lead_outs.record(prices)
   spec judged = @riders
   enter_in_accounts(edit @riders, gifts)
   lanes = pedal(edit @riders, @wind, @second, @sprint.line, @lead_outs)

@@ -1,6 +1,6 @@
 // Lets each computer rider watch a second of the race.
 import ./bots { Bot }
-import ./lead_outs { LeadOuts }
+import ./lead_outs { LeadOut, LeadOuts }
 import ./legs
 import ./opinion { Deed }
 import ./rider { Rider }
@@ -147,8 +147,8 @@ proof fn seen_gifts_suffice(seen: Scene, giver: Int, gifts: [Gift]) {
 
 // ## Watching
 
-// `gifts` has the shelter that each rider is receiving.
-pub fn watch(edit riders: [Rider], gifts: [List<Gift>], lead_outs: LeadOuts) {
+// `gifts` has the shelter that each rider is receiving. Returns the credit that each lead-out took.
+pub fn watch(edit riders: [Rider], gifts: [List<Gift>], lead_outs: LeadOuts) -> List<Size> {
   require gifts.size == riders.size
 
   // A computer rider's opinion of someone only changes if they're within 50 meters of it.
@@ -173,6 +173,10 @@ pub fn watch(edit riders: [Rider], gifts: [List<Gift>], lead_outs: LeadOuts) {
     }
   }
 
+  prices = lead_outs.granted.map(
+    lead_out => price_of(lead_out, riders, observations[Int(lead_out.friend)])
+  )
+
   for at in 0..riders.size {
     invariant every done in 0..at {
       every bot: Bot {
@@ -182,6 +186,15 @@ pub fn watch(edit riders: [Rider], gifts: [List<Gift>], lead_outs: LeadOuts) {
 
     remember(edit riders[at], observations.map(by_one_judge => by_one_judge[at]))
   }
+
+  prices
+}
+
+// `seen` has what the lead-out's friend made of each rider.
+fn price_of(lead_out: LeadOut, riders: [Rider], seen: [Observation?]) -> Size {
+  at = riders.find_where(rider => rider.name == lead_out.player) else return 0
+  is_charged = lead_out.is_on() and seen[at]?.deed == :led_out
+  if is_charged { riders[at].judged_by(lead_out.friend).price() } else { 0 }
 }
 
 // What a judge made of one rider in one second.
