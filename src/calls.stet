@@ -97,6 +97,7 @@ fn Race.end_lead_out(edit self, at: Size, ending: Ending) {
 
   lead_out = @lead_outs.granted[at]
   @lead_outs.end(at, ending)
+  if ending.is_falling_through() { _ = @refund(lead_out) }
   player = @rider(lead_out.player)?.body
   if player is not none { @tell(lead_out.player, :ended(lead_out.friend, ending)) }
   for edit rider in @riders {
@@ -110,6 +111,18 @@ fn Race.end_lead_out(edit self, at: Size, ending: Ending) {
       rider.orders.chosen_wheel = none
     }
   }
+}
+
+// Returns the credit that was really added.
+fn Race.refund(edit self, lead_out: LeadOut) -> Size {
+  var added: Size = 0
+  for edit rider in @riders {
+    if rider.name == lead_out.player {
+      added = rider.reputation[Int(lead_out.friend)].refund(lead_out.taken)
+    }
+  }
+
+  added
 }
 
 // The friend moves away from the player, or else toward the middle of the road.

@@ -42,6 +42,14 @@ pub type Ending =
   | spent
   | no_longer_a_friend
 
+// Only these bring the price back. Leaving or resuming doesn't, or reconnecting would give credit.
+pub fn Ending.is_falling_through(self) -> Bool {
+  match self {
+    :player_lifted | :friend_lifted | :out_of_sight | :spent | :no_longer_a_friend => true
+    :pulled_off | :canceled(_) | :left => false
+  }
+}
+
 pub data LeadOut {
   player: Text,
   friend: Bot,

@@ -155,33 +155,42 @@ fn Race.move_up(edit self, names: [Str], distance: Int) {
   for name in names { @get(name).body.distance += distance }
 }
 
-test "a lead-out that ends early frees the friend, and isn't given back" {
-  var race = led_out(110_000), requests = Map<Text, Request>()
-  ending = each(
-    Ending.canceled(:called_off),
-    Ending.canceled(:resumed),
-    Ending.player_lifted,
-    Ending.friend_lifted,
-    Ending.out_of_sight,
-    Ending.spent,
-    Ending.no_longer_a_friend,
-  )
+const early_endings: List<Ending> = [
+  :canceled(:called_off),
+  :canceled(:resumed),
+  :player_lifted,
+  :friend_lifted,
+  :out_of_sight,
+  :spent,
+  :no_longer_a_friend,
+]
+
+// Returns the requests for the second that will end Ann's lead-out in this way.
+fn Race.bring_about(edit self, ending: Ending) -> Map<Text, Request> {
+  var requests = Map<Text, Request>()
   match ending {
     :canceled(cancel) => requests["ann"] = Request { cancel }
     :player_lifted | :friend_lifted => {
-      race.add_friend(:ines)
-      race.add_friend(:lena)
-      race.move_up(["Piet", "Ines", "Lena"], if ending is :friend_lifted { 39_000 } else { 45_000 })
-      race.move_up(["Greta"], if ending is :friend_lifted { -4_000 } else { 0 })
+      @add_friend(:ines)
+      @add_friend(:lena)
+      @move_up(["Piet", "Ines", "Lena"], if ending is :friend_lifted { 39_000 } else { 45_000 })
+      @move_up(["Greta"], if ending is :friend_lifted { -4_000 } else { 0 })
     }
-    :out_of_sight => race.move_up(["Greta"], 4_801)
-    :spent => while race.get("Greta").legs.strength > 0 {
-      _ = race.get("Greta").legs.ride(1000, 0, 10, road.top_speed)
+    :out_of_sight => @move_up(["Greta"], 5_001 - @gap("ann", "Greta"))
+    :spent => while @get("Greta").legs.strength > 0 {
+      _ = @get("Greta").legs.ride(1000, 0, 10, road.top_speed)
     }
-    :no_longer_a_friend => race.get("ann").reputation[Int(Bot.greta)].turn_credit = -12_001
+    :no_longer_a_friend => @get("ann").reputation[Int(Bot.greta)].turn_credit = -12_001
     :pulled_off | :left => panic("these have tests of their own")
   }
 
+  requests
+}
+
+test "a lead-out that ends early frees the friend, and isn't given back" {
+  var race = led_out(110_000)
+  ending = each(early_endings)
+  requests = race.bring_about(ending)
   race.run(1, requests)
   expect race.heard("ann") == :ended(:greta, ending) and race.lead_outs.given_by(:greta) is none
   expect race.refusal(:named(:piet))
@@ -346,4 +355,122 @@ test "a lead-out only costs from 500 m, and only while the friend shelters the p
   race.run(1)
   expect race.credit("ann", :greta) == 25_000 - cost and race.lead_outs.granted[0].taken == cost
   expect race.credit("ann", :piet) == 25_000 and race.credit("bob", :greta) == 25_000
+}
+
+// ## Refunds
+
+// Ann had this much credit at 500 m, and has since had this many seconds in Greta's shelter.
+fn sheltered_for(seconds: Int, credit: Int = 22_000) -> Race {
+  var race = led_out(50_000, percent: 100)
+  race.get("ann").reputation[Int(Bot.greta)].turn_credit = credit
+  race.riders.retain(rider => rider.name != "bob")
+  for edit rider in race.riders { rider.body.speed = 1_300 }
+  race.run(seconds)
+  expect race.credit("ann", :greta) == max(credit - 1_000 * seconds, 0)
+  race
+}
+
+// Leaves Greta a joule, which she spends in the next second.
+fn Race.tire_greta(edit self) {
+  edit legs = @get("Greta").legs
+  while legs.strength > 1 { _ = legs.ride(1000, 251, 10, 1000) }
+}
+
+test "a lead-out that falls through gives back just what it took, in the second that it ends" {
+  credit = each(22_000, 9_400)
+  var race = sheltered_for(13, credit)
+  earlier = race.get("ann").account.received
+  race.tire_greta()
+  race.run(1)
+  expect race.lead_outs.granted[0].ending == :spent and race.credit("ann", :greta) == credit
+  expect race.lead_outs.granted[0].taken == min(credit, 14_000)
+  expect race.get("ann").shelter > 0
+  expect race.get("ann").account.received == earlier + race.get("ann").shelter
+
+  for _ in 0..10 {
+    race.hear(Map())
+    expect race.credit("ann", :greta) <= credit
+    race.run(1)
+  }
+}
+
+test "every early ending gives the price back, unless the player called it off or resumed" {
+  var race = sheltered_for(7)
+  ending = each(early_endings)
+  requests = race.bring_about(ending)
+  before = race.credit("ann", :greta)
+  race.hear(requests)
+  if race.lead_outs.granted[0].is_on() { race.run(1) }
+  expect race.lead_outs.granted[0].ending == ending
+  expect race.credit("ann", :greta) - before == if ending is :canceled(_) { 0 } else { 7_000 }
+}
+
+test "a lead-out is paid for in full at 250 m, even if the friend's strength ends in that second" {
+  var race = sheltered_for(17)
+  is_spent = each(false, true)
+  if is_spent { race.tire_greta() }
+  race.run(1)
+  expect (race.get("Greta").legs.strength == 0) == is_spent
+  expect race.heard("ann") == :ended(:greta, :pulled_off) and race.credit("ann", :greta) == 4_000
+}
+
+test "a player who sprints early, or calls it off, pays even if the friend then runs out" {
+  var race = sheltered_for(7)
+  ending = each(Ending.pulled_off, Ending.canceled(:called_off))
+  if ending is :pulled_off { race.get("ann").orders = sprinting }
+  race.hear(if ending is :pulled_off { Map() } else { race.bring_about(ending) })
+  expect race.heard("ann") == :ended(:greta, ending) and race.credit("ann", :greta) == 15_000
+
+  race.run(each(0, 2))
+  before = race.credit("ann", :greta)
+  race.hear(race.bring_about(:spent))
+  expect race.heard("ann") == :ended(:greta, ending) and race.credit("ann", :greta) == before
+}
+
+test "a lead-out only gives back its own price, and not last lap's" {
+  var race = sheltered_for(18)
+  expect race.heard("ann") == :ended(:greta, :pulled_off) and race.credit("ann", :greta) == 4_000
+
+  // Closing the sprint would clear last lap's from the list, so this moves the line on by hand.
+  race.riders = sheltered_for(0, credit: 12_000).riders
+  race.move_up(["ann", "Greta", "Piet"], road.lap)
+  race.sprint = race.sprint.next()
+  expect race.asks("ann", :named(:greta)) == :agreed(:greta)
+  race.run(4)
+  race.tire_greta()
+  race.run(1)
+  expect race.lead_outs.granted.map(lead_out => lead_out.taken) == [18_000, 5_000]
+  expect race.credit("ann", :greta) == 12_000
+}
+
+test "a lead-out that falls through in the second that the sprint closes gives its price back" {
+  var race = sheltered_for(5)
+  race.sprint.closes_at = race.second + each(0, 1, 2)
+  race.run(1)
+  race.tire_greta()
+  race.run(1)
+  expect race.sprint.number == 2 and race.credit("ann", :greta) == 22_000
+}
+
+test "a refund changes no other opinion, and no other lead-out" {
+  // Piet leads Bob out, from 90 m further back.
+  var race = approach(50_000)
+  race.add_friend(:greta, percent: 100, credit: 22_000)
+  race.add_friend(:piet, percent: 100, credit: 22_000, ahead: 0)
+  race.move_up(["bob", "Piet"], -9_000)
+  for edit rider in race.riders { rider.body.speed = 1_300 }
+  expect race.asks("ann", :named(:greta)) == :agreed(:greta)
+  expect race.asks("bob", :named(:piet)) == :agreed(:piet)
+  race.run(13)
+
+  var lasted = copy race
+  lasted.run(1)
+  race.tire_greta()
+  race.run(1)
+  expect race.lead_outs.given_by(:piet)?.taken == 6_000
+
+  // Before 500 m, Bob sat in for seven seconds in a group of two.
+  expect race.credit("bob", :piet) == 22_000 - 7 * 500 - 6_000
+  lasted.get("ann").reputation[Int(Bot.greta)].turn_credit += 14_000
+  expect race.riders.map(rider => rider.reputation) == lasted.riders.map(rider => rider.reputation)
 }

@@ -51,6 +51,13 @@ pub fn Opinion.after(self, deed: Deed, joules_to_me: Size) -> Opinion {
   Opinion { turn_credit, sheltered_me: @sheltered_me + joules_to_me }
 }
 
+// Gives back the price of a lead-out, as far as the limit allows. Returns what was really added.
+pub fn Opinion.refund(edit self, taken: Size) -> Size {
+  added = min(taken, most_credit - @turn_credit)
+  @turn_credit += added
+  added
+}
+
 // Everyone in a line shelters the rider behind for free, so shelter alone doesn't make a friend.
 pub fn Opinion.verdict(self) -> Verdict {
   if @turn_credit <= -passenger_debt { return :passenger }

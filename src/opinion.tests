@@ -26,3 +26,11 @@ test "a second of a lead-out takes up to a second of credit, and adds no debt" {
   (before, after) = each((22_000, 21_000), (1_000, 0), (400, 0), (0, 0), (-3_000, -3_000))
   expect Opinion { turn_credit: before }.after(:led_out, 0).turn_credit == after
 }
+
+test "a refund is exact, up to the limit on credit" {
+  (before, taken, added) =
+    each((0, 9_400, 9_400), (29_000, 4_000, 1_000), (30_000, 1, 0), (-13_000, 45_000, 43_000))
+  var opinion = Opinion { turn_credit: before, sheltered_me: 7 }
+  expect opinion.refund(taken) == added
+  expect opinion == Opinion { turn_credit: before + added, sheltered_me: 7 }
+}

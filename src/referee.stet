@@ -47,13 +47,39 @@ fn could_pay_for(was: Rider, now: Rider, wind: Wind) -> Bool {
 
 pub fn are_opinions_witnessed(before: Race, after: Race, rides: [Ride]) -> Bool {
   rides.all(ride => {
-    was = ride.was else return Bot.all.all(bot => ride.now.judged_by(bot).turn_credit <= 0)
-    if after.second == before.second { return ride.now.reputation == was.reputation }
+    now = ride.now
+    was = ride.was else return Bot.all.all(bot => {
+      now.judged_by(bot).turn_credit <= refundable(bot, now.name, before, after)
+    })
+
+    if after.second == before.second { return now.reputation == was.reputation }
     Bot.all.all(bot => {
-      ride.now.judged_by(bot) == was.judged_by(bot)
-        or (is_near(bot, was, rides) and is_credit_deserved(bot, was, ride.now))
+      if now.judged_by(bot) == was.judged_by(bot) { return true }
+      refund = refundable(bot, now.name, before, after)
+      is_just_a_refund(bot, was, now, refund)
+        or (is_near(bot, was, rides) and is_credit_deserved(bot, was, now, refund))
     })
   })
+}
+
+// What the judge had taken for a lead-out of this player that has fallen through in the change.
+pub fn refundable(bot: Bot, player: Str, before: Race, after: Race) -> Size {
+  was = before.lead_outs.granted.first_where(
+    one => one.friend == bot and one.ending is none and one.player == player
+  ) else return 0
+  is_kept = after.lead_outs.granted.any(now => {
+    now.player == player
+      and now.line == was.line
+      and now.ending is none | some(:pulled_off | :canceled(_) | :left)
+  })
+
+  if is_kept { 0 } else { was.taken }
+}
+
+// This needn't be in the judge's sight, since losing sight of the player is a reason for one.
+pub fn is_just_a_refund(bot: Bot, was: Rider, now: Rider, refund: Size) -> Bool {
+  gained = now.judged_by(bot).turn_credit - was.judged_by(bot).turn_credit
+  0 <= gained <= refund and now.judged_by(bot).sheltered_me == was.judged_by(bot).sheltered_me
 }
 
 pub fn is_near(bot: Bot, rider: Rider, rides: [Ride]) -> Bool {
@@ -62,13 +88,15 @@ pub fn is_near(bot: Bot, rider: Rider, rides: [Ride]) -> Bool {
   })
 }
 
-// Credit takes work in front that the judge watched, and only a sheltered rider can fall into debt.
-pub fn is_credit_deserved(bot: Bot, was: Rider, now: Rider) -> Bool {
+// Beyond a refund, credit takes work in front that the judge watched. Only a sheltered rider can
+// fall into debt.
+pub fn is_credit_deserved(bot: Bot, was: Rider, now: Rider, refund: Size) -> Bool {
   has_worked = was.seconds_in_front > 0
     and was.seconds_watched[Int(bot)] > 0
     and was.watts >= legs.sustainable_watts
   gained = now.judged_by(bot).turn_credit - was.judged_by(bot).turn_credit
-  gained == 0 or (0 < gained <= 1_000 and has_worked) or (-1_000 <= gained < 0 and now.shelter > 0)
+  earned = if has_worked { 1_000 } else { 0 }
+  0 <= gained <= refund + earned or (-1_000 <= gained < 0 and now.shelter > 0)
 }
 
 // ## Sprints

@@ -339,3 +339,54 @@ test "whatever players do, each gets one lead-out a sprint, from a friend who ha
     }
   }
 }
+
+// Ann has paid Greta for a few seconds of a lead-out.
+fn paying_greta() -> State {
+  var state = among_friends()
+  state.run(1, [("ann", Request { ask: :named(:greta) })])
+  while state.race.lead_outs.granted[0].taken < 3_000 {
+    expect state.race.lead_outs.granted[0].is_on()
+    state.run(1, [("ann", Request {})])
+  }
+
+  state
+}
+
+fn State.gretas_view(self) -> edit Opinion { @race.riders[bots.count].reputation[Int(Bot.greta)] }
+
+test "a player who leaves during a lead-out gets nothing back, then or on their return" {
+  var state = paying_greta()
+  ann = state.race.riders[bots.count]
+  state.run(2, [])
+  expect state.race.lead_outs.granted[0].ending == :left and state.rider("ann") == ann
+  state.run(1, [("ann", Request { cancel: :resumed })])
+  expect state.gretas_view().turn_credit <= ann.judged_by(:greta).turn_credit
+}
+
+type Windfall = too_much | twice | still_on | delivered | called_off | from_another
+
+test "the store's rules allow a lead-out's own price back once, and only if it has fallen through" {
+  var before = paying_greta(), request = Request {}
+  windfall = each(Windfall.all)
+  match windfall {
+    :delivered => request = riding_at(10)
+    :called_off => request.cancel = :called_off
+    :still_on => {}
+    :too_much | :twice | :from_another => before.race.riders[Int(Bot.greta)].body.distance += 6_000
+  }
+
+  if windfall is :twice { before.run(1, [("ann", request)]) }
+  var after = copy before
+  after.run(1, [("ann", request)])
+  if windfall is :too_much {
+    expect after.gretas_view().turn_credit
+      == before.gretas_view().turn_credit + before.race.lead_outs.granted[0].taken
+    after.gretas_view().turn_credit += 1
+  } else {
+    judge = Int(if windfall is :from_another { Bot.piet } else { Bot.greta })
+    after.race.riders[bots.count].reputation[judge].turn_credit =
+      before.race.riders[bots.count].reputation[judge].turn_credit + 1_001
+  }
+
+  expect not are_opinions_witnessed(before, after)
+}

@@ -67,7 +67,7 @@ proof fn opinions_are_witnessed(
   prove every at in 0..start.size { gifts[at].is_empty() or after.riders[at].shelter > 0 }
   prove every at in 0..start.size {
     every bot: Bot {
-      referee.is_credit_deserved(bot, start[at], after.riders[at])
+      referee.is_credit_deserved(bot, start[at], after.riders[at], 0)
         and (after.riders[at].judged_by(bot) == start[at].judged_by(bot)
           or witness.is_watched_by(bot, start[at], start))
     }
