@@ -97,9 +97,15 @@ fn Race.end_lead_out(edit self, at: Size, ending: Ending) {
 
   lead_out = @lead_outs.granted[at]
   @lead_outs.end(at, ending)
-  if ending.is_falling_through() { _ = @refund(lead_out) }
+  added = if ending.is_falling_through() { @refund(lead_out) } else { 0 }
+  event: Event = if added > 0 {
+    :refunded(lead_out.friend, ending, added)
+  } else {
+    :ended(lead_out.friend, ending)
+  }
+
   player = @rider(lead_out.player)?.body
-  if player is not none { @tell(lead_out.player, :ended(lead_out.friend, ending)) }
+  if player is not none { @tell(lead_out.player, event) }
   for edit rider in @riders {
     if rider.bot == lead_out.friend {
       rider.orders = if ending is :pulled_off and player is some(body) {

@@ -152,7 +152,15 @@ fn describe(event: Event) -> Text {
     :answered(:agreed(friend)) => "{friend.title} will lead you out."
     :answered(:refused(reason)) => explain(reason)
     :ended(friend, ending) => describe_ending(ending, friend.title)
+    :refunded(friend, ending, added) =>
+      describe_ending(ending, friend.title) + describe_refund(added)
   }
+}
+
+fn describe_refund(milliseconds: Size) -> Text {
+  seconds = milliseconds / 1_000
+  if seconds == 0 { return "" }
+  " You get {seconds.with_noun("second", "seconds")} of credit back."
 }
 
 fn describe_ending(ending: Ending, friend: Str) -> Text {

@@ -365,6 +365,96 @@ test "the hint to chase names a friend's wheel too, and typing it keeps the lead
   expect ride.run_to(25_000).contains("* Greta pulls off. Go!")
 }
 
+// ## Refunds
+
+const greta_is_spent = "* Your lead-out is over, since Greta has run out of strength."
+
+fn Ride.credit(self) -> edit Opinion { @get("ann").reputation[Int(Bot.greta)] }
+
+// Greta has agreed to lead Ann out, and Ann is 500 m from the line with this much credit.
+fn led_from_500_m(credit: Int) -> Ride {
+  var ride = line_of(["Greta", "ann"], 90_000)
+  expect ride.run(1, "leadout").contains("* Greta will lead you out.")
+  _ = ride.jump_to(50_000)
+  ride.credit().turn_credit = credit
+  ride
+}
+
+// Greta spends her last joule in one more second. Returns what Ann is told of her lead-out.
+fn Ride.run_out(edit self) -> Text {
+  edit legs = @get("Greta").legs
+  while legs.strength > 1 { _ = legs.ride(1000, 251, 10, 1000) }
+  @get("Greta").body.speed -= 50
+  @run(1).lines().filter(line => line.contains("lead-out")).join("\n")
+}
+
+test "a player hears how much credit came back, rounded down, unless it's under a second" {
+  (credit, more) = each(
+    (22_000, " You get 14 seconds of credit back."),
+    (9_400, " You get 9 seconds of credit back."),
+    (1_999, " You get 1 second of credit back."),
+    (1_000, " You get 1 second of credit back."),
+    (999, ""),
+    (0, ""),
+    (-3_000, ""),
+  )
+  var ride = led_from_500_m(credit)
+  _ = ride.run(13)
+  expect ride.run_out() == greta_is_spent + more and ride.credit().turn_credit == credit
+  expect not ride.run(5).contains("credit back")
+}
+
+test "after a refund, the account shows the credit again, and all the shelter" {
+  var ride = led_from_500_m(22_000), received = ride.get("ann").account.received
+  for second in 1..=14 {
+    _ = if second < 14 { ride.run(1) } else { ride.run_out() }
+    received += ride.get("ann").shelter
+  }
+
+  expect ride.get("ann").account.received == received
+  expect screens.account(ride.get("ann"), []).contains("friend: you're 22 s in credit")
+}
+
+test "a player who has earned credit since is only given, and told, what the limit leaves room for" {
+  var ride = led_from_500_m(30_000)
+  _ = ride.run(4)
+  expect ride.credit().turn_credit == 26_000
+
+  // Ann takes a turn just ahead of Greta, who watches it and is sheltered by it.
+  while ride.credit().turn_credit < 29_000 {
+    ride.get("ann").body.distance = ride.get("Greta").body.distance + pilot.wheel_gap
+    ride.get("ann").body.lane = ride.get("Greta").body.lane
+    _ = ride.run(1, "pull")
+    expect ride.race.lead_outs.given_by(:greta)?.taken == 4_000
+  }
+
+  expect ride.credit().turn_credit == 29_000
+  ride.get("ann").body.lane = 7
+  expect ride.run_out() == greta_is_spent + " You get 1 second of credit back."
+  expect ride.credit().turn_credit == 30_000
+}
+
+test "a lead-out that falls through before 500 m gives nothing back, and still counts" {
+  var ride = line_of(["Greta", "Piet", "ann"], 90_000)
+  expect ride.run(1, "leadout greta").contains("* Greta will lead you out.")
+  _ = ride.jump_to(63_200)
+
+  // Greta only rides hard this far out if she has to come past Ann.
+  ride.get("Greta").body.distance = ride.get("ann").body.distance - 1_000
+  credit = ride.credit().turn_credit
+  expect ride.run_out() == greta_is_spent and ride.credit().turn_credit <= credit
+  _ = ride.jump_to(59_000)
+  expect ride.run(1, "leadout") == "* You've already been granted a lead-out for this sprint.\n"
+}
+
+test "a player who calls it off hears of no refund, then or when the friend runs out" {
+  var ride = led_from_500_m(22_000)
+  _ = ride.run(7)
+  ride.get("ann").body.lane = 1
+  expect ride.run(2, "leadout off").contains("* Your lead-out is over, since you called it off.\n")
+  expect ride.run_out() == "" and ride.credit().turn_credit <= 15_000
+}
+
 // ## Any play
 
 table Move   | typed: Str {

@@ -3,7 +3,11 @@
 import ./bots { Bot }
 import ./lead_outs { Answer, Ending }
 
-pub type Event = lost_wheel(Text) | answered(Answer) | ended(Bot, Ending)
+pub type Event =
+  | lost_wheel(Text)
+  | answered(Answer)
+  | ended(Bot, Ending)
+  | refunded(Bot, Ending, Size)  // It ended, and this many milliseconds of credit came back.
 
 type Kind = lost_wheel | agreement | refusal | ending
 
@@ -12,7 +16,7 @@ fn Event.kind(self) -> Kind {
     :lost_wheel(_) => :lost_wheel
     :answered(:agreed(_)) => :agreement
     :answered(:refused(_)) => :refusal
-    :ended(_, _) => :ending
+    :ended(_, _) | :refunded(_, _, _) => :ending
   }
 }
 
