@@ -795,6 +795,35 @@ test "a friend whose player hangs up is free for another, even after a restart" 
   })
 }
 
+test "a player whose friend runs out of strength gets one refund, however they come back" {
+  with_old_race(main, true, () => {
+    come_back("ann")
+    expect answers("ann", "watch 1\nleadout greta", "* Greta will lead you out.")
+
+    // Greta tires herself by staying ahead of an attack.
+    type_at(700, "attack")
+    type_at(560, "follow 10")
+    _ = ride_until("", second => second.meters_to_go <= 500)
+    at_500_m = credit("ann", "Greta")
+    end = ride_until("", second => second.text.contains("Your lead-out is over"))
+    expect end.text.contains("Greta has run out of strength. You get 9 seconds of credit back.\n")
+    expect credit("ann", "Greta") == at_500_m
+
+    interruption = each(Interruption.all)
+    match interruption {
+      :hang_up => close("ann")
+      :second_connection => {}
+      :restart => send_sigterm()
+      :crash => kill()
+      :power_cut => power_loss()
+    }
+
+    if interruption is :restart | :crash | :power_cut { start([]) }
+    heard = ask("again", "resume ann {"a".repeat(32)}", " m to go | ") + listen("again", 1s)
+    expect not heard.contains("credit back") and credit("again", "Greta") == at_500_m
+  })
+}
+
 // ## A race that was saved before there were refunds
 
 // This is the same race a minute later. Greta is leading Ann out, 416 m from the line, and has been

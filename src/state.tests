@@ -276,6 +276,30 @@ type Friend = ines | marco | greta
 
 fn Friend.bot(self) -> Bot { Bot.from_name(@name) else panic("it's a computer rider") }
 
+fn Deed.request(self, player: Player, edit connected: Set<Player>) -> Request {
+  match self {
+    :leave => {
+      _ = connected.swap_remove(player)
+      Request {}
+    }
+    :come_back => {
+      connected.add(player)
+      Request { pace: (:follow, 8), cancel: :resumed }
+    }
+    :ask(some(friend)) => Request { ask: :named(friend.bot()) }
+    :ask(none) => Request { ask: :anyone }
+    :call_off => Request { cancel: :called_off }
+    :pick(friend) => Request { pace: (:follow, 9), chosen_wheel: friend.bot().title }
+    :order(request) => request
+    :ride_on => Request {}
+  }
+}
+
+// Runs a second in which only this player has typed anything.
+fn State.step_with(edit self, connected: Set<Player>, player: Player, request: Request) {
+  @run(1, connected.map(one => (copy one.name, if one == player { request } else { Request {} })))
+}
+
 // Three players are among friends, about 700 m from the line.
 fn among_friends() -> State {
   var state = State {}
@@ -295,32 +319,10 @@ test "whatever players do, each gets one lead-out a sprint, from a friend who ha
 ) {
   var state = among_friends(), connected = Set.of(Player.all), granted = Set<(Text, Size)>()
   for (player, deed) in steps {
-    var request = Request {}
-    match deed {
-      :leave => _ = connected.swap_remove(player)
-      :come_back => {
-        connected.add(player)
-        request = Request { pace: (:follow, 8), cancel: :resumed }
-      }
-      :ask(friend) => request.ask = if friend is some(named) {
-        :named(named.bot())
-      } else {
-        :anyone
-      }
-      :call_off => request.cancel = :called_off
-      :pick(friend) => request = Request { pace: (:follow, 9), chosen_wheel: friend.bot().title }
-      :order(any_request) => request = any_request
-      :ride_on => {}
-    }
-
+    var request = deed.request(player, edit connected)
     for _ in 0..3 {
       before = copy state
-      state.run(
-        1,
-        connected.map(
-          each_one => (copy each_one.name, if each_one == player { request } else { Request {} })
-        ),
-      )
+      state.step_with(connected, player, request)
       request = Request {}
       for message in state.race.messages {
         if message.event is :answered(:agreed(_)) and message.second == before.race.second {
@@ -389,4 +391,73 @@ test "the store's rules allow a lead-out's own price back once, and only if it h
   }
 
   expect not are_opinions_witnessed(before, after)
+}
+
+fn State.shelter_from(self, friend: Bot, player: Str) -> Size {
+  @partners.of(player).first_where(partner => partner.name == friend.title)?.account.received else 0
+}
+
+// Each player has a friend just ahead, who has this much strength left at 510 m from the line.
+data Train { credit: Int where 0 <= it <= 30_000, joules: Int where 1 <= it <= 2_500 }
+
+fn three_lead_outs(trains: [Train; 3]) -> State {
+  var state = among_friends()
+  state.run(1, Player.all.map(player => {
+    (copy player.name, Request { ask: :named(Friend.all[Int(player)].bot()) })
+  }))
+
+  for edit rider in state.race.riders { rider.body.distance += 17_000 }
+
+  for at, train in trains {
+    body = road.Body { distance: road.lap - 51_000, lane: 1 + 3 * at, speed: 1_200 }
+    state.race.riders[bots.count + at].body = body
+    state.race.riders[bots.count + at].reputation[at].turn_credit = train.credit
+    edit friend = state.race.riders[at]
+    friend.body = road.Body { ..body, distance: body.distance + 200 }
+    while friend.legs.strength > train.joules {
+      excess = min(friend.legs.strength - train.joules, 650)
+      _ = friend.legs.ride(1000, 250 + excess, 10, 1000)
+    }
+  }
+
+  state
+}
+
+type Steps = List<(Player, Deed)> where 4 <= it.size <= 8
+
+// This keeps its own tally of each price, from the players' accounts.
+test "whatever players do, a lead-out only gives back its own price, once, if it falls through" (
+  trains: [Train; 3],
+  steps: Steps,
+) {
+  var state = three_lead_outs(trains), connected = Set.of(Player.all), paid = [0; 3]
+  for (player, deed) in steps {
+    var request = deed.request(player, edit connected)
+    for _ in 0..3 {
+      before = copy state
+      state.step_with(connected, player, replace(edit request, Request {}))
+      for at, earlier in before.race.lead_outs.granted.first_items(3) {
+        was = before.rider(earlier.player) else panic("they've ridden")
+        now = state.rider(earlier.player) else panic("they've ridden")
+        (from, to) =
+          (was.judged_by(earlier.friend).turn_credit, now.judged_by(earlier.friend).turn_credit)
+        ending = state.race.lead_outs.granted[at].ending
+        is_ridden = earlier.is_on()
+          and ending is not some(:canceled(_) | :left)
+          and not now.orders.is_sprint()
+        is_charged = is_ridden
+          and was.body.distance >= road.lap - 50_000
+          and state.shelter_from(earlier.friend, now.name)
+            > before.shelter_from(earlier.friend, now.name)
+        price = if is_charged { from.clamp(0, 1_000) } else { 0 }
+        paid[at] += price
+
+        // Any other second may be a turn, or sitting in.
+        least = from - if is_charged { price } else if now.shelter > 0 { 1_000 } else { 0 }
+        most = from + if is_charged { -price } else if was.seconds_in_front > 0 { 1_000 } else { 0 }
+        back = if is_ridden and ending is not none | some(:pulled_off) { paid[at] } else { 0 }
+        expect min(least + back, 30_000) <= to <= most + back
+      }
+    }
+  }
 }
