@@ -1,53 +1,88 @@
 // Hears the players' calls for lead-outs, and ends those that are over.
 part of race
 
-// Nothing but orders has changed. Nobody has begun to sprint, and no player has stopped.
-spec fn differ_only_in_orders(before: [Rider], after: [Rider]) -> Bool {
+// Nothing but orders and opinions has changed. Nobody has begun to sprint, and no player has
+// stopped.
+pub spec fn ride_alike(before: [Rider], after: [Rider]) -> Bool {
   before.size == after.size and every at in 0..after.size {
     (was, now) = (before[at], after[at])
-    identical(now, Rider { ..was, orders: now.orders })
+    identical(now, Rider { ..was, orders: now.orders, reputation: now.reputation })
       and keeps_sprinting(was, now)
       and (is_sprinting(was) or not is_sprinting(now))
   }
 }
 
+spec fn differ_only_in_orders(before: [Rider], after: [Rider]) -> Bool {
+  ride_alike(before, after)
+    and every at in 0..after.size { identical(after[at].reputation, before[at].reputation) }
+}
+
+// Opinions have only changed by the refunds for the lead-outs that have fallen through.
+pub spec fn differ_only_in_orders_and_refunds(before: Race, after: Race) -> Bool {
+  ride_alike(before.riders, after.riders) and every at in 0..after.riders.size {
+    every bot: Bot {
+      refund = fair_play.refund_due(bot, before.riders[at].name, before.lead_outs, after.lead_outs)
+      fair_play.is_refunded(bot, before.riders[at], after.riders[at], refund)
+    }
+  }
+}
+
 // Each lead-out is still in its place, though it may have ended.
-spec fn are_kept(before: [LeadOut], after: [LeadOut]) -> Bool {
+pub spec fn are_kept(before: [LeadOut], after: [LeadOut]) -> Bool {
   before.size <= after.size and every at in 0..before.size {
     after[at] == LeadOut { ..before[at], ending: before[at].ending else after[at].ending }
   }
 }
 
-proof fn orders_hide_nobody(lead_outs: [LeadOut], before: [Rider], after: [Rider]) {
-  require differ_only_in_orders(before, after)
-  require fair_play.are_for_friends_in_sight(lead_outs, before)
-  claim fair_play.are_for_friends_in_sight(lead_outs, after)
+pub spec fn are_new_ones_unpaid(before: [LeadOut], after: [LeadOut]) -> Bool {
+  every at in before.size..after.size { after[at].taken == 0 }
+}
+
+proof fn endings_hide_nobody(before: Race, after: Race) {
+  require differ_only_in_orders_and_refunds(before, after)
+  require fair_play.are_for_friends_in_sight(after.lead_outs.granted, before.riders)
+  claim fair_play.are_for_friends_in_sight(after.lead_outs.granted, after.riders)
 }
 
 // This comes before each second. Lead-outs end first, which frees their friends for others.
 pub fn Race.hear(edit self, requests: Map<Text, Request>) {
-  claim differ_only_in_orders(old @riders, @riders)
+  claim differ_only_in_orders_and_refunds(old self, self)
   claim fair_play.are_for_friends_in_sight(@lead_outs.granted, @riders)
   claim are_kept(old @lead_outs.granted, @lead_outs.granted)
+  claim are_new_ones_unpaid(old @lead_outs.granted, @lead_outs.granted)
 
   for at in 0..@lead_outs.granted.size {
+    invariant differ_only_in_orders_and_refunds(old self, self)
+
     lead_out = @lead_outs.granted[at]
     if lead_out.is_on() and requests.get(lead_out.player)?.cancel is some(cancel) {
+      spec earlier = self
       @end_lead_out(at, :canceled(cancel))
+      proof refunds_add_up(old self, earlier, self)
     }
   }
 
+  spec canceled = self
   @review_lead_outs(lifted: [])
+  proof refunds_add_up(old self, canceled, self)
+  spec reviewed = self
 
   // The riders are listed by who has been on the road longest.
   for at in 0..@riders.size {
+    invariant differ_only_in_orders(reviewed.riders, @riders)
+    invariant reviewed.lead_outs.granted.is_prefix_of(@lead_outs.granted)
+
     if requests.get(@riders[at].name)?.ask is some(ask) { @answer(at, ask) }
   }
+
+  proof nothing_is_refunded(reviewed, self)
+  proof refunds_add_up(old self, reviewed, self)
 }
 
 fn Race.answer(edit self, at: Size, ask: Ask) {
   claim differ_only_in_orders(old @riders, @riders)
-  claim are_kept(old @lead_outs.granted, @lead_outs.granted)
+  claim (old @lead_outs.granted).is_prefix_of(@lead_outs.granted)
+  claim are_new_ones_unpaid(old @lead_outs.granted, @lead_outs.granted)
   claim if fair_play.are_for_friends_in_sight(old @lead_outs.granted, old @riders) {
     fair_play.are_for_friends_in_sight(@lead_outs.granted, @riders)
   }
@@ -60,7 +95,7 @@ fn Race.answer(edit self, at: Size, ask: Ask) {
 // This comes after each second. `lifted` has the names of those whom the broom wagon has just
 // moved.
 fn Race.review(edit self, lifted: [Text]) {
-  claim differ_only_in_orders(old @riders, @riders)
+  claim differ_only_in_orders_and_refunds(old self, self)
   claim fair_play.are_for_friends_in_sight(@lead_outs.granted, @riders)
   claim are_kept(old @lead_outs.granted, @lead_outs.granted)
 
@@ -70,25 +105,32 @@ fn Race.review(edit self, lifted: [Text]) {
 }
 
 fn Race.review_lead_outs(edit self, lifted: [Text]) {
-  claim differ_only_in_orders(old @riders, @riders)
+  claim differ_only_in_orders_and_refunds(old self, self)
   claim fair_play.are_for_friends_in_sight(@lead_outs.granted, @riders)
   claim are_kept(old @lead_outs.granted, @lead_outs.granted)
 
   endings = @lead_outs.granted.map(lead_out => lead_out.due_ending(@riders, lifted))
   for at, due in endings {
+    invariant differ_only_in_orders_and_refunds(old self, self)
     invariant every done in 0..at {
       endings[done] is none or @lead_outs.granted[done].ending is not none
     }
 
-    if @lead_outs.granted[at].is_on() and due is some(ending) { @end_lead_out(at, ending) }
+    if @lead_outs.granted[at].is_on() and due is some(ending) {
+      spec earlier = self
+      @end_lead_out(at, ending)
+      proof refunds_add_up(old self, earlier, self)
+    }
   }
 
-  // The endings were worked out before any orders changed, which moves nobody out of sight.
-  proof orders_hide_nobody(@lead_outs.granted, old @riders, @riders)
+  // The endings were worked out before any orders or refunds, which cost nobody a friend in sight.
+  proof endings_hide_nobody(old self, self)
 }
 
 fn Race.end_lead_out(edit self, at: Size, ending: Ending) {
-  claim differ_only_in_orders(old @riders, @riders)
+  // Ending one again would refund it twice.
+  proved require at < @lead_outs.granted.size and @lead_outs.granted[at].is_on()
+  claim differ_only_in_orders_and_refunds(old self, self)
   claim @lead_outs.granted.size == old @lead_outs.granted.size
   claim every other in 0..@lead_outs.granted.size {
     was = old @lead_outs.granted[other]
@@ -121,6 +163,19 @@ fn Race.end_lead_out(edit self, at: Size, ending: Ending) {
 
 // Returns the credit that was really added.
 fn Race.refund(edit self, lead_out: LeadOut) -> Size {
+  claim ride_alike(old @riders, @riders)
+  claim every at in 0..@riders.size {
+    every bot: Bot {
+      is_due = bot == lead_out.friend and @riders[at].name == lead_out.player
+      fair_play.is_refunded(
+        bot,
+        old @riders[at],
+        @riders[at],
+        if is_due { lead_out.taken } else { 0 },
+      )
+    }
+  }
+
   var added: Size = 0
   for edit rider in @riders {
     if rider.name == lead_out.player {

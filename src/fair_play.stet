@@ -1,6 +1,7 @@
 // The rules that a second of the race has to keep, for `Race.advance` to claim. None of this runs.
 // `before` and `after` have the same riders in the same order, and `gifts` has what each received.
-import ./lead_outs { LeadOut }
+import ./bots { Bot }
+import ./lead_outs { LeadOut, LeadOuts }
 import ./legs
 import ./rider { Rider }
 import ./road { Wind }
@@ -105,6 +106,38 @@ pub spec fn are_remembered(before: [LeadOut], after: [LeadOut], line: Int) -> Bo
         and (was.ending is none or now.ending == was.ending)
     }
   }
+}
+
+// It wasn't delivered, and the player didn't end it by calling it off, leaving or resuming.
+pub spec fn has_fallen_through(lead_out: LeadOut) -> Bool {
+  lead_out.ending is not none | some(:pulled_off | :canceled(_) | :left)
+}
+
+// All that the computer rider has taken for a lead-out of this player, if that was on `before` and
+// has fallen through `after`.
+pub spec fn refund_due(bot: Bot, player: Str, before: LeadOuts, after: LeadOuts) -> Int {
+  claim result >= 0
+
+  was = before.granted.first_where(one => {
+    one.ending is none and one.friend == bot and one.player == player
+  }) else return 0
+
+  now = after.granted.first_where(one => one.player == player and one.line == was.line)
+    else return 0
+  if has_fallen_through(now) { now.taken } else { 0 }
+}
+
+// The computer rider's opinion has gained that much credit, up to the limit, and nothing else.
+pub spec fn is_refunded(bot: Bot, was: Rider, now: Rider, refund: Int) -> Bool {
+  now.judged_by(bot).turn_credit == min(was.judged_by(bot).turn_credit + refund, 30_000)
+    and now.judged_by(bot).sheltered_me == was.judged_by(bot).sheltered_me
+}
+
+// What the computer rider has taken for a lead-out of this player that's still on.
+pub spec fn at_stake(bot: Bot, player: Str, lead_outs: LeadOuts) -> Int {
+  lead_outs.granted.first_where(one => {
+    one.ending is none and one.friend == bot and one.player == player
+  })?.taken else 0
 }
 
 // ## Sprints

@@ -94,6 +94,11 @@ pub fn LeadOuts.given_to(self, player: Rider) -> read LeadOut? {
 // `prices` has what each lead-out has just taken.
 pub fn LeadOuts.record(edit self, prices: [Size]) {
   require prices.size == @granted.size
+  claim @granted.size == old @granted.size
+  claim every at in 0..@granted.size {
+    (was, now) = (old @granted[at], @granted[at])
+    now == LeadOut { ..was, taken: now.taken } and now.taken == was.taken + prices[at]
+  }
 
   for at, price in prices { @granted[at].taken += price }
 }

@@ -53,6 +53,9 @@ pub fn Opinion.after(self, deed: Deed, joules_to_me: Size) -> Opinion {
 
 // Gives back the price of a lead-out, as far as the limit allows. Returns what was really added.
 pub fn Opinion.refund(edit self, taken: Size) -> Size {
+  claim @turn_credit == min(old @turn_credit + taken, 30_000)
+  claim result == @turn_credit - old @turn_credit
+
   added = min(taken, most_credit - @turn_credit)
   @turn_credit += added
   added

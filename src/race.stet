@@ -1,5 +1,5 @@
 // The riders who are on the road, and one second of their race. Nothing here waits or uses a port.
-part calls, finish_line, wheels
+part calls, finish_line, proofs/refunds, wheels
 
 import random
 import ./bots { Bot }
@@ -87,12 +87,17 @@ pub fn Race.advance(edit self, edit dice: random.Rng) -> List<List<Gift>> {
   claim fair_play.is_credited(result, old @riders, @riders)
   claim fair_play.balance_of(@riders) == fair_play.balance_of(old @riders)
 
-  // Each computer rider's opinion of everyone moves by just what it saw.
+  // Each computer rider's opinion of everyone moves by just what it saw, and by the refund for a
+  // lead-out of its own that falls through.
   claim every at in 0..@riders.size {
     every bot: Bot {
-      witness.is_remembered(bot, at, @riders[at], old @riders, result, old @lead_outs)
+      refund = fair_play.refund_due(bot, @riders[at].name, old @lead_outs, @lead_outs)
+      witness.is_remembered(bot, at, @riders[at], old @riders, result, old @lead_outs, refund)
     }
   }
+
+  // What a lead-out has taken is just the credit that it has cost the player.
+  claim witness.are_prices_counted(old @lead_outs, @lead_outs, old @riders, result)
 
   // Nobody rides harder than their strength can pay for.
   claim every at in 0..@riders.size {
@@ -166,10 +171,23 @@ pub fn Race.advance(edit self, edit dice: random.Rng) -> List<List<Gift>> {
   spec contested = @sprint
   if @sprint.is_over(@second) { @close_sprint(edit dice) }
   lifted = sweep(edit @riders, @sprint.line)
-  @review(lifted)
   prove every at in 0..@riders.size {
     identical(@riders[at].reputation, judged[at].reputation)
       and identical(@riders[at].seconds_watched, judged[at].seconds_watched)
+  }
+
+  spec unreviewed = @lead_outs
+  prove are_on_in(old @lead_outs, unreviewed) and are_on_in(unreviewed, old @lead_outs)
+  prove witness.are_prices_counted(old @lead_outs, unreviewed, old @riders, gifts)
+  prove fair_play.are_remembered(old @lead_outs.granted, unreviewed.granted, @sprint.line)
+  @review(lifted)
+  prove every at in 0..@riders.size {
+    every bot: Bot {
+      fair_play.refund_due(bot, @riders[at].name, old @lead_outs, @lead_outs)
+        == fair_play.refund_due(bot, @riders[at].name, unreviewed, @lead_outs)
+    }
+  } by {
+    refund_is_the_same(bot, @riders[at].name, old @lead_outs, unreviewed, @lead_outs)
   }
 
   prove identical(@since(old @sprint), contested)

@@ -7,7 +7,6 @@ import server/saved_state
 import server/store
 import ./bots { Bot }
 import ./fair_play
-import ./lead_outs { LeadOuts }
 import ./partners { Partners }
 import ./pilot { Orders }
 import ./race { Race }
@@ -209,22 +208,17 @@ pub fn State.advance(edit self, requests: Map<Text, Request>, edit dice: random.
   claim if (old self).is_valid() { are_points_earned(old self, self) }
 
   @line_up(requests)
+  spec lined_up = self
   @race.hear(requests)
-  spec start = self
+  spec start = @race
   gifts = @race.advance(edit dice)
   @partners.record(@race.riders, gifts)
   proof if (old self).is_valid() {
+    all = rides(old self, self)
     shelter_is_credited(old self, self)
-    rides_begin_at(old self, start, self)
-    strength_is_earned(old @race, start.race.riders, @race, gifts, rides(old self, self))
-    opinions_are_witnessed(
-      old @race,
-      start.race.riders,
-      @race,
-      gifts,
-      start.race.lead_outs,
-      rides(old self, self),
-    )
-    points_are_earned(old @race, start.race.riders, @race, rides(old self, self))
+    rides_begin_at(old self, lined_up, self)
+    strength_is_earned(old @race, lined_up.race.riders, start.riders, @race, gifts, all)
+    opinions_are_witnessed(old @race, lined_up.race, start, @race, gifts, all)
+    points_are_earned(old @race, lined_up.race.riders, start.riders, @race, all)
   }
 }

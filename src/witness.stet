@@ -88,7 +88,8 @@ spec fn scene(bot: Bot, riders: [Rider], gifts: [List<Gift>], lead_outs: LeadOut
   }
 }
 
-// Whether `now` is `riders[at]`, as the computer rider should remember them after the second.
+// Whether `now` is `riders[at]`, as the computer rider should remember them after the second, in
+// which it gave them back `refund`.
 pub spec fn is_remembered(
   bot: Bot,
   at: Int,
@@ -96,13 +97,55 @@ pub spec fn is_remembered(
   riders: [Rider],
   gifts: [List<Gift>],
   lead_outs: LeadOuts,
+  refund: Int,
 ) -> Bool {
   seen = scene(bot, riders, gifts, lead_outs)
   was = riders.get(at) else return false
-  now.judged_by(bot).turn_credit == seen.credit_after(at, was.judged_by(bot).turn_credit)
+  credit = seen.credit_after(at, was.judged_by(bot).turn_credit)
+  now.judged_by(bot).turn_credit == min(credit + refund, 30_000)
     and now.judged_by(bot).sheltered_me == was.judged_by(bot).sheltered_me + seen.joules_from(at)
     and now.seconds_watched[Int(bot)]
       == if seen.sees(at) { was.seconds_watched[Int(bot)] + 1 } else { 0 }
+}
+
+// The credit that `riders[at]` loses in this second by being charged for the judge's lead-out.
+pub spec fn charge_on(
+  bot: Bot,
+  at: Int,
+  riders: [Rider],
+  gifts: [List<Gift>],
+  lead_outs: LeadOuts,
+) -> Int {
+  seen = scene(bot, riders, gifts, lead_outs)
+  rider = riders.get(at) else return 0
+  credit = rider.judged_by(bot).turn_credit
+  if seen.charges(at) { credit - seen.credit_after(at, credit) } else { 0 }
+}
+
+pub spec fn price_paid(
+  lead_out: LeadOut,
+  riders: [Rider],
+  gifts: [List<Gift>],
+  lead_outs: LeadOuts,
+) -> Int {
+  at = riders.find_where(rider => rider.name == lead_out.player) else return 0
+  if lead_out.ending is none { charge_on(lead_out.friend, at, riders, gifts, lead_outs) } else { 0 }
+}
+
+// Each lead-out in `after` is one of those `before`, and has taken just this second's price more.
+pub spec fn are_prices_counted(
+  before: LeadOuts,
+  after: LeadOuts,
+  riders: [Rider],
+  gifts: [List<Gift>],
+) -> Bool {
+  every now in after.granted {
+    any was in before.granted {
+      (now.player, now.friend, now.line) == (was.player, was.friend, was.line)
+        and (was.ending is none or now.ending == was.ending)
+        and now.taken == was.taken + price_paid(was, riders, gifts, before)
+    }
+  }
 }
 
 // Take any two seconds that look the same from the judge's saddle. Whatever else differs, such as
@@ -161,8 +204,13 @@ pub fn watch(edit riders: [Rider], gifts: [List<Gift>], lead_outs: LeadOuts) -> 
 
   claim every at in 0..riders.size {
     every bot: Bot {
-      is_remembered(bot, at, riders[at], old riders, gifts, lead_outs)
+      is_remembered(bot, at, riders[at], old riders, gifts, lead_outs, 0)
     }
+  }
+
+  claim result.size == lead_outs.granted.size
+  claim every at in 0..result.size {
+    result[at] == price_paid(lead_outs.granted[at], old riders, gifts, lead_outs)
   }
 
   observations = Bot.all.map(bot => observe(bot, riders, gifts, lead_outs))
