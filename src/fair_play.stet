@@ -133,11 +133,35 @@ pub spec fn is_refunded(bot: Bot, was: Rider, now: Rider, refund: Int) -> Bool {
     and now.judged_by(bot).sheltered_me == was.judged_by(bot).sheltered_me
 }
 
-// What the computer rider has taken for a lead-out of this player that's still on.
-pub spec fn at_stake(bot: Bot, player: Str, lead_outs: LeadOuts) -> Int {
-  lead_outs.granted.first_where(one => {
-    one.ending is none and one.friend == bot and one.player == player
-  })?.taken else 0
+// The player's credit with the computer rider, and all that they could yet get back from it.
+spec fn prospects(bot: Bot, player: Rider, lead_outs: LeadOuts) -> Int {
+  on = lead_outs.granted.first_where(one => {
+    one.ending is none and one.friend == bot and one.player == player.name
+  })
+
+  player.judged_by(bot).turn_credit + (on?.taken else 0)
+}
+
+// Those only grow by work in front, so nothing can come back that wasn't taken, or come twice. And
+// they lose the whole price of a lead-out that's delivered.
+pub spec fn gets_nothing_free(
+  bot: Bot,
+  was: Rider,
+  now: Rider,
+  before: LeadOuts,
+  after: LeadOuts,
+) -> Bool {
+  earned = if was.seconds_in_front > 0 and was.watts >= 250 { 1_000 } else { 0 }
+  gain = prospects(bot, now, after) - prospects(bot, was, before)
+  gain <= earned and every one in after.granted {
+    was_on = any earlier in before.granted {
+      earlier.ending is none and earlier.player == one.player and earlier.line == one.line
+    }
+
+    if one.friend == bot and one.player == now.name and was_on and one.ending == :pulled_off {
+      gain <= earned - one.taken
+    }
+  }
 }
 
 // ## Sprints

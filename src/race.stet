@@ -99,6 +99,17 @@ pub fn Race.advance(edit self, edit dice: random.Rng) -> List<List<Gift>> {
   // What a lead-out has taken is just the credit that it has cost the player.
   claim witness.are_prices_counted(old @lead_outs, @lead_outs, old @riders, result)
 
+  // Nobody gets back more than a lead-out took, or gets it twice, or has one delivered for less.
+  claim every at in 0..@riders.size {
+    every bot: Bot {
+      if fair_play.has_distinct_names(old @riders) {
+        fair_play.gets_nothing_free(bot, old @riders[at], @riders[at], old @lead_outs, @lead_outs)
+      }
+    }
+  } by {
+    nothing_is_free(bot, at, old self, self, result)
+  }
+
   // Nobody rides harder than their strength can pay for.
   claim every at in 0..@riders.size {
     fair_play.is_paid_for(old @riders[at], @riders[at], old @wind)

@@ -72,3 +72,26 @@ proof fn refund_is_the_same(
   claim fair_play.refund_due(bot, player, start, after)
     == fair_play.refund_due(bot, player, later, after)
 }
+
+proof fn nothing_is_free(bot: Bot, at: Int, before: Race, after: Race, gifts: [List<Gift>]) {
+  require fair_play.has_distinct_names(before.riders)
+  require 0 <= at < before.riders.size == after.riders.size
+  require before.riders[at].name == after.riders[at].name
+  require witness.are_prices_counted(before.lead_outs, after.lead_outs, before.riders, gifts)
+  require witness.is_remembered(
+    bot,
+    at,
+    after.riders[at],
+    before.riders,
+    gifts,
+    before.lead_outs,
+    fair_play.refund_due(bot, after.riders[at].name, before.lead_outs, after.lead_outs),
+  )
+  claim fair_play.gets_nothing_free(
+    bot,
+    before.riders[at],
+    after.riders[at],
+    before.lead_outs,
+    after.lead_outs,
+  )
+}
