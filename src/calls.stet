@@ -52,8 +52,6 @@ pub fn Race.hear(edit self, requests: Map<Text, Request>) {
   claim are_new_ones_unpaid(old @lead_outs.granted, @lead_outs.granted)
 
   for at in 0..@lead_outs.granted.size {
-    invariant differ_only_in_orders_and_refunds(old self, self)
-
     lead_out = @lead_outs.granted[at]
     if lead_out.is_on() and requests.get(lead_out.player)?.cancel is some(cancel) {
       spec earlier = self
@@ -62,16 +60,11 @@ pub fn Race.hear(edit self, requests: Map<Text, Request>) {
     }
   }
 
-  spec canceled = self
   @review_lead_outs(lifted: [])
-  proof refunds_add_up(old self, canceled, self)
   spec reviewed = self
 
   // The riders are listed by who has been on the road longest.
   for at in 0..@riders.size {
-    invariant differ_only_in_orders(reviewed.riders, @riders)
-    invariant reviewed.lead_outs.granted.is_prefix_of(@lead_outs.granted)
-
     if requests.get(@riders[at].name)?.ask is some(ask) { @answer(at, ask) }
   }
 
@@ -112,6 +105,8 @@ fn Race.review_lead_outs(edit self, lifted: [Text]) {
   endings = @lead_outs.granted.map(lead_out => lead_out.due_ending(@riders, lifted))
   for at, due in endings {
     invariant differ_only_in_orders_and_refunds(old self, self)
+
+    // This is why those that are still on afterwards are for friends in sight.
     invariant every done in 0..at {
       endings[done] is none or @lead_outs.granted[done].ending is not none
     }

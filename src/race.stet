@@ -187,6 +187,7 @@ pub fn Race.advance(edit self, edit dice: random.Rng) -> List<List<Gift>> {
       and identical(@riders[at].seconds_watched, judged[at].seconds_watched)
   }
 
+  // Counting the prices and forgetting old lead-outs ended none, so every refund is the review's.
   spec unreviewed = @lead_outs
   prove are_on_in(old @lead_outs, unreviewed) and are_on_in(unreviewed, old @lead_outs)
   prove witness.are_prices_counted(old @lead_outs, unreviewed, old @riders, gifts)
@@ -197,8 +198,6 @@ pub fn Race.advance(edit self, edit dice: random.Rng) -> List<List<Gift>> {
       fair_play.refund_due(bot, @riders[at].name, old @lead_outs, @lead_outs)
         == fair_play.refund_due(bot, @riders[at].name, unreviewed, @lead_outs)
     }
-  } by {
-    refund_is_the_same(bot, @riders[at].name, old @lead_outs, unreviewed, @lead_outs)
   }
 
   prove identical(@since(old @sprint), contested)

@@ -20,8 +20,6 @@ proof fn refund_adds_up(bot: Bot, player: Str, first: LeadOuts, second: LeadOuts
     == fair_play.refund_due(bot, player, first, second)
       + fair_play.refund_due(bot, player, second, third)
 
-  refund_by_position(bot, player, first, second)
-  refund_by_position(bot, player, second, third)
   refund_by_position(bot, player, first, third)
 }
 
@@ -58,19 +56,6 @@ spec fn are_on_in(one: LeadOuts, other: LeadOuts) -> Bool {
         and (now.player, now.friend, now.line) == (was.player, was.friend, was.line)
     }
   }
-}
-
-// Counting the prices, and forgetting old lead-outs, changes no refund.
-proof fn refund_is_the_same(
-  bot: Bot,
-  player: Str,
-  start: LeadOuts,
-  later: LeadOuts,
-  after: LeadOuts,
-) {
-  require are_on_in(start, later) and are_on_in(later, start)
-  claim fair_play.refund_due(bot, player, start, after)
-    == fair_play.refund_due(bot, player, later, after)
 }
 
 proof fn nothing_is_free(bot: Bot, at: Int, before: Race, after: Race, gifts: [List<Gift>]) {

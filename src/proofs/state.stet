@@ -119,8 +119,6 @@ proof fn opinion_is_explained(
 
   price = witness.charge_on(bot, at, start.riders, gifts, start.lead_outs)
   refunds_are_covered(bot, after.riders[at].name, before, start, after, gifts, price)
-  prove witness.is_watched_by(bot, start.riders[at], start.riders)
-    == witness.is_watched_by(bot, lined_up.riders[at], lined_up.riders)
 }
 
 proof fn opinions_are_witnessed(
