@@ -62,7 +62,8 @@ pub fn are_opinions_witnessed(before: Race, after: Race, rides: [Ride]) -> Bool 
   })
 }
 
-// What the judge had taken for a lead-out of this player that has fallen through in the change.
+// What the judge had taken for a lead-out of this player, unless the race still lists it as on,
+// delivered or ended by the player.
 pub fn refundable(bot: Bot, player: Str, before: Race, after: Race) -> Size {
   was = before.lead_outs.granted.first_where(
     one => one.friend == bot and one.ending is none and one.player == player

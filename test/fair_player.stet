@@ -10,7 +10,13 @@ import ../src/seats { Request }
 
 const laps = 600
 
-data Record { lead_outs: Int = 0, scored: Int = 0, wins: Int = 0, points: Int = 0 }
+data Record {
+  lead_outs: Int = 0,
+  fell_through: Int = 0,
+  scored: Int = 0,
+  wins: Int = 0,
+  points: Int = 0,
+}
 
 fn order(line: Str) -> Request {
   some(:order(request)) = commands.parse(line, 4) else panic("it's an order")
@@ -43,6 +49,7 @@ fn ride(asks: Bool) -> Record {
     }
 
     if news.contains("will lead you out") { record.lead_outs += 1 }
+    if news.contains("Your lead-out is over") { record.fell_through += 1 }
     if me.points > record.points { record.scored += 1 }
     record.points = me.points
     record.wins = me.wins
