@@ -1,0 +1,150 @@
+// Whole races, ridden by what players type, in which everyone has to keep moving.
+import random
+import ./bots { Bot }
+import ./commands
+import ./commentary { Commentary }
+import ./groups
+import ./race { Race }
+import ./rider { Rider }
+import ./seats { Request }
+
+// A new race, and its players' connections.
+type Game {
+  race: Race = Race(),
+  dice: random.Rng = random.new(1),
+  typed: Map<Text, Request> = Map(),
+  commentaries: Map<Text, Commentary> = Map(),
+}
+
+fn Game.get(self, name: Str) -> read Rider { @race.rider(name) else panic("{name} is on the road") }
+
+fn Game.join(edit self, name: Str) {
+  @race.riders.push(@race.newcomer(name))
+  @commentaries[name] = Commentary(@race, @get(name))
+}
+
+// A wheel that can't be chosen is refused, as it is by the server.
+fn Game.enter(edit self, name: Str, line: Str) {
+  request = match commands.parse(line, @get(name).body.lane) {
+    some(:order(request)) => request
+    some(:follow(wheel, effort)) => {
+      commands.follow((@race.wheel_named(wheel, @get(name)) else return).name, effort)
+    }
+    else => panic("`{line}` is an order")
+  }
+
+  @typed[name] = request
+  for edit rider in @race.riders {
+    if rider.name == name { rider.orders = request.applied_to(rider.orders) }
+  }
+}
+
+// Rides for a second, and returns what Ann is told.
+fn Game.step(edit self) -> Text {
+  @race.hear(replace(edit @typed, Map()))
+  _ = @race.advance(edit @dice)
+  edit commentary = @commentaries.get("ann") else return ""
+  commentary.news(@race, @race.rider("ann") else panic("Ann has joined"))
+}
+
+fn Game.run(edit self, seconds: Int) {
+  for _ in 0..seconds { _ = @step() }
+}
+
+fn Game.km_per_hour(self, name: Str) -> Int { @get(name).body.speed * 36 / 1_000 }
+
+fn Game.gap(self, from: Str, to: Str) -> Int { @get(from).body.offset_to(@get(to).body) }
+
+fn Game.is_in_the_bunch(self, name: Str) -> Bool {
+  groups.bunch(@race.riders).riders.any(rider => rider.name == name)
+}
+
+fn Game.is_first(self, name: Str) -> Bool { groups.of(@race.riders)[0].head().name == name }
+
+fn Game.ride_to_the_front(edit self, then: Str) {
+  @enter("ann", "pull 8")
+  while not @is_first("ann") { @run(1) }
+  @enter("ann", then)
+}
+
+fn ann_in_front_at(effort: Str) -> Game {
+  var game = Game {}
+  game.join("ann")
+  game.ride_to_the_front(then: effort)
+  game
+}
+
+// ## Swinging off
+
+test "a player goes back with a chosen wheel that swings off, and keeps it" {
+  var game = Game {}, swung_at: Size? = none
+  game.join("ann")
+  game.run(1)
+  game.enter("ann", "follow greta")
+  while game.race.second < 90 {
+    game.run(1)
+    if game.get("Greta").orders.pace is :swing { swung_at = swung_at else game.race.second }
+    expect game.km_per_hour("ann") >= 20 and game.km_per_hour("Greta") >= 20
+  }
+
+  expect swung_at is some(38..=42) and game.get("Greta").orders.pace is not :swing
+  expect game.get("ann").orders.chosen_wheel == "Greta" and game.get("ann").orders.effort == 8
+  expect game.is_in_the_bunch("ann") and game.is_in_the_bunch("Greta")
+  while game.race.results.is_empty() { expect not game.step().contains("broom wagon") }
+  expect game.get("Greta").contests_from == 0
+}
+
+test "a player who swings off with another on their wheel takes them to the back of the bunch" {
+  var game = ann_in_front_at("6")
+  game.join("bob")
+  game.enter("bob", "follow ann 10")
+  game.run(30)
+  game.enter("ann", "swing")
+  for _ in 0..45 {
+    game.run(1)
+    expect game.km_per_hour("ann") >= 20 and game.km_per_hour("bob") >= 20
+  }
+
+  expect game.is_in_the_bunch("ann") and game.is_in_the_bunch("bob")
+  expect game.get("ann").orders.pace is :follow and game.get("bob").orders.chosen_wheel == "ann"
+}
+
+// Ann has ridden in front until Marco would lead her out, and he has just agreed to.
+fn led_out_by_marco() -> Game {
+  var game = ann_in_front_at("6")
+  while not game.step().contains("Marco would lead you out") { expect game.race.second < 100 }
+  game.enter("ann", "leadout")
+  expect game.step().contains("Marco will lead you out")
+  game
+}
+
+test "a player who swings off during a lead-out stays in the bunch, with the friend just ahead" {
+  var game = led_out_by_marco()
+  game.enter("ann", "swing")
+  var has_come_past = false
+  for _ in 0..35 {
+    game.run(1)
+    expect game.km_per_hour("ann") >= 30
+    has_come_past = has_come_past or game.gap("ann", "Marco") > 0
+    if has_come_past { expect 0 < game.gap("ann", "Marco") <= 500 }
+  }
+
+  expect has_come_past and game.get("ann").orders.pace is :follow
+  expect game.is_in_the_bunch("ann") and game.race.lead_outs.given_by(:marco)?.player == "ann"
+}
+
+test "choosing another wheel during a lead-out stalls neither the player nor the friend" {
+  var game = led_out_by_marco()
+  game.enter("ann", "follow")
+  wheel = each(Bot.all.filter(bot => bot is not :marco)).title
+  var has_chosen = false
+  while game.race.lead_outs.given_by(:marco) is not none {
+    if not has_chosen and game.gap("ann", wheel) > 0 {
+      game.enter("ann", "follow {wheel}")
+      has_chosen = true
+    }
+
+    game.run(1)
+    expect game.km_per_hour("ann") >= 20 and game.km_per_hour("Marco") >= 20
+  }
+}
