@@ -12,6 +12,7 @@ const half_a_wheel = 20
 const much_slower = 300
 const fastest_closing = 300
 const drift_back_speed = 120
+pub const crawl = 300
 
 // A friend may go this much faster than the player on its wheel, or neither could ever speed up.
 const stretch = 50
@@ -141,6 +142,10 @@ pub data Action { effort: Effort, speed_limit: Speed = road.top_speed, lane: Lan
 pub fn Orders.action(self, view: View) -> Action {
   claim result.effort <= @effort
   claim (result.lane - view.lane).abs() <= 1
+
+  // Only a wheel that's slower still can hold a rider below a crawl.
+  claim result.speed_limit >= crawl
+    or (@wheel(view) is some(rider) and result.speed_limit >= rider.speed)
 
   wheel = @wheel(view)
   target = @lane else wheel.map(rider => @lane_for(rider, view)) else view.lane

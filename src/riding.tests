@@ -4,9 +4,13 @@ import ./bots { Bot }
 import ./commands
 import ./commentary { Commentary }
 import ./groups
+import ./legs { Effort }
+import ./opinion { Opinion }
 import ./race { Race }
 import ./rider { Rider }
+import ./road { Lane, Wind }
 import ./seats { Request }
+import ./sprint { Sprint }
 
 // A new race, and its players' connections.
 type Game {
@@ -147,4 +151,131 @@ test "choosing another wheel during a lead-out stalls neither the player nor the
     game.run(1)
     expect game.km_per_hour("ann") >= 20 and game.km_per_hour("Marco") >= 20
   }
+}
+
+// ## Any play
+
+const calm = Wind { from: :n, speed: 0 }
+
+type Player = ann | bob | cy | dee
+
+type Line =
+  | swing
+  | leadout
+  | follow(Effort)
+  | follow_player(Player, Effort)
+  | follow_bot(Bot, Effort)
+  | pull(Effort)
+  | lane(Lane)
+
+fn Line.text(self, least_effort: Effort) -> Text {
+  match self {
+    :swing => "swing"
+    :leadout => "leadout"
+    :follow(effort) => "follow {max(effort, least_effort)}"
+    :follow_player(player, effort) => "follow {player.name} {max(effort, least_effort)}"
+    :follow_bot(bot, effort) => "follow {bot.name} {max(effort, least_effort)}"
+    :pull(effort) => "pull {max(effort, least_effort)}"
+    :lane(lane) => "lane {lane}"
+  }
+}
+
+type Pause = Int where 0 <= it <= 10
+type Place = Int where 0 <= it <= 12
+
+// Four players begin somewhere in the line, 1,200 m from the sprint, and are everyone's friends.
+data Play { places: [Place; 4], moves: List<(Player, Line, Pause)> where 6 <= it.size <= 16 }
+
+// The wind doesn't shift. `check` is given the game before and after each second.
+fn Play.run(self, wind: Wind, least_effort: Effort, check: fn(Game, Game)) {
+  var game = Game {}
+  for player in Player.all {
+    game.join(player.name)
+    edit rider = game.race.riders[bots.count + Int(player)]
+    rider.body.distance = 200 * @places[Int(player)] + 100
+    rider.reputation = [Opinion { turn_credit: 25_000, sheltered_me: 1_500 }; bots.count]
+  }
+
+  for edit rider in game.race.riders { rider.body.distance += road.lap / 2 }
+
+  for at, (player, line, pause) in @moves {
+    game.enter(player.name, line.text(least_effort))
+    for _ in 0..if at + 1 < @moves.size { pause } else { 45 } {
+      game.race.wind = wind
+      before = copy game
+      game.run(1)
+      check(before, game)
+    }
+  }
+}
+
+// The gentlest riding here is the truce's, at 29 km/h. Braking for a moment isn't a stall.
+test "whatever players type at effort 5 or more, nobody stays below 20 km/h in still air" (
+  play: Play,
+) {
+  var slow_for = Map<Text, Int>()
+  play.run(calm, 5, (_, game) => {
+    for rider in game.race.riders {
+      // A friend who is coming back from up the road is 11 km/h slower than its player.
+      if rider.bot is some(bot) and game.race.lead_outs.given_by(bot) is some(lead_out) {
+        if game.gap(lead_out.player, rider.name) > 500 { continue }
+      }
+
+      edit seconds = slow_for.get_or_insert(rider.name, 0)
+      seconds = if game.km_per_hour(rider.name) < 20 { seconds + 1 } else { 0 }
+      expect seconds < 8
+    }
+  })
+}
+
+type Train = Int where 1 <= it <= 8
+
+// Rides until the end of this computer rider's first swing, and returns its slowest speed in that.
+fn Game.slowest_in_swing_of(edit self, bot: Bot) -> Int {
+  var speeds = List<Int>()
+  while speeds.is_empty() or @get(bot.title).orders.pace is :swing {
+    expect @race.second < 300
+    @run(1)
+    if @get(bot.title).orders.pace is :swing { speeds.push(@km_per_hour(bot.title)) }
+  }
+
+  speeds.min() else panic("it has swung off")
+}
+
+test "whoever swings off goes back about as they would alone, with all who have chosen their wheel" (
+  bot: Bot,
+  players: Train,
+  is_a_chain: Bool,
+) {
+  far = Sprint { number: 1, line: 100 * road.lap }
+  var alone = Game { race: Race { ..Race(), wind: calm, sprint: far } }
+  alone.run(2)
+  var game = copy alone
+  names = List.filled_by(players, at => "p{at}")
+  for at, name in names {
+    game.join(name)
+    game.enter(name, "follow {if is_a_chain and at > 0 { names[at - 1] } else { bot.name }} 10")
+  }
+
+  expect game.slowest_in_swing_of(bot) >= alone.slowest_in_swing_of(bot) - 5
+  expect Bot.all.count(other => game.gap(bot.title, other.title) > 0) >= 9
+  for name in names {
+    expect game.is_in_the_bunch(name) and game.get(name).orders.chosen_wheel is not none
+  }
+}
+
+test "a leader whose only company has chosen its wheel rides as it would alone" {
+  bot = each(Bot.greta, Bot.rocco)
+  var alone = Game { race: Race { ..Race(), wind: calm } }
+  alone.race.riders.retain(rider => rider.bot == bot)
+  var game = copy alone
+  for (name, wheel) in [("ann", bot.name), ("bob", "ann")] {
+    game.join(name)
+    game.enter(name, "follow {wheel} 10")
+  }
+
+  alone.run(60)
+  game.run(60)
+  expect game.km_per_hour(bot.title) >= alone.km_per_hour(bot.title) - 2
+  expect game.gap("bob", bot.title) <= 500
 }
