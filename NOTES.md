@@ -36,6 +36,7 @@
 - The wind shifts after each sprint. Riders more than 30 m apart are in different groups, and the
   bunch is the group with the most computer riders.
 - Nobody crashes or blocks the road. A rider whose spot is taken is moved to the nearest free lane.
+- Nobody eases off to under 11 km/h, unless their wheel is slower still.
 - A follower who reaches the front soft-pedals for 8 seconds, and then swings off. A lift or time
   away ends a rider's time in front.
 - The broom wagon takes anyone who is 400 m behind the bunch to the back of it, with the strength
@@ -51,6 +52,9 @@
 ### A chosen wheel
 - It can be any rider ahead within 50 m on the circuit, on whichever lap. It's held even if that
   rider slows or swings off, and its follower never swings off unasked.
+- Whoever is on the wheel of a rider who swings off, by choice or through other chosen wheels, goes
+  back with them. Until the swing ends they aren't in front, nobody follows them unless by name, and
+  they make way for the line. A leader with only such riders behind has nobody to swing off for.
 - Plain `follow` ends it, like any other pace. A choice of lane doesn't.
 - If someone is already on that wheel, the chooser rides past them and sits 20 cm closer, so by the
   rule for a taken spot the other is moved. A computer rider doesn't give way to a passenger.
@@ -65,6 +69,9 @@
 - A follower gives up any other wheel when a friend agrees, and takes the friend's whenever it's
   ahead and they have chosen no other. They keep their effort, and go back to plain `follow` when
   the lead-out ends.
+- While the player swings off or follows someone else, the friend keeps just ahead of them, but out
+  of the line, as if it were going back with a swinger. If the player's wheel is such a friend's, or
+  leads to one, their own friend keeps their speed and doesn't come back for them.
 - From 500 m, a second in the friend's shelter takes a second of credit with it, or what's left. A
   debt stays as it is.
 - One falls through if the friend runs out of strength, loses sight of the player or stops counting
@@ -91,8 +98,9 @@
 - A turn is riding in front at effort 5 or more, while giving someone shelter.
 - A computer rider sees 50 m each way. It only sees shelter if it sees both the riders, so shelter
   to or from someone further off is neither a turn nor sitting in.
-- It can tell how hard anyone in sight is riding, and whether they're in front or swinging off. It
-  counts their time in front from when they last came into its sight.
+- It can tell how hard anyone in sight is riding, and whether they're in front, swinging off or
+  keeping to a chosen wheel or a lead-out. It counts their time in front from when they last came
+  into its sight.
 - While a computer rider sees someone take a turn, each sheltered rider that it sees owes an equal
   share of that time. It counts at most 30 seconds of debt or of credit, and never forgets.
 - A passenger owes 15 seconds. A friend has given that judge 1.5 kJ, and owes at most 12 seconds.

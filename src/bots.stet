@@ -1,6 +1,6 @@
 // The computer riders, and how they choose their orders. A choice depends only on its arguments.
 import ./legs { Effort }
-import ./pilot { Orders, Sighting, View }
+import ./pilot { Orders, Sighting, Tie, View }
 import ./road { Lane }
 
 // `turn` is how many seconds a rider stays in front. `kick` is how many meters from the line it
@@ -37,16 +37,26 @@ pub data Board {
   is_chasing: Bool,  // Someone is more than a group's gap up the road.
 }
 
-// What a computer rider has promised for this sprint, and what it sees of the player.
+// What a friend sees of its player, who is apart if they're swinging off or following someone else.
+pub data Charge { player: Sighting, is_apart: Bool }
+
+// What a computer rider has promised for this sprint.
 pub type Duty =
   | free
-  | escorting(Sighting)  // It keeps just ahead of them, until it's time to lead them out.
-  | leading(Sighting)
+  | escorting(Charge)  // It keeps just ahead of them, until it's time to lead them out.
+  | leading(Charge)
   | done  // It has pulled off, and leaves the sprint to others.
 
 pub fn Duty.player(self) -> Sighting? {
   match self {
-    :escorting(player) | :leading(player) => player
+    :escorting(charge) | :leading(charge) => charge.player
+    :free | :done => none
+  }
+}
+
+pub fn Duty.tie(self) -> Tie? {
+  match self {
+    :escorting(charge) | :leading(charge) => if charge.is_apart { :escort } else { :free }
     :free | :done => none
   }
 }
@@ -124,7 +134,7 @@ fn Situation.turn_length(self, view: View) -> Int {
 }
 
 fn Situation.lead(self, view: View) -> Orders {
-  if view.follower() is not none and view.seconds_in_front >= @turn_length(view) {
+  if view.relief() is not none and view.seconds_in_front >= @turn_length(view) {
     return Orders { pace: :swing }
   }
 

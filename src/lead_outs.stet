@@ -3,6 +3,7 @@
 import server/store
 import ./bots { Bot, Duty }
 import ./fair_play
+import ./pilot
 import ./rider { Rider, is_own_sighting }
 import ./road
 import ./sprint { Sprint }
@@ -243,6 +244,16 @@ pub fn LeadOuts.is_charging(self, bot: Bot, rider: Rider) -> Bool {
   })
 }
 
+// Whether the player's speed comes from someone other than their friend.
+fn is_apart(player: Rider, friend: Rider) -> Bool {
+  match (player.orders.pace, player.orders.chosen_wheel) {
+    (:steady, _) => false
+    (:swing, _) => true
+    (:follow, some(name)) => name != friend.name
+    (:follow, none) => player.body.offset_to(friend.body) > pilot.lost_wheel_gap
+  }
+}
+
 // `line` is the open sprint's.
 pub fn LeadOuts.duty_of(self, rider: Rider, riders: [Rider], line: Size) -> Duty {
   // A computer rider only rides for the player that it agreed to, and only while it sees them.
@@ -258,7 +269,7 @@ pub fn LeadOuts.duty_of(self, rider: Rider, riders: [Rider], line: Size) -> Duty
   if @given_by(bot) is some(lead_out)
       and riders.first_where(other => other.name == lead_out.player) is some(player)
       and rider.can_see(player) {
-    seen = rider.sighting_of(player)
+    seen = bots.Charge { player: rider.sighting_of(player), is_apart: is_apart(player, rider) }
     return if to_line(player) <= wind_up { :leading(seen) } else { :escorting(seen) }
   }
 

@@ -12,6 +12,8 @@ const half_a_wheel = 20
 const much_slower = 300
 const fastest_closing = 300
 const drift_back_speed = 120
+
+// Nobody eases off to less than this, unless their wheel is slower still.
 pub const crawl = 300
 
 // A friend may go this much faster than the player on its wheel, or neither could ever speed up.
@@ -38,12 +40,23 @@ pub data Orders {
 
 pub fn Orders.is_sprint(self) -> Bool { @pace is :steady and @effort == 10 }
 
+// Whom a rider's speed is tied to. A swinger goes by the line behind, and a friend by its player.
+// If the line followed anyone who is tied to those two, each would slow down for the other.
+pub type Tie =
+  | free
+  | wheel    // a chosen wheel that's in the line
+  | swinger  // a chosen wheel that's swinging off, or is going back with someone who is
+  | escort   // a player who isn't following this friend, or a chosen wheel that's tied to one
+
+pub fn Tie.is_out_of_line(self) -> Bool { self is :swinger | :escort }
+
 pub data Sighting {
   ahead: Offset,
   lane: Lane,
   speed: Speed,
   watts: Watts = 0,
   is_swinging: Bool = false,
+  tie: Tie = :free,
   is_chosen: Bool = false,  // This is the viewer's chosen wheel.
   seconds_in_front: Size = 0,  // as many as the viewer has watched, if that's a computer rider
   verdict: Verdict = :neutral,  // the viewer's own, if that's a computer rider
@@ -64,7 +77,8 @@ pub data View {
 pub fn View.is_in_line(self, other: Sighting) -> Bool {
   is_leading = other.ahead > 0 and other.seconds_in_front > 0
   is_welcome = other.verdict is not :passenger or is_leading
-  is_going_our_way = not other.is_swinging and other.speed > @speed - much_slower
+  is_going_our_way =
+    not other.is_swinging and not other.tie.is_out_of_line() and other.speed > @speed - much_slower
   is_welcome and is_going_our_way and other.ahead.abs() <= group_gap
 }
 
@@ -86,6 +100,24 @@ pub fn View.follower(self) -> Sighting? {
   @others.last_where(other => -2 * lost_wheel_gap < other.ahead <= 0 and @is_in_line(other))
 }
 
+// The follower who would come past if this rider swung off. Those who would go back too are passed
+// over, as is anyone on a chosen wheel when there's no line ahead for it to be in.
+pub fn View.relief(self) -> Sighting? {
+  is_leading = @wheel() is none
+  var last = 0
+  for other in reverse @others {
+    if other.ahead > 0 { continue }
+    if other.ahead <= last - 2 * lost_wheel_gap { return none }
+    if other.tie.is_out_of_line() or (is_leading and other.tie is :wheel) {
+      last = other.ahead
+    } else if @is_in_line(other) {
+      return other
+    }
+  }
+
+  none
+}
+
 // How many lanes to the right each rider should sit of the one ahead, to be in the wake. A smaller
 // step is worth a little shelter, since it leaves room for more riders.
 pub fn View.echelon_step(self, gap: Offset = wheel_gap) -> Int {
@@ -105,10 +137,10 @@ pub fn View.lane_behind(self, wheel: Sighting, gap: Offset = wheel_gap) -> Lane 
 
 // Returns the orders after the changes that a rider makes without being told.
 pub fn Orders.updated(self, view: View) -> Orders {
-  has_follower = view.follower() is not none
+  has_relief = view.relief() is not none
   match @pace {
-    :swing if not has_follower => Orders { ..self, pace: :follow }
-    :follow if has_follower and view.seconds_in_front >= turn_grace and @chosen_wheel is none => {
+    :swing if not has_relief => Orders { ..self, pace: :follow }
+    :follow if has_relief and view.seconds_in_front >= turn_grace and @chosen_wheel is none => {
       Orders { ..self, pace: :swing }
     }
     else => self
@@ -119,6 +151,12 @@ pub fn Orders.updated(self, view: View) -> Orders {
 pub fn Orders.wheel(self, view: View) -> Sighting? {
   if @pace is not :follow { return none }
   view.others.first_where(other => other.is_chosen and other.ahead > 0) else view.wheel()
+}
+
+pub fn Orders.tie(self, view: View) -> Tie {
+  if @chosen_wheel is none { return :free }
+  wheel = @wheel(view) else return :free
+  if wheel.is_swinging { :swinger } else if wheel.tie.is_out_of_line() { wheel.tie } else { :wheel }
 }
 
 // Of two riders who want one spot, the one behind is moved. So getting past whoever is already on a
@@ -153,25 +191,26 @@ pub fn Orders.action(self, view: View) -> Action {
   if wheel is some(rider) {
     gap = if @chosen_wheel is none { wheel_gap } else { view.gap_to_chosen(rider) }
     closing = min((rider.ahead - gap) / 2, fastest_closing)
-    return Action { effort: @effort, speed_limit: possible_speed(rider.speed + closing), lane }
+    speed = max(rider.speed + closing, min(rider.speed, crawl))
+    return Action { effort: @effort, speed_limit: possible_speed(speed), lane }
   }
 
-  match (@pace, view.follower()) {
-    (:steady, _) => Action { effort: @effort, lane }
-    (:swing, some(rider)) => {
-      Action { effort: @effort, speed_limit: possible_speed(rider.speed - drift_back_speed), lane }
-    }
-
-    // Taking a turn is a choice, so a follower who is left in front rides too softly for one.
-    (_, some(_)) => Action { effort: min(@effort, 4), lane }
-    (_, none) => Action { effort: min(@effort, 5), lane }
+  if @pace is :steady { return Action { effort: @effort, lane } }
+  if @pace is :swing and view.relief() is some(rider) {
+    return Action { effort: @effort, speed_limit: max(rider.speed - drift_back_speed, crawl), lane }
   }
+
+  // Taking a turn is a choice, so a follower who is left in front rides too softly for one.
+  Action { effort: min(@effort, if view.follower() is none { 5 } else { 4 }), lane }
 }
 
 // The fastest that a rider may go, to come to just ahead of `player` and not ride away from them.
 pub fn speed_just_ahead_of(player: Sighting) -> Speed {
   closing = ((wheel_gap + player.ahead) / 2 + stretch).clamp(-fastest_closing, fastest_closing)
-  possible_speed(max(player.speed + closing, slowest_escort))
+
+  // This player's own speed comes from a friend's, so dropping back would only slow them both.
+  gain = if player.tie is :escort { max(closing, stretch) } else { closing }
+  possible_speed(max(player.speed + gain, slowest_escort))
 }
 
 fn possible_speed(speed: Int) -> Speed { speed.clamp(0, road.top_speed) }

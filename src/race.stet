@@ -431,7 +431,7 @@ fn pedal(
 }
 
 // Moves everyone. If two want the same spot, the one behind has to go around, though a rider who
-// is swinging off makes way for everyone.
+// has left the line makes way for everyone.
 fn roll(edit riders: [Rider], lanes: [Lane]) {
   claim every at in 0..riders.size {
     riders[at].body.distance == old riders[at].body.distance + riders[at].body.speed
@@ -440,7 +440,7 @@ fn roll(edit riders: [Rider], lanes: [Lane]) {
   for edit rider in riders { rider.body.distance += rider.body.speed }
 
   var placed = List<Body>()
-  for at in front_to_back(riders).sorted_by(at => riders[at].orders.pace is :swing) {
+  for at in front_to_back(riders).sorted_by(at => riders[at].is_making_way()) {
     riders[at].body.lane = free_lane(riders[at].body, lanes[at], placed)
     placed.push(riders[at].body)
   }

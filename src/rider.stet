@@ -2,7 +2,7 @@
 import ./bots { Bot }
 import ./legs { Legs, Watts }
 import ./opinion { Opinion }
-import ./pilot { Orders, Sighting, View }
+import ./pilot { Orders, Sighting, Tie, View }
 import ./road { Body, Wind }
 
 pub const sight = 5_000
@@ -25,6 +25,7 @@ pub data Rider {
   watts: Watts = 0,            // in the last second
   shelter: Size = 0,           // joules saved in the last second
   seconds_in_front: Size = 0,  // how long the rider has had no wheel to follow
+  tie: Tie = :free,            // in the last second
 
   // Each computer rider's memory of this one, in the order of `Bot.all`. It's kept here so that it
   // leaves the road and comes back with the rider, but each only ever reads its own.
@@ -41,6 +42,9 @@ pub fn Rider.can_see(self, other: Rider) -> Bool { @body.offset_to(other.body).a
 // Whether the other rider's wheel can be chosen.
 pub fn Rider.can_follow(self, other: Rider) -> Bool { 0 < @body.offset_to(other.body) <= sight }
 
+// Whether the rider has left the line, by swinging off or by being tied to someone who has.
+pub fn Rider.is_making_way(self) -> Bool { @orders.pace is :swing or @tie.is_out_of_line() }
+
 // A computer rider can't tell how long someone had been in front before it came upon them.
 pub fn Rider.seconds_seen_in_front(self, bot: Bot) -> Size {
   min(@seconds_in_front, @seconds_watched[Int(bot)])
@@ -53,6 +57,7 @@ pub fn Rider.sighting_of(self, other: Rider) -> Sighting {
     speed: other.body.speed,
     watts: other.watts,
     is_swinging: other.orders.pace is :swing,
+    tie: other.tie,
     is_chosen: @orders.chosen_wheel == other.name,
     seconds_in_front: @bot.map(bot => other.seconds_seen_in_front(bot)) else other.seconds_in_front,
     verdict: if @bot is some(bot) { other.judged_by(bot).verdict() } else { :neutral },
@@ -72,6 +77,7 @@ pub spec fn is_own_sighting(sighting: Sighting, viewer: Rider, other: Rider) -> 
     and sighting.ahead.abs() <= 5_000
     and (sighting.lane, sighting.speed) == (other.body.lane, other.body.speed)
     and (sighting.watts, sighting.is_swinging) == (other.watts, other.orders.pace is :swing)
+    and sighting.tie == other.tie
     and if viewer.bot is some(bot) {
       not sighting.calls_me_a_passenger
         and sighting.verdict == other.judged_by(bot).verdict()
@@ -104,7 +110,7 @@ pub fn Rider.look(self, riders: [Rider], wind: Wind) -> View {
 }
 
 spec fn looks_the_same(bot: Bot, one: Rider, other: Rider) -> Bool {
-  (one.name, one.body, one.watts) == (other.name, other.body, other.watts)
+  (one.name, one.body, one.watts, one.tie) == (other.name, other.body, other.watts, other.tie)
     and (one.orders.pace is :swing) == (other.orders.pace is :swing)
     and one.judged_by(bot) == other.judged_by(bot)
     and min(one.seconds_in_front, one.seconds_watched[Int(bot)])
@@ -168,6 +174,7 @@ pub fn Rider.pedal(edit self, view: View, board: bots.Board, duty: bots.Duty) ->
   }
 
   @orders = @orders.updated(view)
+  @tie = duty.tie() else @orders.tie(view)
   var action = @orders.action(view)
   if duty.player() is some(player) {
     action.speed_limit = min(action.speed_limit, pilot.speed_just_ahead_of(player))
@@ -177,7 +184,7 @@ pub fn Rider.pedal(edit self, view: View, board: bots.Board, duty: bots.Duty) ->
   stroke = @legs.ride(@body.speed, resistance, action.effort, action.speed_limit)
   @body.speed = stroke.speed
   @watts = stroke.watts
-  is_in_front = view.wheel() is none and @orders.pace is not :swing
+  is_in_front = view.wheel() is none and not @is_making_way()
   @seconds_in_front = if is_in_front { @seconds_in_front + 1 } else { 0 }
   action.lane
 }
