@@ -153,6 +153,61 @@ test "choosing another wheel during a lead-out stalls neither the player nor the
   }
 }
 
+// ## A slow leader
+
+// The others have ridden up on Ann's wheel, and she is first.
+fn ann_in_front_of(followers: [Text]) -> Game {
+  var game = Game {}
+  game.join("ann")
+  for name in followers { game.join(name) }
+  game.enter("ann", "pull 8")
+  game.run(2)
+  for name in followers { game.enter(name, "follow ann 10") }
+  while not game.is_first("ann") { game.run(1) }
+  game
+}
+
+test "the computer riders go around a slow leader and her followers, and hold their sprint" {
+  (count, then) = each((1, "follow ann 10"), (1, "follow"), (3, "follow ann 10"))
+  followers = List.filled_by(count, at => "p{at}")
+  var game = ann_in_front_of(followers), have_passed = Set<Bot>()
+  game.enter("ann", each("0", "2"))
+  for name in followers { game.enter(name, then) }
+  for _ in 0..75 {
+    game.run(1)
+    for bot in Bot.all {
+      if game.gap("ann", bot.title) > 0 and followers.all(name => game.gap(name, bot.title) > 0) {
+        have_passed.add(bot)
+      }
+    }
+  }
+
+  expect have_passed.size == 12
+  game.run(300 - game.race.second)
+  expect not game.race.results.is_empty()
+}
+
+test "the computer riders go around a slow player who has a friend in front of her" {
+  var game = led_out_by_marco()
+  game.enter("ann", "2")
+  game.run(50)
+  expect game.race.lead_outs.given_by(:marco)?.player == "ann"
+  expect Bot.all.all(bot => game.gap("ann", bot.title) > 0)
+}
+
+test "a rider who is lifted just as the bunch passes a stopped player is set down moving" {
+  var game = Game {}
+  game.join("ann")
+  game.enter("ann", "0")
+  for edit rider in game.race.riders {
+    if rider.name != "Ines" { rider.body.distance += 100_000 }
+    if rider.name == "ann" { rider.body.speed = 0 }
+  }
+
+  game.run(1)
+  expect game.gap("Ines", "ann") == 200 and game.km_per_hour("Ines") >= 10
+}
+
 // ## Any play
 
 const calm = Wind { from: :n, speed: 0 }
