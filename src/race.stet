@@ -115,6 +115,9 @@ pub fn Race.advance(edit self, edit dice: random.Rng) -> List<List<Gift>> {
     fair_play.is_paid_for(old @riders[at], @riders[at], old @wind)
   }
 
+  // Whatever the players do, no computer rider ever stands still.
+  claim every rider in @riders { rider.bot is none or rider.body.speed > 0 }
+
   // Time in front is one unbroken run, which a lift ends.
   claim every at in 0..@riders.size {
     fair_play.is_in_front_without_a_break(old @riders[at], @riders[at])

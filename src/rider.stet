@@ -160,6 +160,9 @@ pub fn Rider.end_sprint(edit self) {
 // Carries out the rider's orders for a second. This sets the speed, and returns the lane that the
 // rider wants, but doesn't move them yet.
 pub fn Rider.pedal(edit self, view: View, board: bots.Board, duty: bots.Duty) -> road.Lane {
+  // Only a player stops, and only at effort 0 or behind a wheel that has stopped.
+  claim @body.speed > 0 or (@bot is none and (@orders.effort == 0 or @orders.wheel(view)?.speed == 0))
+
   if @bot is some(bot) {
     situation = bots.Situation {
       bot,

@@ -241,8 +241,8 @@ type Place = Int where 0 <= it <= 12
 // Four players begin somewhere in the line, 1,200 m from the sprint, and are everyone's friends.
 data Play { places: [Place; 4], moves: List<(Player, Line, Pause)> where 6 <= it.size <= 16 }
 
-// The wind doesn't shift. `check` is given the game before and after each second.
-fn Play.run(self, wind: Wind, least_effort: Effort, check: fn(Game, Game)) {
+// The wind doesn't shift. `check` is given the game after each second.
+fn Play.run(self, wind: Wind, least_effort: Effort, check: fn(Game)) {
   var game = Game {}
   for player in Player.all {
     game.join(player.name)
@@ -257,9 +257,8 @@ fn Play.run(self, wind: Wind, least_effort: Effort, check: fn(Game, Game)) {
     game.enter(player.name, line.text(least_effort))
     for _ in 0..if at + 1 < @moves.size { pause } else { 45 } {
       game.race.wind = wind
-      before = copy game
       game.run(1)
-      check(before, game)
+      check(game)
     }
   }
 }
@@ -269,7 +268,7 @@ test "whatever players type at effort 5 or more, nobody stays below 20 km/h in s
   play: Play,
 ) {
   var slow_for = Map<Text, Int>()
-  play.run(calm, 5, (_, game) => {
+  play.run(calm, 5, game => {
     for rider in game.race.riders {
       // A friend who is coming back from up the road is 11 km/h slower than its player.
       if rider.bot is some(bot) and game.race.lead_outs.given_by(bot) is some(lead_out) {
@@ -333,4 +332,72 @@ test "a leader whose only company has chosen its wheel rides as it would alone" 
   game.run(60)
   expect game.km_per_hour(bot.title) >= alone.km_per_hour(bot.title) - 2
   expect game.gap("bob", bot.title) <= 500
+}
+
+test "whatever players type, in any wind, only effort 0 or a stopped wheel stops anyone" (
+  play: Play,
+  wind: Wind,
+) {
+  play.run(wind, 0, game => {
+    for rider in game.race.riders.filter(rider => rider.body.speed == 0) {
+      is_behind_a_stopped_player = rider.orders.pace is :follow and game.race.riders.any(other => {
+        other.bot is none and other.body.speed == 0 and rider.can_follow(other)
+      })
+
+      expect rider.bot is none and (rider.orders.effort == 0 or is_behind_a_stopped_player)
+    }
+  })
+}
+
+type Following = plainly | the_leader | the_one_ahead
+type Soft = Int where 0 <= it <= 2
+type Crowd = Int where 0 <= it <= 24
+
+// Ann leads these players at a soft effort, and the computer riders are behind them all.
+fn held_up(effort: Soft, followers: [Following], wind: Wind) -> Game {
+  var game = Game { race: Race { ..Race(), wind } }
+  names = ["ann"] + List.filled_by(followers.size, at => "p{at}")
+  for at, name in names {
+    game.join(name)
+    game.race.riders[bots.count + at].body.distance = 200 * (bots.count + names.size - at)
+  }
+
+  game.enter("ann", "{effort}")
+  for at, following in followers {
+    game.enter(names[at + 1], match following {
+      :plainly => "follow"
+      :the_leader => "follow ann 10"
+      :the_one_ahead => "follow {names[at]} 10"
+    })
+  }
+
+  game
+}
+
+fn Game.expect_a_sprint_without_ann(edit self) {
+  var have_passed = Set<Bot>()
+  while @race.sprint.finishers.is_empty() {
+    expect @race.second < 300
+    @run(1)
+    have_passed.extend(Bot.all.filter(bot => 0 < @gap("ann", bot.title) <= 5_000))
+  }
+
+  expect have_passed.size == 12
+}
+
+test "however a slow leader is followed, the computer riders all pass her, and reach the line" (
+  effort: Soft,
+  crowd: Crowd,
+  ways: [Following; 24],
+  wind: Wind,
+) {
+  var game = held_up(effort, ways[..crowd], wind)
+  game.expect_a_sprint_without_ann()
+}
+
+test "the computer riders pass a full road of followers, whose slow leader is out of their sight" {
+  set_time_limit(120s)
+  way = each(Following.plainly, Following.the_one_ahead)
+  var game = held_up(each(0, 2), List.filled(99, way), calm)
+  game.expect_a_sprint_without_ann()
 }
