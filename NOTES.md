@@ -29,6 +29,8 @@
 17. Typing the hint to chase never loses me the wheel that I chose.
 18. I never get back more than a lead-out took from me, and never get it twice.
 19. A lead-out that's delivered is paid for in full.
+20. Nobody slows to a stop, except a player at effort 0 and any players who are following them.
+21. Whatever players type, the computer riders go on lapping and sprinting.
 
 ## Other rules
 ### The race
@@ -36,7 +38,12 @@
 - The wind shifts after each sprint. Riders more than 30 m apart are in different groups, and the
   bunch is the group with the most computer riders.
 - Nobody crashes or blocks the road. A rider whose spot is taken is moved to the nearest free lane.
-- Nobody eases off to under 11 km/h, unless their wheel is slower still.
+- Nobody eases off to under 11 km/h, except a player whose wheel is slower still. The broom wagon
+  sets nobody down at less.
+- The computer riders go around a player who leads too softly, as they do one of their own, and so
+  around any players or friend who keep to that player's speed. If they can't see who leads a line
+  of players, they go around it when it's slower than effort 5 would be, or their own turn if that's
+  softer.
 - A follower who reaches the front soft-pedals for 8 seconds, and then swings off. A lift or time
   away ends a rider's time in front.
 - The broom wagon takes anyone who is 400 m behind the bunch to the back of it, with the strength

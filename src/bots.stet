@@ -28,6 +28,8 @@ const gentle_turn = 20
 const extra_for_a_friend = 3
 const longest_turn = 30
 
+const pulling_away = 100  // A rider who is this much faster than a line isn't setting its pace.
+
 const just_ahead = 170  // A friend who is any nearer than this leaves no wheel to sit on.
 
 // What the roadside boards tell every rider. They say nothing of how anyone has ridden.
@@ -56,7 +58,7 @@ pub fn Duty.player(self) -> Sighting? {
 
 pub fn Duty.tie(self) -> Tie? {
   match self {
-    :escorting(charge) | :leading(charge) => if charge.is_apart { :escort } else { :free }
+    :escorting(charge) | :leading(charge) => if charge.is_apart { :escort } else { :player }
     :free | :done => none
   }
 }
@@ -71,12 +73,15 @@ pub data Situation {
 }
 
 pub fn Situation.decide(self, view: View) -> Orders {
+  // A computer rider never decides to stop pedaling.
+  claim result.effort > 0 or result == @orders
+
   if @duty.player() is some(player) { return @lead_out(player, view) }
   if @duty is :free and @is_sprinting() { return Orders { pace: :steady, effort: 10 } }
   if @duty is :free and @is_attacking() { return Orders { pace: :steady, effort: 9 } }
-  if @orders.pace is :swing { return @orders }
+  if @orders.pace is :swing and not @is_swinging_into_a_queue(view) { return @orders }
   match view.wheel() {
-    some(wheel) if @should_take_over_from(wheel) => {
+    some(wheel) if @is_held_up_by(wheel, view) => {
       Orders { pace: :steady, effort: @turn_effort() + 1 }
     }
     some(_) if @is_making_amends() and not @is_truce() => Orders { pace: :steady, effort: 8 }
@@ -117,6 +122,31 @@ fn Situation.chase_effort(self) -> Effort {
 fn Situation.should_take_over_from(self, wheel: Sighting) -> Bool {
   patience = if wheel.watts < legs.sustainable_watts { pilot.turn_grace } else { gentle_turn }
   wheel.seconds_in_front > patience and wheel.watts < legs.effort_watts[@turn_effort()]
+}
+
+// A player needn't go around a slow leader, so this looks past players to whoever sets their pace.
+fn Situation.is_held_up_by(self, wheel: Sighting, view: View) -> Bool {
+  if not wheel.is_player or wheel.seconds_in_front > 0 { return @should_take_over_from(wheel) }
+  pacemaker = view.line_ahead().first_where(other => {
+    other.ahead > wheel.ahead and (other.seconds_in_front > 0 or not other.is_player)
+  })
+
+  if pacemaker is some(rider) and rider.speed < wheel.speed + pulling_away {
+    return rider.has_a_players_pace() and @should_take_over_from(rider)
+  }
+
+  // A line of players may have its leader out of sight, but its speed shows that it's slow.
+  watts = view.air.drag(wheel.speed) + legs.rolling_resistance(wheel.speed)
+  watts < legs.effort_watts[min(@turn_effort(), 5)]
+    and view.others.count(other => other.is_player) > 1
+}
+
+// A swing would otherwise go on to the back of the players whom the others are passing.
+fn Situation.is_swinging_into_a_queue(self, view: View) -> Bool {
+  view.wheel() is some(wheel)
+    and wheel.is_player
+    and wheel.seconds_in_front == 0
+    and @is_held_up_by(wheel, view)
 }
 
 // ## Friends and passengers
@@ -209,7 +239,7 @@ fn Situation.lead_out(self, player: Sighting, view: View) -> Orders {
   if player.ahead > -just_ahead { return Orders { pace: :steady, effort: 9 } }
 
   // Until then it saves its legs, but doesn't swing off, which would take the player to the back.
-  if view.wheel() is some(wheel) and not @should_take_over_from(wheel) { return Orders {} }
+  if view.wheel() is some(wheel) and not @is_held_up_by(wheel, view) { return Orders {} }
   Orders { pace: :steady, effort: 5, lane }
 }
 

@@ -48,6 +48,11 @@ pub fn Legs.ride(
   // A rider only falls short of their effort at the speed limit, or with nothing left.
   claim result.watts == effort_watts[effort] or result.speed == speed_limit or @strength == 0
 
+  // Anyone who pedals keeps moving, unless they brake to a stop or meet more than any wind.
+  claim if effort > 0 and speed_limit > 0 and 250 * resistance < speed * speed + 20_000 {
+    result.speed > 0
+  }
+
   // Nobody gains speed that they didn't pedal for.
   claim result.speed == 0
     or result.speed * result.speed <= speed * speed + 250 * (result.watts - resistance)

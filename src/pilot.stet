@@ -13,7 +13,7 @@ const much_slower = 300
 const fastest_closing = 300
 const drift_back_speed = 120
 
-// Nobody eases off to less than this, unless their wheel is slower still.
+// Nobody eases off to less than this, except a player whose wheel is slower still.
 pub const crawl = 300
 
 // A friend may go this much faster than the player on its wheel, or neither could ever speed up.
@@ -44,6 +44,7 @@ pub fn Orders.is_sprint(self) -> Bool { @pace is :steady and @effort == 10 }
 // If the line followed anyone who is tied to those two, each would slow down for the other.
 pub type Tie =
   | free
+  | player   // a player who is on this friend's wheel, or is riding at their own effort
   | wheel    // a chosen wheel that's in the line
   | swinger  // a chosen wheel that's swinging off, or is going back with someone who is
   | escort   // a player who isn't following this friend, or a chosen wheel that's tied to one
@@ -55,6 +56,7 @@ pub data Sighting {
   lane: Lane,
   speed: Speed,
   watts: Watts = 0,
+  is_player: Bool = false,
   is_swinging: Bool = false,
   tie: Tie = :free,
   is_chosen: Bool = false,  // This is the viewer's chosen wheel.
@@ -63,12 +65,16 @@ pub data Sighting {
   calls_me_a_passenger: Bool = false,  // Only a player is told this.
 }
 
+// A player, or a friend who goes no faster than one.
+pub fn Sighting.has_a_players_pace(self) -> Bool { @is_player or @tie is :player }
+
 // What a rider can see from the saddle. `others` are in order from the back to the front.
 pub data View {
   lane: Lane,
   speed: Speed,
   air: Air,
   seconds_in_front: Size = 0,
+  is_player: Bool = false,
   others: List<Sighting>,
 }
 
@@ -82,14 +88,29 @@ pub fn View.is_in_line(self, other: Sighting) -> Bool {
   is_welcome and is_going_our_way and other.ahead.abs() <= group_gap
 }
 
-// The rider to follow: the nearest one ahead who isn't letting the line ride away.
+// The nearest comes first.
+pub fn View.line_ahead(self) -> List<Sighting> {
+  @others.filter(other => other.ahead > 0 and @is_in_line(other))
+}
+
+fn is_losing_ground(line: [Sighting], at: Size) -> Bool {
+  line.get(at + 1) is some(next)
+    and next.ahead - line[at].ahead > lost_wheel_gap
+    and next.speed > line[at].speed
+}
+
+// The rider to follow: the nearest one ahead who isn't letting the line ride away. Players may mean
+// to stay behind a slow player or friend, so a computer rider passes them too.
 pub fn View.wheel(self) -> Sighting? {
-  line = @others.filter(other => other.ahead > 0 and @is_in_line(other))
+  line = @line_ahead()
+  players = if @is_player {
+    0
+  } else {
+    line.find_where(other => not other.has_a_players_pace()) else line.size
+  }
+
   for at, rider in line {
-    is_losing_ground = line.get(at + 1) is some(next)
-      and next.ahead - rider.ahead > lost_wheel_gap
-      and next.speed > rider.speed
-    if not is_losing_ground { return rider }
+    if every next in at..max(at + 1, players) { not is_losing_ground(line, next) } { return rider }
   }
 
   none
@@ -178,12 +199,12 @@ fn Orders.lane_for(self, wheel: Sighting, view: View) -> Lane {
 pub data Action { effort: Effort, speed_limit: Speed = road.top_speed, lane: Lane }
 
 pub fn Orders.action(self, view: View) -> Action {
-  claim result.effort <= @effort
+  claim min(@effort, 4) <= result.effort <= @effort
   claim (result.lane - view.lane).abs() <= 1
 
-  // Only a wheel that's slower still can hold a rider below a crawl.
+  // Only a wheel that's slower still can hold anyone below a crawl, and then only a player.
   claim result.speed_limit >= crawl
-    or (@wheel(view) is some(rider) and result.speed_limit >= rider.speed)
+    or (view.is_player and @wheel(view) is some(rider) and result.speed_limit >= rider.speed)
 
   wheel = @wheel(view)
   target = @lane else wheel.map(rider => @lane_for(rider, view)) else view.lane
@@ -191,7 +212,8 @@ pub fn Orders.action(self, view: View) -> Action {
   if wheel is some(rider) {
     gap = if @chosen_wheel is none { wheel_gap } else { view.gap_to_chosen(rider) }
     closing = min((rider.ahead - gap) / 2, fastest_closing)
-    speed = max(rider.speed + closing, min(rider.speed, crawl))
+    slowest = if view.is_player { min(rider.speed, crawl) } else { crawl }
+    speed = max(rider.speed + closing, slowest)
     return Action { effort: @effort, speed_limit: possible_speed(speed), lane }
   }
 

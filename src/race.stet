@@ -115,8 +115,12 @@ pub fn Race.advance(edit self, edit dice: random.Rng) -> List<List<Gift>> {
     fair_play.is_paid_for(old @riders[at], @riders[at], old @wind)
   }
 
-  // Whatever the players do, no computer rider ever stands still.
-  claim every rider in @riders { rider.bot is none or rider.body.speed > 0 }
+  // Whatever the players do, no computer rider stands still. None ever chooses effort 0.
+  claim every at in 0..@riders.size {
+    if old @riders[at].bot is not none and old @riders[at].orders.effort > 0 {
+      @riders[at].body.speed > 0
+    }
+  }
 
   // Time in front is one unbroken run, which a lift ends.
   claim every at in 0..@riders.size {
@@ -242,13 +246,14 @@ fn behind(tail: Body) -> Body {
 }
 
 // A lift is the exception to several claims, so it's only for those 400 m behind the bunch. It
-// leaves them in a line behind the bunch, at its speed. Anyone else stays put, unless they've
-// lapped it. The bunch runs from `first` to `last`, and `at` is the rider's position in the list.
+// leaves them in a line behind the bunch, at its speed or at least a crawl. Anyone else stays put,
+// unless they've lapped it. The bunch runs from `first` to `last`, and `at` is the rider's position
+// in the list.
 spec fn is_swept(was: Rider, now: Rider, at: Int, first: Body, last: Body, line: Int) -> Bool {
   if was.body.distance < last.distance - 40_000 {
     fair_play.is_set_down(was, now)
       and last.distance - 200 * (at + 1) <= now.body.distance < last.distance
-      and now.body.speed == last.speed
+      and now.body.speed == max(last.speed, 300)
       and not is_sprinting(now)
       and now.orders.chosen_wheel is none
       and now.contests_from > line
@@ -283,7 +288,10 @@ fn sweep(edit riders: [Rider], line: Size) -> List<Text> {
 
   if riders.is_empty() { return [] }
   bunch = groups.bunch(riders)
-  var tail = bunch.tail().body, lifted = List<Text>()
+
+  // The last of the bunch may be a player who has stopped, and whom the others have just passed.
+  var tail = Body { ..bunch.tail().body, speed: max(bunch.tail().body.speed, pilot.crawl) }
+  var lifted = List<Text>()
   for done, edit rider in riders {
     invariant bunch.tail().body.distance - 200 * done <= tail.distance <= bunch.tail().body.distance
     invariant every at in 0..done {

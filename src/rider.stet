@@ -56,6 +56,7 @@ pub fn Rider.sighting_of(self, other: Rider) -> Sighting {
     lane: other.body.lane,
     speed: other.body.speed,
     watts: other.watts,
+    is_player: other.bot is none,
     is_swinging: other.orders.pace is :swing,
     tie: other.tie,
     is_chosen: @orders.chosen_wheel == other.name,
@@ -77,7 +78,7 @@ pub spec fn is_own_sighting(sighting: Sighting, viewer: Rider, other: Rider) -> 
     and sighting.ahead.abs() <= 5_000
     and (sighting.lane, sighting.speed) == (other.body.lane, other.body.speed)
     and (sighting.watts, sighting.is_swinging) == (other.watts, other.orders.pace is :swing)
-    and sighting.tie == other.tie
+    and (sighting.is_player, sighting.tie) == (other.bot is none, other.tie)
     and if viewer.bot is some(bot) {
       not sighting.calls_me_a_passenger
         and sighting.verdict == other.judged_by(bot).verdict()
@@ -105,12 +106,14 @@ pub fn Rider.look(self, riders: [Rider], wind: Wind) -> View {
     speed: @body.speed,
     air: wind.at(@body.distance),
     seconds_in_front: @seconds_in_front,
+    is_player: @bot is none,
     others,
   }
 }
 
 spec fn looks_the_same(bot: Bot, one: Rider, other: Rider) -> Bool {
   (one.name, one.body, one.watts, one.tie) == (other.name, other.body, other.watts, other.tie)
+    and one.bot == other.bot
     and (one.orders.pace is :swing) == (other.orders.pace is :swing)
     and one.judged_by(bot) == other.judged_by(bot)
     and min(one.seconds_in_front, one.seconds_watched[Int(bot)])
@@ -160,8 +163,14 @@ pub fn Rider.end_sprint(edit self) {
 // Carries out the rider's orders for a second. This sets the speed, and returns the lane that the
 // rider wants, but doesn't move them yet.
 pub fn Rider.pedal(edit self, view: View, board: bots.Board, duty: bots.Duty) -> road.Lane {
-  // Only a player stops, and only at effort 0 or behind a wheel that has stopped.
-  claim @body.speed > 0 or (@bot is none and (@orders.effort == 0 or @orders.wheel(view)?.speed == 0))
+  require view.is_player == (@bot is none)
+
+  // Nobody stops but at effort 0, or as a player who is following behind someone who has.
+  claim @body.speed > 0
+    or old @orders.effort == 0
+    or (@bot is none
+      and @orders.pace is :follow
+      and view.others.any(other => other.ahead > 0 and other.speed == 0))
 
   if @bot is some(bot) {
     situation = bots.Situation {
@@ -184,10 +193,25 @@ pub fn Rider.pedal(edit self, view: View, board: bots.Board, duty: bots.Duty) ->
   }
 
   resistance = view.air.drag(@body.speed) - @shelter + legs.rolling_resistance(@body.speed)
+  proof no_wind_stops_a_rider(view.air, @body.speed)
   stroke = @legs.ride(@body.speed, resistance, action.effort, action.speed_limit)
   @body.speed = stroke.speed
   @watts = stroke.watts
   is_in_front = view.wheel() is none and not @is_making_way()
   @seconds_in_front = if is_in_front { @seconds_in_front + 1 } else { 0 }
   action.lane
+}
+
+// Effort 1 makes 80 W, which with a rider's momentum is more than the air and the tires ever take.
+proof fn no_wind_stops_a_rider(air: road.Air, speed: road.Speed) {
+  claim 250 * (air.drag(speed) + legs.rolling_resistance(speed)) < speed * speed + 20_000
+
+  flow = air.felt_at(speed)
+  if speed <= 600 {
+    prove flow.speed() <= 1_700
+    prove air.drag(speed) <= speed / 2
+  } else {
+    prove flow.speed() <= 3_400
+    prove air.drag(speed) <= 21 * speed / 10
+  }
 }

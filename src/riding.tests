@@ -190,7 +190,7 @@ test "the computer riders go around a slow leader and her followers, and hold th
 test "the computer riders go around a slow player who has a friend in front of her" {
   var game = led_out_by_marco()
   game.enter("ann", "2")
-  game.run(50)
+  game.run(75)
   expect game.race.lead_outs.given_by(:marco)?.player == "ann"
   expect Bot.all.all(bot => game.gap("ann", bot.title) > 0)
 }
@@ -379,7 +379,7 @@ fn Game.expect_a_sprint_without_ann(edit self) {
   while @race.sprint.finishers.is_empty() {
     expect @race.second < 300
     @run(1)
-    have_passed.extend(Bot.all.filter(bot => 0 < @gap("ann", bot.title) <= 5_000))
+    have_passed.extend(Bot.all.filter(bot => @gap("ann", bot.title) > 0))
   }
 
   expect have_passed.size == 12
