@@ -76,9 +76,9 @@
 - A follower gives up any other wheel when a friend agrees, and takes the friend's whenever it's
   ahead and they have chosen no other. They keep their effort, and go back to plain `follow` when
   the lead-out ends.
-- While the player swings off or follows someone else, the friend keeps just ahead of them, but out
-  of the line, as if it were going back with a swinger. If the player's wheel is such a friend's, or
-  leads to one, their own friend keeps their speed and doesn't come back for them.
+- The line passes a friend, as it does a swinger, while the friend is coming back from over 5 m
+  ahead, or is keeping just ahead of a player who swings off or has chosen another wheel. A friend
+  doesn't come back for a player whose chosen wheels lead to one who is doing the latter.
 - From 500 m, a second in the friend's shelter takes a second of credit with it, or what's left. A
   debt stays as it is.
 - One falls through if the friend runs out of strength, loses sight of the player or stops counting

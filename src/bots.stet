@@ -39,8 +39,8 @@ pub data Board {
   is_chasing: Bool,  // Someone is more than a group's gap up the road.
 }
 
-// What a friend sees of its player, who is apart if they're swinging off or following someone else.
-pub data Charge { player: Sighting, is_apart: Bool }
+// What a friend sees of its player, and how its own speed is tied to theirs.
+pub data Charge { player: Sighting, tie: Tie }
 
 // What a computer rider has promised for this sprint.
 pub type Duty =
@@ -58,7 +58,7 @@ pub fn Duty.player(self) -> Sighting? {
 
 pub fn Duty.tie(self) -> Tie? {
   match self {
-    :escorting(charge) | :leading(charge) => if charge.is_apart { :escort } else { :player }
+    :escorting(charge) | :leading(charge) => charge.tie
     :free | :done => none
   }
 }

@@ -3,7 +3,7 @@
 import server/store
 import ./bots { Bot, Duty }
 import ./fair_play
-import ./pilot
+import ./pilot { Tie }
 import ./rider { Rider, is_own_sighting }
 import ./road
 import ./sprint { Sprint }
@@ -244,14 +244,10 @@ pub fn LeadOuts.is_charging(self, bot: Bot, rider: Rider) -> Bool {
   })
 }
 
-// Whether the player's speed comes from someone other than their friend.
-fn is_apart(player: Rider, friend: Rider) -> Bool {
-  match (player.orders.pace, player.orders.chosen_wheel) {
-    (:steady, _) => false
-    (:swing, _) => true
-    (:follow, some(name)) => name != friend.name
-    (:follow, none) => player.body.offset_to(friend.body) > pilot.lost_wheel_gap
-  }
+fn tie_to(player: Rider, friend: Rider) -> Tie {
+  has_another_wheel = player.orders.chosen_wheel is some(name) and name != friend.name
+  if player.orders.pace is :swing or has_another_wheel { return :escort }
+  if player.body.offset_to(friend.body) > pilot.lost_wheel_gap { :returning } else { :player }
 }
 
 // `line` is the open sprint's.
@@ -269,7 +265,7 @@ pub fn LeadOuts.duty_of(self, rider: Rider, riders: [Rider], line: Size) -> Duty
   if @given_by(bot) is some(lead_out)
       and riders.first_where(other => other.name == lead_out.player) is some(player)
       and rider.can_see(player) {
-    seen = bots.Charge { player: rider.sighting_of(player), is_apart: is_apart(player, rider) }
+    seen = bots.Charge { player: rider.sighting_of(player), tie: tie_to(player, rider) }
     return if to_line(player) <= wind_up { :leading(seen) } else { :escorting(seen) }
   }
 

@@ -41,15 +41,16 @@ pub data Orders {
 pub fn Orders.is_sprint(self) -> Bool { @pace is :steady and @effort == 10 }
 
 // Whom a rider's speed is tied to. A swinger goes by the line behind, and a friend by its player.
-// If the line followed anyone who is tied to those two, each would slow down for the other.
+// The line mustn't follow anyone who is waiting for it, or each would slow down for the other.
 pub type Tie =
   | free
-  | player   // a player who is on this friend's wheel, or is riding at their own effort
-  | wheel    // a chosen wheel that's in the line
-  | swinger  // a chosen wheel that's swinging off, or is going back with someone who is
-  | escort   // a player who isn't following this friend, or a chosen wheel that's tied to one
+  | wheel      // a chosen wheel that's in the line
+  | swinger    // a chosen wheel that's swinging off, or is going back with someone who is
+  | player     // this friend's player, who is close behind or ahead
+  | returning  // this friend's player, for whom it's coming back from up the road
+  | escort     // a player who is swinging off or has another wheel, or a chosen wheel tied to one
 
-pub fn Tie.is_out_of_line(self) -> Bool { self is :swinger | :escort }
+pub fn Tie.is_out_of_line(self) -> Bool { self is :swinger | :returning | :escort }
 
 pub data Sighting {
   ahead: Offset,
@@ -177,7 +178,13 @@ pub fn Orders.wheel(self, view: View) -> Sighting? {
 pub fn Orders.tie(self, view: View) -> Tie {
   if @chosen_wheel is none { return :free }
   wheel = @wheel(view) else return :free
-  if wheel.is_swinging { :swinger } else if wheel.tie.is_out_of_line() { wheel.tie } else { :wheel }
+  if wheel.is_swinging {
+    :swinger
+  } else if wheel.tie is :swinger | :escort {
+    wheel.tie
+  } else {
+    :wheel
+  }
 }
 
 // Of two riders who want one spot, the one behind is moved. So getting past whoever is already on a

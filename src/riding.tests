@@ -264,11 +264,9 @@ fn Play.run(self, wind: Wind, least_effort: Effort, check: fn(Game)) {
 }
 
 // The gentlest riding here is the truce's, at 29 km/h. Braking for a moment isn't a stall.
-test "whatever players type at effort 5 or more, nobody stays below 20 km/h in still air" (
-  play: Play,
-) {
+fn Play.expect_no_stall(self) {
   var slow_for = Map<Text, Int>()
-  play.run(calm, 5, game => {
+  @run(calm, 5, game => {
     for rider in game.race.riders {
       // A friend who is coming back from up the road is 11 km/h slower than its player.
       if rider.bot is some(bot) and game.race.lead_outs.given_by(bot) is some(lead_out) {
@@ -280,6 +278,20 @@ test "whatever players type at effort 5 or more, nobody stays below 20 km/h in s
       expect seconds < 8
     }
   })
+}
+
+test "whatever players type at effort 5 or more, nobody stays below 20 km/h in still air" (
+  play: Play,
+) {
+  play.expect_no_stall()
+}
+
+test "two friends who come back from the front for their players don't stall the line" {
+  moves: List<(Player, Line, Pause)> = [(:ann, :leadout, 2), (:cy, :leadout, 9), (:bob, :swing, 0)]
+  Play {
+    places: [7, 6, 0, 10],
+    moves: moves + List.filled(3, (Player.ann, Line.swing, 0)),
+  }.expect_no_stall()
 }
 
 type Train = Int where 1 <= it <= 8
