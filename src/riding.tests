@@ -1,4 +1,4 @@
-// Whole races, ridden by what players type, in which everyone has to keep moving.
+// Whole races, ridden by what players type, in which riders have to keep moving and calls be true.
 import random
 import ./bots { Bot }
 import ./commands
@@ -206,6 +206,55 @@ test "a rider who is lifted just as the bunch passes a stopped player is set dow
 
   game.run(1)
   expect game.gap("Ines", "ann") == 200 and game.km_per_hour("Ines") >= 10
+}
+
+// ## Calls about a turn
+
+const fair_turn = "That's a fair turn"
+const no_turn = "this isn't a turn"
+
+// What Ann was told in a second, and how many seconds of her spell in front had been a turn by
+// then.
+data Heard { news: Text, is_a_turn: Bool, in_front: Size, turn: Size }
+
+fn Game.listen(edit self, edit heard: List<Heard>) {
+  given = @get("ann").account.given
+  news = @step()
+  ann = @get("ann")
+  is_a_turn = ann.seconds_in_front > 0 and ann.watts >= 250 and ann.account.given > given
+  earlier = if ann.seconds_in_front > 1 { heard.last()?.turn else 0 } else { 0 }
+  turn = earlier + if is_a_turn { 1 } else { 0 }
+  heard.push(Heard { news, is_a_turn, in_front: ann.seconds_in_front, turn })
+}
+
+// Ann rides to the front, and then types these lines. Returns her first minute.
+fn heard_in_front(lines: [Str]) -> List<Heard> {
+  var game = Game {}, heard = List<Heard>()
+  game.join("ann")
+  game.enter("ann", "pull 8")
+  while not game.is_first("ann") { game.listen(edit heard) }
+  for line in lines { game.enter("ann", line) }
+  while game.race.second < 60 { game.listen(edit heard) }
+  heard
+}
+
+fn expect_true_calls(heard: [Heard]) {
+  for second in heard {
+    if second.news.contains(fair_turn) { expect second.turn >= 10 and second.in_front >= 12 }
+    if second.news.contains(no_turn) { expect not second.is_a_turn }
+  }
+}
+
+test "a leader who shelters nobody is warned, and isn't told that it's a fair turn" {
+  heard = heard_in_front(["6", "lane 7"])
+  expect heard.any(second => second.news.contains(no_turn))
+  expect_true_calls(heard)
+}
+
+test "a fair turn is called after 12 seconds in front, once 10 of them have been a turn" {
+  heard = heard_in_front(["6"])
+  due = heard.find_where(second => second.in_front >= 12 and second.turn >= 10)
+  expect due is not none and heard.find_where(second => second.news.contains(fair_turn)) == due
 }
 
 // ## Any play
