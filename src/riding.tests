@@ -462,3 +462,40 @@ test "the computer riders pass a full road of followers, whose slow leader is ou
   var game = held_up(each(0, 2), List.filled(99, way), calm)
   game.expect_a_sprint_without_ann()
 }
+
+type Spell = List<(Effort, Lane, Pause)> where 4 <= it.size <= 12
+
+test "however a leader rides, in any wind, the calls about her turn are true" (
+  spell: Spell,
+  wind: Wind,
+  is_hard: Bool,
+) {
+  var game = Game { race: Race { ..Race(), wind } }, heard = List<Heard>()
+  game.join("ann")
+  game.race.riders[bots.count].body.distance = 200 * (bots.count + 1)
+  for (effort, lane, pause) in spell {
+    game.enter("ann", "{if is_hard { max(effort, 6) } else { effort }}")
+    game.enter("ann", "lane {lane}")
+    for _ in 0..pause { game.listen(edit heard) }
+  }
+
+  expect_true_calls(heard)
+}
+
+test "a player who takes each turn when called only hears true calls, and hears both kinds" {
+  var game = Game {}, heard = List<Heard>()
+  game.join("ann")
+  for _ in 0..6_000 {
+    game.listen(edit heard)
+    news = heard[heard.size - 1].news
+    if news.contains("YOUR TURN") { game.enter("ann", "pull 6") }
+    if news.contains(fair_turn) { game.enter("ann", "swing") }
+    if game.get("ann").seconds_in_front == 0 and game.get("ann").orders.pace is :steady {
+      game.enter("ann", "follow")
+    }
+  }
+
+  expect_true_calls(heard)
+  expect heard.count(second => second.news.contains(fair_turn)) >= 10
+  expect heard.any(second => second.news.contains(no_turn))
+}
