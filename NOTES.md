@@ -31,6 +31,7 @@
 19. A lead-out that's delivered is paid for in full.
 20. Nobody slows to a stop, except a player at effort 0 and any players who are following them.
 21. Whatever players type, the computer riders go on lapping and sprinting.
+22. I only hear that I've taken a fair turn when I have.
 
 ## Other rules
 ### The race
@@ -96,6 +97,10 @@
 ### Calls
 - The turn calls are "You're second wheel", "YOUR TURN IN FRONT", "That's a fair turn" and "There's
   no road left in your wake". One that was held back is made in the first second that it can be.
+- "That's a fair turn" takes 12 unbroken seconds in front, of which any 10 were a turn. The player
+  also has to be pulling, with a follower, and owe nothing to any computer rider in sight. A new
+  connection starts the 10 again, and seconds that a slow client skipped don't count.
+- "This isn't a turn" only comes in a second in which the player sheltered nobody.
 - A call isn't repeated, in any wording, until it has been untrue for 10 seconds. So a turn call
   that was made before 250 m or a sprint, and has stayed true, isn't made again afterwards.
 - The 600 m call names the friend whenever a lead-out is on, whatever the player's orders.

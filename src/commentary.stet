@@ -13,7 +13,11 @@ import ./screens
 
 // A notice isn't repeated until it has been untrue for this many seconds.
 const quiet_seconds = 10
-const fair_turn = 12
+
+// A fair turn takes this many seconds in front, of which this many have to have been a turn.
+const fair_spell = 12
+const fair_turn = 10
+
 const run_in = 25_000  // The player's distance from the line when it's time to sprint.
 
 table Notice     | words: Str {
@@ -57,7 +61,42 @@ fn is_wake_off_the_road(lane: road.Lane, view: View) -> Bool {
   road.Lane.of(lane + view.echelon_step()) is none
 }
 
-fn Notice.applies(self, race: Race, me: Rider, view: View) -> Bool {
+// The player's latest spell in front, as far as one connection has followed it.
+data Spell {
+  second: Size,
+  given: Size,  // all the shelter that they had given by that second
+  turn_seconds: Size = 0,
+  sheltered_nobody: Bool = false,  // This is known of that second.
+}
+
+// If a slow client has skipped seconds, there's no telling which had the shelter, so none counts.
+fn Spell.catch_up(edit self, second: Size, me: Rider) {
+  // The count only grows by a second in front, at effort 5 or more, that gave someone shelter.
+  claim @turn_seconds <= old @turn_seconds
+    or (@turn_seconds == old @turn_seconds + 1
+      and second == old @second + 1
+      and me.seconds_in_front > 0
+      and me.watts >= 250
+      and me.account.given > old @given)
+
+  // Nothing is left of an earlier spell.
+  claim if second > old @second and me.seconds_in_front <= second - old @second {
+    @turn_seconds <= me.seconds_in_front
+  }
+
+  claim if second > old @second and me.account.given > old @given { not @sheltered_nobody }
+
+  elapsed = second - @second
+  if elapsed <= 0 { return }
+  @sheltered_nobody = me.account.given <= @given
+  if me.seconds_in_front <= elapsed { @turn_seconds = 0 }
+  is_working = me.seconds_in_front > 0 and me.watts >= legs.sustainable_watts
+  if elapsed == 1 and is_working and not @sheltered_nobody { @turn_seconds += 1 }
+  @second = second
+  @given = me.account.given
+}
+
+fn Notice.applies(self, race: Race, me: Rider, view: View, spell: Spell) -> Bool {
   is_following = me.orders.pace is :follow
   wheel = me.orders.wheel(view)
   takes_turns = is_following and me.orders.chosen_wheel is none
@@ -71,8 +110,14 @@ fn Notice.applies(self, race: Race, me: Rider, view: View) -> Bool {
       and rider.seconds_in_front > 0
       and view.follower() is not none
     :your_turn => takes_turns and leads_others
-    :turn_done => is_pulling and me.seconds_in_front >= fair_turn and not is_in_debt(race, me)
-    :giving_nothing => is_pulling and me.shelter == 0 and is_wake_off_the_road(view.lane, view)
+    :turn_done => is_pulling
+      and me.seconds_in_front >= fair_spell
+      and spell.turn_seconds >= fair_turn
+      and not is_in_debt(race, me)
+    :giving_nothing => is_pulling
+      and spell.sheltered_nobody
+      and me.shelter == 0
+      and is_wake_off_the_road(view.lane, view)
     :in_the_gutter => wheel is some(rider)
       and is_wake_off_the_road(rider.lane, view)
       and screens.shelter_in_lane(race, me, view.lane) < 15
@@ -111,6 +156,7 @@ pub type Commentary {
   sprint_number: Size,
   contests_from: Size,
   messages: List<Message>,
+  spell: Spell,
   offered_for: Size? = none,  // the last sprint for which they heard who would lead them out
   verdicts: List<Verdict> = List.filled(bots.count, Verdict.neutral),
   last_applied: Map<Notice, Size> = Map(),
@@ -118,10 +164,16 @@ pub type Commentary {
 
 // `told` has the messages that were for an earlier connection.
 pub fn Commentary.new(race: Race, me: Rider, take told: List<Message> = []) -> Commentary {
-  Commentary { sprint_number: race.sprint.number, contests_from: me.contests_from, messages: told }
+  Commentary {
+    sprint_number: race.sprint.number,
+    contests_from: me.contests_from,
+    messages: told,
+    spell: Spell { second: race.second, given: me.account.given },
+  }
 }
 
 pub fn Commentary.news(edit self, race: Race, me: Rider) -> Text {
+  @spell.catch_up(race.second, me)
   lines = @sprint_news(race, me)
     + @message_news(race, me)
     + @verdict_news(me)
@@ -236,11 +288,15 @@ spec fn would_spoil_a_sprint(notice: Notice, race: Race, me: Rider) -> Bool {
 fn Commentary.notices(edit self, race: Race, me: Rider) -> List<Notice> {
   claim every notice in result { not would_spoil_a_sprint(notice, race, me) }
 
+  // A fair turn takes 10 seconds of one, and a second that gave shelter is never said not to be.
+  claim if result.has(:turn_done) { @spell.turn_seconds >= 10 }
+  claim if result.has(:giving_nothing) { @spell.sheltered_nobody }
+
   // Any other call is made if it's true, and isn't a repeat.
   claim every notice: Notice {
     if not would_spoil_a_sprint(notice, race, me) {
       result.has(notice)
-        == (notice.applies(race, me, me.look(race.riders, race.wind))
+        == (notice.applies(race, me, me.look(race.riders, race.wind), @spell)
           and not (old self).is_recent(notice, race))
     }
   }
@@ -258,7 +314,7 @@ fn Commentary.notices(edit self, race: Race, me: Rider) -> List<Notice> {
     invariant every other: Notice {
       if Int(other) < done {
         due.has(other)
-          == (other.applies(race, me, view)
+          == (other.applies(race, me, view, @spell)
             and not (old self).is_recent(other, race)
             and not would_spoil_a_sprint(other, race, me))
       } else {
@@ -266,7 +322,7 @@ fn Commentary.notices(edit self, race: Race, me: Rider) -> List<Notice> {
       }
     }
 
-    if not notice.applies(race, me, view) { continue }
+    if not notice.applies(race, me, view, @spell) { continue }
     if not @is_recent(notice, race) {
       if notice.is_turn_call() and is_racing_for_the_line(race, me) { continue }
       due.push(notice)

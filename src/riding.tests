@@ -482,6 +482,22 @@ test "however a leader rides, in any wind, the calls about her turn are true" (
   expect_true_calls(heard)
 }
 
+test "a client that skips seconds, or a new one, only hears true calls too" {
+  (every_nth, lane) = (each(2, 3, 7), each("lane auto", "lane 7"))
+  var game = ann_in_front_at("6"), heard = List<Heard>()
+  game.enter("ann", lane)
+  var slow = Commentary(game.race, game.get("ann"))
+  for second in 0..60 {
+    game.listen(edit heard)
+    var fresh = Commentary(game.race, game.get("ann"))
+    var news = fresh.news(game.race, game.get("ann"))
+    if second % every_nth == 0 { news.add(slow.news(game.race, game.get("ann"))) }
+    heard[second].news = news
+  }
+
+  expect_true_calls(heard)
+}
+
 test "a player who takes each turn when called only hears true calls, and hears both kinds" {
   var game = Game {}, heard = List<Heard>()
   game.join("ann")
