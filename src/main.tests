@@ -277,6 +277,35 @@ test "clients that never sign in don't keep a player off the road" {
   })
 }
 
+// That many clients connect, never sign in, and each send this once a second while `scenario` runs.
+fn with_chatter(clients: Size, sent: Str, scenario: fn()) {
+  tasks.cancel_when(scenario, () => {
+    while not tasks.is_canceled() {
+      next = Clock.monotonic() + 1s
+      _ = tasks.map_index(clients, number => write_bytes("idler-{number}", sent, 100ms))
+      _ = tasks.sleep(next - Clock.monotonic())
+    }
+  })
+}
+
+test "clients that never sign in, and keep sending empty lines, don't keep a player off the road" {
+  with_server(() => {
+    with_chatter(110, "\n", () => {
+      wait(8s)
+      expect answers("bob", "join bob", " m to go | ")
+    })
+  })
+}
+
+test "with room to spare, a client who waits a minute at the greeting can still join" {
+  with_server(() => {
+    expect answers("ann", "", "YOUR TURN IN FRONT")
+    _ = tasks.map_index(each(0, 100), number => write_bytes("idler-{number}", "help\n", 100ms))
+    wait(1m)
+    expect answers("ann", "join ann", "You're following")
+  })
+}
+
 type Arrival = newcomer | returning | taking_over
 
 test "a player is only turned away by 100 others, and nobody loses their seat to make room" {
