@@ -278,11 +278,15 @@ test "clients that never sign in don't keep a player off the road" {
 }
 
 // That many clients connect, never sign in, and each send this once a second while `scenario` runs.
+// One that's closed doesn't come back.
 fn with_chatter(clients: Size, sent: Str, scenario: fn()) {
   tasks.cancel_when(scenario, () => {
+    var open = List.filled_by(clients, number => "idler-{number}")
     while not tasks.is_canceled() {
       next = Clock.monotonic() + 1s
-      _ = tasks.map_index(clients, number => write_bytes("idler-{number}", sent, 100ms))
+      open = tasks
+        .map(open, name => (copy name, write_bytes(name, sent, 100ms).is_closed()))
+        .filter_map(((name, is_closed)) => if is_closed { none } else { copy name })
       _ = tasks.sleep(next - Clock.monotonic())
     }
   })
@@ -293,6 +297,30 @@ test "clients that never sign in, and keep sending empty lines, don't keep a pla
     with_chatter(110, "\n", () => {
       wait(8s)
       expect answers("bob", "join bob", " m to go | ")
+    })
+  })
+}
+
+test "whatever a crowd sends without signing in, players can come back together, and stay" {
+  set_time_limit(120s)
+  (clients, sent) = each(
+    (120, ""),
+    (120, " "),
+    (120, "help\n"),
+    (120, "resume ann\n"),
+    (120, "join 7up\n"),
+    (1_100, "\n"),
+  )
+  with_server(() => {
+    resumes = join_all(20)
+    for number in 10..20 { close("r{number}") }
+    with_chatter(clients, sent, () => {
+      wait(7s)
+      are_back = tasks.map(resumes[10..], line => answers("again {line}", line, "You're following"))
+      expect are_back.all(is_back => is_back)
+      expect tasks
+        .map_index(10, number => answers("r{number}", "status", "| strength"))
+        .all(is_kept => is_kept)
     })
   })
 }
