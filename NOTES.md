@@ -125,9 +125,10 @@
 - If the server can't tell whether a new name was saved, it says so, and gives the key anyway.
 - Before signing in, a wrong key, a line that isn't a command or two silent minutes closes the
   connection. At any time, so does a line of over 256 bytes, or one that stalls for a minute.
-- A player is turned away, after signing in, if 100 others are on the road. A new name is still
-  theirs. With 110 connections open, one that hasn't signed in and has been silent for 5 seconds is
-  closed to make room.
+- A player is turned away, after signing in, if 100 others are on the road, or 82 from their own
+  Internet address. A new name is still theirs.
+- A connection that hasn't signed in after 5 seconds is closed, whatever it sends, once 110 newer
+  ones are waiting to. So is one that leaves its replies to pile up unread.
 - Resuming takes over from an older connection, even on a full road. A rider comes back where they
   stopped, following, so after more than about half a minute away, the broom wagon collects them.
 - An account lists every computer rider and the 64 largest other players. A smaller one is only

@@ -7,6 +7,8 @@ import server/rate
 import server/rules
 import server/saved_state
 import ./state { Refusal, State, database }
+import ./ticker
+import ./waiting { Place }
 
 pub const max_line_size = 256
 
@@ -25,10 +27,10 @@ pub fn sign_in(edit connection: listener.Connection) -> Text? {
     join(_, name) returned true or resume(_, name, _) returned true
   }
 
+  place = waiting.enter()
   connection.send(greeting)
   loop {
-    connection.mark_idle()
-    line = connection.read_line(max_line_size).utf8_lossy().lower_ascii()
+    line = next_line(edit connection, place).utf8_lossy().lower_ascii()
     match line.words().list() {
       [] | ["help"] | ["join"] | ["resume"] | ["resume", _] => connection.send(greeting)
       ["join", name] => if join(edit connection, name) { return name }
@@ -40,6 +42,19 @@ pub fn sign_in(edit connection: listener.Connection) -> Text? {
       }
     }
   }
+}
+
+// This is the only place where a client is crowded out, so that never comes between a name's being
+// saved and its key's being sent.
+fn next_line(edit connection: listener.Connection, place: Place) -> List<u8> {
+  connection.mark_idle()
+  line = connection.read_line_or(max_line_size, ticker.second_passed, () => place.is_crowded_out())
+  if line is some(typed) and not place.is_crowded_out() { return typed }
+  connection.send("Too many others are waiting to sign in. Goodbye.\n")
+  connection.flush()
+
+  // An ordinary close would leave the client its slot while it went on sending.
+  fail listener.EndReason.aborted
 }
 
 fn join(edit connection: listener.Connection, name: Str) -> Bool {

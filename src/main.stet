@@ -11,6 +11,7 @@ import ./seats { Seats }
 import ./state { database }
 import ./talk
 import ./ticker
+import ./waiting { Waiting }
 
 // There's no way to a rider's seat but through a connection that has signed in.
 claim never uses seats.sit except [talk.handle_connection]
@@ -39,7 +40,9 @@ fn main() {
   system.private_file_modes()
   options = cli.read<Options>("your-turn")
   data: Path = options.data?.path() else "data"
-  with saved_state.Store = database.open_in(data, saved_state.Options {}), Seats = seats.new() {
+  with saved_state.Store = database.open_in(data, saved_state.Options {}),
+      Seats = seats.new(),
+      Waiting = waiting.new() {
     database.upkeep().run(() => serve(options.listen))
   }
 }

@@ -277,12 +277,12 @@ test "clients that never sign in don't keep a player off the road" {
   })
 }
 
-// That many clients connect, never sign in, and each send this once a second while `scenario` runs.
-// One that's closed doesn't come back.
-fn with_chatter(clients: Size, sent: Str, scenario: fn()) {
-  tasks.cancel_when(scenario, () => {
+// That many clients connect, never sign in, and each send this once a second for that long, while
+// `scenario` runs. One that's closed doesn't come back.
+fn with_chatter(clients: Size, sent: Str, seconds: Int, scenario: fn()) {
+  _ = tasks.all(scenario, () => {
     var open = List.filled_by(clients, number => "idler-{number}")
-    while not tasks.is_canceled() {
+    for _ in 0..seconds {
       next = Clock.monotonic() + 1s
       open = tasks
         .map(open, name => (copy name, write_bytes(name, sent, 100ms).is_closed()))
@@ -294,7 +294,7 @@ fn with_chatter(clients: Size, sent: Str, scenario: fn()) {
 
 test "clients that never sign in, and keep sending empty lines, don't keep a player off the road" {
   with_server(() => {
-    with_chatter(110, "\n", () => {
+    with_chatter(110, "\n", 12, () => {
       wait(8s)
       expect answers("bob", "join bob", " m to go | ")
     })
@@ -314,7 +314,7 @@ test "whatever a crowd sends without signing in, players can come back together,
   with_server(() => {
     resumes = join_all(20)
     for number in 10..20 { close("r{number}") }
-    with_chatter(clients, sent, () => {
+    with_chatter(clients, sent, 10, () => {
       wait(7s)
       are_back = tasks.map(resumes[10..], line => answers("again {line}", line, "You're following"))
       expect are_back.all(is_back => is_back)
@@ -322,6 +322,27 @@ test "whatever a crowd sends without signing in, players can come back together,
         .map_index(10, number => answers("r{number}", "status", "| strength"))
         .all(is_kept => is_kept)
     })
+  })
+}
+
+test "the clients who have waited longest make room, and a newer one can take its time" {
+  with_server(() => {
+    expect answers("first", "", "YOUR TURN IN FRONT")
+    with_chatter(110, "\n", 72, () => {
+      wait(8s)
+      expect answers("ann", "", "YOUR TURN IN FRONT")
+      wait(1m)
+      expect answers("ann", "join ann", "You're following")
+    })
+
+    expect write_bytes("first", "", 1s).is_closed()
+  })
+}
+
+test "two silent minutes before signing in close the connection" {
+  with_server(() => {
+    expect answers("ann", "", "YOUR TURN IN FRONT")
+    expect listen("ann", 118s) == "" and listen("ann", 4s) == "Nothing heard from you. Goodbye.\n"
   })
 }
 

@@ -5,7 +5,8 @@ import ./legs { Effort }
 import ./pilot { Orders, Pace }
 import ./road { Lane }
 
-pub const count = 100  // How many players the road holds.
+pub const count = 100        // How many players the road holds.
+const most_per_address = 82  // So it takes two Internet addresses to fill it.
 
 pub type Steering = automatic | to(Lane)
 
@@ -48,13 +49,19 @@ const first_request = Request {
   cancel: :resumed,
 }
 
-data Occupant { ticket: Int, request: Request = first_request }
+data Occupant { ticket: Int, source: u64?, request: Request = first_request }
 
 pub type Occupants { by_name: Table<Text, Occupant> = Table(), last_ticket: Int = 0 }
 
 fn Occupants.visit_tables(edit self, edit visitor: Visitor) { @by_name.visit(edit visitor) }
 
 fn Occupants.has(self, name: Str, ticket: Int) -> Bool { @by_name.get(name)?.ticket == ticket }
+
+fn Occupants.has_room_for(self, name: Str, source: u64?) -> Bool {
+  if @by_name.has(name) { return true }
+  neighbors = @by_name.keys().count(other => @by_name.get(other)?.source == source)
+  @by_name.size() < count and (source is none or neighbors < most_per_address)
+}
 
 pub shared port Seats = SharedState<Occupants>
 
@@ -64,12 +71,13 @@ pub fn new() -> SharedState<Occupants> { shared_state.new(Occupants {}, Occupant
 pub unique type Seat { pub readonly name: Text, ticket: Int } cleanup leave(name, ticket)
 
 // This takes over from any older connection, which may be dead without our knowing it yet.
-// Returns none if other players have all the seats.
-pub fn sit(name: Str) -> Seat? {
+// `source` stands for the client's address, if that's on the Internet. Returns none if other
+// players have all the seats, or all that the address may have.
+pub fn sit(name: Str, source: u64? = none) -> Seat? {
   ticket = try shared_state.change(Seats, (occupants, _) => {
-    if occupants.by_name.size() >= count and not occupants.by_name.has(name) { return none }
+    if not occupants.has_room_for(name, source) { return none }
     occupants.last_ticket += 1
-    occupants.by_name.put(name, Occupant { ticket: occupants.last_ticket })
+    occupants.by_name.put(name, Occupant { ticket: occupants.last_ticket, source })
     some(occupants.last_ticket)
   })
 

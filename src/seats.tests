@@ -47,3 +47,10 @@ test "calling off a lead-out withdraws an earlier request for one, but not a lat
   seat.ask(Request {})
   expect take_requests().get("ann") == Request { cancel: :called_off, ask: :anyone }
 }
+
+test "one Internet address can't take every seat, but its players can take over their own" {
+  held = List.filled_by(82, number => sit("r{number}", 1))
+  expect held.all(seat => seat is not none) and sit("ann", 1) is none
+  expect sit("ann", 2) is not none and sit("bob") is not none and sit("r0", 1) is not none
+  expect held[1] is some(seat) and seat.is_current()
+}

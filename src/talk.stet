@@ -12,8 +12,8 @@ import ./state { State, database }
 import ./ticker
 
 pub const options: listener.Options = listener.Options {
-  max_connections: seats.count + 10,  // There's room to sign in, even when the road is full.
-  evict_when_full: :any_idle,         // This only lasts until a client has a seat.
+  max_connections: 1_000,      // Most are spare, since `waiting` only makes room after an arrival.
+  evict_when_full: :any_idle,  // This only lasts until a client has a seat.
   idle_timeout: 2m,
   read_timeout: 1m,
   shutdown_timeout: 4s,
@@ -26,10 +26,14 @@ const not_yet = "You aren't on the road yet. Try again in a second.\n"
 
 pub fn handle_connection(edit connection: listener.Connection) {
   // A connection only gets the seat of the name that it has signed in under.
-  claim before seats.sit(name) { last lobby.sign_in returned signed_in and signed_in == name }
+  claim before seats.sit(name, _) { last lobby.sign_in returned signed_in and signed_in == name }
 
+  connection.write_timeout = 1s  // A client that doesn't read couldn't be asked to make room.
   name = lobby.sign_in(edit connection) else return
-  seat = seats.sit(name) else return connection.send(road_is_full)
+  is_remote = connection.address()?.scope() == :public
+  source = if is_remote { some(connection.source()) } else { none }
+  seat = seats.sit(name, source) else return connection.send(road_is_full)
+  connection.write_timeout = none
   connection.evict_when_full = :never
   connection.send("You're following the wheel ahead. Type `help` for the commands.\n")
   connection.idle_timeout = forever  // A player may only watch. TCP keepalive drops a dead one.

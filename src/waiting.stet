@@ -1,0 +1,32 @@
+// The connections that haven't signed in yet, and which of them have to make room for newer ones.
+
+// A connection has this long to sign in, and for as long after that as it's among the newest.
+const grace = 5s
+const room = 110
+
+pub type Tickets { held: List<Int> = [], last: Int = 0 }  // The oldest comes first.
+
+fn Tickets.take_one(edit self) -> Int {
+  @last += 1
+  @held.push(@last)
+  @last
+}
+
+fn Tickets.give_up(edit self, ticket: Int) { @held.retain(other => other != ticket) }
+
+fn Tickets.has_room_for(self, ticket: Int) -> Bool { @held.last_items(room).has(ticket) }
+
+pub shared port Waiting = Tickets { take_one, give_up, has_room_for }
+
+pub fn new() -> Tickets { Tickets {} }
+
+// However signing in ends, the place is given up.
+pub unique type Place { ticket: Int, since: MonotonicTime } cleanup Waiting.give_up(ticket)
+
+pub fn enter() -> Place {
+  Place { ticket: Waiting.take_one(), since: Clock.monotonic() }
+}
+
+pub fn Place.is_crowded_out(self) -> Bool {
+  Clock.monotonic() - @since >= grace and not Waiting.has_room_for(@ticket)
+}
