@@ -902,6 +902,53 @@ test "a player whose friend runs out of strength gets one refund, however they c
   })
 }
 
+// ## Coming back after a lead-out
+
+const ann_resumes = "resume ann {"a".repeat(32)}"
+const since_you_left = "* Your lead-out is over, since you left.\n"
+
+// Greta has been leading Ann out, up to this distance from the line.
+fn ride_behind_greta(meters: Int) {
+  come_back("ann")
+  expect answers("ann", "watch 1\nleadout greta", "* Greta will lead you out.")
+  _ = ride_until("", second => second.meters_to_go <= meters)
+}
+
+fn Interruption.befall_ann(self) {
+  match self {
+    :hang_up => close("ann")
+    :second_connection => {}
+    :restart => send_sigterm()
+    :crash => kill()
+    :power_cut => power_loss()
+  }
+
+  if self is :restart | :crash | :power_cut { start([]) }
+}
+
+test "a player who left during a lead-out is told so on resuming, unless that sprint has closed" {
+  with_old_race(main, true, () => {
+    ride_behind_greta(430)
+    left_with = credit("ann", "Greta")
+    each(Interruption.hang_up, Interruption.crash).befall_ann()
+    (away, times) = each((3s, 1), (90s, 0))
+    wait(away)
+    heard = ask("again", ann_resumes, " m to go | ")
+    expect credit("again", "Greta") <= left_with
+    all = heard + listen("again", 10s)
+    expect all.count(since_you_left) == times and all.count("lead-out") == times
+    expect not all.contains("Follow Greta")
+  })
+}
+
+test "a player who takes over from an older connection isn't told to follow the friend" {
+  with_old_race(main, true, () => {
+    ride_behind_greta(430)
+    heard = ask("again", ann_resumes, "since you resumed")
+    expect heard.contains("since you resumed") and not heard.contains("Follow Greta")
+  })
+}
+
 // ## A race that was saved before there were refunds
 
 // This is the same race a minute later. Greta is leading Ann out, 416 m from the line, and has been
