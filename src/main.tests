@@ -763,15 +763,7 @@ test "coming back ends a lead-out, and gives neither it nor any credit back" {
     expect answers("ann", "leadout {friend}", "* {friend} will lead you out.")
     left_with = credit("ann", friend)
     interruption = each(Interruption.all)
-    match interruption {
-      :hang_up => close("ann")
-      :second_connection => {}
-      :restart => send_sigterm()
-      :crash => kill()
-      :power_cut => power_loss()
-    }
-
-    if interruption is :restart | :crash | :power_cut { start([]) }
+    interruption.befall_ann()
     if interruption is not :second_connection { wait(3s) }
     heard = ask("again", "{resume}\nleadout piet", second_ask)
     expect heard.contains(second_ask) and not heard.contains("will lead you out")
@@ -888,15 +880,7 @@ test "a player whose friend runs out of strength gets one refund, however they c
     expect credit("ann", "Greta") == at_500_m
 
     interruption = each(Interruption.all)
-    match interruption {
-      :hang_up => close("ann")
-      :second_connection => {}
-      :restart => send_sigterm()
-      :crash => kill()
-      :power_cut => power_loss()
-    }
-
-    if interruption is :restart | :crash | :power_cut { start([]) }
+    interruption.befall_ann()
     heard = ask("again", "resume ann {"a".repeat(32)}", " m to go | ") + listen("again", 1s)
     expect not heard.contains("credit back") and credit("again", "Greta") == at_500_m
   })
@@ -946,6 +930,29 @@ test "a player who takes over from an older connection isn't told to follow the 
     ride_behind_greta(430)
     heard = ask("again", ann_resumes, "since you resumed")
     expect heard.contains("since you resumed") and not heard.contains("Follow Greta")
+  })
+}
+
+test "however and whenever a player comes back, they hear once why the lead-out ended" {
+  set_time_limit(120s)
+  with_old_race(main, true, () => {
+    ride_behind_greta(590)
+    interruption = each(Interruption.all)
+    interruption.befall_ann()
+
+    // The old connection's last second may be still unsaved, or not yet ridden.
+    set_disk_fault(each(:ok, :slow(1500ms), :full))
+    wait(each(10ms, 1200ms))
+    var heard = ask("again", "{ann_resumes}\nwatch 1", "every 1 s") + listen("again", 2s)
+    set_disk_fault(:ok)
+    heard += listen("again", 6s)
+    why = if interruption is :second_connection { "resumed" } else { "left" }
+    expect heard.count("lead-out") == 1 and heard.contains("lead-out is over, since you {why}.")
+    expect heard.contains(" m to go | ") and not heard.lower_ascii().contains("follow greta")
+
+    // Each connection is told of a lead-out that leaving ended.
+    heard = ask("third", ann_resumes, "Welcome back") + listen("third", 4s)
+    expect heard.count(since_you_left) == if interruption is :second_connection { 0 } else { 1 }
   })
 }
 
