@@ -88,6 +88,9 @@
 - The player is told what was really added, rounded down, unless that's under a second.
 - At 250 m the friend pulls off, and keeps the price, even if its strength or its friendship ends in
   that second. A lift or losing sight in that second comes first, so there's no "Go!".
+- Each connection that resumes before that sprint closes is told once of a lead-out that leaving or
+  a restart ended, however soon it came back. One that takes over from a connection that's still
+  open ends the lead-out by resuming, and only it is told.
 - A refund doesn't restart a lead-out, even if it makes the player a friend again.
 - Before 500 m the friend follows, or rides at effort 5 in front, and doesn't swing off. It won't
   wait for a player at under 14 km/h, so one who stops loses the lead-out.
@@ -105,6 +108,7 @@
   that was made before 250 m or a sprint, and has stayed true, isn't made again afterwards.
 - The 600 m call names the friend whenever a lead-out is on, whatever the player's orders.
 - Calls go by the second that was just ridden, so they don't allow for an order typed since.
+- A connection gets no call or status line unasked until a second has been ridden with its orders.
 
 ### Being judged
 - A turn is riding in front at effort 5 or more, while giving someone shelter.

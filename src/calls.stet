@@ -53,14 +53,17 @@ pub fn Race.hear(edit self, requests: Map<Text, Request>) {
 
   for at in 0..@lead_outs.granted.size {
     lead_out = @lead_outs.granted[at]
-    if lead_out.is_on() and requests.get(lead_out.player)?.cancel is some(cancel) {
+    if lead_out.is_on()
+        and requests.get(lead_out.player) is some(request)
+        and request.cancel is some(cancel) {
       spec earlier = self
-      @end_lead_out(at, :canceled(cancel))
+      @end_lead_out(at, if request.has_left { :left } else { :canceled(cancel) })
       proof refunds_add_up(old self, earlier, self)
     }
   }
 
   @review_lead_outs(lifted: [])
+  @tell_those_who_left(requests)
   spec reviewed = self
 
   // The riders are listed by who has been on the road longest.
@@ -70,6 +73,17 @@ pub fn Race.hear(edit self, requests: Map<Text, Request>) {
 
   proof nothing_is_refunded(reviewed, self)
   proof refunds_add_up(old self, reviewed, self)
+}
+
+// A player who left wasn't there to hear it, so each new connection does, until the sprint closes.
+fn Race.tell_those_who_left(edit self, requests: Map<Text, Request>) {
+  for at in 0..@lead_outs.granted.size {
+    lead_out = @lead_outs.granted[at]
+    is_back = requests.get(lead_out.player)?.cancel == :resumed
+    if is_back and lead_out.ending == :left and lead_out.line == @sprint.line {
+      @tell(lead_out.player, :ended(lead_out.friend, :left))
+    }
+  }
 }
 
 fn Race.answer(edit self, at: Size, ask: Ask) {
@@ -142,7 +156,7 @@ fn Race.end_lead_out(edit self, at: Size, ending: Ending) {
   }
 
   player = @rider(lead_out.player)?.body
-  if player is not none { @tell(lead_out.player, event) }
+  if player is not none and ending is not :left { @tell(lead_out.player, event) }
   for edit rider in @riders {
     if rider.bot == lead_out.friend {
       rider.orders = if ending is :pulled_off and player is some(body) {

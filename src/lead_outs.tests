@@ -474,3 +474,12 @@ test "a refund changes no other opinion, and no other lead-out" {
   lasted.get("ann").reputation[Int(Bot.greta)].turn_credit += 14_000
   expect race.riders.map(rider => rider.reputation) == lasted.riders.map(rider => rider.reputation)
 }
+
+test "a player who left is only told of a lead-out for the open sprint, and gets nothing back" {
+  var race = sheltered_for(6)
+  is_closed = each(false, true)
+  if is_closed { race.sprint = race.sprint.next() }
+  race.hear(Map.of_pairs([("ann", Request { cancel: :resumed, has_left: true })]))
+  expect race.lead_outs.granted[0].ending == :left and race.credit("ann", :greta) == 16_000
+  expect (race.heard("ann") == :ended(:greta, :left)) == not is_closed
+}

@@ -17,6 +17,7 @@ pub data Request {
   steering: Steering? = none,
   cancel: Cancel? = none,  // This ends a lead-out, before any `ask` for one is heard.
   ask: Ask? = none,
+  has_left: Bool = false,  // The player's last connection ended before this one began.
 }
 
 pub fn Request.applied_to(self, orders: Orders) -> Orders {
@@ -38,6 +39,7 @@ fn Request.followed_by(self, later: Request) -> Request {
     steering: later.steering else @steering,
     cancel: @cancel else later.cancel,
     ask: if later.cancel is none { later.ask else @ask } else { later.ask },
+    has_left: @has_left or later.has_left,
   }
 }
 
@@ -49,7 +51,12 @@ const first_request = Request {
   cancel: :resumed,
 }
 
-data Occupant { ticket: Int, source: u64?, request: Request = first_request }
+data Occupant {
+  ticket: Int,
+  source: u64?,
+  request: Request,
+  first_second: Size? = none,  // the race's, when the connection's first request was taken
+}
 
 pub type Occupants { by_name: Table<Text, Occupant> = Table(), last_ticket: Int = 0 }
 
@@ -77,7 +84,9 @@ pub fn sit(name: Str, source: u64? = none) -> Seat? {
   ticket = try shared_state.change(Seats, (occupants, _) => {
     if not occupants.has_room_for(name, source) { return none }
     occupants.last_ticket += 1
-    occupants.by_name.put(name, Occupant { ticket: occupants.last_ticket, source })
+    has_left = occupants.by_name.get(name)?.request.has_left else true
+    request = Request { ..first_request, has_left }
+    occupants.by_name.put(name, Occupant { ticket: occupants.last_ticket, source, request })
     some(occupants.last_ticket)
   })
 
@@ -94,6 +103,15 @@ pub fn Seat.is_current(self) -> Bool {
   shared_state.read(Seats, occupants => occupants.has(@name, @ticket))
 }
 
+// Whether the race, at this second, has begun to carry out this connection's orders.
+pub fn Seat.is_riding_at(self, second: Size) -> Bool {
+  shared_state.read(Seats, occupants => {
+    occupants.has(@name, @ticket)
+      and occupants.by_name.get(@name)?.first_second is some(first)
+      and first < second
+  })
+}
+
 // Does nothing if another connection has taken over.
 pub fn Seat.ask(self, request: Request) {
   shared_state.change(Seats, (occupants, _) => {
@@ -103,13 +121,16 @@ pub fn Seat.ask(self, request: Request) {
   })
 }
 
-// Returns a request for just those who are connected, even if it's empty. `unsaved` has any that
-// were taken for a second that couldn't be saved, which stand unless a later one replaces them.
-pub fn take_requests(unsaved: Map<Text, Request> = Map()) -> Map<Text, Request> {
+// Returns a request for just those who are connected, even if it's empty, to be ridden from the
+// race's `second`. `unsaved` has any that were taken for a second that couldn't be saved, which
+// stand unless a later one replaces them.
+pub fn take_requests(second: Size, unsaved: Map<Text, Request> = Map()) -> Map<Text, Request> {
   shared_state.change(Seats, (occupants, _) => {
     var requests = Map<Text, Request>()
     for name in occupants.by_name.keys() {
-      latest = replace(edit occupants.by_name.at_to_edit(name).request, Request {})
+      edit occupant = occupants.by_name.at_to_edit(name)
+      occupant.first_second = occupant.first_second else second
+      latest = replace(edit occupant.request, Request {})
       requests[name] = (unsaved.get(name) else Request {}).followed_by(latest)
     }
 

@@ -33,14 +33,14 @@ pub fn handle_connection(edit connection: listener.Connection) {
   is_remote = connection.address()?.scope() == :public
   source = if is_remote { some(connection.source()) } else { none }
   seat = seats.sit(name, source) else return connection.send(road_is_full)
+  var session = Session(database.state(), name)
   connection.write_timeout = none
   connection.evict_when_full = :never
   connection.send("You're following the wheel ahead. Type `help` for the commands.\n")
   connection.idle_timeout = forever  // A player may only watch. TCP keepalive drops a dead one.
 
-  var session = Session(database.state(), name)
   loop {
-    connection.send(session.catch_up(database.state(), name))
+    connection.send(session.catch_up(database.state(), seat))
     connection.mark_idle()
     line = connection.read_line_or(
       lobby.max_line_size,
@@ -74,10 +74,13 @@ fn Session.new(state: State, name: Str) -> Session {
 }
 
 // Returns what the player should be told without asking.
-fn Session.catch_up(edit self, state: State, name: Str) -> Text {
+fn Session.catch_up(edit self, state: State, seat: Seat) -> Text {
   if state.race.second == @second { return "" }
   @second = state.race.second
-  me = state.race.rider(name) else return ""
+
+  // The race may still show an earlier connection's wheel and lead-out, which are about to end.
+  if not seat.is_riding_at(@second) { return "" }
+  me = state.race.rider(seat.name) else return ""
   var commentary = @commentary.take() else Commentary(state.race, me)
   news = commentary.news(state.race, me)
   @commentary = commentary

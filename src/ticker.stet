@@ -8,7 +8,7 @@ import ./state { database }
 pub const second_passed = tasks.Notify.new()
 
 pub fn run() {
-  var requests = seats.take_requests(), is_paused = false
+  var requests = seats.take_requests(database.state().race.second), is_paused = false
   loop {
     began = Clock.monotonic()
     seed = Random.below(Int.max_value())
@@ -25,10 +25,7 @@ pub fn run() {
 
     second_passed.wake_all()
     if tasks.sleep(max(1s - (Clock.monotonic() - began), 0s)) is not :woke { return }
-    requests = if is_paused {
-      seats.take_requests(unsaved: requests)
-    } else {
-      seats.take_requests()
-    }
+    if not is_paused { requests = Map() }
+    requests = seats.take_requests(database.state().race.second, unsaved: requests)
   }
 }
