@@ -65,6 +65,11 @@ spec fn keeps_sprinting(was: Rider, now: Rider) -> Bool {
   if was.bot is none and is_sprinting(was) { is_sprinting(now) }
 }
 
+// A computer rider never chooses effort 0.
+spec fn keeps_moving(was: Rider, now: Rider) -> Bool {
+  if was.bot is not none and was.orders.effort > 0 { now.body.speed > 0 }
+}
+
 // The rider is further round the circuit by just what they rode, and still short of the line.
 spec fn rode_short_of_the_line(before: Body, after: Body) -> Bool {
   after.distance % road.lap == before.distance % road.lap + after.speed
@@ -113,13 +118,6 @@ pub fn Race.advance(edit self, edit dice: random.Rng) -> List<List<Gift>> {
   // Nobody rides harder than their strength can pay for.
   claim every at in 0..@riders.size {
     fair_play.is_paid_for(old @riders[at], @riders[at], old @wind)
-  }
-
-  // Whatever the players do, no computer rider stands still. None ever chooses effort 0.
-  claim every at in 0..@riders.size {
-    if old @riders[at].bot is not none and old @riders[at].orders.effort > 0 {
-      @riders[at].body.speed > 0
-    }
   }
 
   // Time in front is one unbroken run, which a lift ends.
@@ -175,6 +173,9 @@ pub fn Race.advance(edit self, edit dice: random.Rng) -> List<List<Gift>> {
   claim fair_play.are_for_friends_in_sight(@lead_outs.granted, @riders)
   claim fair_play.are_remembered(old @lead_outs.granted, @lead_outs.granted, @sprint.line)
 
+  // Whatever the players do, no computer rider stands still.
+  claim every at in 0..@riders.size { keeps_moving(old @riders[at], @riders[at]) }
+
   gifts = find_shelter(@riders, @wind)
   prices = witness.watch(edit @riders, gifts, @lead_outs)
   @lead_outs.record(prices)
@@ -184,6 +185,7 @@ pub fn Race.advance(edit self, edit dice: random.Rng) -> List<List<Gift>> {
   roll(edit @riders, lanes)
   @second += 1
   spec rolled = @riders
+  prove every at in 0..@riders.size { keeps_moving(old @riders[at], rolled[at]) }
   @watch_the_line()
   spec placed = @sprint.finishers[old @sprint.finishers.size..]
   spec contested = @sprint
@@ -414,6 +416,7 @@ fn pedal(
       and fair_play.has_pedaled_for_speed(old riders[at], riders[at], wind)
       and fair_play.is_in_front_without_a_break(old riders[at], riders[at])
       and keeps_sprinting(old riders[at], riders[at])
+      and keeps_moving(old riders[at], riders[at])
   }
 
   var lanes = riders.map(rider => rider.body.lane)
@@ -428,6 +431,7 @@ fn pedal(
         and fair_play.has_pedaled_for_speed(old riders[earlier], riders[earlier], wind)
         and fair_play.is_in_front_without_a_break(old riders[earlier], riders[earlier])
         and keeps_sprinting(old riders[earlier], riders[earlier])
+        and keeps_moving(old riders[earlier], riders[earlier])
     }
 
     view = riders[at].look(riders, wind)
