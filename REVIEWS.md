@@ -1,5 +1,8 @@
 # Reviews
 
+Bugs 1 to 4 have since been fixed, as has keeping players out without signing in. A player whose
+connection drops during a lead-out is now told on returning.
+
 ## 2027-01-07, at c733f6f
 
 Two bugs, both seen on the built server with a new data folder.
