@@ -118,6 +118,7 @@ fn Race.review_lead_outs(edit self, lifted: [Text]) {
 
   endings = @lead_outs.granted.map(lead_out => lead_out.due_ending(@riders, lifted))
   for at, due in endings {
+    // `refunds_add_up` carries this from each ending to the next.
     invariant differ_only_in_orders_and_refunds(old self, self)
 
     // This is why those that are still on afterwards are for friends in sight.

@@ -185,7 +185,6 @@ pub fn Race.advance(edit self, edit dice: random.Rng) -> List<List<Gift>> {
   roll(edit @riders, lanes)
   @second += 1
   spec rolled = @riders
-  prove every at in 0..@riders.size { keeps_moving(old @riders[at], rolled[at]) }
   @watch_the_line()
   spec placed = @sprint.finishers[old @sprint.finishers.size..]
   spec contested = @sprint

@@ -206,6 +206,7 @@ pub fn Rider.pedal(edit self, view: View, board: bots.Board, duty: bots.Duty) ->
 proof fn no_wind_stops_a_rider(air: road.Air, speed: road.Speed) {
   claim 250 * (air.drag(speed) + legs.rolling_resistance(speed)) < speed * speed + 20_000
 
+  // Drag is small at a low speed, and at a high one the speed's square outgrows it.
   flow = air.felt_at(speed)
   if speed <= 600 {
     prove flow.speed() <= 1_700

@@ -1,6 +1,6 @@
 // The connections that haven't signed in yet, and which of them have to make room for newer ones.
 
-// A connection has this long to sign in, and for as long after that as it's among the newest.
+// Once its grace is over, a connection only stays while it's one of the newest `room`.
 const grace = 5s
 const room = 110
 
