@@ -1,69 +1,55 @@
 # Notes
 
-## Open questions
-- Should credit come back when a lead-out ends because I leave or resume, or the server restarts?
-  Today it doesn't, even if the connection dropped by accident, since rule 13 says that neither
-  reconnecting nor a restart gives any credit back.
-
 ## Rules that must always hold
-1. I only get shelter from riders who are really upwind of me, and close.
-2. Every joule of shelter that anyone receives is credited to the riders who gave it.
-3. A computer rider judges me only by riding that it saw.
-4. Reconnecting never gives me back strength, even if the server restarted in between.
-5. Nobody rides harder than their remaining strength can pay for.
-6. A sprint goes to whoever reached the line first.
-7. Nobody else can ride under my name.
-8. A player is a name and its key. A second name is a fresh rider, with no points and no friends.
-9. Time away is never rest. My rider is frozen from when I leave, however long for.
-10. Nobody is still sprinting once they have passed the line that they were sprinting for.
-11. Reaching the line late earns no place and no points, and ending a sprint gives no strength back
-    by itself.
-12. A computer rider only leads out a friend whom it can see, and one at a time.
-13. I get at most one lead-out for a sprint. Neither reconnecting nor a restart gives that back, or
-    any credit.
-14. A chosen wheel or a lead-out only gives me the shelter that's really there, and it's all
-    credited.
-15. I never hear a turn call while I'm sprinting, or in the last 250 m of a sprint that I can score
+1. I only get shelter from riders who are really upwind of me, and close, and every joule of it is
+   credited to those who gave it. That goes for a chosen wheel and a lead-out too.
+2. A computer rider judges me only by riding that it saw.
+3. Time away is never rest. My rider is frozen from when I leave, however long for, so reconnecting
+   never gives me back strength, even if the server restarted in between.
+4. Nobody rides harder than their remaining strength can pay for.
+5. A sprint goes to whoever reached the line first. Reaching it late earns no place and no points.
+6. Nobody is still sprinting once they have passed the line that they were sprinting for, and ending
+   a sprint gives no strength back by itself.
+7. A player is a name and its key, so nobody else can ride under my name. A second name is a fresh
+   rider, with no points and no friends.
+8. A computer rider only leads out a friend whom it can see, and one at a time.
+9. I get at most one lead-out for a sprint, and one that's delivered is paid for in full. I never
+   get back more than it took, and never get that twice. Leaving, resuming and a restart give back
+   neither the lead-out nor any credit.
+10. I never hear a turn call while I'm sprinting, or in the last 250 m of a sprint that I can score
     in.
-16. What I'm told changes nothing in the race by itself.
-17. Typing the hint to chase never loses me the wheel that I chose.
-18. I never get back more than a lead-out took from me, and never get it twice.
-19. A lead-out that's delivered is paid for in full.
-20. Nobody slows to a stop, except a player at effort 0 and any players who are following them.
-21. Whatever players type, the computer riders go on lapping and sprinting.
-22. I only hear that I've taken a fair turn when I have.
+11. I only hear that I've taken a fair turn when I have.
+12. What I'm told changes nothing in the race by itself.
+13. Typing the hint to chase never loses me the wheel that I chose.
+14. Whatever players type, the computer riders go on lapping and sprinting. Nobody slows to a stop,
+    except a player at effort 0 and any players who are following them.
 
 ## Other rules
+These are the ones that neither SPEC.md nor README.md gives.
+
 ### The race
 - It runs whether or not anyone is connected. It pauses while it can't be saved.
 - The wind shifts after each sprint. Riders more than 30 m apart are in different groups, and the
   bunch is the group with the most computer riders.
 - Nobody crashes or blocks the road. A rider whose spot is taken is moved to the nearest free lane.
-- Nobody eases off to under 11 km/h, except a player whose wheel is slower still. The broom wagon
-  sets nobody down at less.
 - The computer riders go around a player who leads too softly, as they do one of their own, and so
   around any players or friend who keep to that player's speed. If they can't see who leads a line
   of players, they go around it when it's slower than effort 5 would be, or their own turn if that's
   softer.
-- A follower who reaches the front soft-pedals for 8 seconds, and then swings off. A lift or time
-  away ends a rider's time in front.
-- The broom wagon takes anyone who is 400 m behind the bunch to the back of it, with the strength
-  that they had, and they sit out the next sprint. A rider who laps the bunch gives up the lap.
+- A follower who reaches the front soft-pedals for 8 seconds before swinging off.
 - A newcomer can score in the next sprint only if it's at least half a lap away.
-- A sprint closes 20 seconds after the first rider reaches the line. An exact tie goes to whoever
-  has been on the road longer. The standings cover the last ten sprints.
-- A rider's sprint ends in the second that they cross the line, on any lap, however late and whether
-  or not they can score, or when the broom wagon lifts them. They go back to `follow 8`, steering
-  for shelter. `10` and `pull 10` are sprints too. The line ends no other order, and a lift only
-  a chosen wheel.
+- An exact tie at the line goes to whoever has been on the road longer. The standings cover the last
+  ten sprints.
+- `10` and `pull 10` are sprints too. A sprint ends in the second that the rider crosses the line,
+  on any lap, however late and whether or not they can score. It's the only order that the line
+  ends, and a lift ends only a sprint or a chosen wheel.
 
 ### A chosen wheel
-- It can be any rider ahead within 50 m on the circuit, on whichever lap. It's held even if that
-  rider slows or swings off, and its follower never swings off unasked.
-- Whoever is on the wheel of a rider who swings off, by choice or through other chosen wheels, goes
-  back with them. Until the swing ends they aren't in front, nobody follows them unless by name, and
-  they make way for the line. A leader with only such riders behind has nobody to swing off for.
-- Plain `follow` ends it, like any other pace. A choice of lane doesn't.
+- It can be on another lap. It's held if that rider slows, or its follower chooses a lane, and its
+  follower never swings off unasked. Plain `follow` counts as another pace, and so ends it.
+- Going back with a swinger passes down a chain of chosen wheels. Until the swing ends those riders
+  aren't in front, nobody follows them unless by name, and they make way for the line. A leader with
+  only such riders behind has nobody to swing off for.
 - If someone is already on that wheel, the chooser rides past them and sits 20 cm closer, so by the
   rule for a taken spot the other is moved. A computer rider doesn't give way to a passenger.
 - After `follow`, a word is a name if it begins with a letter.
@@ -73,29 +59,23 @@
   one second, only the last is heard, and `leadout off` withdraws one that hasn't been heard yet.
 - A player can't score, and so is refused, once anyone has reached that line. A lead-out that has
   been granted goes on even if the sprint closes.
-- One that ends in a second frees the friend for those who ask in that second.
+- One that ends in a second frees the friend for those who ask in that second. It never restarts,
+  even if its refund makes the player a friend again.
 - A follower gives up any other wheel when a friend agrees, and takes the friend's whenever it's
   ahead and they have chosen no other. They keep their effort, and go back to plain `follow` when
   the lead-out ends.
+- Before 500 m the friend follows, or rides at effort 5 in front, and doesn't swing off. It won't
+  wait for a player at under 14 km/h, so one who stops loses the lead-out.
 - The line passes a friend, as it does a swinger, while the friend is coming back from over 5 m
   ahead, or is keeping just ahead of a player who swings off or has chosen another wheel. A friend
   doesn't come back for a player whose chosen wheels lead to one who is doing the latter.
-- From 500 m, a second in the friend's shelter takes a second of credit with it, or what's left. A
-  debt stays as it is.
-- One falls through if the friend runs out of strength, loses sight of the player or stops counting
-  them a friend, or if either is lifted. In that second the friend gives back all that it took, the
-  last second's price too. Whatever would pass the limit of 30 seconds is lost.
-- The player is told what was really added, rounded down, unless that's under a second.
 - At 250 m the friend pulls off, and keeps the price, even if its strength or its friendship ends in
   that second. A lift or losing sight in that second comes first, so there's no "Go!".
-- Each connection that resumes before that sprint closes is told once of a lead-out that leaving or
-  a restart ended, however soon it came back. One that takes over from a connection that's still
-  open ends the lead-out by resuming, and only it is told.
-- A refund doesn't restart a lead-out, even if it makes the player a friend again.
-- Before 500 m the friend follows, or rides at effort 5 in front, and doesn't swing off. It won't
-  wait for a player at under 14 km/h, so one who stops loses the lead-out.
-- A sprint at any distance makes the friend pull off, and it still gives up its own.
-- Each connection is told once a lap of everyone who would agree, strongest first.
+- A refund includes the last second's price. The player is told what was really added, rounded down.
+- Each connection that resumes is told once of a lead-out that leaving ended, however soon it came
+  back. One that takes over from a connection that's still open ends the lead-out by resuming, and
+  only it is told.
+- Each connection is told afresh of everyone who would agree, strongest first.
 
 ### Calls
 - The turn calls are "You're second wheel", "YOUR TURN IN FRONT", "That's a fair turn" and "There's
@@ -103,7 +83,6 @@
 - "That's a fair turn" takes 12 unbroken seconds in front, of which any 10 were a turn. The player
   also has to be pulling, with a follower, and owe nothing to any computer rider in sight. A new
   connection starts the 10 again, and seconds that a slow client skipped don't count.
-- "This isn't a turn" only comes in a second in which the player sheltered nobody.
 - A call isn't repeated, in any wording, until it has been untrue for 10 seconds. So a turn call
   that was made before 250 m or a sprint, and has stayed true, isn't made again afterwards.
 - The 600 m call names the friend whenever a lead-out is on, whatever the player's orders.
@@ -111,9 +90,8 @@
 - A connection gets no call or status line unasked until a second has been ridden with its orders.
 
 ### Being judged
-- A turn is riding in front at effort 5 or more, while giving someone shelter.
-- A computer rider sees 50 m each way. It only sees shelter if it sees both the riders, so shelter
-  to or from someone further off is neither a turn nor sitting in.
+- A computer rider only sees shelter if it sees both the riders, so shelter to or from someone
+  further off is neither a turn nor sitting in.
 - It can tell how hard anyone in sight is riding, and whether they're in front, swinging off or
   keeping to a chosen wheel or a lead-out. It counts their time in front from when they last came
   into its sight.
@@ -121,18 +99,17 @@
   share of that time. It counts at most 30 seconds of debt or of credit, and never forgets.
 - A passenger owes 15 seconds. A friend has given that judge 1.5 kJ, and owes at most 12 seconds.
 - Computer riders judge each other in the same way. Rocco and Felix are lazy.
-- Every rider knows the distance to the line, and whether anyone is up the road, without seeing it.
 
 ### Players
-- A name is 2 to 12 letters or digits, begins with a letter, and ignores case. It's kept for good,
-  and a lost key can't be replaced. There's room for 100,000, and an address may try 200 a day.
+- A name is 2 to 12 letters or digits, begins with a letter, and ignores case. A lost key can't be
+  replaced.
 - If the server can't tell whether a new name was saved, it says so, and gives the key anyway.
 - Before signing in, a wrong key, a line that isn't a command or two silent minutes closes the
   connection. At any time, so does a line of over 256 bytes, or one that stalls for a minute.
 - A player is turned away, after signing in, if 100 others are on the road, or 82 from their own
   Internet address. A new name is still theirs.
-- A connection that hasn't signed in after 5 seconds is closed, whatever it sends, once 110 newer
-  ones are waiting to. So is one that leaves its replies to pile up unread.
+- Nothing that a connection sends extends its 5 seconds to sign in through a crowd. One that leaves
+  its replies to pile up unread before signing in is closed too.
 - Resuming takes over from an older connection, even on a full road. A rider comes back where they
   stopped, following, so after more than about half a minute away, the broom wagon collects them.
 - An account lists every computer rider and the 64 largest other players. A smaller one is only
