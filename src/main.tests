@@ -993,3 +993,114 @@ test "a race that was saved during a lead-out carries on, and gives no credit ba
     expect credit("ann", "Greta") == 12
   })
 }
+
+// ## Exact answers
+
+// Types these lines, and returns those that come back, apart from status lines and `*` lines.
+fn replies(connection: Str, typed: Str) -> List<Text> {
+  replies_in(write_bytes(connection, "{typed}\n", 1s))
+}
+
+fn replies_in(reply: scenarios.Reply) -> List<Text> {
+  reply.bytes()
+    .utf8_lossy()
+    .lines()
+    .filter(line => not line.starts_with("* ") and not line.contains(" m to go | "))
+    .map(line => copy line)
+}
+
+test "a player can give orders before her first second, but can't see the road yet" {
+  with_server(() => {
+    wait(100ms)
+    expect replies("ann", "join ann\nlook\nfollow felix\nleft").last_items(4) == [
+      "You're following the wheel ahead. Type `help` for the commands.",
+      "You aren't on the road yet. Try again in a second.",
+      "You can't see that rider ahead of you.",
+      "Moving to lane 3.",
+    ]
+    wait(2s)
+    expect replies("ann", "results") == ["There hasn't been a sprint yet."]
+  })
+}
+
+test "the short commands are answered like the long ones" {
+  with_server(() => {
+    _ = join("ann")
+    wait(2s)
+    expect replies("ann", "p\neffort 6\na\nx\ns\nf\nlane auto") == [
+      "Riding at effort 7.",
+      "Riding at effort 6.",
+      "Riding at effort 9.",
+      "Riding at effort 10.",
+      "Swinging off.",
+      "Following, at up to effort 8.",
+      "Steering for shelter when you follow.",
+    ]
+    expect replies("ann", "l")[0].starts_with("Side 1 of 4")
+    expect replies("ann", "g")[0].starts_with("In the lead")
+    expect replies("ann", "r") == ["There hasn't been a sprint yet."]
+    expect replies("ann", "w")[0].ends_with("their view of you")
+    expect replies("ann", "?")[0].starts_with("Effort goes from 0 to 10.")
+  })
+}
+
+test "an interval can be up to an hour, and a line up to 256 bytes" {
+  with_server(() => {
+    _ = join("ann")
+    expect replies("ann", "watch 3600") == ["A status line every 3600 s."]
+    not_a_command = "That isn't a command, or its number is out of range. Try `help`."
+    expect replies("ann", "watch 3601") == [not_a_command]
+    expect replies("ann", "z".repeat(256)) == [not_a_command]
+    goodbye = write_bytes("ann", "{"z".repeat(257)}\n", 1s)
+    expect replies_in(goodbye) == ["That line is too long. Goodbye."] and goodbye.is_closed()
+  })
+}
+
+test "a player who calls off a lead-out that she hasn't got isn't told that one is over" {
+  with_server(() => {
+    _ = join("ann")
+    wait(each(0s, 2s))
+    heard = ask("ann", "leadout off", "Calling off") + listen("ann", 10s)
+    expect heard.contains("Calling off any lead-out.\n") and heard.count("lead-out") == 1
+  })
+}
+
+test "an address that has tried 200 names can't try another, but can still resume" {
+  with_server(() => {
+    resume = join("ann")
+    heard = ask("other", "join 7up\n".repeat(199) + "join bob", "too many new names")
+    expect heard.count("A name is 2 to 12") == 199
+    expect heard.ends_with("Your address has tried too many new names today.\n")
+    expect replies("other", resume).first() == "Welcome back, ann."
+  })
+}
+
+test "a client at the greeting stays while 109 newer ones wait, and is closed by the 110th" {
+  with_server(() => {
+    expect listen("first", 100ms).contains("YOUR TURN IN FRONT")
+    _ = tasks.map_index(109, number => listen("idler-{number}", 100ms))
+    meanwhile = write_bytes("first", "", 7s)
+    expect meanwhile.bytes() == "" and not meanwhile.is_closed()
+
+    (_, goodbye) = tasks.all(() => listen("last", 100ms), () => write_bytes("first", "", 2s))
+    expect goodbye.bytes() == "Too many others are waiting to sign in. Goodbye.\n"
+    expect goodbye.is_closed()
+  })
+}
+
+test "a player who quits is told goodbye, and so is one who is riding when the server stops" {
+  with_server(() => {
+    since = checkpoint()
+    _ = join("ann")
+    _ = join("bob")
+    wait(2s)
+    goodbye = write_bytes("ann", "quit\n", 1s)
+    expect replies_in(goodbye) == ["Goodbye. Your rider will be as you left it."]
+    expect goodbye.is_closed()
+
+    send_sigterm()
+    expect replies_in(write_bytes("bob", "", 1s))
+      == ["The server is stopping. Your rider is saved."]
+    expect since.exit_codes() == [0]
+  })
+}
