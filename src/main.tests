@@ -1,10 +1,16 @@
-// These tests run the real main on a simulated network, disk and clock.
+// These tests run the real main on a simulated network, disk and clock. The ways to start it come
+// first, and the clients' helpers are in testing/clients.tests.
 import codec
 import sha256
 import tasks
 import server/scenarios {
   checkpoint, close, count_files_containing, kill, power_loss, set_disk_fault, send_sigterm, start,
   wait, write_bytes, write_bytes_until,
+}
+import ./testing/clients {
+  Interruption, ann_resumes, answers, arrive_late, ask, come_back, credit, crowd_the_lobby,
+  earn_a_lead_out, join, join_all, join_and_watch, listen, old_key, replies, replies_in,
+  resume_line, ride_behind_greta, ride_until, status, strength, type_at, with_chatter,
 }
 
 with scenarios
@@ -13,23 +19,30 @@ fn with_server(scenario: fn()) {
   scenarios.run(main, settings: ["--listen", "127.0.0.1:8090"], scenario)
 }
 
-// Sends a line on the named connection, which stays open, and returns what has arrived once that
-// includes `awaited`, or after five seconds.
-fn ask(connection: Str, line: Str, awaited: Str) -> Text {
-  reply = write_bytes_until(connection, "{line}\n", 5s, reply => reply.bytes().contains(awaited))
-  reply.bytes().utf8_lossy()
+fn with_saved(
+  saved: [(Str, [u8])],
+  program: concurrent fn() -> u8,
+  autostart: Bool,
+  scenario: fn(),
+) {
+  paths = saved.map(file => "data/{file.0}")
+  files = List.filled_by(paths.size, at => (paths[at][..], saved[at].1))
+  scenarios.run(
+    program,
+    autostart,
+    settings: ["--listen", "127.0.0.1:8090"],
+    files: files,
+    scene: scenario,
+  )
 }
 
-fn answers(connection: Str, line: Str, awaited: Str) -> Bool {
-  ask(connection, line, awaited).contains(awaited)
-}
+// This was saved before there were lead-outs. Ann and Bob are on the road, about 1,140 m from the
+// line, and Cy is away.
+const old_data = embed "old_race/data/"
 
-// Joins on a connection of the same name, and returns the line that resumes.
-fn join(name: Str) -> Text {
-  reply = ask(name, "join {name}", "  resume {name}")
-  line = reply.lines().first_where(line => line.starts_with("  resume")) else panic("no key")
-  line.trim()
-}
+fn with_old_race(scenario: fn()) { with_saved(old_data, main, true, scenario) }
+
+// ## Names and keys
 
 test "a name belongs to its key, even after a power failure" {
   with_server(() => {
@@ -99,15 +112,10 @@ test "nobody is given a key that the server knows wasn't saved" {
   with_server(() => {
     set_disk_fault(:full)
     reply = ask("ann", "join ann", "can't save")
-    expect reply.contains("can't save") and anns_line(reply) is none
+    expect reply.contains("can't save") and resume_line(reply, "ann") is none
     set_disk_fault(:ok)
     expect answers("ann", "join ann", "Welcome, ann")
   })
-}
-
-// Returns the line that resumes Ann, if the reply has one.
-fn anns_line(reply: Str) -> Text? {
-  (try reply.lines().first_where(line => line.starts_with("  resume ann "))).trim()
 }
 
 test "a player whose name is saved just as the server stops is given its key" {
@@ -120,7 +128,7 @@ test "a player whose name is saved just as the server stops is given its key" {
     set_disk_fault(:ok)
     start([])
     expect answers("thief", "join ann", "That name is taken")
-    expect anns_line(reply) is some(line) and answers("again", line, "Welcome back, ann.")
+    expect resume_line(reply, "ann") is some(line) and answers("again", line, "Welcome back, ann.")
   })
 }
 
@@ -138,7 +146,7 @@ test "whatever the disk does, a player who is answered has the name's key, or ca
     set_disk_fault(:ok)
     start([])
 
-    line = anns_line(reply)
+    line = resume_line(reply, "ann")
     expect line is not none or reply.contains("can't save")
     if answers("other", "join ann", "Welcome, ann") {
       expect not reply.contains("Welcome")
@@ -155,13 +163,7 @@ test "a stranger's protocol closes the connection, and its later lines aren't ru
   })
 }
 
-// Returns the strength in the next status line, after discarding what has arrived so far.
-fn strength(connection: Str) -> Int {
-  _ = write_bytes(connection, "", 10ms)
-  reply = ask(connection, "status", "| strength")
-  (_, rest) = reply.cut_text("| strength ")
-  (rest else panic("no status in {reply}")).cut('%').0.to_int() else panic("no strength")
-}
+// ## Riding, and coming back
 
 test "a player gives orders, and is shown how it's going" {
   with_server(() => {
@@ -178,7 +180,17 @@ test "a player gives orders, and is shown how it's going" {
   })
 }
 
-type Interruption = hang_up | second_connection | restart | crash | power_cut
+test "two players race a lap, see each other, and are told the result" {
+  with_server(() => {
+    _ = join("ann")
+    _ = join("bob")
+    wait(20s)
+    expect answers("ann", "look", "bob") and answers("bob", "gaps", "ann")
+    expect answers("ann", "account", "Total")
+    wait(4m)
+    for name in ["ann", "bob"] { expect answers(name, "results", "* Sprint 1: ") }
+  })
+}
 
 test "coming back never restores strength, however the connection ended" {
   with_server(() => {
@@ -186,23 +198,7 @@ test "coming back never restores strength, however the connection ended" {
     expect answers("ann", "sprint", "effort 10")
     wait(30s)
     expect strength("ann") == 0
-    match each(Interruption.all) {
-      :hang_up => close("ann")
-      :second_connection => {}
-      :restart => {
-        send_sigterm()
-        start([])
-      }
-      :crash => {
-        kill()
-        start([])
-      }
-      :power_cut => {
-        power_loss()
-        start([])
-      }
-    }
-
+    each(Interruption.all).befall_ann()
     wait(2m)
     expect answers("again", "{resume}\n5", "Riding at effort 5.")
     wait(2s)
@@ -253,14 +249,7 @@ test "a connection that has been replaced is told so, in place of any answer" {
   })
 }
 
-// Joins as r0, r1 and so on, and returns each one's line that resumes.
-fn join_all(players: Size) -> List<Text> { tasks.map_index(players, number => join("r{number}")) }
-
-// Opens more connections than the server holds. Each types a line, and then nothing.
-fn crowd_the_lobby() {
-  _ = tasks.map_index(200, number => write_bytes("idler-{number}", "help\n", 100ms))
-  wait(10s)
-}
+// ## Crowds
 
 test "on a full road, a player can still take over from their own older connection" {
   with_server(() => {
@@ -274,21 +263,6 @@ test "clients that never sign in don't keep a player off the road" {
   with_server(() => {
     crowd_the_lobby()
     expect answers("ann", "join ann", "You're following")
-  })
-}
-
-// That many clients connect, never sign in, and each send this once a second for that long, while
-// `scenario` runs. One that's closed doesn't come back.
-fn with_chatter(clients: Size, sent: Str, seconds: Int, scenario: fn()) {
-  _ = tasks.all(scenario, () => {
-    var open = List.filled_by(clients, number => "idler-{number}")
-    for _ in 0..seconds {
-      next = Clock.monotonic() + 1s
-      open = tasks
-        .map(open, name => (copy name, write_bytes(name, sent, 100ms).is_closed()))
-        .filter_map(((name, is_closed)) => if is_closed { none } else { copy name })
-      _ = tasks.sleep(next - Clock.monotonic())
-    }
   })
 }
 
@@ -386,6 +360,8 @@ test "a player is only turned away by 100 others, and nobody loses their seat to
       == if arrival is :taking_over { players - 1 } else { players }
   })
 }
+
+// ## Resuming, and failures of the disk
 
 test "a rider comes back following, even by taking over from a connection that's still open" {
   with_server(() => {
@@ -516,66 +492,7 @@ test "whatever a player does during a pause, the first second after it has their
   })
 }
 
-test "two players race a lap, see each other, and are told the result" {
-  with_server(() => {
-    _ = join("ann")
-    _ = join("bob")
-    wait(20s)
-    expect answers("ann", "look", "bob") and answers("bob", "gaps", "ann")
-    expect answers("ann", "account", "Total")
-    wait(4m)
-    for name in ["ann", "bob"] { expect answers(name, "results", "* Sprint 1: ") }
-  })
-}
-
 // ## The end of a sprint
-
-// All that a player was sent in one second, which ends with a status line.
-data Second { text: Text, meters_to_go: Int }
-
-// Ann has to have typed `watch 1`.
-fn next_second() -> Second {
-  reply = write_bytes_until("ann", "", 5s, reply => reply.bytes().contains(" m to go | "))
-  text = reply.bytes().utf8_lossy()
-  status = text.lines().last_where(line => line.contains(" m to go | ")) else panic("no status")
-  meters_to_go = status.cut(' ').0.to_int() else panic("no distance in {status}")
-  Second { text, meters_to_go }
-}
-
-// Returns the first second that `is_last` accepts. Each one before it has to show `doing`.
-fn ride_until(doing: Str, is_last: fn(Second) -> Bool) -> Second {
-  for _ in 0..600 {
-    second = next_second()
-    if is_last(second) { return second }
-    expect second.text.contains(doing)
-  }
-
-  panic("it didn't happen in ten minutes")
-}
-
-fn type_at(meters: Int, line: Str) {
-  _ = ride_until("", second => second.meters_to_go <= meters)
-  _ = write_bytes("ann", "{line}\n", 10ms)
-}
-
-fn join_and_watch() {
-  _ = join("ann")
-  _ = write_bytes("ann", "watch 1\n", 10ms)
-}
-
-// Ann is dropped, gives the order with 250 m to go, and is still short of the line when the sprint
-// closes. Her status shows `doing` up to the line. Returns the seconds of the result and the line.
-fn arrive_late(order: Str, doing: Str) -> (Second, Second) {
-  join_and_watch()
-  type_at(1_000, "2")
-  type_at(250, order)
-  closing = ride_until(doing, second => second.text.contains("* Sprint 1: "))
-  expect closing.text.contains("You weren't placed.") and closing.text.contains(doing)
-
-  crossing = ride_until(doing, second => second.meters_to_go <= 2_400)
-  expect closing.meters_to_go > 2_400 and crossing.meters_to_go > 2_380
-  (closing, crossing)
-}
 
 test "a late sprinter goes back to following at the line, and scores nothing" {
   with_server(() => {
@@ -634,17 +551,6 @@ test "a sprint that begins after the line is a new one, which lasts until the ne
 }
 
 // ## A chosen wheel
-
-// Returns all that arrives on the connection in that time.
-fn listen(connection: Str, time: Duration) -> Text {
-  write_bytes_until(connection, "", time, _ => false).bytes().utf8_lossy()
-}
-
-// Returns the next status line, after discarding what has arrived so far.
-fn status(connection: Str) -> Text {
-  _ = write_bytes(connection, "", 10ms)
-  ask(connection, "status", "| strength")
-}
 
 test "a player picks a wheel by name, and keeps it when another name is refused" {
   with_server(() => {
@@ -707,22 +613,6 @@ test "resuming ends a chosen wheel" {
 
 // ## Lead-outs
 
-// Ann takes her turns, until she hears that someone would lead her out. Returns the first name.
-fn earn_a_lead_out() -> Text {
-  for _ in 0..1_200 {
-    text = next_second().text
-    if text.lines().first_where(line => line.contains(" would lead you out.")) is some(line) {
-      _ = write_bytes("ann", "follow\n", 10ms)
-      return line.trim_prefix("* ").cut(' ').0.trim_suffix(",")
-    }
-
-    if text.contains("YOUR TURN") { _ = write_bytes("ann", "pull 6\n", 10ms) }
-    if text.contains("fair turn") { _ = write_bytes("ann", "swing\n", 10ms) }
-  }
-
-  panic("it didn't happen in twenty minutes")
-}
-
 const second_ask = "* You've already been granted a lead-out for this sprint."
 
 test "a newcomer who asks for a lead-out at once is answered, each time" {
@@ -743,15 +633,6 @@ test "a player who has taken turns is led out to 250 m, and then has to sprint t
     end = ride_until("| follow {friend} 8:", second => second.meters_to_go <= 250)
     expect end.text.contains("* {friend} pulls off. Go!") and end.text.contains("| follow 8:")
   })
-}
-
-// Returns how many seconds of credit Ann has with a friend.
-fn credit(connection: Str, friend: Str) -> Int {
-  row = ask(connection, "account", "Total")
-    .lines()
-    .first_where(line => line.starts_with("{friend} "))
-  (row?.cut_text("friend: you're ").1 else panic("no credit")).cut(' ').0.to_int()
-    else panic("no number")
 }
 
 test "coming back ends a lead-out, and gives neither it nor any credit back" {
@@ -775,31 +656,8 @@ test "coming back ends a lead-out, and gives neither it nor any credit back" {
 
 // ## A race that was saved before there were lead-outs
 
-// Ann and Bob are on the road, about 1,140 m from the line, and Cy is away. Each key is the name's
-// first letter, 32 times. riders.txt has the riders as that version read them back.
-const old_data = embed "old_race/data/"
+// The riders, as the version that saved them read them back.
 const old_riders: Str = embed "old_race/riders.txt"
-
-fn with_old_race(program: concurrent fn() -> u8, autostart: Bool, scenario: fn()) {
-  with_saved(old_data, program, autostart, scenario)
-}
-
-fn with_saved(
-  saved: [(Str, [u8])],
-  program: concurrent fn() -> u8,
-  autostart: Bool,
-  scenario: fn(),
-) {
-  paths = saved.map(file => "data/{file.0}")
-  files = List.filled_by(paths.size, at => (paths[at][..], saved[at].1))
-  scenarios.run(
-    program,
-    autostart,
-    settings: ["--listen", "127.0.0.1:8090"],
-    files: files,
-    scene: scenario,
-  )
-}
 
 fn check_old_race() -> u8 {
   saved = database.open_in("data", saved_state.Options {}) catch _ { return 1 }
@@ -813,7 +671,7 @@ fn check_old_race() -> u8 {
         == "{name} {rider.body.distance} {rider.legs.strength} {rider.points} {rider.wins} "
           + opinions.join(" ")
       expect rider.orders.chosen_wheel is none
-      expect state.is_key_of(name, name[..1].repeat(32)) == (rider.bot is none)
+      expect state.is_key_of(name, old_key(name)) == (rider.bot is none)
     }
 
     expect state.race.lead_outs.granted == [] and state.race.messages == []
@@ -823,15 +681,13 @@ fn check_old_race() -> u8 {
 }
 
 test "an old race loads with every name, key, strength, opinion and point, and no lead-outs" {
-  with_old_race(check_old_race, false, () => { expect scenarios.run_command("").exit_code == 0 })
-}
-
-fn come_back(name: Str) {
-  expect answers(name, "resume {name} {name[..1].repeat(32)}", "Welcome back")
+  with_saved(old_data, check_old_race, false, () => {
+    expect scenarios.run_command("").exit_code == 0
+  })
 }
 
 test "when two players ask one friend at once, one gets the lead-out, and the other can ask again" {
-  with_old_race(main, true, () => {
+  with_old_race(() => {
     names = ["ann", "bob"]
     for name in names { come_back(name) }
     replies = simulate(only: [], () => {
@@ -849,7 +705,7 @@ test "when two players ask one friend at once, one gets the lead-out, and the ot
 }
 
 test "a friend whose player hangs up is free for another, even after a restart" {
-  with_old_race(main, true, () => {
+  with_old_race(() => {
     come_back("ann")
     expect answers("ann", "leadout greta", "* Greta will lead you out.")
     close("ann")
@@ -866,7 +722,7 @@ test "a friend whose player hangs up is free for another, even after a restart" 
 }
 
 test "a player whose friend runs out of strength gets one refund, however they come back" {
-  with_old_race(main, true, () => {
+  with_old_race(() => {
     come_back("ann")
     expect answers("ann", "watch 1\nleadout greta", "* Greta will lead you out.")
 
@@ -881,37 +737,17 @@ test "a player whose friend runs out of strength gets one refund, however they c
 
     interruption = each(Interruption.all)
     interruption.befall_ann()
-    heard = ask("again", "resume ann {"a".repeat(32)}", " m to go | ") + listen("again", 1s)
+    heard = ask("again", ann_resumes, " m to go | ") + listen("again", 1s)
     expect not heard.contains("credit back") and credit("again", "Greta") == at_500_m
   })
 }
 
 // ## Coming back after a lead-out
 
-const ann_resumes = "resume ann {"a".repeat(32)}"
 const since_you_left = "* Your lead-out is over, since you left.\n"
 
-// Greta has been leading Ann out, up to this distance from the line.
-fn ride_behind_greta(meters: Int) {
-  come_back("ann")
-  expect answers("ann", "watch 1\nleadout greta", "* Greta will lead you out.")
-  _ = ride_until("", second => second.meters_to_go <= meters)
-}
-
-fn Interruption.befall_ann(self) {
-  match self {
-    :hang_up => close("ann")
-    :second_connection => {}
-    :restart => send_sigterm()
-    :crash => kill()
-    :power_cut => power_loss()
-  }
-
-  if self is :restart | :crash | :power_cut { start([]) }
-}
-
 test "a player who left during a lead-out is told so on resuming, unless that sprint has closed" {
-  with_old_race(main, true, () => {
+  with_old_race(() => {
     ride_behind_greta(430)
     left_with = credit("ann", "Greta")
     each(Interruption.hang_up, Interruption.crash).befall_ann()
@@ -926,7 +762,7 @@ test "a player who left during a lead-out is told so on resuming, unless that sp
 }
 
 test "a player who takes over from an older connection isn't told to follow the friend" {
-  with_old_race(main, true, () => {
+  with_old_race(() => {
     ride_behind_greta(430)
     heard = ask("again", ann_resumes, "since you resumed")
     expect heard.contains("since you resumed") and not heard.contains("Follow Greta")
@@ -935,7 +771,7 @@ test "a player who takes over from an older connection isn't told to follow the 
 
 test "however and whenever a player comes back, they hear once why the lead-out ended" {
   set_time_limit(120s)
-  with_old_race(main, true, () => {
+  with_old_race(() => {
     ride_behind_greta(590)
     interruption = each(Interruption.all)
     interruption.befall_ann()
@@ -995,19 +831,6 @@ test "a race that was saved during a lead-out carries on, and gives no credit ba
 }
 
 // ## Exact answers
-
-// Types these lines, and returns those that come back, apart from status lines and `*` lines.
-fn replies(connection: Str, typed: Str) -> List<Text> {
-  replies_in(write_bytes(connection, "{typed}\n", 1s))
-}
-
-fn replies_in(reply: scenarios.Reply) -> List<Text> {
-  reply.bytes()
-    .utf8_lossy()
-    .lines()
-    .filter(line => not line.starts_with("* ") and not line.contains(" m to go | "))
-    .map(line => copy line)
-}
 
 test "a player can give orders before her first second, but can't see the road yet" {
   with_server(() => {
