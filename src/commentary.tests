@@ -1,7 +1,9 @@
 import random
 import ./commands
+import ./legs { tire_by, tire_to }
 import ./opinion { Opinion }
 import ./pilot { Orders }
+import ./road { calm }
 import ./seats { Request }
 
 // Returns all that Ann is told. If she takes turns, she does so only by reading the commentary.
@@ -83,7 +85,7 @@ fn among_friends() -> Race {
   var race = Race()
   race.riders.push(race.newcomer("ann"))
   for edit rider in race.riders { rider.body.distance += 150_000 }
-  _ = race.riders[Int(Bot.greta)].legs.ride(1000, 0, 10, road.top_speed)
+  tire_by(edit race.riders[Int(Bot.greta)].legs, joules: 650)
   edit ann = race.riders[bots.count]
   ann.reputation[Int(Bot.greta)] = Opinion { turn_credit: 25_000, sheltered_me: 1_500 }
   ann.reputation[Int(Bot.piet)] = ann.reputation[Int(Bot.greta)]
@@ -121,7 +123,6 @@ test "a client that skips seconds still hears each answer once, in order" {
 
 // ## The run to the line
 
-const calm = road.Wind { from: :n, speed: 0 }
 const your_turn = "* YOUR TURN IN FRONT."
 const turn_calls: List<Text> = ["second wheel", "YOUR TURN", "fair turn", "no road left"]
 
@@ -216,7 +217,7 @@ test "a player whose friend has just pulled off isn't told to take a turn" {
 test "a player who leads the sprint hears no turn call, but does hear that their legs are going" {
   var ride = line_of(["ann", "bob"], 24_000)
   ride.get("bob").orders.effort = 10
-  for _ in 0..7 { _ = ride.get("ann").legs.ride(1000, 0, 10, road.top_speed) }
+  tire_by(edit ride.get("ann").legs, joules: 4_550)
   if each(false, true) {
     ride.race.wind = road.Wind { from: :n, speed: 700 }
     for edit rider in ride.race.riders { rider.body.lane = 1 }
@@ -382,8 +383,7 @@ fn led_from_500_m(credit: Int) -> Ride {
 
 // Greta spends her last joule in one more second. Returns what Ann is told of her lead-out.
 fn Ride.run_out(edit self) -> Text {
-  edit legs = @get("Greta").legs
-  while legs.strength > 1 { _ = legs.ride(1000, 251, 10, 1000) }
+  tire_to(edit @get("Greta").legs, joules: 1)
   @get("Greta").body.speed -= 50
   @run(1).lines().filter(line => line.contains("lead-out")).join("\n")
 }

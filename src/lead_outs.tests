@@ -1,12 +1,11 @@
 import random
+import ./legs { tire_to }
 import ./messages { Event }
 import ./opinion { Opinion }
 import ./pilot { Orders }
 import ./race { Race }
-import ./road { Body, Wind }
+import ./road { Body, Wind, calm }
 import ./seats { Request }
-
-const calm = Wind { from: :n, speed: 0 }
 
 fn player_at(name: Text, to_line: Int) -> Rider {
   Rider { name, body: Body { distance: road.lap - to_line, lane: 4, speed: 1200 } }
@@ -30,9 +29,7 @@ fn Race.add_friend(edit self, bot: Bot, percent: Int = 60, credit: Int = 25_000,
     body: Body { ..body, distance: body.distance + ahead },
   }
 
-  // Holding a speed against 400 joules spends 1%.
-  for _ in percent..100 { _ = friend.legs.ride(1000, 400, 10, 1000) }
-
+  tire_to(edit friend.legs, joules: legs.full_strength * percent / 100)
   for edit rider in @riders {
     if rider.bot is none {
       rider.reputation[Int(bot)] = Opinion { turn_credit: credit, sheltered_me: 1_500 }
@@ -177,9 +174,7 @@ fn Race.bring_about(edit self, ending: Ending) -> Map<Text, Request> {
       @move_up(["Greta"], if ending is :friend_lifted { -4_000 } else { 0 })
     }
     :out_of_sight => @move_up(["Greta"], 5_001 - @gap("ann", "Greta"))
-    :spent => while @get("Greta").legs.strength > 0 {
-      _ = @get("Greta").legs.ride(1000, 0, 10, road.top_speed)
-    }
+    :spent => tire_to(edit @get("Greta").legs, joules: 0)
     :no_longer_a_friend => @get("ann").reputation[Int(Bot.greta)].turn_credit = -12_001
     :pulled_off | :left => panic("these have tests of their own")
   }
@@ -371,10 +366,7 @@ fn sheltered_for(seconds: Int, credit: Int = 22_000) -> Race {
 }
 
 // Leaves Greta a joule, which she spends in the next second.
-fn Race.tire_greta(edit self) {
-  edit legs = @get("Greta").legs
-  while legs.strength > 1 { _ = legs.ride(1000, 251, 10, 1000) }
-}
+fn Race.tire_greta(edit self) { tire_to(edit @get("Greta").legs, joules: 1) }
 
 test "a lead-out that falls through gives back just what it took, in the second that it ends" {
   credit = each(22_000, 9_400)

@@ -1,4 +1,9 @@
-const still_air = road.Air { from_ahead: 0, from_right: 0 }
+import ./road { still_air }
+
+// Any test can tire a rider with these, without riding. A second of sprinting spends 650 joules.
+pub fn tire_by(edit legs: Legs, joules: Size) { legs.strength -= joules }
+
+pub fn tire_to(edit legs: Legs, joules: Size) { legs.strength = min(legs.strength, joules) }
 
 // Rides alone from `start`, and returns the final speed.
 fn ride_for(edit legs: Legs, seconds: Int, effort: Effort, start: Speed = 1000) -> Speed {

@@ -1,4 +1,4 @@
-const still_air = Air { from_ahead: 0, from_right: 0 }
+import ./road { still_air }
 
 fn rider_at(ahead: Offset, speed: Speed = 1200) -> Sighting { Sighting { ahead, lane: 4, speed } }
 

@@ -1,10 +1,10 @@
 import random
 import ./groups
-import ./legs { Effort }
+import ./legs { Effort, tire_by }
 import ./opinion { Opinion }
 import ./pilot { Orders }
+import ./road { calm }
 
-const calm = Wind { from: :n, speed: 0 }
 const far_sprint = Sprint { number: 1, line: 100 * road.lap }
 
 // A tight line at the start of the first side. Its leader rides steadily, and the rest follow.
@@ -269,7 +269,7 @@ test "the broom wagon brings a rider back, no fresher, and out of the next sprin
   race.run(60)
   var ann = race.newcomer("ann")
   ann.body.distance = 0
-  _ = ann.legs.ride(1000, 0, 10, road.top_speed)
+  tire_by(edit ann.legs, joules: 650)
   ann.orders = Orders { effort: 5 }
   race.riders.push(ann)
   race.run(1)
@@ -328,7 +328,7 @@ fn bunch_at(tail: Size, sprint: Sprint) -> Race {
 // strength has to have changed by just what she pedaled.
 fn Race.second_of(edit self, distance: Size, orders: Orders) -> Rider {
   var ann = Rider { name: "ann", body: Body { distance, lane: 7, speed: 1000 }, orders }
-  for _ in 0..10 { _ = ann.legs.ride(1000, 0, 10, road.top_speed) }
+  tire_by(edit ann.legs, joules: 6_500)
   @riders.push(ann)
   @run(1)
 
@@ -422,7 +422,7 @@ test "wherever the riders are, the line or a lift ends a sprint, and only the op
 
     body = Body { distance: place.distance(), lane: 4, speed }
     var rider = Rider { name: "r{at}", body, orders }
-    _ = rider.legs.ride(1000, 0, 10, road.top_speed)
+    tire_by(edit rider.legs, joules: 650)
     race.riders.push(rider)
   }
 

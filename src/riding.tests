@@ -8,7 +8,7 @@ import ./legs { Effort }
 import ./opinion { Opinion }
 import ./race { Race }
 import ./rider { Rider }
-import ./road { Lane, Wind }
+import ./road { Lane, Wind, calm }
 import ./seats { Request }
 import ./sprint { Sprint }
 
@@ -258,8 +258,6 @@ test "a fair turn is called after 12 seconds in front, once 10 of them have been
 }
 
 // ## Any play
-
-const calm = Wind { from: :n, speed: 0 }
 
 type Player = ann | bob | cy | dee
 

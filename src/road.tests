@@ -1,3 +1,7 @@
+// Other modules' tests use these too.
+pub const calm = Wind { from: :n, speed: 0 }
+pub const still_air = Air { from_ahead: 0, from_right: 0 }
+
 fn at(distance: Size) -> Body { Body { distance, lane: 4, speed: 0 } }
 
 test "riders on different laps are near each other if they're near on the circuit" {
@@ -14,7 +18,7 @@ test "a north wind is in turn a headwind, from the left, a tailwind and from the
 }
 
 expect Wind { from: :e, speed: 500 }.at(0) == Air { from_ahead: 0, from_right: 500 }
-expect Air { from_ahead: 0, from_right: 0 }.drag(1000) == 180
+expect still_air.drag(1000) == 180
 expect Air { from_ahead: -800, from_right: 0 }.drag(500) == 0
 
 // This works in meters and floats. The code rounds the air's speed down, and then the joules.

@@ -1,6 +1,5 @@
-import ./road { Lane, Speed }
+import ./road { Lane, Speed, calm }
 
-const calm = Wind { from: :n, speed: 0 }
 const from_the_left = Wind { from: :w, speed: 700 }  // The first side runs north.
 
 fn at(distance: Size, lane: Lane) -> Body { Body { distance, lane, speed: 1200 } }

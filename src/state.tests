@@ -1,4 +1,4 @@
-import ./legs { Effort }
+import ./legs { Effort, tire_to }
 import ./opinion { Opinion }
 import ./road
 import ./sprint
@@ -414,10 +414,7 @@ fn three_lead_outs(trains: [Train; 3]) -> State {
     state.race.riders[bots.count + at].reputation[at].turn_credit = train.credit
     edit friend = state.race.riders[at]
     friend.body = road.Body { ..body, distance: body.distance + 200 }
-    while friend.legs.strength > train.joules {
-      excess = min(friend.legs.strength - train.joules, 650)
-      _ = friend.legs.ride(1000, 250 + excess, 10, 1000)
-    }
+    tire_to(edit friend.legs, train.joules)
   }
 
   state
