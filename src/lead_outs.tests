@@ -1,4 +1,3 @@
-import random
 import ./legs { tire_to }
 import ./messages { Event }
 import ./opinion { Opinion }
@@ -6,6 +5,7 @@ import ./pilot { Orders }
 import ./race { Race }
 import ./road { Body, Wind, calm }
 import ./seats { Request }
+import ./testing/games { run }
 
 fn player_at(name: Text, to_line: Int) -> Rider {
   Rider { name, body: Body { distance: road.lap - to_line, lane: 4, speed: 1200 } }
@@ -131,14 +131,6 @@ test "of two who ask in one second, whoever has been on the road longer is heard
 
 const sprinting = Orders { pace: :steady, effort: 10 }
 
-fn Race.run(edit self, seconds: Int, requests: Map<Text, Request> = Map()) {
-  var dice = random.new(@second)
-  for _ in 0..seconds {
-    @hear(requests)
-    _ = @advance(edit dice)
-  }
-}
-
 // Greta has just agreed to lead Ann out. Piet would have too.
 fn led_out(to_line: Int = 90_000, percent: Int = 60, credit: Int = 25_000) -> Race {
   var race = approach(to_line)
@@ -186,7 +178,7 @@ test "a lead-out that ends early frees the friend, and isn't given back" {
   var race = led_out(110_000)
   ending = each(early_endings)
   requests = race.bring_about(ending)
-  race.run(1, requests)
+  run(edit race, 1, requests)
   expect race.heard("ann") == :ended(:greta, ending) and race.lead_outs.given_by(:greta) is none
   expect race.refusal(:named(:piet))
     == if ending is :player_lifted { Refusal.not_now } else { Refusal.already_granted }
@@ -203,7 +195,7 @@ test "the friend pulls off in the second that the player reaches 250 m, even if 
   if each(false, true) { race.sprint.closes_at = 1 }
   while road.lap - race.get("ann").body.distance > 25_000 {
     expect race.lead_outs.given_by(:greta)?.player == "ann"
-    race.run(1)
+    run(edit race, 1)
   }
 
   expect race.heard("ann") == :ended(:greta, :pulled_off)
@@ -218,14 +210,12 @@ test "the friend pulls off as soon as the player sprints" {
 
 // ## Riding
 
-fn Race.to_line(self, name: Str) -> Int {
-  road.lap - (@rider(name) else panic("{name} is on the road")).body.distance
-}
+fn Race.to_line(self, name: Str) -> Int { road.lap - @get(name).body.distance }
 
 fn Race.gap(self, from: Str, to: Str) -> Int { @to_line(from) - @to_line(to) }
 
 fn Race.run_to(edit self, to_line: Int) {
-  while @to_line("ann") > to_line { @run(1) }
+  while @to_line("ann") > to_line { run(edit self, 1) }
 }
 
 test "the friend comes to just ahead of the player, who takes its wheel if following" {
@@ -239,7 +229,7 @@ test "the friend comes to just ahead of the player, who takes its wheel if follo
   race.riders.retain(rider => rider.name != "bob")
   race.get("ann").orders = orders
   expect race.asks("ann", :anyone) == :agreed(:greta)
-  race.run(30)
+  run(edit race, 30)
   expect 150 <= race.gap("ann", "Greta") <= 350 and race.get("ann").orders == later
 }
 
@@ -249,10 +239,10 @@ test "the friend's wheel replaces one that was chosen before, but not one that's
   race.add_friend(:piet, ahead: 2_000)
   race.get("ann").orders.chosen_wheel = "Piet"
   expect race.asks("ann", :named(:greta)) == :agreed(:greta)
-  race.run(1)
+  run(edit race, 1)
   expect race.get("ann").orders.chosen_wheel == "Greta"
   race.get("ann").orders.chosen_wheel = "Piet"
-  race.run(1)
+  run(edit race, 1)
   expect race.get("ann").orders.chosen_wheel == "Piet"
 }
 
@@ -278,7 +268,7 @@ test "the friend goes no faster than the player can hold" {
   race.riders.retain(rider => rider.name == "ann" or rider.name == "Greta")
   while race.lead_outs.given_by(:greta) is not none {
     expect 0 < race.gap("ann", "Greta") <= 350
-    race.run(1)
+    run(edit race, 1)
   }
 
   expect race.heard("ann") == :ended(:greta, :pulled_off)
@@ -289,7 +279,7 @@ test "the friend doesn't stop for a player who stops" {
   race.riders.retain(rider => rider.name == "ann" or rider.name == "Greta")
   race.get("ann").orders = Orders { pace: :steady, effort: 0 }
   race.get("ann").body.speed = 0
-  race.run(15)
+  run(edit race, 15)
   expect race.heard("ann") == :ended(:greta, :out_of_sight)
 }
 
@@ -300,30 +290,28 @@ test "the friend pulls aside, and gives up its attack and its sprint, and the pl
   expect race.get("Greta").legs.percent() >= 95
   race.run_to(25_000)
   expect race.get("ann").orders == Orders {}
-  race.run(1)
+  run(edit race, 1)
   expect race.get("Greta").body.lane != 4
   while race.to_line("Greta") > 0 {
     expect race.get("Greta").orders.effort < 10 and race.get("ann").orders.effort == 8
-    race.run(1)
+    run(edit race, 1)
   }
 }
 
 test "a friend whose lead-out is called off attacks and sprints as usual" {
   var race = led_out(100_000, percent: 100)
-  race.run(1)
+  run(edit race, 1)
   race.hear(Map.of_pairs([("ann", Request { cancel: :called_off })]))
   expect race.get("ann").orders == Orders {}
   race.run_to(85_000)
   expect race.get("Greta").orders == Orders { pace: :steady, effort: 9 }
-  while race.to_line("Greta") > 5_000 { race.run(1) }
+  while race.to_line("Greta") > 5_000 { run(edit race, 1) }
   expect race.get("Greta").orders == sprinting
 }
 
 // ## The price
 
-fn Race.credit(self, name: Str, bot: Bot) -> Int {
-  (@rider(name) else panic("{name} is on the road")).judged_by(bot).turn_credit
-}
+fn Race.credit(self, name: Str, bot: Bot) -> Int { @get(name).judged_by(bot).turn_credit }
 
 test "18 seconds in the friend's shelter cost 18 seconds of credit, or all that there is" {
   (credit, left) = each((22_000, 4_000), (12_000, 0), (12_400, 0))
@@ -331,7 +319,7 @@ test "18 seconds in the friend's shelter cost 18 seconds of credit, or all that 
   for edit rider in race.riders { rider.body.speed = 1_300 }
   var seconds = 0
   while race.heard("ann") != :ended(:greta, :pulled_off) {
-    race.run(1)
+    run(edit race, 1)
     seconds += 1
     expect race.get("ann").shelter > 0
   }
@@ -347,7 +335,7 @@ test "a lead-out only costs from 500 m, and only while the friend shelters the p
   (to_line, lane, cost) = each((50_000, 4, 1_000), (50_001, 4, 0), (50_000, 7, 0))
   var race = led_out(to_line)
   race.get("ann").body.lane = lane
-  race.run(1)
+  run(edit race, 1)
   expect race.credit("ann", :greta) == 25_000 - cost and race.lead_outs.granted[0].taken == cost
   expect race.credit("ann", :piet) == 25_000 and race.credit("bob", :greta) == 25_000
 }
@@ -360,7 +348,7 @@ fn sheltered_for(seconds: Int, credit: Int = 22_000) -> Race {
   race.get("ann").reputation[Int(Bot.greta)].turn_credit = credit
   race.riders.retain(rider => rider.name != "bob")
   for edit rider in race.riders { rider.body.speed = 1_300 }
-  race.run(seconds)
+  run(edit race, seconds)
   expect race.credit("ann", :greta) == max(credit - 1_000 * seconds, 0)
   race
 }
@@ -373,7 +361,7 @@ test "a lead-out that falls through gives back just what it took, in the second 
   var race = sheltered_for(13, credit)
   earlier = race.get("ann").account.received
   race.tire_greta()
-  race.run(1)
+  run(edit race, 1)
   expect race.lead_outs.granted[0].ending == :spent and race.credit("ann", :greta) == credit
   expect race.lead_outs.granted[0].taken == min(credit, 14_000)
   expect race.get("ann").shelter > 0
@@ -382,7 +370,7 @@ test "a lead-out that falls through gives back just what it took, in the second 
   for _ in 0..10 {
     race.hear(Map())
     expect race.credit("ann", :greta) <= credit
-    race.run(1)
+    run(edit race, 1)
   }
 }
 
@@ -392,7 +380,7 @@ test "every early ending gives the price back, unless the player called it off o
   requests = race.bring_about(ending)
   before = race.credit("ann", :greta)
   race.hear(requests)
-  if race.lead_outs.granted[0].is_on() { race.run(1) }
+  if race.lead_outs.granted[0].is_on() { run(edit race, 1) }
   expect race.lead_outs.granted[0].ending == ending
   expect race.credit("ann", :greta) - before == if ending is :canceled(_) { 0 } else { 7_000 }
 }
@@ -401,7 +389,7 @@ test "a lead-out is paid for in full at 250 m, even if the friend's strength end
   var race = sheltered_for(17)
   is_spent = each(false, true)
   if is_spent { race.tire_greta() }
-  race.run(1)
+  run(edit race, 1)
   expect (race.get("Greta").legs.strength == 0) == is_spent
   expect race.heard("ann") == :ended(:greta, :pulled_off) and race.credit("ann", :greta) == 4_000
 }
@@ -413,7 +401,7 @@ test "a player who sprints early, or calls it off, pays even if the friend then 
   race.hear(if ending is :pulled_off { Map() } else { race.bring_about(ending) })
   expect race.heard("ann") == :ended(:greta, ending) and race.credit("ann", :greta) == 15_000
 
-  race.run(each(0, 2))
+  run(edit race, each(0, 2))
   before = race.credit("ann", :greta)
   race.hear(race.bring_about(:spent))
   expect race.heard("ann") == :ended(:greta, ending) and race.credit("ann", :greta) == before
@@ -428,9 +416,9 @@ test "a lead-out only gives back its own price, and not last lap's" {
   race.move_up(["ann", "Greta", "Piet"], road.lap)
   race.sprint = race.sprint.next()
   expect race.asks("ann", :named(:greta)) == :agreed(:greta)
-  race.run(4)
+  run(edit race, 4)
   race.tire_greta()
-  race.run(1)
+  run(edit race, 1)
   expect race.lead_outs.granted.map(lead_out => lead_out.taken) == [18_000, 5_000]
   expect race.credit("ann", :greta) == 12_000
 }
@@ -438,9 +426,9 @@ test "a lead-out only gives back its own price, and not last lap's" {
 test "a lead-out that falls through in the second that the sprint closes gives its price back" {
   var race = sheltered_for(5)
   race.sprint.closes_at = race.second + each(0, 1, 2)
-  race.run(1)
+  run(edit race, 1)
   race.tire_greta()
-  race.run(1)
+  run(edit race, 1)
   expect race.sprint.number == 2 and race.credit("ann", :greta) == 22_000
 }
 
@@ -453,12 +441,12 @@ test "a refund changes no other opinion, and no other lead-out" {
   for edit rider in race.riders { rider.body.speed = 1_300 }
   expect race.asks("ann", :named(:greta)) == :agreed(:greta)
   expect race.asks("bob", :named(:piet)) == :agreed(:piet)
-  race.run(13)
+  run(edit race, 13)
 
   var lasted = copy race
-  lasted.run(1)
+  run(edit lasted, 1)
   race.tire_greta()
-  race.run(1)
+  run(edit race, 1)
   expect race.lead_outs.given_by(:piet)?.taken == 6_000
 
   // Before 500 m, Bob sat in for seven seconds in a group of two.

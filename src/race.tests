@@ -4,6 +4,7 @@ import ./legs { Effort, tire_by }
 import ./opinion { Opinion }
 import ./pilot { Orders }
 import ./road { calm }
+import ./testing/games { run }
 
 const far_sprint = Sprint { number: 1, line: 100 * road.lap }
 
@@ -17,14 +18,9 @@ fn line_of(count: Size, wind: Wind, effort: Effort, lane: Lane = 4) -> Race {
   Race { wind, riders }
 }
 
-fn Race.run(edit self, seconds: Int) {
-  var dice = random.new(@second)
-  for _ in 0..seconds { _ = @advance(edit dice) }
-}
-
 test "a line holds together, and only its leader tires" {
   var race = line_of(10, calm, 7)
-  race.run(60)
+  run(edit race, 60)
   expect race.riders[0].legs.percent() == 48
   for at in 1..10 {
     expect 190 <= race.riders[at].body.offset_to(race.riders[at - 1].body) <= 210
@@ -37,7 +33,7 @@ test "a line holds together, and only its leader tires" {
 test "in a crosswind, the leader's lane decides how many riders get shelter" {
   (lane, sheltered) = each((1, 6), (4, 3), (7, 0))
   var race = line_of(10, Wind { from: :w, speed: 700 }, 6, lane)
-  race.run(20)
+  run(edit race, 20)
   expect race.riders.count(rider => rider.shelter > 50) == sheltered
 }
 
@@ -45,7 +41,7 @@ test "a faster rider goes around a slower one" {
   var race = line_of(2, calm, 3)
   race.riders[1].orders = Orders { pace: :steady, effort: 6, lane: 4 }
   for _ in 0..15 {
-    race.run(1)
+    run(edit race, 1)
     [slow, fast] = race.riders.map(rider => rider.body) else panic("there are two riders")
     expect slow.lane != fast.lane or slow.offset_to(fast).abs() >= bike_length
   }
@@ -64,7 +60,7 @@ test "whatever the riders do, all the shelter received was given" (
     race.riders.push(Rider { name: "r{at}", body: Body { distance, lane, speed }, orders })
   }
 
-  race.run(10)
+  run(edit race, 10)
   expect race.riders.sum(rider => rider.account.given - rider.account.received) == 0
 }
 
@@ -72,7 +68,7 @@ test "with no sprint near, the computer riders stay together in calm air, and al
   var race = Race { ..Race(), wind: calm, sprint: far_sprint }
   var leaders = Set<Text>()
   for _ in 0..200 {
-    race.run(1)
+    run(edit race, 1)
     leaders.add(groups.bunch(race.riders).head().name)
     expect groups.of(race.riders).size == 1
   }
@@ -84,7 +80,7 @@ test "the computer riders go around a player who blocks the front" {
   var race = Race { ..Race(), wind: calm, sprint: far_sprint }
   body = Body { distance: 2_600, lane: 4, speed: 1000 }
   race.riders.push(Rider { name: "ann", body, orders: Orders { pace: :steady, effort: 3 } })
-  race.run(90)
+  run(edit race, 90)
   expect groups.of(race.riders).map(group => group.riders.size) == [Bot.all.size, 1]
 }
 
@@ -94,7 +90,7 @@ test "a turn is remembered by those who saw it, and by nobody else" {
   race.riders[2].bot = :marco
   far_away = Body { distance: 50_000, lane: 4, speed: 1000 }
   race.riders.push(Rider { name: "Greta", bot: :greta, body: far_away })
-  race.run(20)
+  run(edit race, 20)
 
   leader = race.riders[0]
   expect leader.judged_by(:ines).verdict() is :friend
@@ -107,7 +103,7 @@ test "a turn is remembered by those who saw it, and by nobody else" {
 test "riding in front isn't a turn if it's soft, or leaves everyone in the gutter" {
   var race = each(line_of(2, calm, 4), line_of(2, Wind { from: :w, speed: 800 }, 7, lane: 7))
   race.riders[1].bot = :ines
-  race.run(6)
+  run(edit race, 6)
   expect race.riders[0].judged_by(:ines).turn_credit == 0
 }
 
@@ -129,7 +125,7 @@ test "a turn only counts with a judge who can see the rider that it shelters" {
   (follower, credit) = each((5_000, 1_000), (4_999, 0))
   riders = [watched(leader_at("ann", 5_200)), rider_at("bob", follower), ines_at(10_000)]
   var race = Race { wind: calm, riders }
-  race.run(1)
+  run(edit race, 1)
   expect race.riders[1].shelter > 0 and race.riders[0].judged_by(:ines).turn_credit == credit
 }
 
@@ -138,7 +134,7 @@ test "sitting in only counts with a judge who can see whose wheel it is" {
   cy = watched(leader_at("cy", 5_200))
   riders = [rider_at("ann", 9_800), rider_at("bob", wheel), cy, ines_at(5_000)]
   var race = Race { wind: calm, riders }
-  race.run(1)
+  run(edit race, 1)
   expect race.riders[0].shelter > 0 and race.riders[0].judged_by(:ines).turn_credit == credit
 }
 
@@ -147,16 +143,16 @@ test "a computer rider only runs out of patience with a leader that it has watch
   var race = Race { wind: calm, riders, sprint: far_sprint }
   race.riders[0].orders = Orders { pace: :steady, effort: 5 }
   race.riders[0].seconds_in_front = each(0, 100)
-  race.run(20)
+  run(edit race, 20)
   expect race.riders[1].orders.pace is :follow
-  race.run(1)
+  run(edit race, 1)
   expect race.riders[1].orders.pace is :steady
 }
 
 test "riding in front from before a lift isn't a turn to those who only see the rider set down" {
   var race = bunch_at(100_000, sprint.first())
   race.riders += [leader_at("ann", 1_000), rider_at("bob", 800)]
-  race.run(2)
+  run(edit race, 2)
   ann = race.riders[Bot.all.size]
   expect groups.of(race.riders).size == 1 and ann.account.given > 0
   expect ann.reputation.all(opinion => opinion.turn_credit <= 0)
@@ -200,8 +196,8 @@ test "what a computer rider can't see changes neither its opinions nor its ridin
   second: Hidden,
 ) {
   var one = world(wind, players, first), other = world(wind, players, second)
-  one.run(1)
-  other.run(1)
+  run(edit one, 1)
+  run(edit other, 1)
   expect one.riders[0] == other.riders[0]
   expect one.riders.map(rider => rider.judged_by(:ines))[..=players.size]
     == other.riders.map(rider => rider.judged_by(:ines))[..=players.size]
@@ -210,7 +206,7 @@ test "what a computer rider can't see changes neither its opinions nor its ridin
 
 test "each lap has a sprint, whose points go to the first six" {
   var race = Race()
-  while race.results.size < 3 { race.run(1) }
+  while race.results.size < 3 { run(edit race, 1) }
   expect race.results.map(result => result.number) == [1, 2, 3]
   expect race.riders.sum(rider => rider.wins) == 3
   for rider in race.riders {
@@ -222,7 +218,7 @@ test "an exact tie goes to whoever has been on the road longer" {
   names = each(["ann", "bob"], ["bob", "ann"])
   var race = Race { wind: calm, riders: names.map(name => rider_at(name, road.lap - 500)) }
   race.riders[0].body.lane = 1
-  race.run(1)
+  run(edit race, 1)
   expect race.riders[0].body.distance == race.riders[1].body.distance
   expect race.riders.map(rider => (rider.points, rider.wins)) == [(10, 1), (7, 0)]
 }
@@ -231,10 +227,10 @@ test "a rider can be second for 20 seconds after the winner, and a second later 
   (delay, points) = each((20, 7), (21, 0))
   riders = [rider_at("ann", road.lap - 500), rider_at("bob", road.lap - 30_000)]
   var race = Race { wind: calm, riders }
-  race.run(delay)
+  run(edit race, delay)
   expect race.riders[1].body.distance < road.lap
   race.riders[1].body.distance = road.lap - 500
-  race.run(1)
+  run(edit race, 1)
   expect race.riders[1].body.distance > road.lap and race.riders[1].points == points
   expect race.results.map(result => result.finishers.has("bob")) == [points > 0]
 }
@@ -250,7 +246,7 @@ fn is_dropped(wind: Wind, takes_turns: Bool) -> Bool {
     }
 
     if takes_turns and ann.seconds_in_front == 16 { ann.orders = Orders { pace: :swing } }
-    race.run(1)
+    run(edit race, 1)
     gap = groups.bunch(race.riders).tail().body.distance - race.riders[Bot.all.size].body.distance
     if gap > 10_000 { return true }
   }
@@ -266,30 +262,30 @@ test "a habitual passenger is dropped, and a rider who takes turns isn't" {
 
 test "the broom wagon brings a rider back, no fresher, and out of the next sprint" {
   var race = Race()
-  race.run(60)
+  run(edit race, 60)
   var ann = race.newcomer("ann")
   ann.body.distance = 0
   tire_by(edit ann.legs, joules: 650)
   ann.orders = Orders { effort: 5 }
   race.riders.push(ann)
-  race.run(1)
+  run(edit race, 1)
   expect groups.bunch(race.riders).tail().name == "ann"
   expect race.riders[Bot.all.size].legs == ann.legs
 
   // She would have won it.
   race.riders[Bot.all.size].body.distance = road.lap - 100
-  race.run(1)
+  run(edit race, 1)
   expect race.sprint.closes_at is not none and race.sprint.finishers == []
 }
 
 test "the broom wagon takes a rider who ends a second over 400 m behind, and nobody nearer" {
   (gap, is_lifted) = each((40_000, false), (40_001, true))
   var alone = bunch_at(100_000, sprint.first()), race = copy alone
-  alone.run(1)
+  run(edit alone, 1)
   distance = groups.bunch(alone.riders).tail().body.distance - gap
   body = Body { distance, lane: 4, speed: 0 }
   race.riders.push(Rider { name: "ann", body, orders: Orders { pace: :steady, effort: 0 } })
-  race.run(1)
+  run(edit race, 1)
   ann = race.riders[Bot.all.size]
   expect (ann.body != body) == is_lifted and (ann.contests_from > race.sprint.line) == is_lifted
 }
@@ -297,21 +293,21 @@ test "the broom wagon takes a rider who ends a second over 400 m behind, and nob
 test "a newcomer contests the next sprint only if it's at least half a lap away" {
   var race = Race()
   expect race.newcomer("ann").contests_from <= race.sprint.line
-  while race.riders.any(rider => rider.body.distance < road.lap / 2 + 1_000) { race.run(1) }
+  while race.riders.any(rider => rider.body.distance < road.lap / 2 + 1_000) { run(edit race, 1) }
   expect race.newcomer("ann").contests_from > race.sprint.line
 }
 
 test "a rider who laps the bunch becomes part of it again" {
   var race = Race { ..Race(), sprint: far_sprint }
   race.riders[0].body.distance += road.lap + 500
-  race.run(1)
+  run(edit race, 1)
   expect groups.of(race.riders).size == 1
 }
 
 test "a sprinter goes back to following at the line" {
   var race = line_of(1, calm, 10)
   race.riders[0].body.distance = road.lap - 100
-  race.run(1)
+  run(edit race, 1)
   expect race.riders[0].orders == Orders {} and race.riders[0].points == 10
 }
 
@@ -330,7 +326,7 @@ fn Race.second_of(edit self, distance: Size, orders: Orders) -> Rider {
   var ann = Rider { name: "ann", body: Body { distance, lane: 7, speed: 1000 }, orders }
   tire_by(edit ann.legs, joules: 6_500)
   @riders.push(ann)
-  @run(1)
+  run(edit self, 1)
 
   after = @riders[Bot.all.size]
   expect after.legs.strength == ann.legs.strength + legs.sustainable_watts - after.watts
@@ -355,7 +351,7 @@ test "a lifted rider sits out the next sprint, even if the bunch was too late fo
   // A lap later, she's first to the line.
   for edit rider in race.riders { rider.body.distance += road.lap }
   race.riders[Bot.all.size].body.distance = race.sprint.line - 100
-  race.run(1)
+  run(edit race, 1)
   expect race.sprint.closes_at is not none and race.sprint.finishers == []
   expect race.riders[Bot.all.size].points == ann.points
 }
@@ -427,7 +423,7 @@ test "wherever the riders are, the line or a lift ends a sprint, and only the op
   }
 
   before = copy race
-  race.run(1)
+  run(edit race, 1)
   for at in Bot.all.size..race.riders.size {
     (was, now) = (before.riders[at], race.riders[at])
     expect now.legs.strength == was.legs.strength + legs.sustainable_watts - now.watts
@@ -471,7 +467,7 @@ test "a rider passes three others to reach a chosen wheel, and gets its shelter"
   (wind, lane) = each((calm, 1), (Wind { from: :w, speed: 600 }, 2))
   var race = line_of(7, wind, 6, lane: 1)
   race.riders[4].orders = on_the_wheel_of("r0", 10)
-  race.run(15)
+  run(edit race, 15)
   (wheel, ann) = (race.riders[0], race.riders[4])
   expect groups.of(race.riders)[0].riders[1].name == ann.name and ann.body.lane == lane
   expect ann.body.offset_to(wheel.body) <= 200
@@ -492,7 +488,7 @@ test "a chosen wheel doesn't get a passenger into the line" {
   race.riders[2].reputation[Int(Bot.ines)].turn_credit = turn_credit
   race.riders[2].orders = on_the_wheel_of("r0")
   race.sprint = far_sprint
-  race.run(15)
+  run(edit race, 15)
   expect (race.riders[2].body.lane == race.riders[0].body.lane) == is_let_in
 }
 
@@ -500,7 +496,7 @@ test "a rider who leads a group across to a chosen wheel doesn't swing off" {
   var race = line_of(2, calm, 5)
   race.riders[0].orders = on_the_wheel_of("bob", 6)
   race.riders.push(leader_at("bob", 5_000))
-  race.run(20)
+  run(edit race, 20)
   expect race.riders[0].seconds_in_front == 20
     and race.riders[0].orders == on_the_wheel_of("bob", 6)
 }

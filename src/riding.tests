@@ -1,59 +1,13 @@
 // Whole races, ridden by what players type, in which riders have to keep moving and calls be true.
-import random
 import ./bots { Bot }
-import ./commands
 import ./commentary { Commentary }
 import ./groups
 import ./legs { Effort }
 import ./opinion { Opinion }
 import ./race { Race }
-import ./rider { Rider }
 import ./road { Lane, Wind, calm }
-import ./seats { Request }
 import ./sprint { Sprint }
-
-// A new race, and its players' connections.
-type Game {
-  race: Race = Race(),
-  dice: random.Rng = random.new(1),
-  typed: Map<Text, Request> = Map(),
-  commentaries: Map<Text, Commentary> = Map(),
-}
-
-fn Game.get(self, name: Str) -> read Rider { @race.rider(name) else panic("{name} is on the road") }
-
-fn Game.join(edit self, name: Str) {
-  @race.riders.push(@race.newcomer(name))
-  @commentaries[name] = Commentary(@race, @get(name))
-}
-
-// A wheel that can't be chosen is refused, as it is by the server.
-fn Game.enter(edit self, name: Str, line: Str) {
-  request = match commands.parse(line, @get(name).body.lane) {
-    some(:order(request)) => request
-    some(:follow(wheel, effort)) => {
-      commands.follow((@race.wheel_named(wheel, @get(name)) else return).name, effort)
-    }
-    else => panic("`{line}` is an order")
-  }
-
-  @typed[name] = request
-  for edit rider in @race.riders {
-    if rider.name == name { rider.orders = request.applied_to(rider.orders) }
-  }
-}
-
-// Rides for a second, and returns what Ann is told.
-fn Game.step(edit self) -> Text {
-  @race.hear(replace(edit @typed, Map()))
-  _ = @race.advance(edit @dice)
-  edit commentary = @commentaries.get("ann") else return ""
-  commentary.news(@race, @race.rider("ann") else panic("Ann has joined"))
-}
-
-fn Game.run(edit self, seconds: Int) {
-  for _ in 0..seconds { _ = @step() }
-}
+import ./testing/games { Game }
 
 fn Game.km_per_hour(self, name: Str) -> Int { @get(name).body.speed * 36 / 1_000 }
 
@@ -72,7 +26,7 @@ fn Game.ride_to_the_front(edit self, then: Str) {
 }
 
 fn ann_in_front_at(effort: Str) -> Game {
-  var game = Game {}
+  var game = Game()
   game.join("ann")
   game.ride_to_the_front(then: effort)
   game
@@ -81,7 +35,7 @@ fn ann_in_front_at(effort: Str) -> Game {
 // ## Swinging off
 
 test "a player goes back with a chosen wheel that swings off, and keeps it" {
-  var game = Game {}, swung_at: Size? = none
+  var game = Game(), swung_at: Size? = none
   game.join("ann")
   game.run(1)
   game.enter("ann", "follow greta")
@@ -157,7 +111,7 @@ test "choosing another wheel during a lead-out stalls neither the player nor the
 
 // The others have ridden up on Ann's wheel, and she is first.
 fn ann_in_front_of(followers: [Text]) -> Game {
-  var game = Game {}
+  var game = Game()
   game.join("ann")
   for name in followers { game.join(name) }
   game.enter("ann", "pull 8")
@@ -196,7 +150,7 @@ test "the computer riders go around a slow player who has a friend in front of h
 }
 
 test "a rider who is lifted just as the bunch passes a stopped player is set down moving" {
-  var game = Game {}
+  var game = Game()
   game.join("ann")
   game.enter("ann", "0")
   for edit rider in game.race.riders {
@@ -229,7 +183,7 @@ fn Game.listen(edit self, edit heard: List<Heard>) {
 
 // Ann rides to the front, and then types these lines. Returns her first minute.
 fn heard_in_front(lines: [Str]) -> List<Heard> {
-  var game = Game {}, heard = List<Heard>()
+  var game = Game(), heard = List<Heard>()
   game.join("ann")
   game.enter("ann", "pull 8")
   while not game.is_first("ann") { game.listen(edit heard) }
@@ -290,7 +244,7 @@ data Play { places: [Place; 4], moves: List<(Player, Line, Pause)> where 6 <= it
 
 // The wind doesn't shift. `check` is given the game after each second.
 fn Play.run(self, wind: Wind, least_effort: Effort, check: fn(Game)) {
-  var game = Game {}
+  var game = Game()
   for player in Player.all {
     game.join(player.name)
     edit rider = game.race.riders[bots.count + Int(player)]
@@ -361,7 +315,7 @@ test "whoever swings off goes back about as they would alone, with all who have 
   is_a_chain: Bool,
 ) {
   far = Sprint { number: 1, line: 100 * road.lap }
-  var alone = Game { race: Race { ..Race(), wind: calm, sprint: far } }
+  var alone = Game(Race { ..Race(), wind: calm, sprint: far })
   alone.run(2)
   var game = copy alone
   names = List.filled_by(players, at => "p{at}")
@@ -379,7 +333,7 @@ test "whoever swings off goes back about as they would alone, with all who have 
 
 test "a leader whose only company has chosen its wheel rides as it would alone" {
   bot = each(Bot.greta, Bot.rocco)
-  var alone = Game { race: Race { ..Race(), wind: calm } }
+  var alone = Game(Race { ..Race(), wind: calm })
   alone.race.riders.retain(rider => rider.bot == bot)
   var game = copy alone
   for (name, wheel) in [("ann", bot.name), ("bob", "ann")] {
@@ -414,7 +368,7 @@ type Crowd = Int where 0 <= it <= 24
 
 // Ann leads these players at a soft effort, and the computer riders are behind them all.
 fn held_up(effort: Soft, followers: [Following], wind: Wind) -> Game {
-  var game = Game { race: Race { ..Race(), wind } }
+  var game = Game(Race { ..Race(), wind })
   names = ["ann"] + List.filled_by(followers.size, at => "p{at}")
   for at, name in names {
     game.join(name)
@@ -468,7 +422,7 @@ test "however a leader rides, in any wind, the calls about her turn are true" (
   wind: Wind,
   is_hard: Bool,
 ) {
-  var game = Game { race: Race { ..Race(), wind } }, heard = List<Heard>()
+  var game = Game(Race { ..Race(), wind }), heard = List<Heard>()
   game.join("ann")
   game.race.riders[bots.count].body.distance = 200 * (bots.count + 1)
   for (effort, lane, pause) in spell {
@@ -497,16 +451,11 @@ test "a client that skips seconds, or a new one, only hears true calls too" {
 }
 
 test "a player who takes each turn when called only hears true calls, and hears both kinds" {
-  var game = Game {}, heard = List<Heard>()
+  var game = Game(), heard = List<Heard>()
   game.join("ann")
   for _ in 0..6_000 {
     game.listen(edit heard)
-    news = heard[heard.size - 1].news
-    if news.contains("YOUR TURN") { game.enter("ann", "pull 6") }
-    if news.contains(fair_turn) { game.enter("ann", "swing") }
-    if game.get("ann").seconds_in_front == 0 and game.get("ann").orders.pace is :steady {
-      game.enter("ann", "follow")
-    }
+    game.take_turns(heard[heard.size - 1].news)
   }
 
   expect_true_calls(heard)

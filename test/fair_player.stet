@@ -1,12 +1,6 @@
 // Races a fair player for 600 laps who never asks for a lead-out, and 600 who always does, and
 // prints the figures that README.md gives.
-import random
-import ../src/bots
-import ../src/commands
-import ../src/commentary { Commentary }
-import ../src/race { Race }
-import ../src/rider { Rider }
-import ../src/seats { Request }
+import ../src/testing/games { Game }
 
 const laps = 600
 
@@ -18,36 +12,16 @@ data Record {
   points: Int = 0,
 }
 
-fn order(line: Str) -> Request {
-  some(:order(request)) = commands.parse(line, 4) else panic("it's an order")
-  request
-}
+// The player takes each turn, and sprints from 250 m.
+fn record_of_player(asks: Bool) -> Record {
+  var game = Game(), record = Record {}
+  game.join("ann")
+  while game.race.sprint.number <= laps {
+    news = game.step()
+    if news.contains("250 m to go!") { game.enter("ann", "sprint") } else { game.take_turns(news) }
+    if asks and can_get_a_lead_out(game) { game.enter("ann", "leadout") }
 
-// The player takes each turn until it's a fair one or they're passed, and sprints from 250 m.
-fn riding(news: Str, me: Rider) -> Request {
-  is_pulling = me.orders.pace is :steady and not me.orders.is_sprint()
-  if news.contains("250 m to go!") { return order("sprint") }
-  if news.contains("YOUR TURN") { return order("pull 6") }
-  if is_pulling and news.contains("fair turn") { return order("swing") }
-  if is_pulling and me.seconds_in_front == 0 { order("follow") } else { Request {} }
-}
-
-fn ride(asks: Bool) -> Record {
-  var race = Race(), dice = random.new(1), request = Request {}, record = Record {}
-  race.riders.push(race.newcomer("ann"))
-  var commentary = Commentary(race, race.riders[bots.count])
-  while race.sprint.number <= laps {
-    race.riders[bots.count].orders = request.applied_to(race.riders[bots.count].orders)
-    race.hear(Map.of_pairs([("ann", request)]))
-    _ = race.advance(edit dice)
-
-    me = race.riders[bots.count]
-    news = commentary.news(race, me)
-    request = riding(news, me)
-    if asks and not race.lead_outs.willing(me, race.riders, race.sprint).is_empty() {
-      request.ask = :anyone
-    }
-
+    me = game.get("ann")
     if news.contains("will lead you out") { record.lead_outs += 1 }
     if news.contains("Your lead-out is over") { record.fell_through += 1 }
     if me.points > record.points { record.scored += 1 }
@@ -58,8 +32,12 @@ fn ride(asks: Bool) -> Record {
   record
 }
 
+fn can_get_a_lead_out(game: Game) -> Bool {
+  not game.race.lead_outs.willing(game.get("ann"), game.race.riders, game.race.sprint).is_empty()
+}
+
 fn main() -> u8 {
-  (alone, led_out) = (ride(asks: false), ride(asks: true))
+  (alone, led_out) = (record_of_player(asks: false), record_of_player(asks: true))
   Console.print("never asks:  {alone}\nalways asks: {led_out}")
   pays =
     led_out.scored > alone.scored and led_out.points > alone.points and led_out.wins > alone.wins
