@@ -1,6 +1,6 @@
 // The computer riders, and how they choose their orders. A choice depends only on its arguments.
 import ./legs { Effort }
-import ./pilot { Orders, Sighting, Tie, View }
+import ./pilot { Orders, Sighting, View }
 import ./road { Lane }
 
 // `turn` is how many seconds a rider stays in front. `kick` is how many meters from the line it
@@ -39,26 +39,22 @@ pub data Board {
   is_chasing: Bool,  // Someone is more than a group's gap up the road.
 }
 
-// What a friend sees of its player, and how its own speed is tied to theirs.
-pub data Charge { player: Sighting, tie: Tie }
+// What a friend knows of the player whom it's leading out.
+pub data LedPlayer {
+  sighting: Sighting,
+  has_another_wheel: Bool,  // They have chosen a wheel, and it isn't the friend's.
+}
 
 // What a computer rider has promised for this sprint.
 pub type Duty =
   | free
-  | escorting(Charge)  // It keeps just ahead of them, until it's time to lead them out.
-  | leading(Charge)
+  | positioning(LedPlayer)  // It keeps just ahead of them, until it's time to lead them out.
+  | leading(LedPlayer)
   | done  // It has pulled off, and leaves the sprint to others.
 
 pub fn Duty.player(self) -> Sighting? {
   match self {
-    :escorting(charge) | :leading(charge) => charge.player
-    :free | :done => none
-  }
-}
-
-pub fn Duty.tie(self) -> Tie? {
-  match self {
-    :escorting(charge) | :leading(charge) => charge.tie
+    :positioning(player) | :leading(player) => player.sighting
     :free | :done => none
   }
 }

@@ -1,9 +1,8 @@
 // A computer rider's promise to lead a player out for a sprint, when it will make one, and when
 // that ends.
 import server/store
-import ./bots { Bot, Duty }
+import ./bots { Bot, Duty, LedPlayer }
 import ./fair_play
-import ./pilot { Tie }
 import ./rider { Rider, is_own_sighting }
 import ./road
 import ./sprint { Sprint }
@@ -244,12 +243,6 @@ pub fn LeadOuts.is_charging(self, bot: Bot, rider: Rider) -> Bool {
   })
 }
 
-fn tie_to(player: Rider, friend: Rider) -> Tie {
-  has_another_wheel = player.orders.chosen_wheel is some(name) and name != friend.name
-  if player.orders.pace is :swing or has_another_wheel { return :escort }
-  if player.body.offset_to(friend.body) > pilot.lost_wheel_gap { :returning } else { :player }
-}
-
 // `line` is the open sprint's.
 pub fn LeadOuts.duty_of(self, rider: Rider, riders: [Rider], line: Size) -> Duty {
   // A computer rider only rides for the player that it agreed to, and only while it sees them.
@@ -265,8 +258,9 @@ pub fn LeadOuts.duty_of(self, rider: Rider, riders: [Rider], line: Size) -> Duty
   if @given_by(bot) is some(lead_out)
       and riders.first_where(other => other.name == lead_out.player) is some(player)
       and rider.can_see(player) {
-    seen = bots.Charge { player: rider.sighting_of(player), tie: tie_to(player, rider) }
-    return if to_line(player) <= wind_up { :leading(seen) } else { :escorting(seen) }
+    has_another_wheel = player.orders.chosen_wheel is some(name) and name != rider.name
+    seen = LedPlayer { sighting: rider.sighting_of(player), has_another_wheel }
+    return if to_line(player) <= wind_up { :leading(seen) } else { :positioning(seen) }
   }
 
   has_pulled_off = @granted.any(lead_out => {

@@ -4,6 +4,7 @@ import ./legs { Effort, Watts }
 import ./opinion { Verdict }
 import ./road { Air, Lane, Offset, Speed }
 import ./shelter
+import ./ties { Tie }
 
 pub const wheel_gap = 200    // From one front wheel to the next, in a tight line.
 pub const group_gap = 3_000  // Riders further apart than this are in different groups.
@@ -20,7 +21,7 @@ pub const crawl = 300
 const stretch = 50
 
 // It won't wait at less than this speed, so players can't park the bunch by asking for lead-outs.
-const slowest_escort = 400
+const slowest_friend = 400
 
 // How many seconds a follower who reaches the front has to start a turn, before swinging off.
 pub const turn_grace = 8
@@ -39,18 +40,6 @@ pub data Orders {
 }
 
 pub fn Orders.is_sprint(self) -> Bool { @pace is :steady and @effort == 10 }
-
-// Whom a rider's speed is tied to. A swinger goes by the line behind, and a friend by its player.
-// The line mustn't follow anyone who is waiting for it, or each would slow down for the other.
-pub type Tie =
-  | free
-  | wheel      // a chosen wheel that's in the line
-  | swinger    // a chosen wheel that's swinging off, or is going back with someone who is
-  | player     // this friend's player, who is close behind or ahead
-  | returning  // this friend's player, for whom it's coming back from up the road
-  | escort     // a player who is swinging off or has another wheel, or a chosen wheel tied to one
-
-pub fn Tie.is_out_of_line(self) -> Bool { self is :swinger | :returning | :escort }
 
 pub data Sighting {
   ahead: Offset,
@@ -175,18 +164,6 @@ pub fn Orders.wheel(self, view: View) -> Sighting? {
   view.others.first_where(other => other.is_chosen and other.ahead > 0) else view.wheel()
 }
 
-pub fn Orders.tie(self, view: View) -> Tie {
-  if @chosen_wheel is none { return :free }
-  wheel = @wheel(view) else return :free
-  if wheel.is_swinging {
-    :swinger
-  } else if wheel.tie is :swinger | :escort {
-    wheel.tie
-  } else {
-    :wheel
-  }
-}
-
 // Of two riders who want one spot, the one behind is moved. So getting past whoever is already on a
 // wheel takes sitting a little closer than they do, and nobody lets a passenger do that.
 fn View.gap_to_chosen(self, wheel: Sighting) -> Int {
@@ -239,7 +216,7 @@ pub fn speed_just_ahead_of(player: Sighting) -> Speed {
 
   // This player's own speed comes from a friend's, so dropping back would only slow them both.
   gain = if player.tie is :escort { max(closing, stretch) } else { closing }
-  possible_speed(max(player.speed + gain, slowest_escort))
+  possible_speed(max(player.speed + gain, slowest_friend))
 }
 
 fn possible_speed(speed: Int) -> Speed { speed.clamp(0, road.top_speed) }

@@ -2,8 +2,9 @@
 import ./bots { Bot }
 import ./legs { Legs, Watts }
 import ./opinion { Opinion }
-import ./pilot { Orders, Sighting, Tie, View }
+import ./pilot { Orders, Sighting, View }
 import ./road { Body, Wind }
+import ./ties { Tie }
 
 pub const sight = 5_000
 
@@ -186,7 +187,7 @@ pub fn Rider.pedal(edit self, view: View, board: bots.Board, duty: bots.Duty) ->
   }
 
   @orders = @orders.updated(view)
-  @tie = duty.tie() else @orders.tie(view)
+  @tie = ties.of(@orders, view, duty)
   var action = @orders.action(view)
   if duty.player() is some(player) {
     action.speed_limit = min(action.speed_limit, pilot.speed_just_ahead_of(player))
