@@ -115,34 +115,45 @@ fn Situation.chase_effort(self) -> Effort {
   if @strength_percent > 50 { 9 } else { 8 }
 }
 
+// ## Slow wheels
+
+// Whether this wheel has led for too long, and more softly than this rider would.
 fn Situation.should_take_over_from(self, wheel: Sighting) -> Bool {
   patience = if wheel.watts < legs.sustainable_watts { pilot.turn_grace } else { gentle_turn }
   wheel.seconds_in_front > patience and wheel.watts < legs.effort_watts[@turn_effort()]
 }
 
-// A player needn't go around a slow leader, so this looks past players to whoever sets their pace.
 fn Situation.is_held_up_by(self, wheel: Sighting, view: View) -> Bool {
-  if not wheel.is_player or wheel.seconds_in_front > 0 { return @should_take_over_from(wheel) }
-  pacemaker = view.line_ahead().first_where(other => {
-    other.ahead > wheel.ahead and (other.seconds_in_front > 0 or not other.is_player)
+  if wheel.is_a_following_player() { return @is_a_slow_queue(wheel, view) }
+  @should_take_over_from(wheel)
+}
+
+// A player needn't go around a slow leader, so this looks past `player` to whoever sets their pace.
+// A computer rider who is riding for itself will swing off or go around, so it holds nobody up.
+fn Situation.is_a_slow_queue(self, player: Sighting, view: View) -> Bool {
+  pacemaker = pacemaker_of(player, view) else return @is_slow_with_no_leader_in_sight(player, view)
+  pacemaker.has_a_players_pace() and @should_take_over_from(pacemaker)
+}
+
+// The nearest leader or computer rider ahead of the player, unless it's riding away from them.
+fn pacemaker_of(player: Sighting, view: View) -> Sighting? {
+  rider = try view.line_ahead().first_where(other => {
+    other.ahead > player.ahead and not other.is_a_following_player()
   })
 
-  if pacemaker is some(rider) and rider.speed < wheel.speed + pulling_away {
-    return rider.has_a_players_pace() and @should_take_over_from(rider)
-  }
+  if rider.speed < player.speed + pulling_away { rider } else { none }
+}
 
-  // A line of players may have its leader out of sight, but its speed shows that it's slow.
-  watts = view.air.drag(wheel.speed) + legs.rolling_resistance(wheel.speed)
+// A line of two or more players shows by its speed how softly its leader is riding.
+fn Situation.is_slow_with_no_leader_in_sight(self, player: Sighting, view: View) -> Bool {
+  watts = view.air.drag(player.speed) + legs.rolling_resistance(player.speed)
   watts < legs.effort_watts[min(@turn_effort(), 5)]
     and view.others.count(other => other.is_player) > 1
 }
 
 // A swing would otherwise go on to the back of the players whom the others are passing.
 fn Situation.is_swinging_into_a_queue(self, view: View) -> Bool {
-  view.wheel() is some(wheel)
-    and wheel.is_player
-    and wheel.seconds_in_front == 0
-    and @is_held_up_by(wheel, view)
+  view.wheel() is some(wheel) and wheel.is_a_following_player() and @is_a_slow_queue(wheel, view)
 }
 
 // ## Friends and passengers
@@ -159,15 +170,21 @@ fn Situation.turn_length(self, view: View) -> Int {
   if view.follower()?.verdict == :friend { @bot.turn + extra_for_a_friend } else { @bot.turn }
 }
 
-fn Situation.lead(self, view: View) -> Orders {
-  if view.relief() is not none and view.seconds_in_front >= @turn_length(view) {
-    return Orders { pace: :swing }
-  }
+// Swinging off takes relief, and not just a follower, who might go back with the swinger and leave
+// nobody to lead.
+fn Situation.should_swing_off(self, view: View) -> Bool {
+  view.relief() is not none and view.seconds_in_front >= @turn_length(view)
+}
 
-  // A spent rider who has been dropped sits up, and recovers until the broom wagon comes.
-  if @board.is_chasing and view.follower() is none and @strength_percent < 30 {
-    return Orders { pace: :steady, effort: 3 }
-  }
+// A spent rider who has been dropped sits up, and recovers until the broom wagon comes. Any
+// follower is a reason to keep going, even one on a chosen wheel, who would be no relief.
+fn Situation.should_sit_up(self, view: View) -> Bool {
+  @board.is_chasing and view.follower() is none and @strength_percent < 30
+}
+
+fn Situation.lead(self, view: View) -> Orders {
+  if @should_swing_off(view) { return Orders { pace: :swing } }
+  if @should_sit_up(view) { return Orders { pace: :steady, effort: 3 } }
 
   behind = view.others.filter(other => -pilot.group_gap <= other.ahead <= 0)
   has_passenger = behind.any(other => other.verdict is :passenger)

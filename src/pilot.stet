@@ -58,6 +58,9 @@ pub data Sighting {
 // A player, or a friend who goes no faster than one.
 pub fn Sighting.has_a_players_pace(self) -> Bool { @is_player or @tie is :player }
 
+// A player who has a wheel of their own, and so may not be the one who sets the pace.
+pub fn Sighting.is_a_following_player(self) -> Bool { @is_player and @seconds_in_front == 0 }
+
 // What a rider can see from the saddle. `others` are in order from the back to the front.
 pub data View {
   lane: Lane,
@@ -89,18 +92,24 @@ fn is_losing_ground(line: [Sighting], at: Size) -> Bool {
     and next.speed > line[at].speed
 }
 
-// The rider to follow: the nearest one ahead who isn't letting the line ride away. Players may mean
-// to stay behind a slow player or friend, so a computer rider passes them too.
-pub fn View.wheel(self) -> Sighting? {
-  line = @line_ahead()
-  players = if @is_player {
-    0
-  } else {
-    line.find_where(other => not other.has_a_players_pace()) else line.size
+// Players may mean to stay behind a slow player or friend. So where the line begins with such
+// riders, and one of them is losing ground, this counts that one and all who are behind it.
+fn count_left_behind(line: [Sighting]) -> Size {
+  players = line.find_where(other => not other.has_a_players_pace()) else line.size
+  for at in reverse 0..players {
+    if is_losing_ground(line, at) { return at + 1 }
   }
 
-  for at, rider in line {
-    if every next in at..max(at + 1, players) { not is_losing_ground(line, next) } { return rider }
+  0
+}
+
+// The rider to follow: the nearest one ahead who isn't letting the line ride away. A computer rider
+// also passes any players who are staying behind one who is.
+pub fn View.wheel(self) -> Sighting? {
+  line = @line_ahead()
+  passed = if @is_player { 0 } else { count_left_behind(line) }
+  for at in passed..line.size {
+    if not is_losing_ground(line, at) { return line[at] }
   }
 
   none
