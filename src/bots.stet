@@ -35,8 +35,8 @@ const just_ahead = 170  // A friend who is any nearer than this leaves no wheel 
 // What the roadside boards tell every rider. They say nothing of how anyone has ridden.
 pub data Board {
   second: Size,
-  to_line: Int,      // This is negative from the line until that sprint closes.
-  is_chasing: Bool,  // Someone is more than a group's gap up the road.
+  to_scoring_line: Int,  // This is negative from the line until that sprint closes.
+  is_chasing: Bool,      // Someone is more than a group's gap up the road.
 }
 
 // What a friend knows of the player whom it's leading out.
@@ -89,19 +89,21 @@ pub fn Situation.decide(self, view: View) -> Orders {
 // A tired rider leaves it later. Once a sprint has begun, it goes on to the line.
 fn Situation.is_sprinting(self) -> Bool {
   has_begun = @orders.is_sprint()
-  @board.to_line > 0 and (has_begun or @board.to_line <= @bot.kick * (25 + @strength_percent))
+  @board.to_scoring_line > 0
+    and (has_begun or @board.to_scoring_line <= @bot.kick * (25 + @strength_percent))
 }
 
 // An attack is a 200 meter jump, and takes fresh legs to start.
 fn Situation.is_attacking(self) -> Bool {
   has_begun = @orders.pace is :steady and @orders.effort == 9
-  is_the_place = max(@bot.attack - 200, 0) * 100 < @board.to_line <= @bot.attack * 100
+  is_the_place = max(@bot.attack - 200, 0) * 100 < @board.to_scoring_line <= @bot.attack * 100
   is_the_place and (has_begun or @strength_percent > 80)
 }
 
 // The leaders catch their breath on the side after the line, which lets other groups come back.
 fn Situation.is_truce(self) -> Bool {
-  is_after_line = @board.to_line <= 0 or road.lap - road.side_length < @board.to_line <= road.lap
+  is_after_line =
+    @board.to_scoring_line <= 0 or road.lap - road.side_length < @board.to_scoring_line <= road.lap
   is_after_line and not @board.is_chasing
 }
 
@@ -211,7 +213,7 @@ fn Situation.lead(self, view: View) -> Orders {
 
 // In the first half of a lap, a leader eases off for a friend who has lost the wheel.
 fn Situation.should_wait(self, view: View) -> Bool {
-  if 0 < @board.to_line < road.lap / 2 { return false }
+  if 0 < @board.to_scoring_line < road.lap / 2 { return false }
   for at, other in view.others {
     next = view.others.get(at + 1)?.ahead else 0
     is_adrift = other.ahead < 0 and min(next, 0) - other.ahead > 2 * pilot.lost_wheel_gap

@@ -9,7 +9,7 @@ const ines = Situation {
   orders: Orders {},
   strength_percent: 100,
   seconds_owed: 0,
-  board: Board { second: 0, to_line: 150_000, is_chasing: false },
+  board: Board { second: 0, to_scoring_line: 150_000, is_chasing: false },
 }
 
 fn rider_at(ahead: Offset, verdict: Verdict) -> Sighting {

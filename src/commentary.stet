@@ -53,8 +53,8 @@ fn Notice.is_turn_call(self) -> Bool {
 
 // A sprint that has closed doesn't count, since the open one's line is a lap further on.
 fn is_racing_for_the_line(race: Race, me: Rider) -> Bool {
-  to_line = race.sprint.line - me.body.distance
-  me.orders.is_sprint() or (me.contests_from <= race.sprint.line and 0 < to_line <= run_in)
+  distance = race.sprint.to_scoring_line(me.body)
+  me.orders.is_sprint() or (not me.is_sitting_out(race.sprint.line) and 0 < distance <= run_in)
 }
 
 fn is_wake_off_the_road(lane: road.Lane, view: View) -> Bool {
@@ -102,8 +102,8 @@ fn Notice.applies(self, race: Race, me: Rider, view: View, spell: Spell) -> Bool
   takes_turns = is_following and me.orders.chosen_wheel is none
   leads_others = me.seconds_in_front > 0 and view.follower() is not none
   is_pulling = leads_others and not is_following and me.watts >= legs.sustainable_watts
-  is_contesting = me.contests_from <= race.sprint.line
-  to_line = race.sprint.line - me.body.distance
+  is_contesting = not me.is_sitting_out(race.sprint.line)
+  distance = race.sprint.to_scoring_line(me.body)
   match self {
     :second_wheel => takes_turns
       and wheel is some(rider)
@@ -130,9 +130,9 @@ fn Notice.applies(self, race: Race, me: Rider, view: View, spell: Spell) -> Bool
       and me.orders.effort < 10
       and me.legs.percent() >= 15
     :nearly_spent => me.legs.percent() < 15
-    :sitting_out => not is_contesting and 40_000 < to_line <= 60_000
-    :sprint_near => is_contesting and 40_000 < to_line <= 60_000
-    :sprint_now => is_contesting and 10_000 < to_line <= run_in
+    :sitting_out => not is_contesting and 40_000 < distance <= 60_000
+    :sprint_near => is_contesting and 40_000 < distance <= 60_000
+    :sprint_now => is_contesting and 10_000 < distance <= run_in
   }
 }
 
@@ -154,7 +154,7 @@ fn is_swerving_ahead_of(other: Rider, me: Rider, ahead: road.Offset) -> Bool {
 // What one connection has been told.
 pub type Commentary {
   sprint_number: Size,
-  contests_from: Size,
+  contests_from: Size,  // the rider's, which shows whether they've been lifted since
   messages: List<Message>,
   spell: Spell,
   offered_for: Size? = none,  // the last sprint for which they heard who would lead them out
@@ -189,7 +189,7 @@ fn Commentary.sprint_news(edit self, race: Race, me: Rider) -> List<Text> {
     lines.push("The wind is now {screens.describe_wind(race.wind)}.")
   }
 
-  if me.contests_from != @contests_from {
+  if me.was_lifted_since(@contests_from) {
     lines.push("The broom wagon has brought you back to the bunch. You sit out the next sprint.")
   }
 

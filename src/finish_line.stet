@@ -47,7 +47,7 @@ fn contenders_for(line: Size, riders: [Rider]) -> List<Contender> {
 
   var contenders = List<Contender>()
   for joined, rider in riders {
-    if rider.contests_from <= line {
+    if not rider.is_sitting_out(line) {
       contenders.push(Contender { name: rider.name, body: rider.body, joined })
     }
   }

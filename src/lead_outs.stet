@@ -4,8 +4,7 @@ import server/store
 import ./bots { Bot, Duty, LedPlayer }
 import ./fair_play
 import ./rider { Rider, is_own_sighting }
-import ./road
-import ./sprint { Sprint }
+import ./sprint { Sprint, rest_of_lap }
 
 // The player's distances from the line.
 const earliest_ask = 120_000
@@ -119,8 +118,8 @@ pub fn rider_of(bot: Bot, riders: [Rider]) -> read Rider? {
 // Returns why nobody at all will lead this player out.
 fn LeadOuts.bar_to(self, player: Rider, sprint: Sprint) -> Refusal? {
   // Once a sprint's clock has started, it closes before anyone can come from 500 m.
-  can_score = player.contests_from <= sprint.line and sprint.closes_at is none
-  if not (can_score and wind_up <= sprint.line - player.body.distance <= earliest_ask) {
+  can_score = not player.is_sitting_out(sprint.line) and sprint.closes_at is none
+  if not (can_score and wind_up <= sprint.to_scoring_line(player.body) <= earliest_ask) {
     return :not_now
   }
 
@@ -233,12 +232,13 @@ pub fn LeadOuts.ask(edit self, ask: Ask, player: Rider, riders: [Rider], sprint:
 
 // ## Riding
 
-// This goes by the circuit, so that a player who gives up a lap isn't led around another.
-fn to_line(player: Rider) -> Int { road.lap - player.body.distance % road.lap }
+// Once it's granted, a lead-out goes by the rest of the lap and not by the scoring line, so that a
+// player who gives up a lap isn't led around another.
+fn is_winding_up(player: Rider) -> Bool { rest_of_lap(player.body) <= wind_up }
 
 // Whether the rider has to pay for any shelter that this computer rider gives them now.
 pub fn LeadOuts.is_charging(self, bot: Bot, rider: Rider) -> Bool {
-  to_line(rider) <= wind_up and @granted.any(lead_out => {
+  is_winding_up(rider) and @granted.any(lead_out => {
     lead_out.is_on() and lead_out.friend == bot and lead_out.player == rider.name
   })
 }
@@ -260,7 +260,7 @@ pub fn LeadOuts.duty_of(self, rider: Rider, riders: [Rider], line: Size) -> Duty
       and rider.can_see(player) {
     has_another_wheel = player.orders.chosen_wheel is some(name) and name != rider.name
     seen = LedPlayer { sighting: rider.sighting_of(player), has_another_wheel }
-    return if to_line(player) <= wind_up { :leading(seen) } else { :positioning(seen) }
+    return if is_winding_up(player) { :leading(seen) } else { :positioning(seen) }
   }
 
   has_pulled_off = @granted.any(lead_out => {
@@ -281,7 +281,7 @@ pub fn LeadOut.due_ending(self, riders: [Rider], lifted: [Text]) -> Ending? {
   if lifted.has(player.name) { return :player_lifted }
   if lifted.has(friend.name) { return :friend_lifted }
   if not friend.can_see(player) { return :out_of_sight }
-  if to_line(player) <= pull_off or player.orders.is_sprint() { return :pulled_off }
+  if rest_of_lap(player.body) <= pull_off or player.orders.is_sprint() { return :pulled_off }
   if friend.legs.strength == 0 { return :spent }
   if player.judged_by(@friend).verdict() is :friend { none } else { :no_longer_a_friend }
 }

@@ -181,7 +181,7 @@ pub fn Race.advance(edit self, edit dice: random.Rng) -> List<List<Gift>> {
   @lead_outs.record(prices)
   spec judged = @riders
   enter_in_accounts(edit @riders, gifts)
-  lanes = pedal(edit @riders, @wind, @second, @sprint.line, @lead_outs)
+  lanes = pedal(edit @riders, @wind, @second, @sprint, @lead_outs)
   roll(edit @riders, lanes)
   @second += 1
   spec rolled = @riders
@@ -303,7 +303,7 @@ fn sweep(edit riders: [Rider], line: Size) -> List<Text> {
       tail = behind(tail)
       rider.body = tail
 
-      // The open sprint's line may be over a lap away. This always grows, which shows the lift.
+      // The open sprint's line may be over a lap away. This always grows, for `was_lifted_since`.
       rider.contests_from = max(max(tail.distance + road.lap, line), rider.contests_from) + 1
       rider.seconds_in_front = 0
       rider.end_sprint()
@@ -393,7 +393,7 @@ fn pedal(
   edit riders: [Rider],
   wind: Wind,
   second: Size,
-  line: Size,
+  open_sprint: Sprint,
   lead_outs: LeadOuts,
 ) -> List<Lane> {
   // Each rider chooses from their own view, the roadside boards and what they have promised.
@@ -405,7 +405,7 @@ fn pedal(
       and identical(promiser, me)
       and identical(promised, duty)
       and board.second == second
-      and board.to_line == line - me.body.distance
+      and board.to_scoring_line == open_sprint.line - me.body.distance
       and board.is_chasing
         == (old riders).any(other => other.body.distance > me.body.distance + 3_000)
   }
@@ -436,8 +436,9 @@ fn pedal(
     view = riders[at].look(riders, wind)
     distance = riders[at].body.distance
     is_chasing = riders.any(other => other.body.distance > distance + pilot.group_gap)
-    board = bots.Board { second, to_line: line - distance, is_chasing }
-    duty = lead_outs.duty_of(riders[at], riders, line)
+    to_scoring_line = open_sprint.to_scoring_line(riders[at].body)
+    board = bots.Board { second, to_scoring_line, is_chasing }
+    duty = lead_outs.duty_of(riders[at], riders, open_sprint.line)
     lanes[at] = riders[at].pedal(view, board, duty)
   }
 

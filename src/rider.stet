@@ -38,6 +38,15 @@ pub data Rider {
 
 pub fn Rider.judged_by(self, bot: Bot) -> Opinion { @reputation[Int(bot)] }
 
+// Whether the rider can't score at the line at this race distance, having just joined or been
+// lifted.
+pub fn Rider.is_sitting_out(self, line: Size) -> Bool { @contests_from > line }
+
+// Every lift changes `contests_from` and nothing else does, so an earlier value of it shows one.
+pub fn Rider.was_lifted_since(self, earlier_contests_from: Size) -> Bool {
+  @contests_from != earlier_contests_from
+}
+
 pub fn Rider.can_see(self, other: Rider) -> Bool { @body.offset_to(other.body).abs() <= sight }
 
 // Whether the other rider's wheel can be chosen.

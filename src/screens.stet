@@ -53,12 +53,6 @@ fn name_for(me: Rider, name: Str) -> Text {
 
 // ## The status line
 
-// How far it is to the next sprint that the rider hasn't passed.
-pub fn distance_to_line(race: Race, me: Rider) -> Int {
-  to_line = race.sprint.line - me.body.distance
-  if to_line > 0 { to_line } else { to_line + road.lap }
-}
-
 fn group_index(all: [Group], me: Rider) -> Size {
   all.find_where(group => group.riders.any(rider => rider.name == me.name))
     else panic("a rider on the road is in a group")
@@ -91,7 +85,7 @@ pub fn status(race: Race, me: Rider) -> Text {
   var doing: Text = if me.orders.pace is :steady { "effort" } else { me.orders.pace.name }
   if me.orders.chosen_wheel is some(name) { doing.add(" {name}") }
   parts = [
-    "{meters(distance_to_line(race, me))} m to go",
+    "{meters(race.sprint.distance_to_go(me.body))} m to go",
     "{km_per_hour(me.body.speed)} km/h",
     "strength {me.legs.percent()}%",
     "{doing} {me.orders.effort}: {me.watts} W, saving {me.shelter}",

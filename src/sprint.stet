@@ -134,3 +134,19 @@ pub fn Sprint.points_of(self, name: Str) -> Int {
   place = @finishers.find_where(finisher => finisher == name) else return 0
   points_by_place.get(place) else 0
 }
+
+// ## Three distances to a line
+
+// To this sprint's own line, which is where the points are. It's negative once the rider is past
+// it, and over a lap for one who was too late for the sprint before.
+pub fn Sprint.to_scoring_line(self, body: Body) -> Int { @line - body.distance }
+
+// What a player is shown. Once they've passed this sprint's line, it's to the next one's.
+pub fn Sprint.distance_to_go(self, body: Body) -> Int {
+  distance = @to_scoring_line(body)
+  if distance > 0 { distance } else { distance + road.lap }
+}
+
+// To the line on the road, whichever lap the rider is on, and whether or not a sprint is open
+// there.
+pub fn rest_of_lap(body: Body) -> Int { road.lap - body.distance % road.lap }

@@ -30,3 +30,14 @@ test "the order agrees with exact fractions" (riders: List<(Past, Speed)>) {
       >= (later.distance - road.lap) * earlier.speed
   }
 }
+
+test "the three distances agree before the line, and differ past it and for a late rider" {
+  (sprint, past, distances) = each(
+    (first(), -100, (100, 100, 100)),
+    (first(), 0, (0, 240_000, 240_000)),
+    (first(), 100, (-100, 239_900, 239_900)),
+    (first().next(), -100, (240_100, 240_100, 100)),
+  )
+  body = past_the_line("ann", past, 1000).body
+  expect (sprint.to_scoring_line(body), sprint.distance_to_go(body), rest_of_lap(body)) == distances
+}
