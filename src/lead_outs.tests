@@ -43,7 +43,7 @@ fn Race.heard(self, name: Str) -> Event? { @messages_to(@get(name)).last()?.even
 
 fn Race.asks(edit self, name: Str, ask: Ask) -> Answer {
   @hear(Map.of_pairs([(copy name, Request { ask })]))
-  some(:answered(answer)) = @heard(name) else panic("every call is answered")
+  some(:answered(answer)) = @heard(name) else panic("every request is answered")
   answer
 }
 

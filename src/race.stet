@@ -1,5 +1,6 @@
 // The riders who are on the road, and one second of their race. Nothing here waits or uses a port.
-part calls, finish_line, proofs/refunds, wheels
+part finish_line, lead_out_endings, lead_out_requests, wheels
+part proofs/between_seconds, proofs/refunds
 
 import random
 import ./bots { Bot }
@@ -221,6 +222,18 @@ pub fn Race.advance(edit self, edit dice: random.Rng) -> List<List<Gift>> {
   }
 
   gifts
+}
+
+// This comes after each second. `lifted` has the names of those whom the broom wagon has just
+// moved.
+fn Race.review(edit self, lifted: [Text]) {
+  claim differ_only_in_orders_and_refunds(old self, self)
+  claim fair_play.are_for_friends_in_sight(@lead_outs.granted, @riders)
+  claim are_kept(old @lead_outs.granted, @lead_outs.granted)
+
+  @drop_lost_wheels()
+  @review_lead_outs(lifted)
+  @take_friends_wheels()
 }
 
 // The wind shifts after each sprint, so that no two laps are alike.

@@ -44,7 +44,7 @@ proof fn shelter_is_credited(before: State, after: State) {
   claim is_shelter_credited(before, after)
 }
 
-// `start` is the race once the players' calls have been heard, and `after` is a second later.
+// `start` is the race once the players' requests have been heard, and `after` is a second later.
 spec fn is_judged(lined_up: Race, start: Race, after: Race, gifts: [List<Gift>]) -> Bool {
   race.differ_only_in_orders_and_refunds(lined_up, start)
     and race.are_kept(lined_up.lead_outs.granted, start.lead_outs.granted)
