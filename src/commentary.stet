@@ -1,15 +1,16 @@
 // What a player is told without asking. It's worked out by comparing each second with the last one
 // that they were told about, so the server keeps no queue for a connection.
 import ./bots { Bot }
-import ./lead_outs { Ending, Refusal }
 import ./legs
-import ./messages { Event, Message }
+import ./message_words { describe }
+import ./messages { Message }
 import ./opinion { Verdict }
 import ./pilot { View }
 import ./race { Race }
 import ./rider { Rider }
 import ./road
 import ./screens
+import ./spells { Spell }
 
 // A notice isn't repeated until it has been untrue for this many seconds.
 const quiet_seconds = 10
@@ -59,41 +60,6 @@ fn is_racing_for_the_line(race: Race, me: Rider) -> Bool {
 
 fn is_wake_off_the_road(lane: road.Lane, view: View) -> Bool {
   road.Lane.of(lane + view.echelon_step()) is none
-}
-
-// The player's latest spell in front, as far as one connection has followed it.
-data Spell {
-  second: Size,
-  given: Size,  // all the shelter that they had given by that second
-  turn_seconds: Size = 0,
-  sheltered_nobody: Bool = false,  // This is known of that second.
-}
-
-// If a slow client has skipped seconds, there's no telling which had the shelter, so none counts.
-fn Spell.catch_up(edit self, second: Size, me: Rider) {
-  // The count only grows by a second in front, at effort 5 or more, that gave someone shelter.
-  claim @turn_seconds <= old @turn_seconds
-    or (@turn_seconds == old @turn_seconds + 1
-      and second == old @second + 1
-      and me.seconds_in_front > 0
-      and me.watts >= 250
-      and me.account.given > old @given)
-
-  // Nothing is left of an earlier spell.
-  claim if second > old @second and me.seconds_in_front <= second - old @second {
-    @turn_seconds <= me.seconds_in_front
-  }
-
-  claim if second > old @second and me.account.given > old @given { not @sheltered_nobody }
-
-  elapsed = second - @second
-  if elapsed <= 0 { return }
-  @sheltered_nobody = me.account.given <= @given
-  if me.seconds_in_front <= elapsed { @turn_seconds = 0 }
-  is_working = me.seconds_in_front > 0 and me.watts >= legs.sustainable_watts
-  if elapsed == 1 and is_working and not @sheltered_nobody { @turn_seconds += 1 }
-  @second = second
-  @given = me.account.given
 }
 
 fn Notice.applies(self, race: Race, me: Rider, view: View, spell: Spell) -> Bool {
@@ -196,51 +162,6 @@ fn Commentary.sprint_news(edit self, race: Race, me: Rider) -> List<Text> {
   @sprint_number = race.sprint.number
   @contests_from = me.contests_from
   lines
-}
-
-fn describe(event: Event) -> Text {
-  match event {
-    :lost_wheel(name) => "You've lost {name}'s wheel."
-    :answered(:agreed(friend)) => "{friend.title} will lead you out."
-    :answered(:refused(reason)) => explain(reason)
-    :ended(friend, ending) => describe_ending(ending, friend.title)
-    :refunded(friend, ending, added) =>
-      describe_ending(ending, friend.title) + describe_refund(added)
-  }
-}
-
-fn describe_refund(milliseconds: Size) -> Text {
-  seconds = milliseconds / 1_000
-  if seconds == 0 { return "" }
-  " You get {seconds.with_noun("second", "seconds")} of credit back."
-}
-
-fn describe_ending(ending: Ending, friend: Str) -> Text {
-  why: Text = match ending {
-    :pulled_off => return "{friend} pulls off. Go!"
-    :canceled(:called_off) => "you called it off"
-    :canceled(:resumed) => "you resumed"
-    :left => "you left"
-    :player_lifted => "the broom wagon has lifted you"
-    :friend_lifted => "the broom wagon has lifted {friend}"
-    :out_of_sight => "{friend} has lost sight of you"
-    :spent => "{friend} has run out of strength"
-    :no_longer_a_friend => "{friend} no longer counts you a friend"
-  }
-
-  "Your lead-out is over, since {why}."
-}
-
-fn explain(refusal: Refusal) -> Text {
-  match refusal {
-    :not_now => "You can only ask for a lead-out 500 to 1,200 m from a line where you can score."
-    :already_granted => "You've already been granted a lead-out for this sprint."
-    :not_nearby => "That isn't a computer rider within 50 m of you."
-    :not_earned(bot) => "{bot.title} only leads out a friend who is at least 10 seconds in credit."
-    :too_tired(bot) => "{bot.title} has under 30% strength, and is too tired to lead you out."
-    :busy(bot) => "{bot.title} is leading out someone else."
-    :nobody => "Nobody will lead you out."
-  }
 }
 
 fn Commentary.message_news(edit self, race: Race, me: Rider) -> List<Text> {
