@@ -74,7 +74,8 @@ These are the ones that neither SPEC.md nor README.md gives.
 - A refund includes the last second's price. The player is told what was really added, rounded down.
 - Each connection that resumes is told once of a lead-out that leaving ended, however soon it came
   back. One that takes over from a connection that's still open ends the lead-out by resuming, and
-  only it is told.
+  only it is told. The exception is a `leadout off` that's still waiting out a pause: a connection
+  that takes over then hears that it was called off, and one that came back hears nothing.
 - Each connection is told afresh of everyone who would agree, strongest first.
 
 ### Calls

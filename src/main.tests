@@ -792,6 +792,26 @@ test "however and whenever a player comes back, they hear once why the lead-out 
   })
 }
 
+test "a `leadout off` that's waiting out a pause comes before a new connection" {
+  with_old_race(() => {
+    ride_behind_greta(590)
+    set_disk_fault(:full)
+    expect answers("ann", "leadout off", "Calling off")
+    wait(2s)
+
+    // One who hangs up and is back within the second has left, and hears of neither.
+    (interruption, times) = each((Interruption.second_connection, 1), (Interruption.hang_up, 0))
+    interruption.befall_ann()
+    var heard = ask("again", ann_resumes, "Welcome back") + listen("again", 2s)
+    set_disk_fault(:ok)
+    heard += listen("again", 4s)
+    expect heard.count("lead-out") == times and heard.count("since you called it off") == times
+
+    heard = ask("third", ann_resumes, "Welcome back") + listen("third", 4s)
+    expect heard.count(since_you_left) == 1 - times
+  })
+}
+
 // ## A race that was saved before there were refunds
 
 // This is the same race a minute later. Greta is leading Ann out, 416 m from the line, and has been
