@@ -73,7 +73,7 @@ pub fn parse(line: Str, lane: Lane) -> Command? {
     ["sprint" | "x"] => pace(:steady, 10)
     ["swing" | "s"] => pace(:swing, usual_limit)
     ["leadout"] => :order(Request { ask: :anyone })
-    ["leadout", "off"] => :order(Request { cancel: :called_off })
+    ["leadout", "off"] => :order(Request { calls_off: true })
     ["leadout", name] => :order(Request { ask: :named(Bot.from_name(name)) })
     ["lane", "auto"] => :order(Request { steering: :automatic })
     ["lane", number] => steer_to(try Lane.of(try number.to_int()))
@@ -89,7 +89,7 @@ pub fn parse(line: Str, lane: Lane) -> Command? {
 
 pub fn acknowledgment(request: Request) -> Text {
   if request.ask is not none { return "Asking for a lead-out." }
-  if request.cancel is not none { return "Calling off any lead-out." }
+  if request.calls_off { return "Calling off any lead-out." }
   match (request.pace, request.steering) {
     (some((:steady, effort)), _) => "Riding at effort {effort}."
     (some((:follow, effort)), _) => match request.chosen_wheel {

@@ -38,5 +38,5 @@ test "swinging off, or `lane auto`, gives up a chosen lane" {
 expect parse("leadout", 4) == :order(Request { ask: :anyone })
 expect parse("LEADOUT Greta", 4) == :order(Request { ask: :named(:greta) })
 expect parse("leadout bob", 4) == :order(Request { ask: :named(none) })
-expect parse("leadout off", 4) == :order(Request { cancel: :called_off })
+expect parse("leadout off", 4) == :order(Request { calls_off: true })
 expect parse("leadout greta now", 4) is none

@@ -103,7 +103,7 @@ test "a player hears who would lead them out once a lap" {
 test "a client that skips seconds still hears each answer once, in order" {
   var race = among_friends(), commentary = Commentary(race, race.riders[bots.count])
   _ = commentary.news(race, race.riders[bots.count])
-  for request in [Request { ask: :named(:greta) }, Request { cancel: :called_off, ask: :anyone }] {
+  for request in [Request { ask: :named(:greta) }, Request { calls_off: true, ask: :anyone }] {
     race.hear(Map.of_pairs([("ann", request)]))
     race.second += 1
   }

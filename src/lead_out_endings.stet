@@ -40,14 +40,14 @@ fn Race.end_lead_out(edit self, at: Size, ending: Ending) {
   lead_out = @lead_outs.granted[at]
   @lead_outs.end(at, ending)
   added = if ending.is_falling_through() { @refund(lead_out) } else { 0 }
-  event: Event = if added > 0 {
-    :refunded(lead_out.friend, ending, added)
-  } else {
-    :ended(lead_out.friend, ending)
+  player = @rider(lead_out.player)?.body
+
+  // A player who left may be back already, but telling them is up to `tell_those_who_left`, which
+  // does so for each new connection.
+  if player is not none and ending is not :left {
+    @tell(lead_out.player, messages.of_ending(lead_out.friend, ending, added))
   }
 
-  player = @rider(lead_out.player)?.body
-  if player is not none and ending is not :left { @tell(lead_out.player, event) }
   for edit rider in @riders {
     if rider.bot == lead_out.friend {
       rider.orders = if ending is :pulled_off and player is some(body) {

@@ -1,6 +1,15 @@
 // Hears what players have asked about lead-outs since the last second, and answers them.
 part of race
 
+// How a request ends its player's lead-out. One who was away may be back before the race has missed
+// them, but has left all the same.
+table ending_by(arrival: Arrival?, calls_off: Bool) -> Ending? {
+  some(:from_away)   | _     => :left
+  _                  | true  => :canceled(:called_off)
+  some(:taking_over) | false => :canceled(:resumed)
+  none               | false => none
+}
+
 // This comes before each second. Lead-outs end first, which frees their friends for others.
 pub fn Race.hear(edit self, requests: Map<Text, Request>) {
   claim differ_only_in_orders_and_refunds(old self, self)
@@ -12,9 +21,9 @@ pub fn Race.hear(edit self, requests: Map<Text, Request>) {
     lead_out = @lead_outs.granted[at]
     if lead_out.is_on()
         and requests.get(lead_out.player) is some(request)
-        and request.cancel is some(cancel) {
+        and ending_by(request.arrival, request.calls_off) is some(ending) {
       spec earlier = self
-      @end_lead_out(at, if request.has_left { :left } else { :canceled(cancel) })
+      @end_lead_out(at, ending)
       proof refunds_add_up(old self, earlier, self)
     }
   }
@@ -36,7 +45,10 @@ pub fn Race.hear(edit self, requests: Map<Text, Request>) {
 fn Race.tell_those_who_left(edit self, requests: Map<Text, Request>) {
   for at in 0..@lead_outs.granted.size {
     lead_out = @lead_outs.granted[at]
-    is_back = requests.get(lead_out.player)?.cancel == :resumed
+    request = requests.get(lead_out.player) else continue
+
+    // An older connection's `leadout off` hides the arrival, as NOTES.md says.
+    is_back = request.arrival is not none and not request.calls_off
     if is_back and lead_out.ending == :left and lead_out.line == @sprint.line {
       @tell(lead_out.player, :ended(lead_out.friend, :left))
     }

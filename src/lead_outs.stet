@@ -28,6 +28,7 @@ pub type Refusal =
 
 pub type Answer = agreed(Bot) | refused(Refusal)
 
+// `resumed` is taking over from a connection that's still open. Any other return is `Ending.left`.
 pub type Cancel = called_off | resumed
 
 // All but the first of these are early.

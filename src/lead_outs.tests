@@ -158,7 +158,8 @@ const early_endings: List<Ending> = [
 fn Race.bring_about(edit self, ending: Ending) -> Map<Text, Request> {
   var requests = Map<Text, Request>()
   match ending {
-    :canceled(cancel) => requests["ann"] = Request { cancel }
+    :canceled(:called_off) => requests["ann"] = Request { calls_off: true }
+    :canceled(:resumed) => requests["ann"] = Request { arrival: :taking_over }
     :player_lifted | :friend_lifted => {
       @add_friend(:ines)
       @add_friend(:lena)
@@ -301,7 +302,7 @@ test "the friend pulls aside, and gives up its attack and its sprint, and the pl
 test "a friend whose lead-out is called off attacks and sprints as usual" {
   var race = led_out(100_000, percent: 100)
   run(edit race, 1)
-  race.hear(Map.of_pairs([("ann", Request { cancel: :called_off })]))
+  race.hear(Map.of_pairs([("ann", Request { calls_off: true })]))
   expect race.get("ann").orders == Orders {}
   race.run_to(85_000)
   expect race.get("Greta").orders == Orders { pace: :steady, effort: 9 }
@@ -459,7 +460,7 @@ test "a player who left is only told of a lead-out for the open sprint, and gets
   var race = sheltered_for(6)
   is_closed = each(false, true)
   if is_closed { race.sprint = race.sprint.next() }
-  race.hear(Map.of_pairs([("ann", Request { cancel: :resumed, has_left: true })]))
+  race.hear(Map.of_pairs([("ann", Request { arrival: :from_away })]))
   expect race.lead_outs.granted[0].ending == :left and race.credit("ann", :greta) == 16_000
   expect (race.heard("ann") == :ended(:greta, :left)) == not is_closed
 }

@@ -9,6 +9,12 @@ pub type Event =
   | ended(Bot, Ending)
   | refunded(Bot, Ending, Size)  // It ended, and this many milliseconds of credit came back.
 
+// An ending has two shapes because saved races hold both, and have to go on loading. `ended` is
+// from before there were refunds, and is still used when nothing came back.
+pub fn of_ending(friend: Bot, ending: Ending, refund: Size) -> Event {
+  if refund > 0 { :refunded(friend, ending, refund) } else { :ended(friend, ending) }
+}
+
 type Kind = lost_wheel | agreement | refusal | ending
 
 fn Event.kind(self) -> Kind {

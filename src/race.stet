@@ -11,7 +11,7 @@ import ./messages { Event, Message }
 import ./pilot { Orders }
 import ./rider { Rider }
 import ./road { Body, Lane, Wind }
-import ./seats { Request }
+import ./seats { Arrival, Request }
 import ./shelter { Gift, given_by }
 import ./sprint { Contender, Sprint }
 import ./witness

@@ -54,7 +54,7 @@ test "the picture of the road says who is leading out whom, to those who can see
   expect look(race, race.riders[4]).contains("\nInes is leading ann out.\n")
   expect not look(race, race.riders[2]).contains("leading")
 
-  race.hear(Map.of_pairs([("ann", Request { cancel: :called_off })]))
+  race.hear(Map.of_pairs([("ann", Request { calls_off: true })]))
   expect not look(race, race.riders[0]).contains("leading")
 }
 

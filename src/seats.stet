@@ -1,6 +1,6 @@
 // Who is connected, and the orders that they've typed since the last second. None of this is saved.
 import shared_state { SharedState, Table, Visitor }
-import ./lead_outs { Ask, Cancel }
+import ./lead_outs { Ask }
 import ./legs { Effort }
 import ./pilot { Orders, Pace }
 import ./road { Lane }
@@ -10,14 +10,23 @@ const most_per_address = 82  // So it takes two Internet addresses to fill it.
 
 pub type Steering = automatic | to(Lane)
 
+// How a connection got its seat.
+pub type Arrival =
+  | from_away    // The player's last connection, if they've had one, ended before this one began.
+  | taking_over  // It was still open.
+
 // A change to a rider's orders. A part that's none is left as it is.
 pub data Request {
   pace: (Pace, Effort)? = none,
   chosen_wheel: Text? = none,  // This goes with the pace, so any other pace ends it.
   steering: Steering? = none,
-  cancel: Cancel? = none,  // This ends a lead-out, before any `ask` for one is heard.
+
+  // Either of these ends a lead-out, before any `ask` for one is heard. If a request has both, the
+  // calling off came first.
+  calls_off: Bool = false,
+  arrival: Arrival? = none,  // Only a connection's first request has one.
+
   ask: Ask? = none,
-  has_left: Bool = false,  // The player's last connection ended before this one began.
 }
 
 pub fn Request.applied_to(self, orders: Orders) -> Orders {
@@ -33,23 +42,24 @@ pub fn Request.applied_to(self, orders: Orders) -> Orders {
 }
 
 fn Request.followed_by(self, later: Request) -> Request {
+  withdraws_ask = later.calls_off or later.arrival is not none
   Request {
     pace: later.pace else @pace,
     chosen_wheel: if later.pace is none { @chosen_wheel } else { later.chosen_wheel },
     steering: later.steering else @steering,
-    cancel: @cancel else later.cancel,
-    ask: if later.cancel is none { later.ask else @ask } else { later.ask },
-    has_left: @has_left or later.has_left,
+    calls_off: @calls_off or (later.calls_off and @arrival is none),
+    arrival: @arrival_followed_by(later.arrival),
+    ask: if withdraws_ask { later.ask } else { later.ask else @ask },
   }
 }
 
-// A connection starts out following, even if the rider never left the road and is still sprinting,
-// or being led out.
-const first_request = Request {
-  pace: (:follow, Orders {}.effort),
-  steering: :automatic,
-  cancel: :resumed,
+// Until the race has heard that a player was away, taking over doesn't hide it.
+fn Request.arrival_followed_by(self, later: Arrival?) -> Arrival? {
+  if @arrival == :from_away { @arrival } else { later else @arrival }
 }
+
+// A connection starts out following, even if the rider never left the road and is still sprinting.
+const first_request = Request { pace: (:follow, Orders {}.effort), steering: :automatic }
 
 data Occupant {
   ticket: Int,
@@ -70,6 +80,11 @@ fn Occupants.has_room_for(self, name: Str, source: u64?) -> Bool {
   @by_name.size() < count and (source is none or neighbors < most_per_address)
 }
 
+fn Occupants.arrival_of(self, name: Str) -> Arrival? {
+  older = @by_name.get(name) else return :from_away
+  older.request.arrival_followed_by(:taking_over)
+}
+
 pub shared port Seats = SharedState<Occupants>
 
 pub fn new() -> SharedState<Occupants> { shared_state.new(Occupants {}, Occupants.visit_tables) }
@@ -84,8 +99,7 @@ pub fn sit(name: Str, source: u64? = none) -> Seat? {
   ticket = try shared_state.change(Seats, (occupants, _) => {
     if not occupants.has_room_for(name, source) { return none }
     occupants.last_ticket += 1
-    has_left = occupants.by_name.get(name)?.request.has_left else true
-    request = Request { ..first_request, has_left }
+    request = Request { ..first_request, arrival: occupants.arrival_of(name) }
     occupants.by_name.put(name, Occupant { ticket: occupants.last_ticket, source, request })
     some(occupants.last_ticket)
   })

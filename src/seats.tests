@@ -18,7 +18,7 @@ test "a connection that has been replaced can't steer the rider, or take it off 
   expect not older.is_current()
   _ = take older
   expect take_requests(0).get("ann")
-    == Request { pace: (:follow, 8), steering: :automatic, cancel: :resumed, has_left: true }
+    == Request { pace: (:follow, 8), steering: :automatic, arrival: :from_away }
 
   _ = take newer
   expect take_requests(0).is_empty()
@@ -39,13 +39,13 @@ test "calling off a lead-out withdraws an earlier request for one, but not a lat
   seat = sit("ann") else panic("there's room")
   _ = take_requests(0)
   seat.ask(Request { ask: :anyone })
-  seat.ask(Request { cancel: :called_off })
-  expect take_requests(0).get("ann") == Request { cancel: :called_off }
+  seat.ask(Request { calls_off: true })
+  expect take_requests(0).get("ann") == Request { calls_off: true }
 
-  seat.ask(Request { cancel: :called_off })
+  seat.ask(Request { calls_off: true })
   seat.ask(Request { ask: :anyone })
   seat.ask(Request {})
-  expect take_requests(0).get("ann") == Request { cancel: :called_off, ask: :anyone }
+  expect take_requests(0).get("ann") == Request { calls_off: true, ask: :anyone }
 }
 
 test "one Internet address can't take every seat, but its players can take over their own" {
@@ -57,9 +57,9 @@ test "one Internet address can't take every seat, but its players can take over 
 
 test "a connection that takes over hasn't left, and isn't riding until a second has had its orders" {
   older = sit("ann") else panic("there's room")
-  expect take_requests(7).get("ann")?.has_left == true and older.is_riding_at(8)
+  expect take_requests(7).get("ann")?.arrival == :from_away and older.is_riding_at(8)
   newer = sit("ann") else panic("there's room")
   expect not newer.is_riding_at(8)
-  expect take_requests(8).get("ann")?.has_left == false
+  expect take_requests(8).get("ann")?.arrival == :taking_over
   expect not newer.is_riding_at(8) and newer.is_riding_at(9)
 }

@@ -284,11 +284,11 @@ fn Deed.request(self, player: Player, edit connected: Set<Player>) -> Request {
     }
     :come_back => {
       connected.add(player)
-      Request { pace: (:follow, 8), cancel: :resumed }
+      Request { pace: (:follow, 8), arrival: :taking_over }
     }
     :ask(some(friend)) => Request { ask: :named(friend.bot()) }
     :ask(none) => Request { ask: :anyone }
-    :call_off => Request { cancel: :called_off }
+    :call_off => Request { calls_off: true }
     :pick(friend) => Request { pace: (:follow, 9), chosen_wheel: friend.bot().title }
     :order(request) => request
     :ride_on => Request {}
@@ -361,7 +361,7 @@ test "a player who leaves during a lead-out gets nothing back, then or on their 
   ann = state.race.riders[bots.count]
   state.run(2, [])
   expect state.race.lead_outs.granted[0].ending == :left and state.rider("ann") == ann
-  state.run(1, [("ann", Request { cancel: :resumed })])
+  state.run(1, [("ann", Request { arrival: :taking_over })])
   expect state.gretas_view().turn_credit <= ann.judged_by(:greta).turn_credit
 }
 
@@ -372,7 +372,7 @@ test "the store's rules allow a lead-out's own price back once, and only if it h
   windfall = each(Windfall.all)
   match windfall {
     :delivered => request = riding_at(10)
-    :called_off => request.cancel = :called_off
+    :called_off => request.calls_off = true
     :still_on => {}
     :too_much | :twice | :from_another => before.race.riders[Int(Bot.greta)].body.distance += 6_000
   }
