@@ -48,7 +48,7 @@ pub fn Call.words_for(self, race: Race, me: Rider) -> Text {
     :losing_wheel if me.orders.chosen_wheel is some(name) => {
       "You're losing the wheel. `follow {name} 10` chases harder."
     }
-    :sprint_near if race.lead_outs.given_to(me) is some(lead_out) => {
+    :sprint_near if race.lead_outs.ridden_for(me) is some(lead_out) => {
       "600 m to the sprint. Follow {lead_out.friend.title}."
     }
     else => @words

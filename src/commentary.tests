@@ -290,7 +290,7 @@ test "someone else's lead-out doesn't change the 600 m call" {
   game.get("bob").reputation = game.get("ann").reputation
   game.race.hear(Map.of_pairs([("bob", Request { ask: :anyone })]))
   expect game.run_to(60_000).contains(move_up)
-  expect game.race.lead_outs.given_by(:greta)?.player == "bob"
+  expect game.race.lead_outs.ridden_by(:greta)?.player == "bob"
 }
 
 // ## The hint to chase
@@ -396,7 +396,7 @@ test "a player who has earned credit since is only given, and told, what the lim
     game.get("ann").body.distance = game.get("Greta").body.distance + pilot.wheel_gap
     game.get("ann").body.lane = game.get("Greta").body.lane
     _ = game.hear(1, "pull")
-    expect game.race.lead_outs.given_by(:greta)?.taken == 4_000
+    expect game.race.lead_outs.ridden_by(:greta)?.taken == 4_000
   }
 
   expect game.credit().turn_credit == 29_000

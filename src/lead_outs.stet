@@ -82,12 +82,12 @@ fn LeadOuts.has_granted(self, player: Str, line: Size) -> Bool {
 }
 
 // The lead-out that this computer rider is giving.
-pub fn LeadOuts.given_by(self, bot: Bot) -> read LeadOut? {
+pub fn LeadOuts.ridden_by(self, bot: Bot) -> read LeadOut? {
   @granted.first_where(lead_out => lead_out.friend == bot and lead_out.is_on())
 }
 
 // The lead-out that this player is getting.
-pub fn LeadOuts.given_to(self, player: Rider) -> read LeadOut? {
+pub fn LeadOuts.ridden_for(self, player: Rider) -> read LeadOut? {
   @granted.first_where(lead_out => lead_out.player == player.name and lead_out.is_on())
 }
 
@@ -137,7 +137,7 @@ fn LeadOuts.objection_of(self, bot: Bot, player: Rider, riders: [Rider]) -> Refu
   }
 
   if friend.legs.percent() < strength_needed { return :too_tired(bot) }
-  if @given_by(bot) is not none { :busy(bot) } else { none }
+  if @ridden_by(bot) is not none { :busy(bot) } else { none }
 }
 
 // Returns those who would agree, with the strongest first, and ties in the order of `Bot.all`.
@@ -256,7 +256,7 @@ pub fn LeadOuts.duty_of(self, rider: Rider, riders: [Rider], line: Size) -> Duty
   }
 
   bot = rider.bot else return :free
-  if @given_by(bot) is some(lead_out)
+  if @ridden_by(bot) is some(lead_out)
       and riders.first_where(other => other.name == lead_out.player) is some(player)
       and rider.can_see(player) {
     has_another_wheel = player.orders.chosen_wheel is some(name) and name != rider.name

@@ -180,7 +180,7 @@ test "a lead-out that ends early frees the friend, and isn't given back" {
   ending = each(early_endings)
   requests = race.bring_about(ending)
   run(edit race, 1, requests)
-  expect race.heard("ann") == :ended(:greta, ending) and race.lead_outs.given_by(:greta) is none
+  expect race.heard("ann") == :ended(:greta, ending) and race.lead_outs.ridden_by(:greta) is none
   expect race.refusal(:named(:piet))
     == if ending is :player_lifted { Refusal.not_now } else { Refusal.already_granted }
 }
@@ -195,7 +195,7 @@ test "the friend pulls off in the second that the player reaches 250 m, even if 
   var race = led_out(60_000, percent: 100)
   if each(false, true) { race.sprint.closes_at = 1 }
   while road.lap - race.get("ann").body.distance > 25_000 {
-    expect race.lead_outs.given_by(:greta)?.player == "ann"
+    expect race.lead_outs.ridden_by(:greta)?.player == "ann"
     run(edit race, 1)
   }
 
@@ -267,7 +267,7 @@ test "the friend goes no faster than the player can hold" {
   var race = led_out(50_000, percent: 100)
   race.get("ann").orders.effort = each(3, 5, 8)
   race.riders.retain(rider => rider.name == "ann" or rider.name == "Greta")
-  while race.lead_outs.given_by(:greta) is not none {
+  while race.lead_outs.ridden_by(:greta) is not none {
     expect 0 < race.gap("ann", "Greta") <= 350
     run(edit race, 1)
   }
@@ -448,7 +448,7 @@ test "a refund changes no other opinion, and no other lead-out" {
   run(edit lasted, 1)
   race.tire_greta()
   run(edit race, 1)
-  expect race.lead_outs.given_by(:piet)?.taken == 6_000
+  expect race.lead_outs.ridden_by(:piet)?.taken == 6_000
 
   // Before 500 m, Bob sat in for seven seconds in a group of two.
   expect race.credit("bob", :piet) == 22_000 - 7 * 500 - 6_000

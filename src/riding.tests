@@ -88,7 +88,7 @@ test "a player who swings off during a lead-out stays in the bunch, with the fri
   }
 
   expect has_come_past and game.get("ann").orders.pace is :follow
-  expect game.is_in_the_bunch("ann") and game.race.lead_outs.given_by(:marco)?.player == "ann"
+  expect game.is_in_the_bunch("ann") and game.race.lead_outs.ridden_by(:marco)?.player == "ann"
 }
 
 test "choosing another wheel during a lead-out stalls neither the player nor the friend" {
@@ -96,7 +96,7 @@ test "choosing another wheel during a lead-out stalls neither the player nor the
   game.enter("ann", "follow")
   wheel = each(Bot.all.filter(bot => bot is not :marco)).title
   var has_chosen = false
-  while game.race.lead_outs.given_by(:marco) is not none {
+  while game.race.lead_outs.ridden_by(:marco) is not none {
     if not has_chosen and game.gap("ann", wheel) > 0 {
       game.enter("ann", "follow {wheel}")
       has_chosen = true
@@ -145,7 +145,7 @@ test "the computer riders go around a slow player who has a friend in front of h
   var game = led_out_by_marco()
   game.enter("ann", "2")
   game.run(75)
-  expect game.race.lead_outs.given_by(:marco)?.player == "ann"
+  expect game.race.lead_outs.ridden_by(:marco)?.player == "ann"
   expect Bot.all.all(bot => game.gap("ann", bot.title) > 0)
 }
 
@@ -270,7 +270,7 @@ fn Play.expect_no_stall(self) {
   @run(calm, 5, game => {
     for rider in game.race.riders {
       // A friend who is coming back from up the road is 11 km/h slower than its player.
-      if rider.bot is some(bot) and game.race.lead_outs.given_by(bot) is some(lead_out) {
+      if rider.bot is some(bot) and game.race.lead_outs.ridden_by(bot) is some(lead_out) {
         if game.gap(lead_out.player, rider.name) > 500 { continue }
       }
 
