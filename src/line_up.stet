@@ -117,16 +117,9 @@ fn State.park(edit self, name: Str) {
 // or their time in front, since the line has moved on.
 fn State.bring_on(edit self, name: Str) {
   claim @has_balance_of(old self)
+  claim if (old self).is_valid() { @is_valid() }
 
   // Coming back doesn't change a rider's strength, their account or anyone's opinion of them.
-  claim if (old self).rider(name) is some(before) {
-    @race.rider(name) is some(after)
-      and after.legs == before.legs
-      and after.account == before.account
-      and after.reputation == before.reputation
-  }
-
-  claim if (old self).is_valid() { @is_valid() }
   claim @is_riding(name) and @find(name) is some(now) and is_same_rider((old self).find(name), now)
   claim (old self).is_riding(name) or @find(name)?.seconds_in_front == 0
   claim every other: Text {

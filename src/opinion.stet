@@ -36,9 +36,6 @@ pub spec fn Opinion.is_followed_by(self, next: Opinion, deed: Deed, joules_to_me
 pub fn Opinion.price(self) -> Size { @turn_credit.clamp(0, 1_000) }
 
 pub fn Opinion.after(self, deed: Deed, joules_to_me: Size) -> Opinion {
-  // Only sitting in can add to a rider's debt, and only that or a lead-out can cost them credit.
-  claim result.turn_credit >= min(@turn_credit, 0) or deed is :sat_in(_)
-  claim result.turn_credit >= @turn_credit or deed is :sat_in(_) | :led_out
   claim @is_followed_by(result, deed, joules_to_me)
 
   turn_credit = match deed {

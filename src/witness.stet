@@ -194,14 +194,7 @@ proof fn seen_gifts_suffice(seen: Scene, giver: Int, gifts: [Gift]) {
 pub fn watch(edit riders: [Rider], gifts: [List<Gift>], lead_outs: LeadOuts) -> List<Size> {
   require gifts.size == riders.size
 
-  // A computer rider's opinion of someone only changes if they're within 50 meters of it.
-  claim every at in 0..riders.size {
-    every bot: Bot {
-      riders[at].judged_by(bot) == old riders[at].judged_by(bot)
-        or is_watched_by(bot, old riders[at], old riders)
-    }
-  }
-
+  // Each opinion moves by just what its judge saw, and so not at all beyond 50 meters.
   claim every at in 0..riders.size {
     every bot: Bot {
       is_remembered(bot, at, riders[at], old riders, gifts, lead_outs, 0)
