@@ -165,6 +165,33 @@ test "a stranger's protocol closes the connection, and its later lines aren't ru
 
 // ## Riding, and coming back
 
+// Ann joins in the race's sixth second, and takes two seconds to answer the call.
+test "the first ride in README.md goes as it's shown" {
+  with_server(() => {
+    wait(5_500ms)
+    _ = join("ann")
+    var heard = ""
+    _ = ride_until("| follow 8:", second => {
+      heard += second.text
+      second.meters_to_go <= 1_100
+    })
+
+    expect heard.contains(
+      "1498 m to go | 50 km/h | strength 86% | follow 8: 286 W, saving 107"
+        + " | lane 4, tailwind | 6th of 13, wheel 2 m\n"
+    )
+    expect listen("ann", 7s).contains("* YOUR TURN IN FRONT.")
+    expect replies("ann", "pull 6") == ["Riding at effort 6."]
+    heard = listen("ann", 10s)
+    expect heard.starts_with(
+      "945 m to go | 44 km/h | strength 86% | effort 6: 310 W, saving 0"
+        + " | lane 5, wind from right | 1st of 13\n"
+    )
+    expect heard.ends_with("* That's a fair turn. `swing` when you like.\n")
+    expect replies("ann", "swing") == ["Swinging off."]
+  })
+}
+
 test "a player gives orders, and is shown how it's going" {
   with_server(() => {
     _ = join("ann")
